@@ -1,0 +1,22 @@
+# Notes
+
+## Open questions
+- **May someone who is already over the limit give a shift away, if that helps but isn't enough?**
+  The spec wants both scores within the limit until recovery, so today it's refused, and the
+  suggestions look for a change that is enough. The manager can still move the shift.
+- **Is the manager bound by the limit?** The spec judges swaps and extra shifts. Today the
+  manager's own changes need no consent and aren't refused for tiredness, but raise an alert.
+- **May the manager leave a desk empty?** The spec says that every desk keeps cover, so today nobody
+  can take cover away, even from a shift entered by mistake. It has to be replaced.
+- **Is the sleep estimate the one that the office wants?** The spec gives no formula. The one in
+  README.md is this program's own, and hasn't been validated against measured sleep.
+
+## What must always hold
+1. No swap or extra shift changes my roster unless I agreed to exactly those shifts.
+2. No swap or extra shift is confirmed if it leaves anyone in it over the limit, on that shift or
+   on any later one before they have recovered.
+3. A desk never loses qualified cover for any minute still to come, handover included.
+4. Time that I spend commuting or on duty never counts as sleep.
+5. I'm never rostered on a desk that I'm not qualified for, or in two places at once.
+6. A suggested fix works: proposed as it's given, on the same roster, it's accepted.
+7. Only the manager and I can see my commute and my sleeping hours.
