@@ -1,0 +1,34 @@
+// The stored data, and the rules that every change to it follows.
+import server/saved_state { Tx }
+import server/store
+
+// The role of an account that runs the office. Everyone else's is 0.
+pub const manager_role = 1
+
+const code_bytes = ascii_set("abcdefghijklmnopqrstuvwxyz0123456789-")
+
+pub type DeskCode = Text
+  where 1 <= it.size <= 40 and it.bytes.all(byte => code_bytes.has(byte)),
+    "must be 1 to 40 lower-case letters, digits or hyphens"
+
+pub type HandoverMinutes = Int where 0 <= it <= 240
+pub data Desk { handover_minutes: HandoverMinutes }
+
+pub type State { pub desks: store.Table<Text, Desk> = store.Table() }  // by code
+pub State is store.Tables
+
+pub const database = saved_state.Database<State>.new()
+
+pub State is saved_state.Stored {
+  keeps_members = true
+
+  // This runs after every change, whichever route made it. If a rule is broken, nothing is saved.
+  fn rules(before: State, after: State, edit tx: Tx) {
+    // A new table won't compile until it's listed here.
+    State { desks } = after
+    is_manager = tx.role >= manager_role
+
+    manager_sets_desks = desks.all_changes(before.desks, (_, _, _) => is_manager)
+    tx.guard_rule("only the manager changes a desk", manager_sets_desks)
+  }
+}
