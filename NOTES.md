@@ -20,3 +20,8 @@
 5. I'm never rostered on a desk that I'm not qualified for, or in two places at once.
 6. A suggested fix works: proposed as it's given, on the same roster, it's accepted.
 7. Only the manager and I can see my commute and my sleeping hours.
+
+## Other rules
+- Usual sleep is 4 to 12 hours and a commute at most 6 hours each way, so that a slip such as 11:00
+  for 23:00 is caught. A handover is at most 4 hours.
+- Removing a forecaster deletes their habits. Their account stays, and can see nothing.

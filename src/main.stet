@@ -11,11 +11,13 @@ import server/members
 import server/saved_state
 import ./accounts
 import ./desks
+import ./forecasters
 import ./state { database, manager_role }
 
 fn add_routes(edit router: http.Router<Text>) {
   accounts.add_routes(edit router)
   desks.add_routes(edit router)
+  forecasters.add_routes(edit router)
   router.health("/healthz", () => true)
 }
 

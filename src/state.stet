@@ -1,6 +1,7 @@
 // The stored data, and the rules that every change to it follows.
 import server/saved_state { Tx }
 import server/store
+import ./sleep { Habits }
 
 // The role of an account that runs the office. Everyone else's is 0.
 pub const manager_role = 1
@@ -14,7 +15,14 @@ pub type DeskCode = Text
 pub type HandoverMinutes = Int where 0 <= it <= 240
 pub data Desk { handover_minutes: HandoverMinutes }
 
-pub type State { pub desks: store.Table<Text, Desk> = store.Table() }  // by code
+pub data Forecaster { name: Text, desks: List<Text> }  // the desks that they're qualified for
+
+pub type State {
+  pub desks: store.Table<Text, Desk> = store.Table(),              // by code
+  pub forecasters: store.Table<Text, Forecaster> = store.Table(),  // by account id
+  pub habits: store.Table<Text, Habits> = store.Table(),           // by account id
+}
+
 pub State is store.Tables
 
 pub const database = saved_state.Database<State>.new()
@@ -25,10 +33,19 @@ pub State is saved_state.Stored {
   // This runs after every change, whichever route made it. If a rule is broken, nothing is saved.
   fn rules(before: State, after: State, edit tx: Tx) {
     // A new table won't compile until it's listed here.
-    State { desks } = after
+    State { desks, forecasters, habits } = after
     is_manager = tx.role >= manager_role
 
     manager_sets_desks = desks.all_changes(before.desks, (_, _, _) => is_manager)
     tx.guard_rule("only the manager changes a desk", manager_sets_desks)
+
+    manager_enrolls = forecasters.all_changes(before.forecasters, (_, _, _) => is_manager)
+    tx.guard_rule("only the manager enrolls and qualifies forecasters", manager_enrolls)
+
+    own_habits = habits.all_changes(before.habits, (id, _, new) => {
+      if new is none { not forecasters.has(id) } else { id == tx.user_id }
+    })
+
+    tx.guard_rule("only a forecaster changes their habits", own_habits)
   }
 }

@@ -16,3 +16,16 @@ test "only the manager changes a desk" {
   expect broken_rule(State {}, "ann", state => state.desks.put("taf", desk))
     == "only the manager changes a desk"
 }
+
+test "only the manager enrolls and qualifies forecasters" {
+  ann = Forecaster { name: "ann", desks: ["taf"] }
+  expect broken_rule(State {}, "manager", state => state.forecasters.put("ann", ann)) == ""
+  expect broken_rule(State {}, "ann", state => state.forecasters.put("ann", ann))
+    == "only the manager enrolls and qualifies forecasters"
+}
+
+test "only a forecaster changes their habits" (habits: Habits) {
+  expect broken_rule(State {}, "ann", state => state.habits.put("ann", habits)) == ""
+  expect broken_rule(State {}, each("bo", "manager"), state => state.habits.put("ann", habits))
+    == "only a forecaster changes their habits"
+}

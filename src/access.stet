@@ -1,0 +1,29 @@
+// Who may see what. Anyone can have an account, but only the manager and those whom the manager has
+// enrolled belong to the office. A route that's only for the manager takes a `Staff`.
+import error
+import server/http { SignedIn }
+import ./state { manager_role, State }
+
+// Someone who belongs to the office.
+pub check Viewer { id: Text, is_manager: Bool }
+
+pub fn viewer(state: State, caller: SignedIn<Text>) -> Viewer {
+  is_manager = caller.role >= manager_role
+  if not is_manager { require_forecaster(state, caller.id) }
+  Viewer { id: caller.id, is_manager }
+}
+
+pub fn require_forecaster(state: State, account: Str) {
+  if not state.forecasters.has(account) {
+    fail error.forbidden("the manager hasn't enrolled you as a forecaster", code: "not_enrolled")
+  }
+}
+
+// A forecaster's commute, sleeping hours and estimated sleep are for them and the manager alone.
+pub fn Viewer.may_see_sleep_of(self, forecaster: Str) -> Bool { @is_manager or @id == forecaster }
+
+pub fn Viewer.require_sleep_of(self, forecaster: Str) {
+  if not @may_see_sleep_of(forecaster) {
+    fail error.forbidden("only that forecaster and the manager may see this", code: "private")
+  }
+}

@@ -1,0 +1,95 @@
+// The routes for enrolling forecasters, and for what each says about their sleep.
+import error
+import json { Json }
+import server/http { Request, Response, SignedIn, Staff }
+import server/verbs { Verbs }
+import ./access
+import ./sleep { Habits }
+import ./state { database, DeskCode, Forecaster, State }
+
+pub fn add_routes(edit router: http.Router<Text>) {
+  router.read("GET /forecasters", list)
+  router.write("POST /forecasters", enroll)
+  router.write("PUT /forecasters/:id/desks", set_desks)
+  router.write("DELETE /forecasters/:id", remove)
+  router.read("GET /forecasters/:id/habits", show_habits)
+
+  // allow(mass-assignment): every field of Habits is the forecaster's to set.
+  router.write("PUT /me/habits", set_habits)
+}
+
+data ForecasterView is Json { id: Text, name: Text, desks: List<Text> }
+data ForecasterList is Json { forecasters: List<ForecasterView> }
+
+fn view(id: Str, forecaster: Forecaster) -> ForecasterView {
+  ForecasterView { id, name: forecaster.name, desks: forecaster.desks }
+}
+
+fn list(caller: SignedIn<Text>, request: Request) -> ForecasterList {
+  database.read(request, state => {
+    _ = access.viewer(state, caller)
+    ForecasterList { forecasters: state.forecasters.all().map(row => view(row.key(), row.value())) }
+  })
+}
+
+// Returns the codes in order, without repeats. Fails unless each is a desk's.
+fn known_desks(state: State, codes: [DeskCode]) -> List<Text> {
+  if not codes.all(code => state.desks.has(code)) {
+    fail error.bad_request("there's no such desk", code: "unknown_desk")
+  }
+
+  state.desks.all().keys().filter(desk => codes.any(code => code == desk))
+}
+
+data Enrollment is Json { name: Text, desks: List<DeskCode> }
+
+fn enroll(manager: Staff<Text>, request: Request, form: Enrollment) -> Response {
+  database.write(request, manager, (state, tx) => {
+    account = tx.members.any_by_name(form.name)
+      else fail error.bad_request("nobody has joined under that name", code: "unknown_account")
+    if state.forecasters.has(account.id) {
+      fail error.conflict("they're already a forecaster", code: "already_enrolled")
+    }
+
+    forecaster = Forecaster { name: account.name, desks: known_desks(state, form.desks) }
+    state.forecasters.insert(account.id, forecaster)
+    http.json_of(201, view(account.id, forecaster))
+  })
+}
+
+data Qualifications is Json { desks: List<DeskCode> }
+
+fn set_desks(manager: Staff<Text>, request: Request, id: Str, form: Qualifications) -> Response {
+  database.write(request, manager, (state, _) => {
+    var forecaster = error.found(state.forecasters.get(id))
+    forecaster.desks = known_desks(state, form.desks)
+    state.forecasters.put(id, forecaster)
+    http.json_of(200, view(id, forecaster))
+  })
+}
+
+fn remove(manager: Staff<Text>, request: Request, id: Str) -> Response {
+  database.write(request, manager, (state, tx) => {
+    _ = error.found(state.forecasters.get(id))
+    state.forecasters.remove(id)
+    state.habits.remove(id)
+    tx.withhold_stored_responses(id)
+    http.empty(204)
+  })
+}
+
+fn show_habits(caller: SignedIn<Text>, request: Request, id: Str) -> Habits {
+  database.read(request, state => {
+    access.viewer(state, caller).require_sleep_of(id)
+    error.found(state.habits.get(id))
+  })
+}
+
+// These are facts, so they're saved even if they show that the forecaster's roster is too tiring.
+fn set_habits(caller: SignedIn<Text>, request: Request, habits: Habits) -> Response {
+  database.write(request, caller, (state, tx) => {
+    access.require_forecaster(state, tx.user_id)
+    state.habits.put(tx.user_id, habits)
+    http.json_of(200, habits)
+  })
+}
