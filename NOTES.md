@@ -25,3 +25,5 @@
 - Usual sleep is 4 to 12 hours and a commute at most 6 hours each way, so that a slip such as 11:00
   for 23:00 is caught. A handover is at most 4 hours.
 - Removing a forecaster deletes their habits. Their account stays, and can see nothing.
+- Times are whole minutes, from 2000 on. A shift lasts from 15 minutes to 24 hours, and starts within
+  two years. The manager may add or correct past shifts, since they count toward a shortfall.

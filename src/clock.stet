@@ -3,6 +3,37 @@ import time
 
 pub const minutes_per_day = 1_440
 
+// Minutes since the start of 1970 in UTC, up to the year 9000 or so.
+pub type Minute = Int where 0 <= it <= 3_700_000_000
+
+pub fn minute_of(moment: Moment) -> Minute {
+  Minute.of(moment.seconds() / 60) else panic("the machine's clock is before 1970 or after 9000")
+}
+
+pub fn moment_of(minute: Int) -> Moment { Moment.from_seconds(minute * 60) }
+
+// A Minute as clients write it, in RFC 3339. It's read with any offset, and written in UTC.
+pub data Time { minute: Minute }
+
+pub fn Time.new(minute: Minute) -> Time { Time { minute } }
+
+pub Time is Shown {
+  fn text(self) -> Text { "{time.Timestamp.of(moment_of(@minute))}" }
+}
+
+pub Time is FromText {
+  misfit = "must be a whole minute since 2000, such as 2027-03-01T22:00:00Z"
+
+  fn read(text: Str) -> Time? {
+    moment = try time.parse(text)
+    if moment != moment.round_down(1m) or moment.seconds() < start_of_2000 { return none }
+    Time(try Minute.of(moment.seconds() / 60))
+  }
+}
+
+// Earlier times are refused, since some zones' offsets were once not whole minutes.
+const start_of_2000 = 946_684_800
+
 pub type MinuteOfDay = Int where 0 <= it < minutes_per_day
 
 // A time on the office's wall clock, which is written as 23:30.
@@ -33,3 +64,9 @@ test "a wall time reads back as it's written" (wall: WallTime) {
 
 expect WallTime.read("07:05") == WallTime { minute: 425 }
 expect WallTime.read("24:00") is none and WallTime.read("07:05:30") is none
+
+test "a time is read with its offset, and has to be a whole minute" {
+  expect Time.read("2027-03-01T23:30:00+01:00").map(found => "{found}") == "2027-03-01T22:30:00Z"
+  expect Time.read(each("2027-03-01T23:30:01Z", "2027-03-01T23:30:00", "1999-12-31T23:59:00Z"))
+    is none
+}

@@ -4,6 +4,7 @@ import json { Json }
 import server/http { Request, Response, SignedIn, Staff }
 import server/verbs { Verbs }
 import ./access
+import ./changes
 import ./sleep { Habits }
 import ./state { database, DeskCode, Forecaster, State }
 
@@ -34,10 +35,7 @@ fn list(caller: SignedIn<Text>, request: Request) -> ForecasterList {
 
 // Returns the codes in order, without repeats. Fails unless each is a desk's.
 fn known_desks(state: State, codes: [DeskCode]) -> List<Text> {
-  if not codes.all(code => state.desks.has(code)) {
-    fail error.bad_request("there's no such desk", code: "unknown_desk")
-  }
-
+  if not codes.all(code => state.desks.has(code)) { fail changes.unknown_desk() }
   state.desks.all().keys().filter(desk => codes.any(code => code == desk))
 }
 

@@ -12,12 +12,14 @@ import server/saved_state
 import ./accounts
 import ./desks
 import ./forecasters
+import ./roster
 import ./state { database, manager_role }
 
 fn add_routes(edit router: http.Router<Text>) {
   accounts.add_routes(edit router)
   desks.add_routes(edit router)
   forecasters.add_routes(edit router)
+  roster.add_routes(edit router)
   router.health("/healthz", () => true)
 }
 

@@ -42,6 +42,43 @@ fn with_office(scene: fn(Office)) {
   })
 }
 
+// A time in March 2027, where `at` is the day and the time in UTC, such as "02T06:00".
+fn march(at: Str) -> Text { "2027-03-{at}:00Z" }
+
+fn add(person: Person, start: Str, end: Str) -> Text {
+  json.object()
+    .put("type", "add")
+    .put("desk", "taf")
+    .put("forecaster", person.id)
+    .put("start", march(start))
+    .put("end", march(end))
+    .finish()
+}
+
+fn swap(shift: Str, other: Str) -> Text {
+  json.object().put("type", "swap").put("shift", shift).put("other", other).finish()
+}
+
+fn give(shift: Str, to: Person) -> Text {
+  json.object().put("type", "give").put("shift", shift).put("to", to.id).finish()
+}
+
+// `side` is "start" or "end".
+fn retime(shift: Str, side: Str, at: Str) -> Text {
+  json.object().put("type", "retime").put("shift", shift).put(side, march(at)).finish()
+}
+
+fn drop(shift: Str) -> Text {
+  json.object().put("type", "drop").put("shift", shift).finish()
+}
+
+fn batch(changes: [Text]) -> Text { `{"changes":[` + changes.join(",") + "]}" }
+
+// Has the manager add a shift, and returns its id.
+fn roster_shift(meg: TestClient, person: Person, start: Str, end: Str) -> Text {
+  meg.post("/roster", batch([add(person, start, end)])).text_at("edits.0.after.id")
+}
+
 // ## Desks
 
 test "only the manager sets up a desk" with scenarios {
@@ -95,6 +132,52 @@ test "sleeping hours that can't be meant are refused" with scenarios {
   })
 }
 
+// ## The roster
+
+test "the manager's changes apply in order, and everyone in the office sees them" with scenarios {
+  with_office(office => {
+    Office { meg, ann, bo, cy } = office
+    late = roster_shift(meg, bo, "02T14:00", "02T22:15")
+    early = roster_shift(meg, ann, "02T06:00", "02T14:15")
+    spare = roster_shift(meg, cy, "02T09:00", "02T12:00")
+    changes = [swap(early, late), give(late, cy), retime(late, "end", "02T23:00"), drop(spare)]
+    expect ann.client.post("/roster", batch(changes)).status() == 403
+    expect meg.post("/roster", batch(changes)).int_at("edits.size") == 3
+
+    listed = ann.client.get("/roster")
+    expect listed.int_at("shifts.size") == 2
+    expect listed.text_at("shifts.0.forecaster") == bo.id
+    expect listed.text_at("shifts.1.forecaster") == cy.id
+    expect listed.text_at("shifts.1.end") == march("02T23:00")
+    expect ann.client.get("/roster?forecaster={cy.id}").text_at("shifts.0.id") == late
+    expect ann.client.get("/roster?from={march("02T14:15")}").text_at("shifts.0.id") == late
+    expect ann.client.get("/roster?desk=sigmet").int_at("shifts.size") == 0
+  })
+}
+
+test "a batch with a senseless change saves nothing" with scenarios {
+  with_office(office => {
+    Office { meg, ann, .. } = office
+    good = add(ann, "02T06:00", "02T14:00")
+    senseless = [
+      (add(ann, "03T14:00", "03T06:00"), "bad_length"),
+      (add(ann, "03T06:00", "04T06:01"), "bad_length"),
+      (good.replace("2027-", "2072-"), "too_far_ahead"),
+      (good.replace("taf", "sigmet"), "unknown_desk"),
+      (good.replace(ann.id, "nobody"), "unknown_forecaster"),
+      (drop("nothing"), "unknown_shift"),
+    ]
+
+    for (change, code) in senseless {
+      expect meg.post("/roster", batch([good, change])).text_at("error") == code
+    }
+
+    expect meg.get("/roster").int_at("shifts.size") == 0
+    id = roster_shift(meg, ann, "02T06:00", "02T14:00")
+    expect meg.post("/roster", batch([give(id, ann)])).text_at("error") == "no_change"
+  })
+}
+
 // ## Every route
 
 // The next two tests find each route by themselves, and copy the requests that are made here.
@@ -103,10 +186,11 @@ fn set_up_customer(name: Str) -> Customer {
   expect meg.put("/desks/taf", `{"handover_minutes":15}`).status() == 200
   (one, spare) = (enroll(meg, name), enroll(meg, "{name}-spare"))
   expect meg.put("/forecasters/{one.id}/desks", `{"desks":["taf"]}`).status() == 200
+  _ = roster_shift(meg, one, "02T06:00", "02T14:15")
   Customer {
     people: [one.client],
     staff: [meg],
-    staff_only: ["PUT /desks/:code", "POST PUT DELETE /forecasters/*"],
+    staff_only: ["PUT /desks/:code", "POST /roster", "POST PUT DELETE /forecasters/*"],
     refused: [(sign_up("{name}-outsider"), "/* except /join /login /logout /healthz")],
     leavers: [(spare.client, meg.new_request("DELETE", "/forecasters/{spare.id}", ""))],
   }

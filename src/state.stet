@@ -1,6 +1,7 @@
 // The stored data, and the rules that every change to it follows.
 import server/saved_state { Tx }
 import server/store
+import ./shifts { Edit, Shift }
 import ./sleep { Habits }
 
 // The role of an account that runs the office. Everyone else's is 0.
@@ -17,15 +18,28 @@ pub data Desk { handover_minutes: HandoverMinutes }
 
 pub data Forecaster { name: Text, desks: List<Text> }  // the desks that they're qualified for
 
+pub data ShiftIndexes { start: store.Index<Int> }
+
+pub ShiftIndexes is store.Indexes<Text, Shift> {
+  fn add_keys(edit self, _id: Text, shift: Shift) { @start.add(shift.start) }
+}
+
 pub type State {
   pub desks: store.Table<Text, Desk> = store.Table(),              // by code
   pub forecasters: store.Table<Text, Forecaster> = store.Table(),  // by account id
   pub habits: store.Table<Text, Habits> = store.Table(),           // by account id
+  pub shifts: store.Table<Text, Shift, store.InMemory, ShiftIndexes> = store.Table(),
 }
 
 pub State is store.Tables
 
 pub const database = saved_state.Database<State>.new()
+
+pub fn State.apply(edit self, edits: [Edit]) {
+  for one in edits {
+    if one.after is some(shift) { @shifts.put(one.id, shift) } else { @shifts.remove(one.id) }
+  }
+}
 
 pub State is saved_state.Stored {
   keeps_members = true
@@ -33,7 +47,7 @@ pub State is saved_state.Stored {
   // This runs after every change, whichever route made it. If a rule is broken, nothing is saved.
   fn rules(before: State, after: State, edit tx: Tx) {
     // A new table won't compile until it's listed here.
-    State { desks, forecasters, habits } = after
+    State { desks, forecasters, habits, shifts } = after
     is_manager = tx.role >= manager_role
 
     manager_sets_desks = desks.all_changes(before.desks, (_, _, _) => is_manager)
@@ -47,5 +61,8 @@ pub State is saved_state.Stored {
     })
 
     tx.guard_rule("only a forecaster changes their habits", own_habits)
+
+    manager_rosters = shifts.all_changes(before.shifts, (_, _, _) => is_manager)
+    tx.guard_rule("only the manager changes the roster", manager_rosters)
   }
 }

@@ -29,3 +29,9 @@ test "only a forecaster changes their habits" (habits: Habits) {
   expect broken_rule(State {}, each("bo", "manager"), state => state.habits.put("ann", habits))
     == "only a forecaster changes their habits"
 }
+
+test "only the manager changes the roster" (shift: Shift) {
+  expect broken_rule(State {}, "manager", state => state.shifts.put("s", shift)) == ""
+  expect broken_rule(State {}, "ann", state => state.shifts.put("s", shift))
+    == "only the manager changes the roster"
+}

@@ -1,0 +1,94 @@
+// The changes that people can ask for, and the exact edits to shifts that they come to.
+import error
+import json { Json }
+import ./clock { Minute, minutes_per_day, Time }
+import ./shifts { Edit, longest_shift, Shift, shortest_shift }
+import ./state { State }
+
+pub type Change = add(Add) | swap(Swap) | give(Give) | retime(Retime) | drop(Drop)
+pub Change is Json { tag = :member("type") }
+
+pub data Add { desk: Text, forecaster: Text, start: Time, end: Time }
+pub data Swap { shift: Text, other: Text }
+pub data Give { shift: Text, to: Text }
+pub data Retime { shift: Text, start: Time? = none, end: Time? = none }
+pub data Drop { shift: Text }
+
+const furthest_ahead = 731 * minutes_per_day
+
+// The id of the shift that's added by the change at this position in a batch.
+pub fn added_id(batch: Str, position: Int) -> Text { "{batch}-{position}" }
+
+// Returns one edit for each shift that the changes leave different. Each change sees the result of
+// those before it. This fails if a change makes no sense, and doesn't ask whether it's a good one.
+pub fn resolve(state: State, changes: [Change], batch: Str, now: Minute) -> List<Edit> {
+  var draft = Draft {}
+  for position, change in changes {
+    match change {
+      :add(add) => {
+        if not state.desks.has(add.desk) { fail unknown_desk() }
+        require_enrolled(state, add.forecaster)
+        shift = new_shift(add.desk, add.forecaster, add.start.minute, add.end.minute, now)
+        draft.shifts.put(added_id(batch, position), shift)
+      }
+      :swap(swap) => {
+        (one, other) = (draft.shift(state, swap.shift), draft.shift(state, swap.other))
+        draft.shifts.put(swap.shift, Shift { ..one, forecaster: other.forecaster })
+        draft.shifts.put(swap.other, Shift { ..other, forecaster: one.forecaster })
+      }
+      :give(give) => {
+        require_enrolled(state, give.to)
+        shift = draft.shift(state, give.shift)
+        draft.shifts.put(give.shift, Shift { ..shift, forecaster: give.to })
+      }
+      :retime(retime) => {
+        shift = draft.shift(state, retime.shift)
+        (start, end) = (retime.start?.minute else shift.start, retime.end?.minute else shift.end)
+        draft.shifts.put(retime.shift, new_shift(shift.desk, shift.forecaster, start, end, now))
+      }
+      :drop(drop) => {
+        _ = draft.shift(state, drop.shift)
+        draft.shifts.put(drop.shift, none)
+      }
+    }
+  }
+
+  edits = draft.shifts
+    .map((id, after) => Edit { id, before: state.shifts.get(id), after })
+    .filter(one => one.before != one.after)
+  if edits.is_empty() {
+    fail error.bad_request("that would change nothing", code: "no_change")
+  }
+
+  edits
+}
+
+// The shifts that the changes so far have touched, with none for one that's dropped.
+type Draft { shifts: Map<Text, Shift?> = Map() }
+
+fn Draft.shift(self, state: State, id: Str) -> Shift {
+  found = if @shifts.get(id) is some(drafted) { drafted } else { state.shifts.get(id) }
+  found else fail error.bad_request("there's no such shift", code: "unknown_shift")
+}
+
+fn new_shift(desk: Str, forecaster: Str, start: Minute, end: Minute, now: Minute) -> Shift {
+  if not (shortest_shift <= end - start <= longest_shift) {
+    fail error.bad_request("a shift lasts from 15 minutes to 24 hours", code: "bad_length")
+  }
+
+  if start > now + furthest_ahead {
+    fail error.bad_request("a shift has to start within two years", code: "too_far_ahead")
+  }
+
+  Shift { desk, forecaster, start, end }
+}
+
+fn require_enrolled(state: State, forecaster: Str) {
+  if not state.forecasters.has(forecaster) {
+    fail error.bad_request("there's no such forecaster", code: "unknown_forecaster")
+  }
+}
+
+pub fn unknown_desk() -> error.Error {
+  error.bad_request("there's no such desk", code: "unknown_desk")
+}
