@@ -27,3 +27,5 @@
 - Removing a forecaster deletes their habits. Their account stays, and can see nothing.
 - Times are whole minutes, from 2000 on. A shift lasts from 15 minutes to 24 hours, and starts within
   two years. The manager may add or correct past shifts, since they count toward a shortfall.
+- One person's shifts may touch but not overlap, even by a handover on the same desk.
+- A forecaster can't be removed, or lose a desk, while they hold a shift there that isn't over.

@@ -5,7 +5,10 @@ import server/http { Request, Response, SignedIn, Staff }
 import server/verbs { Verbs }
 import ./access
 import ./changes
+import ./clock
+import ./problems
 import ./sleep { Habits }
+import ./staffing
 import ./state { database, DeskCode, Forecaster, State }
 
 pub fn add_routes(edit router: http.Router<Text>) {
@@ -58,10 +61,12 @@ fn enroll(manager: Staff<Text>, request: Request, form: Enrollment) -> Response 
 data Qualifications is Json { desks: List<DeskCode> }
 
 fn set_desks(manager: Staff<Text>, request: Request, id: Str, form: Qualifications) -> Response {
-  database.write(request, manager, (state, _) => {
+  database.write(request, manager, (state, tx) => {
     var forecaster = error.found(state.forecasters.get(id))
     forecaster.desks = known_desks(state, form.desks)
     state.forecasters.put(id, forecaster)
+    found = staffing.unqualified_shifts(state, id, clock.minute_of(tx.now))
+    if not found.is_empty() { return problems.refuse(found) }
     http.json_of(200, view(id, forecaster))
   })
 }
@@ -70,6 +75,8 @@ fn remove(manager: Staff<Text>, request: Request, id: Str) -> Response {
   database.write(request, manager, (state, tx) => {
     _ = error.found(state.forecasters.get(id))
     state.forecasters.remove(id)
+    found = staffing.unqualified_shifts(state, id, clock.minute_of(tx.now))
+    if not found.is_empty() { return problems.refuse(found) }
     state.habits.remove(id)
     tx.withhold_stored_responses(id)
     http.empty(204)

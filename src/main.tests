@@ -3,7 +3,7 @@
 import json
 import server/access_test { Customer }
 import server/request_search
-import server/scenarios { TestClient, anonymous, as_user }
+import server/scenarios { TestClient, anonymous, as_user, wait }
 
 fn with_server(scene: fn()) {
   scenarios.run(main, settings: ["MANAGER_NAME=meg", "MANAGER_PASSWORD=meg password"], scene)
@@ -175,6 +175,31 @@ test "a batch with a senseless change saves nothing" with scenarios {
     expect meg.get("/roster").int_at("shifts.size") == 0
     id = roster_shift(meg, ann, "02T06:00", "02T14:00")
     expect meg.post("/roster", batch([give(id, ann)])).text_at("error") == "no_change"
+  })
+}
+
+test "nobody is rostered without their qualification, or twice at once" with scenarios {
+  with_office(office => {
+    Office { meg, ann, bo, .. } = office
+    id = roster_shift(meg, ann, "02T06:00", "03T06:00")
+    twice = meg.post("/roster", batch([add(ann, "03T05:59", "03T14:00")]))
+    expect twice.status() == 422 and twice.text_at("problems.0.type") == "double_booked"
+    expect twice.text_at("problems.0.other.id") == id
+
+    expect meg.put("/forecasters/{bo.id}/desks", `{"desks":[]}`).status() == 200
+    expect meg.post("/roster", batch([give(id, bo)])).text_at("problems.0.type") == "not_qualified"
+  })
+}
+
+test "a qualification lasts until the forecaster's last shift is over" with scenarios {
+  with_office(office => {
+    Office { meg, ann, .. } = office
+    id = roster_shift(meg, ann, "01T08:00", "01T10:00")
+    expect meg.put("/forecasters/{ann.id}/desks", `{"desks":[]}`).text_at("problems.0.shift.id")
+      == id
+    expect meg.delete("/forecasters/{ann.id}").text_at("problems.0.shift.id") == id
+    wait(1h)
+    expect meg.delete("/forecasters/{ann.id}").status() == 204
   })
 }
 

@@ -5,7 +5,9 @@ import server/verbs { Verbs }
 import ./access
 import ./changes { Change }
 import ./clock { Time }
+import ./problems
 import ./shifts { EditView, longest_shift, ShiftView }
+import ./staffing
 import ./state { database }
 
 pub fn add_routes(edit router: http.Router<Text>) {
@@ -46,6 +48,8 @@ fn change(manager: Staff<Text>, request: Request, form: RosterForm) -> Response 
   database.write(request, manager, (state, tx) => {
     now = clock.minute_of(tx.now)
     edits = changes.resolve(state, form.changes, tx.new_id(), now)
+    found = staffing.problems_with(state.edited(edits), edits, now)
+    if not found.is_empty() { return problems.refuse(found) }
     state.apply(edits)
     http.json_of(200, Changed { edits: edits.map(one => one.view()) })
   })

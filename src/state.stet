@@ -1,8 +1,10 @@
 // The stored data, and the rules that every change to it follows.
 import server/saved_state { Tx }
 import server/store
-import ./shifts { Edit, Shift }
+import ./clock
+import ./shifts { Edit, longest_shift, Shift }
 import ./sleep { Habits }
+import ./staffing
 
 // The role of an account that runs the office. Everyone else's is 0.
 pub const manager_role = 1
@@ -18,10 +20,13 @@ pub data Desk { handover_minutes: HandoverMinutes }
 
 pub data Forecaster { name: Text, desks: List<Text> }  // the desks that they're qualified for
 
-pub data ShiftIndexes { start: store.Index<Int> }
+pub data ShiftIndexes { start: store.Index<Int>, forecaster: store.Index<(Text, Int)> }
 
 pub ShiftIndexes is store.Indexes<Text, Shift> {
-  fn add_keys(edit self, _id: Text, shift: Shift) { @start.add(shift.start) }
+  fn add_keys(edit self, _id: Text, shift: Shift) {
+    @start.add(shift.start)
+    @forecaster.add((shift.forecaster, shift.start))
+  }
 }
 
 pub type State {
@@ -34,6 +39,28 @@ pub type State {
 pub State is store.Tables
 
 pub const database = saved_state.Database<State>.new()
+
+pub fn State.is_qualified(self, forecaster: Str, desk: Str) -> Bool {
+  @forecasters.get(forecaster) is some(found) and found.desks.has(desk)
+}
+
+// All of a forecaster's shifts, with their ids, in order of their starts.
+pub fn State.shifts_of(self, forecaster: Str) -> List<(Text, Shift)> {
+  @shifts.all_by(it => it.forecaster).under(forecaster).to_list()
+}
+
+// The forecaster's shifts that may reach into the time between `from` and `to`.
+pub fn State.shifts_of_near(self, forecaster: Str, from: Int, to: Int) -> List<(Text, Shift)> {
+  rows = @shifts.all_by(it => it.forecaster)
+  rows.from((forecaster, from - longest_shift)).before((forecaster, to)).to_list()
+}
+
+// The State as it would be after the edits. Tables share their rows, so the copy is cheap.
+pub fn State.edited(self, edits: [Edit]) -> State {
+  var after = copy self
+  after.apply(edits)
+  after
+}
 
 pub fn State.apply(edit self, edits: [Edit]) {
   for one in edits {
@@ -49,6 +76,7 @@ pub State is saved_state.Stored {
     // A new table won't compile until it's listed here.
     State { desks, forecasters, habits, shifts } = after
     is_manager = tx.role >= manager_role
+    now = clock.minute_of(tx.now)
 
     manager_sets_desks = desks.all_changes(before.desks, (_, _, _) => is_manager)
     tx.guard_rule("only the manager changes a desk", manager_sets_desks)
@@ -64,5 +92,22 @@ pub State is saved_state.Stored {
 
     manager_rosters = shifts.all_changes(before.shifts, (_, _, _) => is_manager)
     tx.guard_rule("only the manager changes the roster", manager_rosters)
+
+    // This can be broken by saving a shift, or by changing a forecaster.
+    is_qualified = shifts.all_changes(before.shifts, (_, _, new) => {
+      not (new is some(shift) and staffing.lacks_qualification(after, shift, now))
+    })
+
+    stays_qualified = forecasters.all_changes(before.forecasters, (id, _, _) => {
+      staffing.unqualified_shifts(after, id, now).is_empty()
+    })
+
+    tx.guard_rule("a forecaster is qualified for their shifts", is_qualified and stays_qualified)
+
+    in_one_place = shifts.all_changes(before.shifts, (id, _, new) => {
+      not (new is some(shift) and staffing.clash(after, id, shift) is not none)
+    })
+
+    tx.guard_rule("nobody is in two places at once", in_one_place)
   }
 }

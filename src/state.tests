@@ -30,8 +30,43 @@ test "only a forecaster changes their habits" (habits: Habits) {
     == "only a forecaster changes their habits"
 }
 
-test "only the manager changes the roster" (shift: Shift) {
-  expect broken_rule(State {}, "manager", state => state.shifts.put("s", shift)) == ""
-  expect broken_rule(State {}, "ann", state => state.shifts.put("s", shift))
+// Ann and Bo are qualified for the desk "taf", where Ann works from minute 1000 to 1500.
+fn office() -> State {
+  var state = State {}
+  state.desks.put("taf", Desk { handover_minutes: 15 })
+  for name in ["ann", "bo"] {
+    state.forecasters.put(name, Forecaster { name, desks: ["taf"] })
+  }
+
+  state.shifts.put("first", shift("ann", 1_000, 1_500))
+  state
+}
+
+fn shift(forecaster: Str, start: clock.Minute, end: clock.Minute) -> Shift {
+  Shift { desk: "taf", forecaster, start, end }
+}
+
+// The rule that stops the manager from saving this shift in that office.
+fn rule_against(id: Str, saved: Shift) -> Text {
+  broken_rule(office(), "manager", state => state.shifts.put(id, saved))
+}
+
+test "only the manager changes the roster" {
+  expect rule_against("first", shift("bo", 1_000, 1_500)) == ""
+  expect broken_rule(office(), "ann", state => state.shifts.put("first", shift("bo", 1_000, 1_500)))
     == "only the manager changes the roster"
+}
+
+test "a forecaster is qualified for their shifts" {
+  rule = "a forecaster is qualified for their shifts"
+  expect rule_against("second", shift("cy", 2_000, 2_500)) == rule
+  expect broken_rule(office(), "manager", state => state.forecasters.remove("ann")) == rule
+  expect broken_rule(office(), "manager", state => state.forecasters.remove("bo")) == ""
+}
+
+test "nobody is in two places at once" {
+  expect rule_against("second", shift("ann", 1_499, 2_000)) == "nobody is in two places at once"
+  expect rule_against("second", shift("ann", 900, 1_001)) == "nobody is in two places at once"
+  expect rule_against("second", shift("ann", 1_500, 2_000)) == ""
+  expect rule_against("second", shift("bo", 1_499, 2_000)) == ""
 }

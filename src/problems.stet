@@ -1,0 +1,16 @@
+// The reasons why a change that makes sense may still be refused.
+import json { Json }
+import server/http { Response }
+import ./shifts { ShiftView }
+
+pub type Problem = not_qualified(AboutShift) | double_booked(Clash)
+pub Problem is Json { tag = :member("type") }
+
+pub data AboutShift { shift: ShiftView }
+pub data Clash { shift: ShiftView, other: ShiftView }
+
+data Refusal is Json { error: Text = "refused", problems: List<Problem> }
+
+pub fn refuse(take problems: List<Problem>) -> Response {
+  http.json(422, json.encode(Refusal { problems }))
+}
