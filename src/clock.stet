@@ -3,8 +3,10 @@ import time
 
 pub const minutes_per_day = 1_440
 
-// Minutes since the start of 1970 in UTC, up to the year 9000 or so.
-pub type Minute = Int where 0 <= it <= 3_700_000_000
+pub const last_minute = 3_700_000_000  // in the year 9000 or so
+
+// Minutes since the start of 1970 in UTC.
+pub type Minute = Int where 0 <= it <= last_minute
 
 pub fn minute_of(moment: Moment) -> Minute {
   Minute.of(moment.seconds() / 60) else panic("the machine's clock is before 1970 or after 9000")

@@ -203,6 +203,52 @@ test "a qualification lasts until the forecaster's last shift is over" with scen
   })
 }
 
+// ## Cover
+
+test "a desk is covered only once the handover is over" with scenarios {
+  with_office(office => {
+    Office { meg, ann, bo, cy } = office
+    _ = roster_shift(meg, ann, "01T06:00", "01T14:15")
+    _ = roster_shift(meg, bo, "01T14:00", "01T22:00")
+    _ = roster_shift(meg, cy, "01T22:00", "02T12:00")
+    gaps = ann.client.get("/desks/taf/gaps?days=1")
+    expect gaps.int_at("gaps.size") == 1
+    expect gaps.text_at("gaps.0.from") == march("01T22:00")
+    expect gaps.text_at("gaps.0.to") == march("01T22:15")
+  })
+}
+
+test "not even the manager can take away a minute of cover" with scenarios {
+  with_office(office => {
+    Office { meg, ann, bo, .. } = office
+    early = roster_shift(meg, ann, "02T06:00", "02T14:15")
+    late = roster_shift(meg, bo, "02T14:00", "02T22:15")
+    refused = meg.post("/roster", batch([retime(late, "start", "02T14:01")]))
+    expect refused.json_at("problems")
+      == `[{"type":"uncovered","desk":"taf","from":"2027-03-02T14:15:00Z","to":"2027-03-02T14:16:00Z"}]`
+    expect meg.post("/roster", batch([drop(early)])).status() == 422
+    expect meg.put("/desks/taf", `{"handover_minutes":16}`).status() == 422
+    expect meg.get("/desks").int_at("desks.0.handover_minutes") == 15
+
+    stays_on = [retime(late, "start", "02T15:00"), retime(early, "end", "02T15:15")]
+    expect meg.post("/roster", batch(stays_on)).status() == 200
+  })
+}
+
+test "cover that's past can be corrected, and another desk's is no substitute" with scenarios {
+  with_office(office => {
+    Office { meg, ann, bo, .. } = office
+    expect meg.put("/desks/sigmet", `{"handover_minutes":0}`).status() == 200
+    expect meg.put("/forecasters/{bo.id}/desks", `{"desks":["sigmet"]}`).status() == 200
+    elsewhere = add(bo, "01T06:00", "01T14:00").replace("taf", "sigmet")
+    expect meg.post("/roster", batch([elsewhere])).status() == 200
+
+    id = roster_shift(meg, ann, "01T06:00", "01T14:00")
+    expect meg.post("/roster", batch([retime(id, "start", "01T08:00")])).status() == 200
+    expect meg.post("/roster", batch([drop(id)])).text_at("problems.0.from") == march("01T09:00")
+  })
+}
+
 // ## Every route
 
 // The next two tests find each route by themselves, and copy the requests that are made here.

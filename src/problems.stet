@@ -1,13 +1,15 @@
 // The reasons why a change that makes sense may still be refused.
 import json { Json }
 import server/http { Response }
+import ./clock { Time }
 import ./shifts { ShiftView }
 
-pub type Problem = not_qualified(AboutShift) | double_booked(Clash)
+pub type Problem = not_qualified(AboutShift) | double_booked(Clash) | uncovered(Gap)
 pub Problem is Json { tag = :member("type") }
 
 pub data AboutShift { shift: ShiftView }
 pub data Clash { shift: ShiftView, other: ShiftView }
+pub data Gap is Json { desk: Text, from: Time, to: Time }
 
 data Refusal is Json { error: Text = "refused", problems: List<Problem> }
 

@@ -48,7 +48,7 @@ fn change(manager: Staff<Text>, request: Request, form: RosterForm) -> Response 
   database.write(request, manager, (state, tx) => {
     now = clock.minute_of(tx.now)
     edits = changes.resolve(state, form.changes, tx.new_id(), now)
-    found = staffing.problems_with(state.edited(edits), edits, now)
+    found = staffing.problems_with(state, state.edited(edits), edits, now)
     if not found.is_empty() { return problems.refuse(found) }
     state.apply(edits)
     http.json_of(200, Changed { edits: edits.map(one => one.view()) })

@@ -1,12 +1,13 @@
-// What any roster has to meet, whoever changes it: people are qualified, and in one place at a
-// time.
+// What any change to the roster has to meet, whoever makes it: desks keep their cover, and people
+// are qualified and in one place at a time.
 import ./clock { Minute }
+import ./cover
 import ./problems { AboutShift, Clash, Problem }
 import ./shifts { Edit, Shift, ShiftView }
 import ./state { State }
 
 // `after` is the State with the edits made.
-pub fn problems_with(after: State, edits: [Edit], now: Minute) -> List<Problem> {
+pub fn problems_with(before: State, after: State, edits: [Edit], now: Minute) -> List<Problem> {
   var found = List<Problem>()
   for one in edits {
     shift = one.after else continue
@@ -17,6 +18,11 @@ pub fn problems_with(after: State, edits: [Edit], now: Minute) -> List<Problem> 
     if clash(after, one.id, shift) is some(other) {
       found.push(:double_booked(Clash { shift: shift.view(one.id), other }))
     }
+  }
+
+  for one in edits {
+    replaced = one.before else continue
+    for gap in cover.lost_from(before, after, replaced, now) { found.push_unique(:uncovered(gap)) }
   }
 
   found

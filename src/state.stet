@@ -2,6 +2,7 @@
 import server/saved_state { Tx }
 import server/store
 import ./clock
+import ./cover
 import ./shifts { Edit, longest_shift, Shift }
 import ./sleep { Habits }
 import ./staffing
@@ -20,12 +21,17 @@ pub data Desk { handover_minutes: HandoverMinutes }
 
 pub data Forecaster { name: Text, desks: List<Text> }  // the desks that they're qualified for
 
-pub data ShiftIndexes { start: store.Index<Int>, forecaster: store.Index<(Text, Int)> }
+pub data ShiftIndexes {
+  start: store.Index<Int>,
+  forecaster: store.Index<(Text, Int)>,
+  desk: store.Index<(Text, Int)>,
+}
 
 pub ShiftIndexes is store.Indexes<Text, Shift> {
   fn add_keys(edit self, _id: Text, shift: Shift) {
     @start.add(shift.start)
     @forecaster.add((shift.forecaster, shift.start))
+    @desk.add((shift.desk, shift.start))
   }
 }
 
@@ -53,6 +59,21 @@ pub fn State.shifts_of(self, forecaster: Str) -> List<(Text, Shift)> {
 pub fn State.shifts_of_near(self, forecaster: Str, from: Int, to: Int) -> List<(Text, Shift)> {
   rows = @shifts.all_by(it => it.forecaster)
   rows.from((forecaster, from - longest_shift)).before((forecaster, to)).to_list()
+}
+
+// The same for a desk's shifts.
+pub fn State.shifts_at_near(self, desk: Str, from: Int, to: Int) -> List<(Text, Shift)> {
+  claim every found in result { @shifts.row(found.0) == found.1 and found.1.desk == desk }
+  claim every id: Text {
+    if @shifts.row(id) is some(shift)
+        and shift.desk == desk
+        and shift.start < to
+        and from < shift.end {
+      result.has((id, shift))
+    }
+  }
+
+  @shifts.all_by(it => it.desk).from((desk, from - longest_shift)).before((desk, to)).to_list()
 }
 
 // The State as it would be after the edits. Tables share their rows, so the copy is cheap.
@@ -109,5 +130,17 @@ pub State is saved_state.Stored {
     })
 
     tx.guard_rule("nobody is in two places at once", in_one_place)
+
+    // This can be broken by changing a shift, or a desk's handover. Taking away a qualification
+    // that gives cover breaks the rule above.
+    shifts_keep_cover = shifts.all_old_rows(
+      before.shifts,
+      shift => cover.lost_from(before, after, shift, now).is_empty(),
+    )
+    desks_keep_cover = desks.all_changes(before.desks, (code, _, _) => {
+      desks.has(code) and cover.lost_at(before, after, code, now).is_empty()
+    })
+
+    tx.guard_rule("a desk never loses cover", shifts_keep_cover and desks_keep_cover)
   }
 }

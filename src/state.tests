@@ -70,3 +70,12 @@ test "nobody is in two places at once" {
   expect rule_against("second", shift("ann", 1_500, 2_000)) == ""
   expect rule_against("second", shift("bo", 1_499, 2_000)) == ""
 }
+
+test "a desk never loses cover" {
+  rule = "a desk never loses cover"
+  expect rule_against("first", shift("ann", 1_001, 1_500)) == rule
+  expect rule_against("first", shift("ann", 1_000, 1_499)) == rule
+  expect broken_rule(office(), "manager", state => state.shifts.remove("first")) == rule
+  longer = Desk { handover_minutes: 16 }
+  expect broken_rule(office(), "manager", state => state.desks.put("taf", longer)) == rule
+}

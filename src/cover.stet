@@ -1,0 +1,103 @@
+// Which minutes a desk is covered. Someone who comes on duty spends the desk's handover minutes
+// being briefed, and only then covers it. So cover is unbroken only if shifts overlap by that much.
+import ./clock { Minute, Time }
+import ./problems { Gap }
+import ./shifts { Shift }
+import ./state { State }
+
+// It includes `from`, but not `to`.
+data Span { from: Int, to: Int }
+
+spec fn includes(spans: [Span], minute: Int) -> Bool {
+  any span in spans { span.from <= minute < span.to }
+}
+
+// Returns the parts of `window` that are in none of the spans.
+fn missing_from(spans: [Span], window: Span) -> List<Span> {
+  claim every gap in result { window.from <= gap.from < gap.to <= window.to }
+  claim every minute in window.from..window.to {
+    includes(result, minute) != includes(spans, minute)
+  }
+
+  in_order = spans.filter(span => span.from < span.to).sorted_by(span => span.from)
+  var missing = List<Span>(), reached = window.from
+  for at, span in in_order {
+    invariant reached >= window.from and every done in in_order[..at] { done.to <= reached }
+    invariant every gap in missing { window.from <= gap.from < gap.to <= min(reached, window.to) }
+    invariant every minute in window.from..min(reached, window.to) {
+      includes(missing, minute) != includes(in_order, minute)
+    }
+
+    gap = Span { from: reached, to: min(span.from, window.to) }
+    if gap.from < gap.to { missing.push(gap) }
+    reached = max(reached, span.to)
+  }
+
+  if reached < window.to { missing.push(Span { from: reached, to: window.to }) }
+  missing
+}
+
+// What it means for a desk to be covered, in the spec's words.
+spec fn covers(state: State, shift: Shift, desk: Str, minute: Int) -> Bool {
+  shift.desk == desk
+    and state.forecasters.row(shift.forecaster) is some(holder)
+    and holder.desks.has(desk)
+    and state.desks.row(desk) is some(found)
+    and shift.start + found.handover_minutes <= minute < shift.end
+}
+
+spec fn is_covered(state: State, desk: Str, minute: Int) -> Bool {
+  any id: Text {
+    state.shifts.row(id) is some(shift) and covers(state, shift, desk, minute)
+  }
+}
+
+// The minutes in which this shift covers its desk, which may be none.
+fn cover_from(state: State, shift: Shift) -> Span {
+  claim every minute: Int {
+    (result.from <= minute < result.to) == covers(state, shift, shift.desk, minute)
+  }
+
+  desk = state.desks.get(shift.desk) else panic("desks are never removed")
+  if not state.is_qualified(shift.forecaster, shift.desk) {
+    return Span { from: shift.end, to: shift.end }
+  }
+
+  Span { from: min(shift.start + desk.handover_minutes, shift.end), to: shift.end }
+}
+
+// The times between `from` and `to` when the desk has no qualified cover.
+pub fn gaps(state: State, desk: Str, from: Minute, to: Minute) -> List<Gap> {
+  claim result.is_empty() == every minute in from..to { is_covered(state, desk, minute) }
+
+  nearby = state.shifts_at_near(desk, from, to)
+  spans = nearby.map(((_, shift)) => cover_from(state, shift))
+  prove every minute in from..to { includes(spans, minute) == is_covered(state, desk, minute) }
+  missing_from(spans, Span { from, to })
+    .map(gap => Gap { desk, from: Time(gap.from), to: Time(gap.to) })
+}
+
+// The times from now on that this shift covered `before`, and that nobody covers `after`.
+pub fn lost_from(before: State, after: State, shift: Shift, now: Minute) -> List<Gap> {
+  claim result.is_empty() == every minute in now..shift.end {
+    if covers(before, shift, shift.desk, minute) { is_covered(after, shift.desk, minute) }
+  }
+
+  covered = cover_from(before, shift)
+  gaps(after, shift.desk, max(covered.from, now), covered.to)
+}
+
+// The same for all of a desk's shifts, as when its handover gets longer.
+pub fn lost_at(before: State, after: State, desk: Str, now: Minute) -> List<Gap> {
+  before.shifts_at_near(desk, now, clock.last_minute)
+    .flat_map(((_, shift)) => lost_from(before, after, shift, now))
+}
+
+test "spans in any order leave just the minutes that none of them has" (ends: List<(u8, u8)>) {
+  spans = ends.map(((from, to)) => Span { from, to })
+  missing = missing_from(spans, Span { from: 3, to: 200 })
+  for minute in 0..256 {
+    is_missing = 3 <= minute < 200 and not spans.any(span => span.from <= minute < span.to)
+    expect missing.count(gap => gap.from <= minute < gap.to) == if is_missing { 1 } else { 0 }
+  }
+}
