@@ -11,6 +11,7 @@ import server/members
 import server/saved_state
 import ./accounts
 import ./desks
+import ./fatigue
 import ./forecasters
 import ./roster
 import ./state { database, manager_role }
@@ -20,6 +21,7 @@ fn add_routes(edit router: http.Router<Text>) {
   desks.add_routes(edit router)
   forecasters.add_routes(edit router)
   roster.add_routes(edit router)
+  fatigue.add_routes(edit router)
   router.health("/healthz", () => true)
 }
 

@@ -4,6 +4,7 @@ import json
 import server/access_test { Customer }
 import server/request_search
 import server/scenarios { TestClient, anonymous, as_user, wait }
+import ./samples { example_scoring, example_tables }
 
 fn with_server(scene: fn()) {
   scenarios.run(main, settings: ["MANAGER_NAME=meg", "MANAGER_PASSWORD=meg password"], scene)
@@ -38,6 +39,7 @@ fn with_office(scene: fn(Office)) {
   with_server(() => {
     meg = log_in("meg")
     expect meg.put("/desks/taf", `{"handover_minutes":15}`).status() == 200
+    expect meg.put("/scoring", example_scoring).status() == 200
     scene(Office { meg, ann: enroll(meg, "ann"), bo: enroll(meg, "bo"), cy: enroll(meg, "cy") })
   })
 }
@@ -249,19 +251,37 @@ test "cover that's past can be corrected, and another desk's is no substitute" w
   })
 }
 
+// ## Scoring
+
+test "the manager's tables are checked, and every forecaster can read them" with scenarios {
+  with_office(office => {
+    for (good, bad) in [("Europe/London", "Europe/Lundy"), ("90, 80,", "90,"), ("80", "101")] {
+      expect office.meg.put("/scoring", example_scoring.replace(good, bad)).status() == 400
+    }
+
+    expect office.ann.client.get("/scoring").body == json.encode(example_tables())
+  })
+}
+
 // ## Every route
 
 // The next two tests find each route by themselves, and copy the requests that are made here.
 fn set_up_customer(name: Str) -> Customer {
   meg = log_in("meg")
   expect meg.put("/desks/taf", `{"handover_minutes":15}`).status() == 200
+  expect meg.put("/scoring", example_scoring).status() == 200
   (one, spare) = (enroll(meg, name), enroll(meg, "{name}-spare"))
   expect meg.put("/forecasters/{one.id}/desks", `{"desks":["taf"]}`).status() == 200
   _ = roster_shift(meg, one, "02T06:00", "02T14:15")
   Customer {
     people: [one.client],
     staff: [meg],
-    staff_only: ["PUT /desks/:code", "POST /roster", "POST PUT DELETE /forecasters/*"],
+    staff_only: [
+      "PUT /desks/:code",
+      "POST /roster",
+      "PUT /scoring",
+      "POST PUT DELETE /forecasters/*",
+    ],
     refused: [(sign_up("{name}-outsider"), "/* except /join /login /logout /healthz")],
     leavers: [(spare.client, meg.new_request("DELETE", "/forecasters/{spare.id}", ""))],
   }

@@ -3,6 +3,7 @@ import server/saved_state { Tx }
 import server/store
 import ./clock
 import ./cover
+import ./scoring { Tables }
 import ./shifts { Edit, longest_shift, Shift }
 import ./sleep { Habits }
 import ./staffing
@@ -40,6 +41,7 @@ pub type State {
   pub forecasters: store.Table<Text, Forecaster> = store.Table(),  // by account id
   pub habits: store.Table<Text, Habits> = store.Table(),           // by account id
   pub shifts: store.Table<Text, Shift, store.InMemory, ShiftIndexes> = store.Table(),
+  pub scoring: Tables? = none,  // Nothing is judged until the manager has set these.
 }
 
 pub State is store.Tables
@@ -95,12 +97,17 @@ pub State is saved_state.Stored {
   // This runs after every change, whichever route made it. If a rule is broken, nothing is saved.
   fn rules(before: State, after: State, edit tx: Tx) {
     // A new table won't compile until it's listed here.
-    State { desks, forecasters, habits, shifts } = after
+    State { desks, forecasters, habits, shifts, scoring } = after
     is_manager = tx.role >= manager_role
     now = clock.minute_of(tx.now)
 
     manager_sets_desks = desks.all_changes(before.desks, (_, _, _) => is_manager)
     tx.guard_rule("only the manager changes a desk", manager_sets_desks)
+
+    tx.guard_rule(
+      "only the manager sets the scoring tables",
+      is_manager or scoring == before.scoring,
+    )
 
     manager_enrolls = forecasters.all_changes(before.forecasters, (_, _, _) => is_manager)
     tx.guard_rule("only the manager enrolls and qualifies forecasters", manager_enrolls)

@@ -1,6 +1,8 @@
 // These tests break each rule in `State.rules` on purpose. The routes never do, so nothing else
 // would notice if a rule were weakened or removed.
 
+import ./samples { example_tables }
+
 // Returns the name of the rule that stops `user` from making this edit, or "" if none does.
 fn broken_rule(before: State, user: Str, make_edit: fn(edit State)) -> Text {
   role = if user == "manager" { manager_role } else { 0 }
@@ -15,6 +17,12 @@ test "only the manager changes a desk" {
   expect broken_rule(State {}, "manager", state => state.desks.put("taf", desk)) == ""
   expect broken_rule(State {}, "ann", state => state.desks.put("taf", desk))
     == "only the manager changes a desk"
+}
+
+test "only the manager sets the scoring tables" {
+  expect broken_rule(State {}, "manager", state => state.scoring = example_tables()) == ""
+  expect broken_rule(State {}, "ann", state => state.scoring = example_tables())
+    == "only the manager sets the scoring tables"
 }
 
 test "only the manager enrolls and qualifies forecasters" {
