@@ -29,3 +29,5 @@
   two years. The manager may add or correct past shifts, since they count toward a shortfall.
 - One person's shifts may touch but not overlap, even by a handover on the same desk.
 - A forecaster can't be removed, or lose a desk, while they hold a shift there that isn't over.
+- Usual hours are on the office's clock, so a night that the clocks shorten leaves no shortfall.
+- A forecaster is taken to be rested before their first shift on record.

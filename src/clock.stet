@@ -1,5 +1,6 @@
 // Times, which this program counts in whole minutes.
 import time
+import zone { Zone }
 
 pub const minutes_per_day = 1_440
 
@@ -58,6 +59,31 @@ pub WallTime is FromText {
 // How long it is from `self` until the clock next shows `later`.
 pub fn WallTime.minutes_until(self, later: WallTime) -> Int {
   (later.minute - @minute).floor_mod(minutes_per_day)
+}
+
+pub fn WallTime.hour(self) -> Int { @minute / 60 }
+pub fn WallTime.minutes_left_in_hour(self) -> Int { 60 - @minute % 60 }
+
+// The office's wall clock. It remembers the zone's last offset, since that's slow to look up.
+pub type WallClock {
+  zone: Zone,
+  offset: Int = 0,
+  valid_from: Int = 0,
+  pub readonly valid_until: Int = 0,  // the next change of the clocks after the last reading
+}
+
+pub fn WallClock.new(take zone: Zone) -> WallClock { WallClock { zone } }
+
+pub fn WallClock.at(edit self, minute: Int) -> WallTime {
+  if not (@valid_from <= minute < @valid_until) {
+    moment = moment_of(minute)
+    @offset = @zone.offset_at(moment).seconds / 60
+    @valid_from = minute
+    @valid_until =
+      @zone.next_change(moment).map(change => change.seconds().ceil_div(60)) else Int.max_value()
+  }
+
+  WallTime { minute: (minute + @offset).floor_mod(minutes_per_day) }
 }
 
 test "a wall time reads back as it's written" (wall: WallTime) {
