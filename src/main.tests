@@ -81,6 +81,11 @@ fn roster_shift(meg: TestClient, person: Person, start: Str, end: Str) -> Text {
   meg.post("/roster", batch([add(person, start, end)])).text_at("edits.0.after.id")
 }
 
+// The same for a shift from 22:00 on that day of March to 06:15 on the next.
+fn roster_night(meg: TestClient, person: Person, day: Int) -> Text {
+  roster_shift(meg, person, "{day.zero_pad(2)}T22:00", "{(day + 1).zero_pad(2)}T06:15")
+}
+
 // ## Desks
 
 test "only the manager sets up a desk" with scenarios {
@@ -263,6 +268,38 @@ test "the manager's tables are checked, and every forecaster can read them" with
   })
 }
 
+test "an outlook counts past shifts, and is private" with scenarios {
+  with_office(office => {
+    Office { meg, ann, bo, .. } = office
+    for day in 1..=3 { _ = roster_night(meg, ann, day) }
+    wait(48h)
+    path = "/forecasters/{ann.id}/outlook"
+    shown = ann.client.get(path)
+    expect shown.int_at("shifts.size") == 1 and shown.int_at("shifts.0.score") == 9
+    expect shown.int_at("shifts.0.sleep_minutes") == 333
+    expect shown.int_at("shifts.0.shortfall_before_minutes") == 294
+    expect shown.int_at("shifts.0.shortfall_after_minutes") == 774
+    expect meg.get("{path}?from={march("01T00:00")}").int_at("shifts.size") == 3
+    expect bo.client.get(path).status() == 403
+  })
+}
+
+test "the manager is alerted when a longer commute makes a roster too tiring" with scenarios {
+  with_office(office => {
+    Office { meg, ann, .. } = office
+    nights = [2, 3, 4].map(day => roster_night(meg, ann, day))
+    expect meg.get("/alerts").int_at("alerts.size") == 0
+
+    expect ann.client.put("/me/habits", usual_habits.replace(":30,", ":90,")).status() == 200
+    _ = sign_up("di")
+    di = meg.post("/forecasters", `{"name":"di","desks":[]}`).text_at("id")
+    alerts = meg.get("/alerts")
+    expect alerts.int_at("alerts.size") == 2
+    expect alerts.contains(`"type":"too_tiring","shift":{"id":"` + nights[2])
+    expect alerts.contains(`"type":"habits_missing","forecaster":"` + di)
+  })
+}
+
 // ## Every route
 
 // The next two tests find each route by themselves, and copy the requests that are made here.
@@ -280,6 +317,7 @@ fn set_up_customer(name: Str) -> Customer {
       "PUT /desks/:code",
       "POST /roster",
       "PUT /scoring",
+      "GET /alerts",
       "POST PUT DELETE /forecasters/*",
     ],
     refused: [(sign_up("{name}-outsider"), "/* except /join /login /logout /healthz")],

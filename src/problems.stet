@@ -4,10 +4,18 @@ import server/http { Response }
 import ./clock { Time }
 import ./shifts { ShiftView }
 
-pub type Problem = not_qualified(AboutShift) | double_booked(Clash) | uncovered(Gap)
+pub type Problem =
+  | not_qualified(AboutShift)
+  | double_booked(Clash)
+  | uncovered(Gap)
+  | habits_missing(AboutForecaster)
+  | too_tiring(Overrun)
+
 pub Problem is Json { tag = :member("type") }
 
 pub data AboutShift { shift: ShiftView }
+pub data AboutForecaster { forecaster: Text }
+pub data Overrun { shift: ShiftView, score: Int, limit: Int }
 pub data Clash { shift: ShiftView, other: ShiftView }
 pub data Gap is Json { desk: Text, from: Time, to: Time }
 
