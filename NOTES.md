@@ -31,3 +31,7 @@
 - A forecaster can't be removed, or lose a desk, while they hold a shift there that isn't over.
 - Usual hours are on the office's clock, so a night that the clocks shorten leaves no shortfall.
 - A forecaster is taken to be rested before their first shift on record.
+- Forecasters can't change or add a shift that has started, and can't be in a proposal until they've
+  entered their habits.
+- If a proposal is too tiring for a colleague, its other parties learn the shift and its score, but
+  not the sleep behind it.

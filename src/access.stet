@@ -27,3 +27,10 @@ pub fn Viewer.require_sleep_of(self, forecaster: Str) {
     fail error.forbidden("only that forecaster and the manager may see this", code: "private")
   }
 }
+
+// A proposal is for those whose shifts it changes, and the manager.
+pub fn Viewer.may_see_proposal(self, parties: [Text]) -> Bool { @is_manager or parties.has(@id) }
+
+pub fn not_a_party() -> error.Error {
+  error.forbidden("none of those shifts is yours, or would be", code: "not_a_party")
+}

@@ -10,6 +10,7 @@ import server/http
 import server/members
 import server/saved_state
 import ./accounts
+import ./assessments
 import ./desks
 import ./fatigue
 import ./forecasters
@@ -22,6 +23,7 @@ fn add_routes(edit router: http.Router<Text>) {
   forecasters.add_routes(edit router)
   roster.add_routes(edit router)
   fatigue.add_routes(edit router)
+  assessments.add_routes(edit router)
   router.health("/healthz", () => true)
 }
 

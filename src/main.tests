@@ -300,6 +300,44 @@ test "the manager is alerted when a longer commute makes a roster too tiring" wi
   })
 }
 
+// ## Assessments
+
+// Ann works three nights from the 3rd, and one on the 20th. Bo works the night of the 2nd. Returns
+// their swap of those two single nights, and the id of the last of Ann's three.
+fn tiring_swap(office: Office) -> (Text, Text) {
+  Office { meg, ann, bo, .. } = office
+  nights = [3, 4, 5, 20].map(day => roster_night(meg, ann, day))
+  (swap(nights[3], roster_night(meg, bo, 2)), nights[2])
+}
+
+test "an assessment names the shift that becomes too tiring, and shows only the asker's sleep"
+    with scenarios {
+  with_office(office => {
+    Office { meg, ann, bo, cy } = office
+    (change, last_night) = tiring_swap(office)
+    roster = meg.get("/roster").body
+    for (client, shown) in [(ann.client, 4), (bo.client, 1), (meg, 5)] {
+      assessed = client.post("/assessments", batch([change]))
+      expect assessed.json_at("acceptable") == "false" and assessed.int_at("problems.size") == 1
+      expect assessed.text_at("problems.0.shift.id") == last_night
+      expect assessed.int_at("outlook.size") == shown
+    }
+
+    expect cy.client.post("/assessments", batch([change])).text_at("error") == "not_a_party"
+    expect meg.get("/roster").body == roster
+  })
+}
+
+test "nothing is judged until the manager has set the tables" with scenarios {
+  with_server(() => {
+    meg = log_in("meg")
+    expect meg.put("/desks/taf", `{"handover_minutes":15}`).status() == 200
+    ann = enroll(meg, "ann")
+    extra = batch([add(ann, "02T09:00", "02T17:00")])
+    expect ann.client.post("/assessments", extra).text_at("error") == "no_scoring"
+  })
+}
+
 // ## Every route
 
 // The next two tests find each route by themselves, and copy the requests that are made here.

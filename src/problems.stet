@@ -9,6 +9,7 @@ pub type Problem =
   | double_booked(Clash)
   | uncovered(Gap)
   | habits_missing(AboutForecaster)
+  | already_started(AboutShift)
   | too_tiring(Overrun)
 
 pub Problem is Json { tag = :member("type") }

@@ -1,9 +1,12 @@
 // Data that several modules' tests share.
 import json
+import random { Rng }
+import ./changes { Add, Change, Drop, Give, Retime, Swap }
 import ./clock { Minute, Time, WallTime }
 import ./scoring { Tables }
 import ./shifts { Shift }
 import ./sleep { Habits }
+import ./state { Desk, Forecaster, State }
 
 pub const example_scoring: Str = embed "../examples/scoring.json"
 
@@ -32,4 +35,64 @@ pub fn shift(forecaster: Str, start: Str, end: Str) -> Shift {
 // Ann's shift from 22:00 on that day of March to 06:15 on the next.
 pub fn night(day: Int) -> Shift {
   shift("ann", "{day.zero_pad(2)}T22:00", "{(day + 1).zero_pad(2)}T06:15")
+}
+
+pub const team: [Str] = ["ann", "bo", "cy", "di", "ed"]
+
+// The team, who are qualified for the desk "taf", and a trainee who isn't. Each shift's id is its
+// position in the list.
+pub fn office_with(roster: [Shift]) -> State {
+  var state = State { scoring: example_tables() }
+  state.desks.put("taf", Desk { handover_minutes: 15 })
+  for name in team {
+    state.forecasters.put(name, Forecaster { name, desks: ["taf"] })
+    state.habits.put(name, usual)
+  }
+
+  state.forecasters.put("trainee", Forecaster { name: "trainee", desks: [] })
+  state.habits.put("trainee", usual)
+  for position, one in roster { state.shifts.put("{position}", one) }
+  state
+}
+
+fn anyone(edit rng: Rng) -> Text { team[rng.below(team.size)] }
+
+// Twelve days of three shifts, which people tend to work in runs, so that some are near the limit.
+pub fn random_office(edit rng: Rng) -> State {
+  var roster = List<Shift>(), people: List<Text> = ["ann", "bo", "cy"]
+  for position in 0..36 {
+    newcomer = anyone(edit rng)
+    if rng.below(2) == 0 and not people.has(newcomer) and roster.last()?.forecaster != newcomer {
+      people[position % 3] = newcomer
+    }
+
+    start = march("02T06:00") + position * 480
+    roster.push(Shift { desk: "taf", forecaster: people[position % 3], start, end: start + 495 })
+  }
+
+  var state = office_with(roster)
+  for name in team {
+    state.habits.put(name, Habits {
+      ..usual,
+      minutes_to_work: rng.below(70),
+      minutes_home: rng.below(70),
+    })
+  }
+
+  state
+}
+
+pub fn random_proposal(state: State, edit rng: Rng) -> List<Change> {
+  List.filled_by(1 + rng.below(2), _ => {
+    (id, other) = ("{rng.below(36)}", "{rng.below(36)}")
+    chosen = state.shifts.get(id) else panic("random_office has that shift")
+    (start, end) = (Time(chosen.start - rng.below(200)), Time(chosen.end + rng.below(200)))
+    match rng.below(8) {
+      0..=2 => Change.swap(Swap { shift: id, other })
+      3..=4 => :give(Give { shift: id, to: anyone(edit rng) })
+      5 => :add(Add { desk: "taf", forecaster: anyone(edit rng), start, end })
+      6 => :retime(Retime { shift: id, start, end })
+      else => :drop(Drop { shift: id })
+    }
+  })
 }

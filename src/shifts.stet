@@ -14,6 +14,13 @@ pub fn Shift.overlaps(self, other: Shift) -> Bool { @start < other.end and other
 // What happens to one shift. One that's added has no `before`, and one that's dropped no `after`.
 pub data Edit { id: Text, before: Shift?, after: Shift? }
 
+pub fn Edit.versions(self) -> List<Shift> {
+  var found = List<Shift>()
+  if @before is some(shift) { found.push(shift) }
+  if @after is some(shift) { found.push(shift) }
+  found
+}
+
 pub data ShiftView is Json { id: Text, desk: Text, forecaster: Text, start: Time, end: Time }
 
 pub fn Shift.view(self, id: Str) -> ShiftView {

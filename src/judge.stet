@@ -1,0 +1,106 @@
+// Decides whether forecasters may make some edits to the roster.
+import ./clock { Minute }
+import ./outlook { Scored }
+import ./problems { AboutForecaster, AboutShift, Problem }
+import ./scoring { Tables }
+import ./shifts { Edit, Shift }
+import ./staffing
+import ./state { State }
+
+// Returns every reason to refuse the edits. `after` is the State with them made.
+pub fn problems_with(
+  before: State,
+  after: State,
+  edits: [Edit],
+  tables: Tables,
+  now: Minute,
+) -> List<Problem> {
+  claim if result.is_empty() {
+    every person in parties(edits) { stays_within_limit(after, edits, person, tables) }
+  }
+
+  started = edits.filter_map(one => {
+    one.versions().first_where(shift => shift.start <= now).map(shift => {
+      Problem.already_started(AboutShift { shift: shift.view(one.id) })
+    })
+  })
+
+  tiring = parties(edits).flat_map(person => tiredness_of(after, edits, person, tables))
+  started + staffing.problems_with(before, after, edits, now) + tiring
+}
+
+// Everyone who gains, loses or has a change to a shift.
+pub fn parties(edits: [Edit]) -> List<Text> {
+  claim every one in edits {
+    (if one.before is some(shift) { result.has(shift.forecaster) })
+      and (if one.after is some(shift) { result.has(shift.forecaster) })
+  }
+
+  var people = List<Text>()
+  for shift in touched(edits) { people.push_unique(shift.forecaster) }
+  people
+}
+
+// The edited shifts, both as they were and as they would be.
+fn touched(edits: [Edit]) -> List<Shift> { edits.flat_map(one => one.versions()) }
+
+// Whether the person has yet to recover, by the time of `scored`, from a change at `changed_at`.
+spec fn is_before_recovery(roster: [Scored], changed_at: Int, scored: Scored) -> Bool {
+  changed_at <= scored.shift.start and not any other in roster {
+    other.starts_recovered and changed_at < other.shift.start <= scored.shift.start
+  }
+}
+
+spec fn stays_within_limit(after: State, edits: [Edit], person: Str, tables: Tables) -> Bool {
+  outlook.of(after, person, tables) is some(roster) and every scored in roster {
+    if any shift in touched(edits) {
+      shift.forecaster == person and is_before_recovery(roster, shift.start, scored)
+    } {
+      scored.points.shortfall + scored.points.stretch + scored.points.hour <= tables.limit
+    }
+  }
+}
+
+// The problems that the edits leave this person with, in order of time.
+pub fn tiredness_of(after: State, edits: [Edit], person: Str, tables: Tables) -> List<Problem> {
+  claim result.is_empty() == stays_within_limit(after, edits, person, tables)
+
+  roster = outlook.of(after, person, tables)
+    else return [:habits_missing(AboutForecaster { forecaster: person })]
+  followed(roster, edits, person)
+    .filter(scored => scored.is_over_limit(tables))
+    .map(scored => scored.as_problem(tables))
+}
+
+// The person's shifts from each of their changes until they've recovered from it. There's no fixed
+// horizon. A tiring shift that comes after they've recovered has nothing to do with the change.
+pub fn followed(roster: [Scored], edits: [Edit], person: Str) -> List<Scored> {
+  claim every scored in result { roster.has(scored) }
+  claim every scored in roster {
+    result.has(scored) == any shift in touched(edits) {
+      shift.forecaster == person and is_before_recovery(roster, shift.start, scored)
+    }
+  }
+
+  spells = touched(edits)
+    .filter(shift => shift.forecaster == person)
+    .map(shift => (shift.start, recovered_by(roster, shift.start)))
+  roster.filter(scored => spells.any(((from, to)) => from <= scored.shift.start < to))
+}
+
+// The start of the first shift after `changed_at` that they begin recovered, if there is one.
+fn recovered_by(roster: [Scored], changed_at: Int) -> Int {
+  claim every scored in roster {
+    (changed_at <= scored.shift.start < result) == is_before_recovery(roster, changed_at, scored)
+  }
+
+  fresh = roster.filter_map(scored => {
+    if scored.starts_recovered and scored.shift.start > changed_at {
+      Int(scored.shift.start)
+    } else {
+      none
+    }
+  })
+
+  fresh.min() else Int.max_value()
+}

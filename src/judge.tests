@@ -1,0 +1,109 @@
+import random
+import ./changes { Add, Change, Drop, Give, Swap }
+import ./clock { Time }
+import ./samples {
+  example_tables, march, night, office_with, random_office, random_proposal, shift,
+}
+
+// Each problem in a few words. The shifts' ids are their positions in the list.
+fn verdict(state: State, proposed: [Change]) -> List<Text> {
+  now = march("01T09:00")
+  edits = changes.resolve(state, proposed, "new", now) catch _ { panic("that makes no sense") }
+  problems_with(state, state.edited(edits), edits, example_tables(), now)
+    .map(problem => match problem {
+      :too_tiring(found) => "{found.shift.forecaster} scores {found.score} on {found.shift.id}"
+      :habits_missing(found) => "{found.forecaster} has no habits"
+      :already_started(found) => "{found.shift.id} has started"
+      :not_qualified(found) => "{found.shift.forecaster} isn't qualified"
+      :double_booked(found) => "{found.shift.id} overlaps {found.other.id}"
+      :uncovered(gap) => "uncovered from {gap.from}"
+    })
+}
+
+fn give(id: Str, to: Str) -> Change { :give(Give { shift: id, to }) }
+fn swap(id: Str, other: Str) -> Change { :swap(Swap { shift: id, other }) }
+fn for_bo(shift: Shift) -> Shift { Shift { ..shift, forecaster: "bo" } }
+
+fn extra(shift: Shift) -> Change {
+  :add(Add {
+    desk: "taf",
+    forecaster: shift.forecaster,
+    start: Time(shift.start),
+    end: Time(shift.end),
+  })
+}
+
+test "a harmless-looking swap is refused for the shift three nights later, whoever is named first" {
+  state = office_with([for_bo(night(2)), night(3), night(4), night(5), night(20)])
+  expect verdict(state, [each(swap("0", "4"), swap("4", "0"))]) == ["ann scores 11 on 3"]
+}
+
+// The third night scores 9. A stretch of 11 hours adds 1, and one of 13 hours adds 2.
+test "a score at the limit is within it" {
+  state = office_with([night(2), night(3), night(4)])
+  expect verdict(state, [extra(shift("ann", "04T20:15", "04T22:00"))]).is_empty()
+  expect verdict(state, [extra(shift("ann", "04T18:15", "04T22:00"))]) == ["ann scores 11 on 2"]
+}
+
+test "the effect is followed across days off, for as long as it lasts" {
+  later_run = [night(7), night(8), night(9)]
+  state = office_with([night(2), night(3)] + later_run)
+  expect verdict(state, [extra(night(4))]) == ["ann scores 11 on 4"]
+}
+
+test "a tiring run is no obstacle before the change, or once they've recovered from it" {
+  state = office_with([night(10), night(11), night(12), night(13)])
+  expect verdict(state, [extra(night(2)), extra(night(24))]).is_empty()
+  expect verdict(state, [extra(night(9))]).size == 2
+}
+
+test "giving a shift away has to leave the giver within the limit too, unless they've recovered" {
+  state = office_with([night(2), night(3), night(4), night(5), night(6), night(7)])
+  expect verdict(state, [give("1", "bo")]) == ["ann scores 11 on 5"]
+  expect verdict(state, [give("2", "bo"), give("3", "bo")]).is_empty()
+  expect verdict(state, [give("0", "bo")]).is_empty()
+}
+
+test "a double shift is too tiring, though it costs no sleep until it ends" {
+  state = office_with([shift("ann", "02T08:15", "02T16:00")])
+  expect verdict(state, [extra(shift("ann", "02T16:00", "02T23:15"))]) == ["ann scores 12 on new-0"]
+}
+
+test "nobody is judged without their habits" {
+  var state = office_with([night(2)])
+  state.habits.remove("bo")
+  expect verdict(state, [give("0", "bo")]) == ["bo has no habits"]
+}
+
+test "a shift that has started can't be changed or added" {
+  state = office_with([shift("ann", "01T09:00", "01T17:00"), shift("ann", "02T09:00", "02T17:00")])
+  expect verdict(state, [give("0", "bo")]) == ["0 has started"]
+  expect verdict(state, [extra(shift("bo", "01T08:00", "01T12:00"))]) == ["new-0 has started"]
+  expect verdict(state, [extra(shift("bo", "01T09:01", "01T12:00"))]).is_empty()
+}
+
+test "forecasters are held to cover, qualifications and one place at a time" {
+  state = office_with([night(2), shift("bo", "02T14:00", "02T22:15")])
+  expect verdict(state, [:drop(Drop { shift: "0" })]) == ["uncovered from 2027-03-02T22:15:00Z"]
+  expect verdict(state, [give("0", "bo")]).has("0 overlaps 1")
+  expect verdict(state, [give("0", "trainee")]).has("trainee isn't qualified")
+}
+
+// This doesn't use the idea of recovery at all, so it would notice if following stopped too soon.
+test "no acceptable change puts any shift over the limit, or makes one that's over it worse" (
+  seed: u64,
+) {
+  var rng = random.new(seed)
+  (state, tables, now) = (random_office(edit rng), example_tables(), march("01T09:00"))
+  edits = changes.resolve(state, random_proposal(state, edit rng), "new", now) catch _ { return }
+  after = state.edited(edits)
+  if not problems_with(state, after, edits, tables, now).is_empty() { return }
+
+  for person in state.habits.all().keys() {
+    was = outlook.of(state, person, tables) else panic("they have habits")
+    for scored in outlook.of(after, person, tables) else panic("they have habits") {
+      if scored.score() <= tables.limit { continue }
+      expect was.any(old_one => old_one.shift == scored.shift and old_one.score() >= scored.score())
+    }
+  }
+}
