@@ -2,6 +2,7 @@
 // enrolled belong to the office. A route that's only for the manager takes a `Staff`.
 import error
 import server/http { SignedIn }
+import ./consent { Proposal }
 import ./state { manager_role, State }
 
 // Someone who belongs to the office.
@@ -33,4 +34,12 @@ pub fn Viewer.may_see_proposal(self, parties: [Text]) -> Bool { @is_manager or p
 
 pub fn not_a_party() -> error.Error {
   error.forbidden("none of those shifts is yours, or would be", code: "not_a_party")
+}
+
+// Only a party may answer, and to anyone else it's as if there were no such proposal.
+pub fn proposal_to_answer(state: State, account: Str, id: Str) -> Proposal {
+  require_forecaster(state, account)
+  proposal = error.found(state.proposals.get(id))
+  if not proposal.parties().has(account) { fail error.not_found() }
+  proposal
 }

@@ -66,8 +66,10 @@ pub fn resolve(state: State, changes: [Change], batch: Str, now: Minute) -> List
 // The shifts that the changes so far have touched, with none for one that's dropped.
 type Draft { shifts: Map<Text, Shift?> = Map() }
 
+// A shift that the batch adds can't be named, since its id differs once it's proposed for real.
 fn Draft.shift(self, state: State, id: Str) -> Shift {
-  found = if @shifts.get(id) is some(drafted) { drafted } else { state.shifts.get(id) }
+  saved = state.shifts.get(id)
+  found = if saved is not none and @shifts.get(id) is some(drafted) { drafted } else { saved }
   found else fail error.bad_request("there's no such shift", code: "unknown_shift")
 }
 

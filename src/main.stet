@@ -14,6 +14,7 @@ import ./assessments
 import ./desks
 import ./fatigue
 import ./forecasters
+import ./proposals
 import ./roster
 import ./state { database, manager_role }
 
@@ -24,6 +25,7 @@ fn add_routes(edit router: http.Router<Text>) {
   roster.add_routes(edit router)
   fatigue.add_routes(edit router)
   assessments.add_routes(edit router)
+  proposals.add_routes(edit router)
   router.health("/healthz", () => true)
 }
 

@@ -3,7 +3,7 @@
 import json
 import server/access_test { Customer }
 import server/request_search
-import server/scenarios { TestClient, anonymous, as_user, wait }
+import server/scenarios { Reply, TestClient, anonymous, as_user, wait }
 import ./samples { example_scoring, example_tables }
 
 fn with_server(scene: fn()) {
@@ -338,6 +338,86 @@ test "nothing is judged until the manager has set the tables" with scenarios {
   })
 }
 
+// ## Proposals
+
+fn Person.propose(self, changes: [Text]) -> Reply { @client.post("/proposals", batch(changes)) }
+fn Person.agree(self, id: Str) -> Reply { @client.post("/proposals/{id}/consent", "") }
+fn Person.decline(self, id: Str) -> Reply { @client.post("/proposals/{id}/decline", "") }
+
+// Who has each shift, in order of time.
+fn Office.holders(self) -> List<Text> {
+  listed = @meg.get("/roster")
+  List.filled_by(listed.int_at("shifts.size"), i => listed.text_at("shifts.{i}.forecaster"))
+}
+
+test "a swap waits for the other forecaster, and nobody can answer for them" with scenarios {
+  with_office(office => {
+    Office { meg, ann, bo, cy } = office
+    change = swap(roster_night(meg, ann, 2), roster_night(meg, bo, 9))
+    expect cy.propose([change]).status() == 403
+    id = ann.propose([change]).text_at("id")
+    expect ann.agree(id).text_at("status") == "pending"
+    expect cy.agree(id).status() == 404 and cy.decline(id).status() == 404
+    expect meg.post("/proposals/{id}/consent", "").status() == 403
+    expect office.holders() == [ann.id, bo.id]
+
+    expect bo.agree(id).text_at("status") == "confirmed"
+    expect office.holders() == [bo.id, ann.id]
+    expect ann.decline(id).text_at("error") == "closed"
+  })
+}
+
+test "an extra shift is confirmed at once, until it's too tiring" with scenarios {
+  with_office(office => {
+    nights = [2, 3, 4, 5].map(day => office.ann.propose([
+      add(office.ann, "0{day}T22:00", "0{day + 1}T06:15"),
+    ]))
+    expect nights[..3].all(reply => reply.text_at("status") == "confirmed")
+    expect nights[3].status() == 422 and nights[3].int_at("problems.0.score") == 11
+    expect office.holders().size == 3
+  })
+}
+
+test "either party can call a swap off" with scenarios {
+  with_office(office => {
+    Office { meg, ann, bo, .. } = office
+    night = roster_night(meg, ann, 2)
+    for party in [ann, bo] {
+      id = ann.propose([give(night, bo)]).text_at("id")
+      expect party.decline(id).text_at("status") == "declined"
+      expect bo.agree(id).text_at("error") == "closed"
+    }
+  })
+}
+
+test "consent is refused if things have changed since the proposal" with scenarios {
+  with_office(office => {
+    Office { meg, ann, bo, .. } = office
+    night = roster_night(meg, ann, 2)
+    id = ann.propose([give(night, bo)]).text_at("id")
+
+    expect meg.put("/scoring", example_scoring.replace(`"limit": 10`, `"limit": 6`)).status() == 200
+    expect bo.agree(id).text_at("problems.0.type") == "too_tiring"
+    expect meg.put("/scoring", example_scoring).status() == 200
+    wait(37h)
+    expect bo.agree(id).text_at("problems.0.type") == "already_started"
+    expect meg.post("/roster", batch([retime(night, "end", "03T07:00")])).status() == 200
+    expect bo.agree(id).text_at("error") == "outdated"
+    expect office.holders() == [ann.id]
+  })
+}
+
+test "a forecaster makes at most 200 proposals in a day" with scenarios {
+  with_office(office => {
+    change = give(roster_night(office.meg, office.ann, 9), office.bo)
+    for _ in 0..200 { expect office.ann.propose([change]).status() == 201 }
+    expect office.ann.propose([change]).status() == 429
+    expect office.bo.propose([change]).status() == 201
+    wait(25h)
+    expect office.ann.propose([change]).status() == 201
+  })
+}
+
 // ## Every route
 
 // The next two tests find each route by themselves, and copy the requests that are made here.
@@ -346,8 +426,18 @@ fn set_up_customer(name: Str) -> Customer {
   expect meg.put("/desks/taf", `{"handover_minutes":15}`).status() == 200
   expect meg.put("/scoring", example_scoring).status() == 200
   (one, spare) = (enroll(meg, name), enroll(meg, "{name}-spare"))
-  expect meg.put("/forecasters/{one.id}/desks", `{"desks":["taf"]}`).status() == 200
-  _ = roster_shift(meg, one, "02T06:00", "02T14:15")
+
+  // The spare is qualified for nothing, since someone who holds a shift can't be removed.
+  expect meg.put("/forecasters/{spare.id}/desks", `{"desks":[]}`).status() == 200
+
+  // One proposal is confirmed, one is declined, and one is left open.
+  other = enroll(meg, "{name}-other")
+  (mine, theirs) = (roster_night(meg, one, 2), roster_night(meg, other, 9))
+  expect one.client.post("/assessments", batch([swap(mine, theirs)])).status() == 200
+  expect one.agree(other.propose([swap(mine, theirs)]).text_at("id")).status() == 200
+  expect one.decline(one.propose([give(theirs, other)]).text_at("id")).status() == 200
+  expect other.propose([give(mine, one), retime(mine, "end", "03T07:00")]).status() == 201
+  expect spare.client.get("/forecasters/{spare.id}/habits").status() == 200
   Customer {
     people: [one.client],
     staff: [meg],
@@ -370,5 +460,6 @@ test "each route refuses those who may not use it" with scenarios {
 }
 
 test "no sequence of requests breaks a rule" (seed: request_search.Seed) with scenarios {
+  set_time_limit(5m)
   request_search.run(with_server, seed, set_up_customer)
 }

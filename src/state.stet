@@ -2,7 +2,9 @@
 import server/saved_state { Tx }
 import server/store
 import ./clock
+import ./consent { Proposal }
 import ./cover
+import ./judge
 import ./scoring { Tables }
 import ./shifts { Edit, longest_shift, Shift }
 import ./sleep { Habits }
@@ -36,11 +38,20 @@ pub ShiftIndexes is store.Indexes<Text, Shift> {
   }
 }
 
+pub data ProposalIndexes { proposer: store.Index<(Text, Moment)> }
+
+pub ProposalIndexes is store.Indexes<Text, Proposal> {
+  fn add_keys(edit self, _id: Text, proposal: Proposal) {
+    @proposer.add((proposal.proposer, proposal.made_at))
+  }
+}
+
 pub type State {
   pub desks: store.Table<Text, Desk> = store.Table(),              // by code
   pub forecasters: store.Table<Text, Forecaster> = store.Table(),  // by account id
   pub habits: store.Table<Text, Habits> = store.Table(),           // by account id
   pub shifts: store.Table<Text, Shift, store.InMemory, ShiftIndexes> = store.Table(),
+  pub proposals: store.Table<Text, Proposal, store.InMemory, ProposalIndexes> = store.Table(),
   pub scoring: Tables? = none,  // Nothing is judged until the manager has set these.
 }
 
@@ -91,13 +102,20 @@ pub fn State.apply(edit self, edits: [Edit]) {
   }
 }
 
+// Whether this change confirms a proposal that has exactly this edit.
+fn confirms(before: State, after: State, one: Edit) -> Bool {
+  not after.proposals.all_changes(before.proposals, (_, _, new) => {
+    not (new is some(proposal) and proposal.status is :confirmed and proposal.edits.has(one))
+  })
+}
+
 pub State is saved_state.Stored {
   keeps_members = true
 
   // This runs after every change, whichever route made it. If a rule is broken, nothing is saved.
   fn rules(before: State, after: State, edit tx: Tx) {
     // A new table won't compile until it's listed here.
-    State { desks, forecasters, habits, shifts, scoring } = after
+    State { desks, forecasters, habits, shifts, proposals, scoring } = after
     is_manager = tx.role >= manager_role
     now = clock.minute_of(tx.now)
 
@@ -118,8 +136,43 @@ pub State is saved_state.Stored {
 
     tx.guard_rule("only a forecaster changes their habits", own_habits)
 
-    manager_rosters = shifts.all_changes(before.shifts, (_, _, _) => is_manager)
-    tx.guard_rule("only the manager changes the roster", manager_rosters)
+    terms_are_fixed = proposals.all_changes(before.proposals, (_, was, new) => {
+      if was is some(open) { open.status is :pending and new?.edits == open.edits } else { true }
+    })
+
+    tx.guard_rule("a proposal's edits never change, and it's decided once", terms_are_fixed)
+
+    own_consent = proposals.all_changes(before.proposals, (_, was, new) => {
+      proposal = new else return true
+      proposal.consents.all(
+        person => person == tx.user_id or (was is some(open) and open.consents.has(person))
+      )
+    })
+
+    tx.guard_rule("nobody consents for someone else", own_consent)
+
+    is_agreed = proposals.all_changes(before.proposals, (_, _, new) => {
+      not (new is some(proposal)
+        and proposal.status is :confirmed
+        and not proposal.has_every_consent())
+    })
+
+    tx.guard_rule("a confirmed proposal has every party's consent", is_agreed)
+
+    is_judged = proposals.all_changes(before.proposals, (_, _, new) => {
+      proposal = new else return true
+      proposal.status is not :confirmed
+        or (scoring is some(tables)
+          and judge.problems_with(before, after, proposal.edits, tables, now).is_empty())
+    })
+
+    tx.guard_rule("a confirmed proposal leaves its parties within the limit", is_judged)
+
+    is_authorized = shifts.all_changes(before.shifts, (id, was, new) => {
+      is_manager or confirms(before, after, Edit { id, before: was, after: new })
+    })
+
+    tx.guard_rule("only the manager or a confirmed proposal changes a shift", is_authorized)
 
     // This can be broken by saving a shift, or by changing a forecaster.
     is_qualified = shifts.all_changes(before.shifts, (_, _, new) => {

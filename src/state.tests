@@ -1,7 +1,8 @@
 // These tests break each rule in `State.rules` on purpose. The routes never do, so nothing else
 // would notice if a rule were weakened or removed.
 
-import ./samples { example_tables }
+import ./samples { example_tables, night, office_with }
+import ./consent { Status }
 
 // Returns the name of the rule that stops `user` from making this edit, or "" if none does.
 fn broken_rule(before: State, user: Str, make_edit: fn(edit State)) -> Text {
@@ -59,10 +60,10 @@ fn rule_against(id: Str, saved: Shift) -> Text {
   broken_rule(office(), "manager", state => state.shifts.put(id, saved))
 }
 
-test "only the manager changes the roster" {
+test "only the manager or a confirmed proposal changes a shift" {
   expect rule_against("first", shift("bo", 1_000, 1_500)) == ""
   expect broken_rule(office(), "ann", state => state.shifts.put("first", shift("bo", 1_000, 1_500)))
-    == "only the manager changes the roster"
+    == "only the manager or a confirmed proposal changes a shift"
 }
 
 test "a forecaster is qualified for their shifts" {
@@ -86,4 +87,66 @@ test "a desk never loses cover" {
   expect broken_rule(office(), "manager", state => state.shifts.remove("first")) == rule
   longer = Desk { handover_minutes: 16 }
   expect broken_rule(office(), "manager", state => state.desks.put("taf", longer)) == rule
+}
+
+// ## Proposals
+
+// Ann's offer to Bo of her night on the 2nd, which is shift "0" in `offered`.
+fn offer(take consents: List<Text>, status: Status) -> Proposal {
+  given = Edit { id: "0", before: night(2), after: Shift { ..night(2), forecaster: "bo" } }
+  Proposal {
+    proposer: "ann",
+    made_at: Moment.epoch(),
+    changes: [],
+    edits: [given],
+    consents,
+    status,
+  }
+}
+
+fn offered(bo_nights: [Int] = []) -> State {
+  var state =
+    office_with([night(2)] + bo_nights.map(day => Shift { ..night(day), forecaster: "bo" }))
+  state.proposals.put("p", offer(["ann"], :pending))
+  state
+}
+
+// The rule that stops `user` from saving the proposal, and making its edits if it's confirmed.
+fn rule_against_saving(before: State, user: Str, saved: Proposal) -> Text {
+  broken_rule(before, user, state => {
+    state.proposals.put("p", saved)
+    if saved.status is :confirmed { state.apply(saved.edits) }
+  })
+}
+
+test "a proposal is confirmed only by its parties' own consents" {
+  agreed = offer(["ann", "bo"], :confirmed)
+  expect rule_against_saving(offered(), "bo", agreed) == ""
+  expect rule_against_saving(offered(), each("ann", "manager"), agreed)
+    == "nobody consents for someone else"
+  expect rule_against_saving(offered(), "ann", offer(["ann"], :confirmed))
+    == "a confirmed proposal has every party's consent"
+}
+
+test "a confirmed proposal leaves its parties within the limit" {
+  expect rule_against_saving(offered([3, 4, 5]), "bo", offer(["ann", "bo"], :confirmed))
+    == "a confirmed proposal leaves its parties within the limit"
+}
+
+test "a proposal's edits never change, and it's decided once" {
+  rule = "a proposal's edits never change, and it's decided once"
+  expect rule_against_saving(offered(), "bo", Proposal { ..offer(["ann"], :pending), edits: [] })
+    == rule
+  var declined = offered()
+  declined.proposals.put("p", offer(["ann"], :declined))
+  expect rule_against_saving(declined, "bo", offer(["ann", "bo"], :confirmed)) == rule
+}
+
+test "a confirmed proposal allows no edit but its own" {
+  rule = broken_rule(offered(), "bo", state => {
+    state.proposals.put("p", offer(["ann", "bo"], :confirmed))
+    state.shifts.put("0", Shift { ..night(2), forecaster: "cy" })
+  })
+
+  expect rule == "only the manager or a confirmed proposal changes a shift"
 }

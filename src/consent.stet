@@ -1,0 +1,84 @@
+// A proposal, and the steps by which it's confirmed or declined.
+import error
+import json { Json }
+import ./changes { Change }
+import ./clock { Minute }
+import ./judge
+import ./outlook
+import ./problems { Problem }
+import ./shifts { Edit }
+import ./state { State }
+
+pub type Status = pending | confirmed | declined
+pub Status is Json
+
+// People consent to `edits`, which never change. `changes` is what the proposer wrote.
+pub data Proposal {
+  proposer: Text,
+  made_at: Moment,
+  changes: List<Change>,
+  edits: List<Edit>,
+  consents: List<Text> = [],
+  status: Status = :pending,
+}
+
+pub fn Proposal.parties(self) -> List<Text> { judge.parties(@edits) }
+
+pub fn Proposal.has_every_consent(self) -> Bool {
+  // Whoever has one of the shifts now, or would have it afterward, has agreed.
+  claim if result {
+    every one in @edits {
+      (if one.before is some(shift) { @consents.has(shift.forecaster) })
+        and (if one.after is some(shift) { @consents.has(shift.forecaster) })
+    }
+  }
+
+  @parties().all(person => @consents.has(person))
+}
+
+// Whether one of its shifts is no longer as it was when it was proposed.
+pub fn Proposal.is_outdated(self, state: State) -> Bool {
+  @edits.any(one => state.shifts.get(one.id) != one.before)
+}
+
+fn Proposal.require_pending(self) {
+  if @status is not :pending {
+    fail error.conflict("it has already been decided", code: "closed")
+  }
+}
+
+// Saves the proposal with this person's consent, and makes its edits if theirs was the last one
+// needed. It's judged afresh each time, since rosters, habits and tables change while it waits.
+// Returns the reasons to refuse it, and saves nothing if there are any.
+pub fn agree(
+  edit state: State,
+  id: Str,
+  take proposal: Proposal,
+  person: Str,
+  now: Minute,
+) -> List<Problem> {
+  proposal.require_pending()
+  if proposal.is_outdated(state) {
+    fail error.conflict("one of its shifts has changed since it was proposed", code: "outdated")
+  }
+
+  after = state.edited(proposal.edits)
+  found = judge.problems_with(state, after, proposal.edits, outlook.tables_of(state), now)
+  if not found.is_empty() { return found }
+
+  proposal.consents.push_unique(person)
+  if proposal.has_every_consent() {
+    proposal.status = :confirmed
+    state.apply(proposal.edits)
+  }
+
+  state.proposals.put(id, proposal)
+  []
+}
+
+// Any party may do this until it's confirmed, even one who had agreed.
+pub fn decline(edit state: State, id: Str, take proposal: Proposal) {
+  proposal.require_pending()
+  proposal.status = :declined
+  state.proposals.put(id, proposal)
+}
