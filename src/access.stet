@@ -36,6 +36,11 @@ pub fn not_a_party() -> error.Error {
   error.forbidden("none of those shifts is yours, or would be", code: "not_a_party")
 }
 
+// The forecaster whose proposals the viewer may list, or none if they may list everyone's.
+pub fn Viewer.only_party(self) -> Text? {
+  if @is_manager { none } else { @id }
+}
+
 // Only a party may answer, and to anyone else it's as if there were no such proposal.
 pub fn proposal_to_answer(state: State, account: Str, id: Str) -> Proposal {
   require_forecaster(state, account)

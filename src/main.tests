@@ -403,7 +403,25 @@ test "consent is refused if things have changed since the proposal" with scenari
     expect bo.agree(id).text_at("problems.0.type") == "already_started"
     expect meg.post("/roster", batch([retime(night, "end", "03T07:00")])).status() == 200
     expect bo.agree(id).text_at("error") == "outdated"
+    expect bo.client.get("/proposals/{id}").json_at("outdated") == "true"
     expect office.holders() == [ann.id]
+  })
+}
+
+test "a proposal is shown to its parties and the manager, newest first" with scenarios {
+  with_office(office => {
+    Office { meg, ann, bo, cy } = office
+    offer = ann.propose([give(roster_night(meg, ann, 2), bo)]).text_at("id")
+    extra = ann.propose([add(ann, "09T09:00", "09T17:00")]).text_at("id")
+    for client in [ann.client, meg] {
+      expect client.get("/proposals").text_at("proposals.0.id") == extra
+      expect client.get("/proposals?status=pending").text_at("proposals.0.id") == offer
+    }
+
+    expect bo.client.get("/proposals").int_at("proposals.size") == 1
+    expect bo.client.get("/proposals/{offer}").text_at("edits.0.after.forecaster") == bo.id
+    expect cy.client.get("/proposals").int_at("proposals.size") == 0
+    expect cy.client.get("/proposals/{offer}").status() == 404
   })
 }
 
@@ -413,6 +431,8 @@ test "a forecaster makes at most 200 proposals in a day" with scenarios {
     for _ in 0..200 { expect office.ann.propose([change]).status() == 201 }
     expect office.ann.propose([change]).status() == 429
     expect office.bo.propose([change]).status() == 201
+    second_page = office.meg.get("/proposals").text_at("next")
+    expect office.meg.get("/proposals?cursor={second_page}").int_at("proposals.size") == 100
     wait(25h)
     expect office.ann.propose([change]).status() == 201
   })

@@ -13,6 +13,8 @@ import ./shifts { EditView }
 import ./state { database, State }
 
 pub fn add_routes(edit router: http.Router<Text>) {
+  router.read("GET /proposals", list)
+  router.read("GET /proposals/:id", show)
   router.write("POST /proposals", propose)
   router.write("POST /proposals/:id/consent", agree)
   router.write("POST /proposals/:id/decline", decline)
@@ -40,6 +42,41 @@ fn view(state: State, id: Str, proposal: Proposal) -> ProposalView {
     consents: proposal.consents,
     outdated: proposal.status is :pending and proposal.is_outdated(state),
   }
+}
+
+const page_size = 100
+
+data Wanted is http.Query { status: Status?, cursor: Text = "" }
+
+data ProposalPage { proposals: List<ProposalView>, next: Text? }
+ProposalPage is Json { writes_null = true }
+
+// The newest come first.
+fn list(caller: SignedIn<Text>, request: Request, wanted: Wanted) -> ProposalPage {
+  database.read(request, state => {
+    page = if access.viewer(state, caller).only_party() is some(person) {
+      rows = state.proposals.all_with_key(it => it.party, person).reversed()
+      rows.page(wanted.cursor, page_size, (id, proposal) => wanted.view(state, id, proposal))
+    } else {
+      rows = state.proposals.all().reversed()
+      rows.page(wanted.cursor, page_size, (id, proposal) => wanted.view(state, id, proposal))
+    }
+
+    ProposalPage { proposals: page.items, next: page.next }
+  })
+}
+
+fn Wanted.view(self, state: State, id: Str, proposal: Proposal) -> ProposalView? {
+  if @status is none or @status == proposal.status { view(state, id, proposal) } else { none }
+}
+
+fn show(caller: SignedIn<Text>, request: Request, id: Str) -> ProposalView {
+  database.read(request, state => {
+    viewer = access.viewer(state, caller)
+    proposal = error.found(state.proposals.get(id))
+    if not viewer.may_see_proposal(proposal.parties()) { fail error.not_found() }
+    view(state, id, proposal)
+  })
 }
 
 fn show_saved(status: http.Success, state: State, id: Str) -> Response {

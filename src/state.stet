@@ -38,11 +38,12 @@ pub ShiftIndexes is store.Indexes<Text, Shift> {
   }
 }
 
-pub data ProposalIndexes { proposer: store.Index<(Text, Moment)> }
+pub data ProposalIndexes { proposer: store.Index<(Text, Moment)>, party: store.Index<Text> }
 
 pub ProposalIndexes is store.Indexes<Text, Proposal> {
   fn add_keys(edit self, _id: Text, proposal: Proposal) {
     @proposer.add((proposal.proposer, proposal.made_at))
+    for person in proposal.parties() { @party.add(person) }
   }
 }
 
