@@ -1,6 +1,7 @@
 // These tests run the real server on a simulated network, disk and clock, which starts on Monday
 // 2027-03-01 just after 09:00 UTC.
 import json
+import tasks
 import server/access_test { Customer }
 import server/request_search
 import server/scenarios { Reply, TestClient, anonymous, as_user, wait }
@@ -435,6 +436,62 @@ test "a forecaster makes at most 200 proposals in a day" with scenarios {
     expect office.meg.get("/proposals?cursor={second_page}").int_at("proposals.size") == 100
     wait(25h)
     expect office.ann.propose([change]).status() == 201
+  })
+}
+
+// ## Races and failures
+
+// Each `simulate(only: [])` runs many times, with the server's tasks in another order.
+test "of two swaps that are only too tiring together, just one is confirmed" with scenarios {
+  with_office(office => {
+    Office { meg, ann, bo, cy } = office
+    for day in [3, 4] { _ = roster_night(meg, ann, day) }
+    offers = [(bo, 2), (cy, 5)].map(((giver, day)) => {
+      giver.propose([give(roster_night(meg, giver, day), ann)]).text_at("id")
+    })
+
+    statuses = simulate(only: [], () => tasks.map_index(2, i => ann.agree(offers[i]).status()))
+    expect statuses.sorted() == [200, 422]
+    expect meg.get("/alerts").int_at("alerts.size") == 0
+  })
+}
+
+test "a shift that's offered to two people goes to one" with scenarios {
+  with_office(office => {
+    night = roster_night(office.meg, office.ann, 2)
+    takers = [office.bo, office.cy]
+    offers = takers.map(taker => office.ann.propose([give(night, taker)]).text_at("id"))
+    statuses =
+      simulate(only: [], () => tasks.map_index(2, i => takers[i].agree(offers[i]).status()))
+    expect statuses.sorted() == [200, 409]
+    expect office.holders() == [takers[if statuses[0] == 200 { 0 } else { 1 }].id]
+  })
+}
+
+test "two people who cover for each other can't both drop out" with scenarios {
+  with_office(office => {
+    pair = [office.ann, office.bo]
+    nights = pair.map(person => roster_night(office.meg, person, 2))
+    statuses =
+      simulate(only: [], () => tasks.map_index(2, i => pair[i].propose([drop(nights[i])]).status()))
+    expect statuses.sorted() == [201, 422]
+  })
+}
+
+// This runs with each fault in turn, such as a crash, a power loss or a full disk.
+test "whatever fails, a swap is made whole or not at all, and a retry makes it once"
+    with scenarios {
+  with_office(office => {
+    Office { meg, ann, bo, .. } = office
+    id = ann.propose([swap(roster_night(meg, ann, 2), roster_night(meg, bo, 9))]).text_at("id")
+    retrier = Person { ..bo, client: bo.client.with_header("idempotency-key", "once") }
+    reply = simulate(() => retrier.agree(id))
+
+    is_confirmed = ann.client.get("/proposals/{id}").text_at("status") == "confirmed"
+    if reply.end is :status(200) { expect is_confirmed }
+    expect office.holders() == if is_confirmed { [bo.id, ann.id] } else { [ann.id, bo.id] }
+    expect retrier.agree(id).text_at("status") == "confirmed"
+    expect office.holders() == [bo.id, ann.id]
   })
 }
 
