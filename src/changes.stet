@@ -14,7 +14,11 @@ pub data Give { shift: Text, to: Text }
 pub data Retime { shift: Text, start: Time? = none, end: Time? = none }
 pub data Drop { shift: Text }
 
+pub const most_proposed = 20
 const furthest_ahead = 731 * minutes_per_day
+
+// The name of a batch that's only being tried out.
+pub const unsaved_batch: Str = "new"
 
 // The id of the shift that's added by the change at this position in a batch.
 pub fn added_id(batch: Str, position: Int) -> Text { "{batch}-{position}" }

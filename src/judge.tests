@@ -1,8 +1,8 @@
 import random
-import ./changes { Add, Change, Drop, Give, Swap }
-import ./clock { Time }
+import ./changes { Change, Drop }
 import ./samples {
-  example_tables, march, night, office_with, random_office, random_proposal, shift,
+  example_tables, extra, give, swap, march, night, office_with, random_office, random_proposal,
+  shift,
 }
 
 // Each problem in a few words. The shifts' ids are their positions in the list.
@@ -20,18 +20,7 @@ fn verdict(state: State, proposed: [Change]) -> List<Text> {
     })
 }
 
-fn give(id: Str, to: Str) -> Change { :give(Give { shift: id, to }) }
-fn swap(id: Str, other: Str) -> Change { :swap(Swap { shift: id, other }) }
 fn for_bo(shift: Shift) -> Shift { Shift { ..shift, forecaster: "bo" } }
-
-fn extra(shift: Shift) -> Change {
-  :add(Add {
-    desk: "taf",
-    forecaster: shift.forecaster,
-    start: Time(shift.start),
-    end: Time(shift.end),
-  })
-}
 
 test "a harmless-looking swap is refused for the shift three nights later, whoever is named first" {
   state = office_with([for_bo(night(2)), night(3), night(4), night(5), night(20)])

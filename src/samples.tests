@@ -37,6 +37,18 @@ pub fn night(day: Int) -> Shift {
   shift("ann", "{day.zero_pad(2)}T22:00", "{(day + 1).zero_pad(2)}T06:15")
 }
 
+pub fn give(id: Str, to: Str) -> Change { :give(Give { shift: id, to }) }
+pub fn swap(id: Str, other: Str) -> Change { :swap(Swap { shift: id, other }) }
+
+pub fn extra(shift: Shift) -> Change {
+  :add(Add {
+    desk: "taf",
+    forecaster: shift.forecaster,
+    start: Time(shift.start),
+    end: Time(shift.end),
+  })
+}
+
 pub const team: [Str] = ["ann", "bo", "cy", "di", "ed"]
 
 // The team, who are qualified for the desk "taf", and a trainee who isn't. Each shift's id is its

@@ -1,0 +1,154 @@
+// Looks for a way to mend a proposal that's too tiring. The search only proposes: whatever it finds
+// goes through the same judge as any proposal, so it can't open a gap or tire out someone else.
+import json { Json }
+import ./changes { Add, Change, most_proposed, Retime }
+import ./clock { Minute, Time }
+import ./judge
+import ./outlook
+import ./problems { Problem }
+import ./scoring { Tables }
+import ./shifts { Edit, Shift, ShiftView }
+import ./state { State }
+
+// `changes` is a whole proposal, with the original's changes in it, and `parties` have to consent.
+pub data Suggestion is Json { fixes: List<Fix>, changes: List<Change>, parties: List<Text> }
+
+pub type Fix = later_start(LaterStart)
+pub Fix is Json { tag = :member("type") }
+
+pub data LaterStart { shift: ShiftView, start: Time, covered_by: Text? }
+
+const most_suggestions = 4
+const shifts_to_try = 7
+const delay_step = 15
+const longest_delay = 240
+
+// Returns suggestions that have one fix for each person whom the proposal would tire out. There are
+// none if it's acceptable as it is, or has a problem other than tiredness.
+pub fn suggest(state: State, proposed: [Change], tables: Tables, now: Minute) -> List<Suggestion> {
+  search = Search { state, tables, now }
+  original = search.draft(proposed, []) else return []
+  var tired = List<Text>()
+  for problem in search.problems(original) {
+    :too_tiring(overrun) = problem else return []
+    tired.push_unique(overrun.shift.forecaster)
+  }
+
+  if tired.is_empty() { return [] }
+  var plans: List<Plan> = [original]
+  for done, person in tired {
+    goal = Goal { person, still_tired: tired[done + 1..] }
+    plans = plans.flat_map(plan => search.mend(plan, goal))
+    plans.truncate(most_suggestions)
+  }
+
+  plans.map(plan => Suggestion {
+    fixes: plan.fixes,
+    changes: plan.changes,
+    parties: judge.parties(plan.edits),
+  })
+}
+
+type Search { state: read State, tables: read Tables, now: Minute }
+
+// A version of the proposal, and the State that it would lead to.
+type Plan { changes: List<Change>, fixes: List<Fix>, edits: List<Edit>, after: State }
+
+// To bring `person` within the limit, and leave no problem but that of those who are `still_tired`.
+type Goal { person: Str, still_tired: [Text] }
+
+// Returns none if nobody could propose these changes.
+fn Search.draft(self, take proposed: List<Change>, take fixes: List<Fix>) -> Plan? {
+  if proposed.size > most_proposed { return none }
+  edits = changes.resolve(@state, proposed, changes.unsaved_batch, @now) catch _ { return none }
+  Plan { changes: proposed, fixes, after: @state.edited(edits), edits }
+}
+
+fn Search.problems(self, plan: Plan) -> List<Problem> {
+  judge.problems_with(@state, plan.after, plan.edits, @tables, @now)
+}
+
+fn Search.tiredness(self, plan: Plan, person: Str) -> List<Problem> {
+  judge.tiredness_of(plan.after, plan.edits, person, @tables)
+}
+
+// A fix mustn't cancel part of what was asked for, which might leave the proposer out of it.
+fn Search.meets(self, goal: Goal, plan: Plan, earlier: Plan) -> Bool {
+  earlier.edits.all(one => plan.edits.any(kept => kept.id == one.id))
+    and @problems(plan).all(problem => {
+      problem is :too_tiring(overrun) and goal.still_tired.has(overrun.shift.forecaster)
+    })
+}
+
+// Returns the best plan of each kind that meets the goal.
+fn Search.mend(self, plan: Plan, goal: Goal) -> List<Plan> {
+  tiredness = @tiredness(plan, goal.person)
+  if tiredness.first() is not some(:too_tiring(overrun)) { return [copy plan] }
+  leading_up = @shifts_leading_to(plan, goal.person, overrun.shift.start.minute)
+  var mended = List<Plan>()
+  if @later_start(plan, goal, leading_up) is some(found) { mended.push(found) }
+  mended
+}
+
+// The shifts whose change could help the one at `start`, from that one backward.
+fn Search.shifts_leading_to(self, plan: Plan, person: Str, start: Minute) -> List<(Text, Shift)> {
+  roster = outlook.of(plan.after, person, @tables) else panic("they've just been scored")
+  var found = List<(Text, Shift)>()
+  for scored in reverse roster {
+    if scored.shift.start > start { continue }
+    if scored.shift.start <= @now or found.size == shifts_to_try { break }
+    found.push((scored.id, scored.shift))
+    if scored.starts_recovered { break }
+  }
+
+  found
+}
+
+// ## A later start
+
+// Finds the shortest delay that's enough.
+fn Search.later_start(self, plan: Plan, goal: Goal, shifts: [(Text, Shift)]) -> Plan? {
+  for delay in delay_step..=longest_delay by delay_step {
+    for (id, shift) in shifts {
+      if @start_at(plan, goal, shift.view(id), Time(shift.start + delay)) is some(found) {
+        return found
+      }
+    }
+  }
+
+  none
+}
+
+// If nobody else covers the minutes that this frees, whoever is on before has to stay on.
+fn Search.start_at(self, plan: Plan, goal: Goal, shift: ShiftView, start: Time) -> Plan? {
+  fix = LaterStart { shift, start, covered_by: none }
+  delayed = try @draft(with_start(plan.changes, shift.id, start), plan.fixes + [:later_start(fix)])
+  if not @tiredness(delayed, goal.person).is_empty() { return none }
+  if @meets(goal, delayed, plan) { return delayed }
+
+  gaps =
+    @problems(delayed).filter_map(problem => if problem is :uncovered(gap) { gap } else { none })
+  (from, to) = ((try gaps.first()).from.minute, (try gaps.last()).to)
+  for (id, outgoing) in delayed.after.shifts_at_near(shift.desk, from - 1, from) {
+    if outgoing.end != from { continue }
+    stays_on = Change.retime(Retime { shift: id, end: to })
+    covered_fix = Fix.later_start(LaterStart { ..fix, covered_by: outgoing.forecaster })
+
+    // allow(repeated-copy): each plan needs its own lists, which are short.
+    covered = @draft(delayed.changes + [stays_on], plan.fixes + [covered_fix]) else continue
+    if @meets(goal, covered, plan) { return covered }
+  }
+
+  none
+}
+
+fn with_start(take proposed: List<Change>, id: Str, start: Time) -> List<Change> {
+  for position in 0..proposed.size {
+    if changes.added_id(changes.unsaved_batch, position) == id and proposed[position] is :add(add) {
+      proposed[position] = :add(Add { ..add, start })
+      return proposed
+    }
+  }
+
+  proposed + [:retime(Retime { shift: id, start })]
+}
