@@ -1,7 +1,8 @@
 // Looks for a way to mend a proposal that's too tiring. The search only proposes: whatever it finds
 // goes through the same judge as any proposal, so it can't open a gap or tire out someone else.
 import json { Json }
-import ./changes { Add, Change, most_proposed, Retime }
+import time
+import ./changes { Add, Change, Drop, Give, most_proposed, Retime }
 import ./clock { Minute, Time }
 import ./judge
 import ./outlook
@@ -13,15 +14,17 @@ import ./state { State }
 // `changes` is a whole proposal, with the original's changes in it, and `parties` have to consent.
 pub data Suggestion is Json { fixes: List<Fix>, changes: List<Change>, parties: List<Text> }
 
-pub type Fix = later_start(LaterStart)
+pub type Fix = later_start(LaterStart) | rest_day(RestDay)
 pub Fix is Json { tag = :member("type") }
 
 pub data LaterStart { shift: ShiftView, start: Time, covered_by: Text? }
+pub data RestDay { date: time.Date, shifts: List<ShiftView>, covered_by: Text? }
 
 const most_suggestions = 4
 const shifts_to_try = 7
 const delay_step = 15
 const longest_delay = 240
+const two_days = 2 * clock.minutes_per_day
 
 // Returns suggestions that have one fix for each person whom the proposal would tire out. There are
 // none if it's acceptable as it is, or has a problem other than tiredness.
@@ -87,6 +90,7 @@ fn Search.mend(self, plan: Plan, goal: Goal) -> List<Plan> {
   leading_up = @shifts_leading_to(plan, goal.person, overrun.shift.start.minute)
   var mended = List<Plan>()
   if @later_start(plan, goal, leading_up) is some(found) { mended.push(found) }
+  if @rest_day(plan, goal, leading_up) is some(found) { mended.push(found) }
   mended
 }
 
@@ -151,4 +155,57 @@ fn with_start(take proposed: List<Change>, id: Str, start: Time) -> List<Change>
   }
 
   proposed + [:retime(Retime { shift: id, start })]
+}
+
+// ## A rest day
+
+// Finds the latest day that's enough, on which they would start no shift.
+fn Search.rest_day(self, plan: Plan, goal: Goal, shifts: [(Text, Shift)]) -> Plan? {
+  zone = @tables.zone()
+  for (_, shift) in shifts {
+    date = zone.to_local(clock.moment_of(shift.start)).date
+    nearby = plan.after.shifts_of_near(goal.person, shift.start - two_days, shift.start + two_days)
+    that_day = nearby.filter_map(((id, other)) => {
+      if zone.to_local(clock.moment_of(other.start)).date == date { other.view(id) } else { none }
+    })
+
+    // Doing without a shift that the proposal is about wouldn't be a fix.
+    if that_day.any(other => plan.edits.any(one => one.id == other.id)) { continue }
+    if @rest_on(plan, goal, RestDay { date, shifts: that_day, covered_by: none }) is some(found) {
+      return found
+    }
+  }
+
+  none
+}
+
+// If the desk needs those shifts, a colleague has to take them. Those who are already in the
+// proposal are asked first.
+fn Search.rest_on(self, plan: Plan, goal: Goal, day: RestDay) -> Plan? {
+  rested = try @with_rest(plan, day)
+  if not @tiredness(rested, goal.person).is_empty() { return none }
+  if @meets(goal, rested, plan) { return rested }
+
+  parties = judge.parties(plan.edits)
+  for colleague in @state.forecasters.all().keys().sorted_by(id => not parties.has(id)) {
+    if not day.shifts.all(shift => @state.is_qualified(colleague, shift.desk)) { continue }
+    covered = @with_rest(plan, day.covered(colleague)) else continue
+    if @tiredness(covered, colleague).is_empty() and @meets(goal, covered, plan) { return covered }
+  }
+
+  none
+}
+
+fn RestDay.covered(self, colleague: Str) -> RestDay { RestDay { ..self, covered_by: colleague } }
+
+fn Search.with_rest(self, plan: Plan, day: RestDay) -> Plan? {
+  more = day.shifts.map(shift => {
+    if day.covered_by is some(to) {
+      Change.give(Give { shift: shift.id, to })
+    } else {
+      :drop(Drop { shift: shift.id })
+    }
+  })
+
+  @draft(plan.changes + more, plan.fixes + [:rest_day(day)])
 }

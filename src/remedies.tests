@@ -1,6 +1,8 @@
 import random
+import ./state { Forecaster }
 import ./samples {
-  example_tables, extra, give, march, night, office_with, random_office, random_proposal, shift,
+  example_tables, swap, extra, give, march, night, office_with, random_office, random_proposal,
+  shift,
 }
 
 fn suggestions(state: State, proposed: [Change]) -> List<Suggestion> {
@@ -16,6 +18,8 @@ fn advice(state: State, proposed: [Change]) -> List<Text> {
 fn describe(fix: Fix) -> Text {
   match fix {
     :later_start(later) => "{later.shift.id} starts {later.start.minute - later.shift.start.minute} later, for {later.covered_by else "nobody"}"
+    :rest_day(day) =>
+      "{day.shifts[0].forecaster} rests on {day.date}, for {day.covered_by else "nobody"}"
   }
 }
 
@@ -48,6 +52,44 @@ test "an extra shift is itself proposed with a later start" {
   state = office_with([shift("ann", "02T16:00", "03T00:00")])
   found = suggestions(state, [extra(shift("ann", "03T06:00", "03T14:00"))])
   expect found[0].changes == [extra(shift("ann", "03T07:00", "03T14:00"))]
+}
+
+fn nights(person: Str, days: [Int]) -> List<Shift> {
+  days.map(day => Shift { ..night(day), forecaster: person })
+}
+
+test "a rest day goes to someone who is in the proposal already, if they can take it" {
+  state = office_with(nights("ed", [2]) + nights("ann", [3, 4, 5]))
+  expect advice(state, [give("0", "ann")]) == ["ann rests on 2027-03-05, for ed"]
+  expect suggestions(state, [give("0", "ann")])[0].changes == [give("0", "ann"), give("3", "ed")]
+}
+
+test "a rest day passes over colleagues who are busy, would be too tired or aren't qualified" {
+  var state = office_with(
+    nights("ann", [3, 4, 5])
+      + [shift("bo", "05T14:00", "05T22:15"), shift("cy", "06T07:00", "06T15:00")]
+  )
+  state.forecasters.put("di", Forecaster { name: "di", desks: [] })
+  expect advice(state, [extra(night(2))])
+    == ["2 starts 210 later, for bo", "ann rests on 2027-03-05, for ed"]
+  for name in ["bo", "cy", "ed"] { state.habits.remove(name) }
+  expect advice(state, [extra(night(2))]) == ["new-0 starts 225 later, for nobody"]
+}
+
+test "nobody has to take over a rest day that's covered anyway" {
+  state = office_with(nights("ann", [3, 4, 5]) + nights("bo", [5]))
+  expect advice(state, [extra(night(2))]).has("ann rests on 2027-03-05, for nobody")
+}
+
+test "the shift that was asked for is never the one to do without" {
+  state = office_with(nights("ann", [2, 3, 4]))
+  expect advice(state, [extra(night(5))]).has("ann rests on 2027-03-04, for bo")
+}
+
+test "a swap that tires both people gets a fix for each" {
+  state = office_with(nights("ann", [3, 4, 5, 12]) + nights("bo", [13, 14, 15, 2]))
+  expect advice(state, [swap("3", "7")])
+    == ["ann rests on 2027-03-05, for cy; bo rests on 2027-03-15, for ann"]
 }
 
 test "there's nothing to suggest for an acceptable proposal, or one with another problem" {
