@@ -1,6 +1,7 @@
-// The route that says what would happen to a proposal, and saves nothing.
+// Says what would happen to a proposal, and what would mend it. Nothing here saves anything.
+import error
 import json { Json }
-import server/http { Request, SignedIn }
+import server/http { Request, Response, SignedIn }
 import server/verbs { Verbs }
 import ./access { Viewer }
 import ./changes { Change, most_proposed }
@@ -18,6 +19,7 @@ pub type ProposedChanges = List<Change> where 1 <= it.size <= most_proposed
 pub data ProposalForm is Json { changes: ProposedChanges }
 
 data Assessment is Json {
+  error: Text? = none,
   acceptable: Bool,
   edits: List<EditView>,
   parties: List<Text>,
@@ -27,11 +29,34 @@ data Assessment is Json {
 }
 
 fn assess(caller: SignedIn<Text>, request: Request, form: ProposalForm) -> Assessment {
+  assess_now(caller, request, form.changes)
+}
+
+// Adds suggestions to the response of a write that the judge refused. The search for them comes
+// after the write, so that other writers don't wait for it.
+pub fn explain(
+  take response: Response,
+  caller: SignedIn<Text>,
+  request: Request,
+  proposed: [Change],
+) -> Response {
+  if response.status != problems.refused_status { return response }
+
+  // If the roster has changed in between, the plain refusal is all that there is to say.
+  found = assess_now(caller, request, proposed) catch error.Error { status: 400..=409, .. } {
+    return response
+  }
+
+  if found.acceptable { return response }
+  http.json(problems.refused_status, json.encode(Assessment {
+    ..found,
+    error: problems.refused_code,
+  }))
+}
+
+fn assess_now(caller: SignedIn<Text>, request: Request, proposed: [Change]) -> Assessment {
   now = clock.minute_of(Clock.now())
-  database.read(
-    request,
-    state => assessment(state, access.viewer(state, caller), form.changes, now),
-  )
+  database.read(request, state => assessment(state, access.viewer(state, caller), proposed, now))
 }
 
 fn assessment(state: State, viewer: Viewer, proposed: [Change], now: Minute) -> Assessment {
@@ -40,7 +65,7 @@ fn assessment(state: State, viewer: Viewer, proposed: [Change], now: Minute) -> 
   if not viewer.may_see_proposal(parties) { fail access.not_a_party() }
 
   (tables, after) = (outlook.tables_of(state), state.edited(edits))
-  problems = judge.problems_with(state, after, edits, tables, now)
+  found = judge.problems_with(state, after, edits, tables, now)
   var followed = List<ScoredView>()
   for person in parties {
     if not viewer.may_see_sleep_of(person) { continue }
@@ -49,10 +74,10 @@ fn assessment(state: State, viewer: Viewer, proposed: [Change], now: Minute) -> 
   }
 
   Assessment {
-    acceptable: problems.is_empty(),
+    acceptable: found.is_empty(),
     edits: edits.map(one => one.view()),
     parties,
-    problems,
+    problems: found,
     suggestions: remedies.suggest(state, proposed, tables, now),
     outlook: followed,
   }

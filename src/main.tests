@@ -379,6 +379,42 @@ test "an extra shift is confirmed at once, until it's too tiring" with scenarios
   })
 }
 
+test "a refusal comes with a suggestion that can be proposed as it is" with scenarios {
+  with_office(office => {
+    Office { meg, ann, bo, .. } = office
+    (change, last_night) = tiring_swap(office)
+    refused = ann.propose([change])
+    expect refused.status() == 422 and refused.text_at("error") == "refused"
+    expect refused.text_at("problems.0.shift.id") == last_night
+    expect refused.text_at("suggestions.0.fixes.0.type") == "rest_day"
+    expect refused.text_at("suggestions.0.fixes.0.covered_by") == bo.id
+    expect ann.client.get("/proposals").int_at("proposals.size") == 0
+
+    mended =
+      ann.client.post("/proposals", `{"changes":` + refused.json_at("suggestions.0.changes") + "}")
+    expect bo.agree(mended.text_at("id")).text_at("status") == "confirmed"
+    expect office.holders() == [ann.id, ann.id, ann.id, bo.id, bo.id]
+    expect meg.get("/alerts").int_at("alerts.size") == 0
+  })
+}
+
+test "a later start needs the consent of whoever stays on" with scenarios {
+  with_office(office => {
+    Office { meg, ann, bo, cy } = office
+    _ = roster_shift(meg, cy, "02T23:45", "03T06:15")
+    id = bo.propose([give(roster_shift(meg, bo, "03T06:00", "03T14:15"), ann)]).text_at("id")
+    _ = roster_shift(meg, ann, "02T16:00", "03T00:00")
+    refused = ann.agree(id)
+    expect refused.text_at("suggestions.0.fixes.0.start") == march("03T07:00")
+
+    body = `{"changes":` + refused.json_at("suggestions.0.changes") + "}"
+    mended = ann.client.post("/proposals", body).text_at("id")
+    expect bo.agree(mended).text_at("status") == "pending"
+    expect cy.agree(mended).text_at("status") == "confirmed"
+    expect meg.get("/roster").text_at("shifts.1.end") == march("03T07:15")
+  })
+}
+
 test "either party can call a swap off" with scenarios {
   with_office(office => {
     Office { meg, ann, bo, .. } = office

@@ -20,8 +20,11 @@ pub data Overrun { shift: ShiftView, score: Int, limit: Int }
 pub data Clash { shift: ShiftView, other: ShiftView }
 pub data Gap is Json { desk: Text, from: Time, to: Time }
 
-data Refusal is Json { error: Text = "refused", problems: List<Problem> }
+pub const refused_status = 422
+pub const refused_code: Str = "refused"
+
+data Refusal is Json { error: Text, problems: List<Problem> }
 
 pub fn refuse(take problems: List<Problem>) -> Response {
-  http.json(422, json.encode(Refusal { problems }))
+  http.json(refused_status, json.encode(Refusal { error: refused_code, problems }))
 }

@@ -88,7 +88,7 @@ const most_per_day = 200
 
 // Proposing counts as consenting, so an extra shift that passes is confirmed at once.
 fn propose(caller: SignedIn<Text>, request: Request, form: ProposalForm) -> Response {
-  database.write(request, caller, (state, tx) => {
+  response = database.write(request, caller, (state, tx) => {
     access.require_forecaster(state, tx.user_id)
     recent =
       state.proposals.all_by(it => it.proposer).under(tx.user_id).after((tx.user_id, tx.now - 24h))
@@ -105,14 +105,19 @@ fn propose(caller: SignedIn<Text>, request: Request, form: ProposalForm) -> Resp
     found = consent.agree(edit state, id, proposal, tx.user_id, now)
     if found.is_empty() { show_saved(201, state, id) } else { problems.refuse(found) }
   })
+
+  assessments.explain(response, caller, request, form.changes)
 }
 
 fn agree(caller: SignedIn<Text>, request: Request, id: Str) -> Response {
-  database.write(request, caller, (state, tx) => {
+  response = database.write(request, caller, (state, tx) => {
     proposal = access.proposal_to_answer(state, tx.user_id, id)
     found = consent.agree(edit state, id, proposal, tx.user_id, clock.minute_of(tx.now))
     if found.is_empty() { show_saved(200, state, id) } else { problems.refuse(found) }
   })
+
+  proposal = database.state().proposals.get(id) else panic("proposals are never removed")
+  assessments.explain(response, caller, request, proposal.changes)
 }
 
 fn decline(caller: SignedIn<Text>, request: Request, id: Str) -> Response {
