@@ -42,6 +42,13 @@ pub fn unqualified_shifts(state: State, forecaster: Str, now: Minute) -> List<Pr
 
 // Returns another of the same forecaster's shifts that overlaps this one.
 pub fn clash(state: State, id: Str, shift: Shift) -> ShiftView? {
+  claim (result is not none) == any other_id: Text {
+    other_id != id
+      and state.shifts.row(other_id) is some(other)
+      and other.forecaster == shift.forecaster
+      and max(other.start, shift.start) < min(other.end, shift.end)
+  }
+
   nearby = state.shifts_of_near(shift.forecaster, shift.start, shift.end)
   (other_id, other) =
     try nearby.first_where(((each_id, other)) => each_id != id and other.overlaps(shift))

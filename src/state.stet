@@ -66,11 +66,34 @@ pub fn State.is_qualified(self, forecaster: Str, desk: Str) -> Bool {
 
 // All of a forecaster's shifts, with their ids, in order of their starts.
 pub fn State.shifts_of(self, forecaster: Str) -> List<(Text, Shift)> {
+  claim every found in result {
+    @shifts.row(found.0) == found.1 and found.1.forecaster == forecaster
+  }
+
+  claim every id: Text {
+    if @shifts.row(id) is some(shift) and shift.forecaster == forecaster { result.has((id, shift)) }
+  }
+
+  claim every i in 1..result.size { result[i - 1].1.start <= result[i].1.start }
+
   @shifts.all_by(it => it.forecaster).under(forecaster).to_list()
 }
 
 // The forecaster's shifts that may reach into the time between `from` and `to`.
 pub fn State.shifts_of_near(self, forecaster: Str, from: Int, to: Int) -> List<(Text, Shift)> {
+  claim every found in result {
+    @shifts.row(found.0) == found.1 and found.1.forecaster == forecaster
+  }
+
+  claim every id: Text {
+    if @shifts.row(id) is some(shift)
+        and shift.forecaster == forecaster
+        and shift.start < to
+        and from < shift.end {
+      result.has((id, shift))
+    }
+  }
+
   rows = @shifts.all_by(it => it.forecaster)
   rows.from((forecaster, from - longest_shift)).before((forecaster, to)).to_list()
 }
@@ -98,6 +121,12 @@ pub fn State.edited(self, edits: [Edit]) -> State {
 }
 
 pub fn State.apply(edit self, edits: [Edit]) {
+  claim identical(self, State { ..old self, shifts: @shifts })
+  claim every id: Text {
+    @shifts.row(id) == (old @shifts).row(id)
+      or any one in edits { one.id == id and one.after == @shifts.row(id) }
+  }
+
   for one in edits {
     if one.after is some(shift) { @shifts.put(one.id, shift) } else { @shifts.remove(one.id) }
   }
@@ -141,7 +170,9 @@ pub State is saved_state.Stored {
       if was is some(open) { open.status is :pending and new?.edits == open.edits } else { true }
     })
 
-    tx.guard_rule("a proposal's edits never change, and it's decided once", terms_are_fixed)
+    kept_terms_are_fixed =
+      tx.keeps_rule("a proposal's edits never change, and it's decided once", terms_are_fixed)
+    proved require kept_terms_are_fixed
 
     own_consent = proposals.all_changes(before.proposals, (_, was, new) => {
       proposal = new else return true
@@ -150,7 +181,8 @@ pub State is saved_state.Stored {
       )
     })
 
-    tx.guard_rule("nobody consents for someone else", own_consent)
+    kept_own_consent = tx.keeps_rule("nobody consents for someone else", own_consent)
+    proved require kept_own_consent
 
     is_agreed = proposals.all_changes(before.proposals, (_, _, new) => {
       not (new is some(proposal)
@@ -158,7 +190,8 @@ pub State is saved_state.Stored {
         and not proposal.has_every_consent())
     })
 
-    tx.guard_rule("a confirmed proposal has every party's consent", is_agreed)
+    kept_is_agreed = tx.keeps_rule("a confirmed proposal has every party's consent", is_agreed)
+    proved require kept_is_agreed
 
     is_judged = proposals.all_changes(before.proposals, (_, _, new) => {
       proposal = new else return true
@@ -173,7 +206,9 @@ pub State is saved_state.Stored {
       is_manager or confirms(before, after, Edit { id, before: was, after: new })
     })
 
-    tx.guard_rule("only the manager or a confirmed proposal changes a shift", is_authorized)
+    kept_is_authorized =
+      tx.keeps_rule("only the manager or a confirmed proposal changes a shift", is_authorized)
+    proved require kept_is_authorized
 
     // This can be broken by saving a shift, or by changing a forecaster.
     is_qualified = shifts.all_changes(before.shifts, (_, _, new) => {
