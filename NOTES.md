@@ -40,4 +40,4 @@
 - A forecaster makes at most 200 proposals in 24 hours, each of up to 20 changes.
 - A suggestion has one fix for each tired person, among the seven shifts up to their first tiring
   one: the shortest delay, in quarter hours up to 4 hours, or the latest rest day that's enough.
-  There are at most four suggestions, and none while a proposal has a problem other than tiredness.
+  There are at most two suggestions, and none while a proposal has a problem other than tiredness.

@@ -8,7 +8,8 @@ import ./judge
 import ./outlook
 import ./problems { Problem }
 import ./scoring { Tables }
-import ./shifts { Edit, Shift, ShiftView }
+import ./shifts { Edit, Shift, ShiftView, shortest_shift }
+import ./staffing
 import ./state { State }
 
 // `changes` is a whole proposal, with the original's changes in it, and `parties` have to consent.
@@ -20,7 +21,6 @@ pub Fix is Json { tag = :member("type") }
 pub data LaterStart { shift: ShiftView, start: Time, covered_by: Text? }
 pub data RestDay { date: time.Date, shifts: List<ShiftView>, covered_by: Text? }
 
-const most_suggestions = 4
 const shifts_to_try = 7
 const delay_step = 15
 const longest_delay = 240
@@ -41,8 +41,9 @@ pub fn suggest(state: State, proposed: [Change], tables: Tables, now: Minute) ->
   var plans: List<Plan> = [original]
   for done, person in tired {
     goal = Goal { person, still_tired: tired[done + 1..] }
-    plans = plans.flat_map(plan => search.mend(plan, goal))
-    plans.truncate(most_suggestions)
+
+    // Only the first person's fix comes in both kinds, or the work would double with each person.
+    plans = plans.flat_map(plan => search.mend(plan, goal, wants_both: done == 0))
   }
 
   plans.map(plan => Suggestion {
@@ -71,8 +72,13 @@ fn Search.problems(self, plan: Plan) -> List<Problem> {
   judge.problems_with(@state, plan.after, plan.edits, @tables, @now)
 }
 
-fn Search.tiredness(self, plan: Plan, person: Str) -> List<Problem> {
-  judge.tiredness_of(plan.after, plan.edits, person, @tables)
+// The next two are parts of `problems`, which rule most plans out for much less work.
+fn Search.is_rested(self, plan: Plan, person: Str) -> Bool {
+  judge.tiredness_of(plan.after, plan.edits, person, @tables).is_empty()
+}
+
+fn Search.staffing_problems(self, plan: Plan) -> List<Problem> {
+  staffing.problems_with(@state, plan.after, plan.edits, @now)
 }
 
 // A fix mustn't cancel part of what was asked for, which might leave the proposer out of it.
@@ -83,14 +89,17 @@ fn Search.meets(self, goal: Goal, plan: Plan, earlier: Plan) -> Bool {
     })
 }
 
-// Returns the best plan of each kind that meets the goal.
-fn Search.mend(self, plan: Plan, goal: Goal) -> List<Plan> {
-  tiredness = @tiredness(plan, goal.person)
+// Returns plans that meet the goal: one with a later start, one with a rest day, or both.
+fn Search.mend(self, plan: Plan, goal: Goal, wants_both: Bool) -> List<Plan> {
+  tiredness = judge.tiredness_of(plan.after, plan.edits, goal.person, @tables)
   if tiredness.first() is not some(:too_tiring(overrun)) { return [copy plan] }
   leading_up = @shifts_leading_to(plan, goal.person, overrun.shift.start.minute)
   var mended = List<Plan>()
   if @later_start(plan, goal, leading_up) is some(found) { mended.push(found) }
-  if @rest_day(plan, goal, leading_up) is some(found) { mended.push(found) }
+  if (wants_both or mended.is_empty()) and @rest_day(plan, goal, leading_up) is some(found) {
+    mended.push(found)
+  }
+
   mended
 }
 
@@ -112,8 +121,14 @@ fn Search.shifts_leading_to(self, plan: Plan, person: Str, start: Minute) -> Lis
 
 // Finds the shortest delay that's enough.
 fn Search.later_start(self, plan: Plan, goal: Goal, shifts: [(Text, Shift)]) -> Plan? {
+  // If the longest delay to a shift doesn't help, a shorter one won't.
+  promising = shifts.filter(((id, shift)) => {
+    latest = Time(min(shift.start + longest_delay, shift.end - shortest_shift))
+    @draft(plan.with_start(id, latest), []) is some(delayed) and @is_rested(delayed, goal.person)
+  })
+
   for delay in delay_step..=longest_delay by delay_step {
-    for (id, shift) in shifts {
+    for (id, shift) in promising {
       if @start_at(plan, goal, shift.view(id), Time(shift.start + delay)) is some(found) {
         return found
       }
@@ -126,13 +141,15 @@ fn Search.later_start(self, plan: Plan, goal: Goal, shifts: [(Text, Shift)]) -> 
 // If nobody else covers the minutes that this frees, whoever is on before has to stay on.
 fn Search.start_at(self, plan: Plan, goal: Goal, shift: ShiftView, start: Time) -> Plan? {
   fix = LaterStart { shift, start, covered_by: none }
-  delayed = try @draft(with_start(plan.changes, shift.id, start), plan.fixes + [:later_start(fix)])
-  if not @tiredness(delayed, goal.person).is_empty() { return none }
-  if @meets(goal, delayed, plan) { return delayed }
+  delayed = try @draft(plan.with_start(shift.id, start), plan.fixes + [:later_start(fix)])
+  if not @is_rested(delayed, goal.person) { return none }
+  gaps = @staffing_problems(delayed)
+    .filter_map(problem => if problem is :uncovered(gap) { gap } else { none })
+  if gaps.is_empty() {
+    return if @meets(goal, delayed, plan) { delayed } else { none }
+  }
 
-  gaps =
-    @problems(delayed).filter_map(problem => if problem is :uncovered(gap) { gap } else { none })
-  (from, to) = ((try gaps.first()).from.minute, (try gaps.last()).to)
+  (from, to) = (gaps[0].from.minute, gaps[gaps.size - 1].to)
   for (id, outgoing) in delayed.after.shifts_at_near(shift.desk, from - 1, from) {
     if outgoing.end != from { continue }
     stays_on = Change.retime(Retime { shift: id, end: to })
@@ -140,13 +157,14 @@ fn Search.start_at(self, plan: Plan, goal: Goal, shift: ShiftView, start: Time) 
 
     // allow(repeated-copy): each plan needs its own lists, which are short.
     covered = @draft(delayed.changes + [stays_on], plan.fixes + [covered_fix]) else continue
-    if @meets(goal, covered, plan) { return covered }
+    if @is_rested(covered, outgoing.forecaster) and @meets(goal, covered, plan) { return covered }
   }
 
   none
 }
 
-fn with_start(take proposed: List<Change>, id: Str, start: Time) -> List<Change> {
+fn Plan.with_start(self, id: Str, start: Time) -> List<Change> {
+  var proposed = copy @changes
   for position in 0..proposed.size {
     if changes.added_id(changes.unsaved_batch, position) == id and proposed[position] is :add(add) {
       proposed[position] = :add(Add { ..add, start })
@@ -183,14 +201,14 @@ fn Search.rest_day(self, plan: Plan, goal: Goal, shifts: [(Text, Shift)]) -> Pla
 // proposal are asked first.
 fn Search.rest_on(self, plan: Plan, goal: Goal, day: RestDay) -> Plan? {
   rested = try @with_rest(plan, day)
-  if not @tiredness(rested, goal.person).is_empty() { return none }
-  if @meets(goal, rested, plan) { return rested }
+  if not @is_rested(rested, goal.person) { return none }
+  if @staffing_problems(rested).is_empty() and @meets(goal, rested, plan) { return rested }
 
   parties = judge.parties(plan.edits)
   for colleague in @state.forecasters.all().keys().sorted_by(id => not parties.has(id)) {
-    if not day.shifts.all(shift => @state.is_qualified(colleague, shift.desk)) { continue }
     covered = @with_rest(plan, day.covered(colleague)) else continue
-    if @tiredness(covered, colleague).is_empty() and @meets(goal, covered, plan) { return covered }
+    if not @staffing_problems(covered).is_empty() { continue }
+    if @is_rested(covered, colleague) and @meets(goal, covered, plan) { return covered }
   }
 
   none

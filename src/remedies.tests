@@ -92,6 +92,12 @@ test "a swap that tires both people gets a fix for each" {
     == ["ann rests on 2027-03-05, for cy; bo rests on 2027-03-15, for ann"]
 }
 
+test "a suggestion allows for sleep that was lost in shifts that are over" {
+  state = office_with(nights("ann", [2, 10, 11, 13]))
+  found = suggest(state, [extra(night(12))], example_tables(), march("12T12:00"))
+  expect found.map(one => describe(one.fixes[0])).has("ann rests on 2027-03-13, for bo")
+}
+
 test "there's nothing to suggest for an acceptable proposal, or one with another problem" {
   state = office_with([night(2), night(3), night(4)])
   expect suggestions(state, [extra(night(9))]).is_empty()
@@ -100,9 +106,9 @@ test "there's nothing to suggest for an acceptable proposal, or one with another
 
 test "every suggestion is acceptable as it's given, and keeps the original's parties" (seed: u64) {
   var rng = random.new(seed)
-  (state, now) = (random_office(edit rng), march("01T09:00"))
+  (state, now) = (random_office(edit rng), march("01T09:00") + rng.below(7 * 1_440))
   proposed = random_proposal(state, edit rng)
-  for suggestion in suggestions(state, proposed) {
+  for suggestion in suggest(state, proposed, example_tables(), now) {
     edits = changes.resolve(state, suggestion.changes, "another-id", now)
     expect judge.problems_with(state, state.edited(edits), edits, example_tables(), now).is_empty()
     original = changes.resolve(state, proposed, "new", now)
