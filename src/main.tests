@@ -445,6 +445,18 @@ test "consent is refused if things have changed since the proposal" with scenari
   })
 }
 
+test "a forecaster who has been removed can't see, answer or gain from their proposal"
+    with scenarios {
+  with_office(office => {
+    Office { meg, ann, bo, .. } = office
+    id = bo.propose([give(roster_night(meg, ann, 2), bo)]).text_at("id")
+    expect meg.delete("/forecasters/{bo.id}").status() == 204
+    expect bo.client.get("/proposals/{id}").status() == 403 and bo.agree(id).status() == 403
+    expect ann.agree(id).text_at("problems.0.type") == "not_qualified"
+    expect office.holders() == [ann.id]
+  })
+}
+
 test "a proposal is shown to its parties and the manager, newest first" with scenarios {
   with_office(office => {
     Office { meg, ann, bo, cy } = office
