@@ -1,4 +1,3 @@
-import arrays
 import random
 import tzdata
 import ./clock { Minute }
@@ -120,12 +119,14 @@ const places: [(Str, Str)] = [
 test "the estimate agrees with going a minute at a time" (seed: u64) {
   var rng = random.new(seed)
   (time_zone, begins) = places[rng.below(places.size)]
+  var percents: [Percent; 24] = [0; 24]
+  for hour in 0..24 { percents[hour] = rng.below(101) }
   tables = Tables {
     ..example_tables(),
     time_zone,
     minutes_to_get_ready: rng.below(3) * 40,
     minutes_to_wind_down: rng.below(3) * 35,
-    catch_up_percent_by_hour: arrays.map([0; 24], _ => Percent(rng.below(101))),
+    catch_up_percent_by_hour: percents,
     recovery_minutes_per_day: rng.below(4) * 70,
   }
 
