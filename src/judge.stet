@@ -42,7 +42,13 @@ pub fn parties(edits: [Edit]) -> List<Text> {
 }
 
 // The edited shifts, both as they were and as they would be.
-fn touched(edits: [Edit]) -> List<Shift> { edits.flat_map(one => one.versions()) }
+fn touched(edits: [Edit]) -> List<Shift> {
+  claim every shift: Shift {
+    result.has(shift) == any one in edits { one.before == shift or one.after == shift }
+  }
+
+  edits.flat_map(one => one.versions())
+}
 
 // Whether the person has yet to recover, by the time of `scored`, from a change at `changed_at`.
 spec fn is_before_recovery(roster: [Scored], changed_at: Int, scored: Scored) -> Bool {

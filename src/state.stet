@@ -127,6 +127,11 @@ pub fn State.apply(edit self, edits: [Edit]) {
       or any one in edits { one.id == id and one.after == @shifts.row(id) }
   }
 
+  // Each edit is made, unless a later one is to the same shift.
+  claim every i, one in edits {
+    @shifts.row(one.id) == one.after or any later in edits[i + 1..] { later.id == one.id }
+  }
+
   for one in edits {
     if one.after is some(shift) { @shifts.put(one.id, shift) } else { @shifts.remove(one.id) }
   }
