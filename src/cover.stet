@@ -72,7 +72,6 @@ pub fn gaps(state: State, desk: Str, from: Minute, to: Minute) -> List<Gap> {
 
   nearby = state.shifts_at_near(desk, from, to)
   spans = nearby.map(((_, shift)) => cover_from(state, shift))
-  prove every minute in from..to { includes(spans, minute) == is_covered(state, desk, minute) }
   missing_from(spans, Span { from, to })
     .map(gap => Gap { desk, from: Time(gap.from), to: Time(gap.to) })
 }

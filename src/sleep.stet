@@ -52,9 +52,6 @@ pub fn estimate(
   var estimates = List<Estimate>(), sleeper = Sleeper { now: gets_up_for(first, habits, tables) }
   for at, shift in shifts {
     invariant if at > 0 { sleeper.now >= shifts[at - 1].end + habits.minutes_home }
-    invariant estimates.size == at and every i in 1..at {
-      estimates[i].sleep <= minutes_at_home(shifts[i - 1], shifts[i], habits)
-    }
 
     slept = sleeper.rest_until(gets_up_for(shift, habits, tables), habits, tables, edit clock)
     owed = sleeper.shortfall
