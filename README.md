@@ -1,4 +1,113 @@
 # Forecaster Swaps and Sleep
 
-An HTTP service that judges weather forecasters' shift swaps by the sleep that each roster would
-allow. SPEC.md says what it's for, and NOTES.md what must always hold.
+An HTTP service for a weather office that's staffed around the clock. Forecasters propose swaps and
+extra shifts. The service estimates the sleep that each roster would allow, carries the shortfall
+forward, and either accepts the change or names the shift that becomes too tiring and suggests a
+later start or a rest day. NOTES.md has the open questions and the smaller rules.
+
+## Running it
+
+    stet build
+    MANAGER_NAME=meg MANAGER_PASSWORD='a long password' tmp/main
+
+It listens on 127.0.0.1:8080 (`HOST`, `PORT`) and keeps its data in data/ (`DATA`). Anyone may join,
+but sees nothing until the manager enrolls them. In another shell, with jq and GNU date:
+
+    api() { curl -s -X "$2" "127.0.0.1:8080$3" -H "Authorization: Bearer $1" --json "${4:-}"; }
+    sign_in() { curl -s "127.0.0.1:8080/$1" -d "name=$2&password=a+long+password" | jq -r .token; }
+    night() {
+      jq -n --arg who "$1" --arg from "$(date -u -d "+$2 days" +%FT22:00:00Z)" \
+        --arg to "$(date -u -d "+$(($2 + 1)) days" +%FT06:15:00Z)" \
+        '{changes: [{type: "add", desk: "taf", forecaster: $who, start: $from, "end": $to}]}'
+    }
+
+    meg=$(sign_in login meg) ann=$(sign_in join ann)
+    api $meg PUT /scoring "$(jq '.time_zone = "UTC"' examples/scoring.json)"
+    api $meg PUT /desks/taf '{"handover_minutes": 15}'
+    id=$(api $meg POST /forecasters '{"name": "ann", "desks": ["taf"]}' | jq -r .id)
+    api $ann PUT /me/habits \
+      '{"minutes_to_work": 30, "minutes_home": 30, "bedtime": "23:00", "wake_time": "07:00"}'
+    for day in 3 4 5; do api $meg POST /roster "$(night $id $day)"; done
+    api $ann POST /proposals "$(night $id 2)" | jq '.problems, .suggestions[].fixes'
+
+Ann's extra night is refused, because her shift three nights later would score 11 against a limit of
+10. The reply suggests starting the extra one at 01:45 instead.
+
+## Routes
+
+| Route | Who | What |
+|-|-|-|
+| `POST /join`, `/login`, `/logout` | anyone | `{name, password}` gives a bearer token |
+| `PUT /scoring` | manager | The scoring tables, as in examples/scoring.json |
+| `PUT /desks/:code` | manager | `{handover_minutes}` |
+| `POST /forecasters` | manager | Enrolls an account: `{name, desks}` |
+| `PUT /forecasters/:id/desks` | manager | What they're qualified for: `{desks}` |
+| `DELETE /forecasters/:id` | manager | Removes them from the office |
+| `POST /roster` | manager | Makes up to 2,000 `{changes}`, all or none |
+| `GET /alerts` | manager | Coming shifts that are over the limit, and who has no habits |
+| `GET /scoring`, `/desks`, `/forecasters` | the office | |
+| `GET /roster?from&desk&forecaster&cursor` | the office | Shifts that end after `from`, or now |
+| `GET /desks/:code/gaps?days` | the office | Times ahead that have no cover |
+| `PUT /me/habits` | forecaster | Their commute and usual sleeping hours |
+| `GET /forecasters/:id/habits`, `/outlook?from` | they, manager | The outlook scores each shift |
+| `POST /assessments` | party, manager | Judges `{changes}`, and saves nothing |
+| `POST /proposals` | party | Proposes `{changes}` |
+| `POST /proposals/:id/consent`, `/decline` | party | The last consent confirms it |
+| `GET /proposals?status&cursor`, `/proposals/:id` | party, manager | Pending, confirmed or declined |
+
+A *party* is anyone whose shifts would change. Times are RFC 3339. A list's `next` is the `cursor`
+for its next page. A change is one of these:
+
+    {"type": "swap", "shift": ID, "other": ID}
+    {"type": "add", "desk": CODE, "forecaster": ID, "start": TIME, "end": TIME}
+    {"type": "give", "shift": ID, "to": FORECASTER_ID}
+    {"type": "retime", "shift": ID, "start": TIME, "end": TIME}     (either may be left out)
+    {"type": "drop", "shift": ID}
+
+A refusal is a 422 whose `problems` are `too_tiring`, `uncovered`, `not_qualified`, `double_booked`,
+`already_started` or `habits_missing`. Each of its `suggestions` has `changes` that can be proposed
+as they are. If a colleague has to stay on or take a shift, they become a party too.
+
+## How a roster is judged
+
+The numbers in examples/scoring.json only illustrate the tables. Nothing is judged until the manager
+has set the office's own. Hours of the day are in their `time_zone`.
+
+- **Sleep.** Nobody sleeps from `minutes_to_get_ready` before leaving home until
+  `minutes_to_wind_down` after getting back. Any other minute of their usual hours is slept, and
+  each one that isn't adds to their *shortfall*.
+- **Catching up.** A free minute outside their usual hours pays back the share of a minute that's in
+  `catch_up_percent_by_hour`. From one bedtime to the next, they can make up that night's loss and
+  at most `recovery_minutes_per_day` more.
+- **A shift's score** adds `shortfall_points` for the shortfall after it, `stretch_points` for the
+  time since they left home, and the highest of `points_by_hour` while on duty. Time at home that's
+  under `shortest_break_minutes` doesn't end a stretch. A score may equal `limit`, but not pass it.
+- **Recovery.** Each party's shifts are checked from each change until they get up for one with no
+  shortfall, after a full break. A proposal is judged again at every consent.
+- **Cover.** A shift covers its desk from the end of the handover until the shift ends, so a relief
+  has to overlap the shift before by the desk's handover minutes.
+
+## What's proved, and what isn't
+
+**Proved:**
+- Unless the manager makes it, no route changes a shift except as a proposal said, with the consent
+  of whoever had that shift and whoever gets it. Nobody consents for someone else, and a proposal's
+  edits never change.
+- The judge passes a proposal only if each party's scores are within the limit from each of their
+  changes until they've recovered, and nobody counts as recovered while they owe sleep. Working out
+  the shortfall and the scores is only tested.
+- The sleep that's counted between two shifts is never more than the time from getting home to
+  leaving again. The shortfall never falls from getting up for a shift until being back from it.
+- The check on cover passes exactly when each minute still to come that a changed shift covered is
+  still covered by someone qualified, whose handover is over. The check on double booking finds
+  exactly the shifts that have an overlap.
+
+**Checked on every write,** which isn't saved if it fails: a confirmed proposal passes the judge, no
+desk loses cover, nobody is unqualified or double-booked, only the manager changes desks, tables and
+qualifications, and only a forecaster sets their habits.
+
+**Only tested:**
+- The sleep estimate, against a minute-by-minute version, across changes of the clocks.
+- That an accepted change puts no shift at all over the limit, on generated rosters.
+- That suggestions are acceptable. The search is limited, so it may miss a fix that exists.
+- Who may see what, simultaneous requests, crashes and disk faults, and ten years of roster.
