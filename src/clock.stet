@@ -64,23 +64,47 @@ pub fn WallTime.minutes_until(self, later: WallTime) -> Int {
 pub fn WallTime.hour(self) -> Int { @minute / 60 }
 pub fn WallTime.minutes_left_in_hour(self) -> Int { 60 - @minute % 60 }
 
+// The minute of the day that the zone's clocks show.
+pub spec fn shown_at(zone: Zone, minute: Int) -> Int {
+  claim 0 <= result < minutes_per_day
+
+  (minute + offset_at(zone, minute)).floor_mod(minutes_per_day)
+}
+
+// The bounds are a Moment's, so that this has a value for every number.
+spec fn offset_at(zone: Zone, minute: Int) -> Int {
+  seconds = max(-576_460_752_304, min(minute * 60, 576_460_752_303))
+  zone.offset_at(Moment.from_seconds(seconds)).seconds / 60
+}
+
 // The office's wall clock. It remembers the zone's last offset, since that's slow to look up.
 pub type WallClock {
-  zone: Zone,
+  pub readonly zone: Zone,
   offset: Int = 0,
   valid_from: Int = 0,
   pub readonly valid_until: Int = 0,  // the next change of the clocks after the last reading
 }
+  claim every minute in @valid_from..@valid_until { offset_at(@zone, minute) == @offset }
 
 pub fn WallClock.new(take zone: Zone) -> WallClock { WallClock { zone } }
 
 pub fn WallClock.at(edit self, minute: Int) -> WallTime {
+  claim identical(@zone, old @zone)
+  claim result.minute == shown_at(@zone, minute)
+
+  // The clocks run evenly from this minute until `valid_until`.
+  claim minute < @valid_until
+  claim every later in minute..@valid_until {
+    shown_at(@zone, later) == (result.minute + later - minute).floor_mod(minutes_per_day)
+  }
+
   if not (@valid_from <= minute < @valid_until) {
     moment = moment_of(minute)
     @offset = @zone.offset_at(moment).seconds / 60
     @valid_from = minute
+    next_change = @zone.next_change(moment)
     @valid_until =
-      @zone.next_change(moment).map(change => change.seconds().ceil_div(60)) else Int.max_value()
+      next_change.map(change => change.micros().ceil_div(60_000_000)) else Int.max_value()
   }
 
   WallTime { minute: (minute + @offset).floor_mod(minutes_per_day) }
