@@ -79,14 +79,14 @@ spec fn offset_at(zone: Zone, minute: Int) -> Int {
 
 // The office's wall clock. It remembers the zone's last offset, since that's slow to look up.
 pub type WallClock {
-  pub readonly zone: Zone,
+  pub readonly zone: read Zone,
   offset: Int = 0,
   valid_from: Int = 0,
   pub readonly valid_until: Int = 0,  // the next change of the clocks after the last reading
 }
   claim every minute in @valid_from..@valid_until { offset_at(@zone, minute) == @offset }
 
-pub fn WallClock.new(take zone: Zone) -> WallClock { WallClock { zone } }
+pub fn WallClock.new(zone: Zone) -> WallClock { WallClock { zone } }
 
 pub fn WallClock.at(edit self, minute: Int) -> WallTime {
   claim identical(@zone, old @zone)

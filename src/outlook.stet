@@ -37,8 +37,9 @@ pub fn project(rows: [(Text, Shift)], habits: Habits, tables: Tables) -> List<Sc
     if scored.starts_recovered { scored.estimate.shortfall_before == 0 }
   }
 
-  var wall_clock = WallClock(tables.zone())
-  estimates = sleep.estimate(rows.map(row => row.1), habits, tables, edit wall_clock)
+  zone = tables.zone()
+  estimates = sleep.estimate(rows.map(row => row.1), habits, tables, zone)
+  var wall_clock = WallClock(zone)
   var outlook = List<Scored>(), stretch_start = 0, got_home = 0
   for i, (id, shift) in rows {
     leaves = shift.start - habits.minutes_to_work

@@ -5,8 +5,7 @@ import ./samples { example_tables, march, night, shift, usual }
 import ./scoring { MinutesInDay, Percent }
 
 fn estimate_with(shifts: [Shift], habits: Habits, tables: Tables) -> List<Estimate> {
-  var wall_clock = WallClock(tables.zone())
-  estimate(shifts, habits, tables, edit wall_clock)
+  estimate(shifts, habits, tables, tables.zone())
 }
 
 fn estimate_usual(shifts: [Shift]) -> List<Estimate> {
