@@ -39,6 +39,9 @@ pub fn estimate(shifts: [Shift], habits: Habits, tables: Tables, zone: Zone) -> 
   spec life = Life { habits, tables, zone }
   claim result.size == shifts.size
 
+  // It's exactly what README.md's rules give, a minute at a time.
+  claim every i, found in result { life.gives(shifts, i, found) }
+
   // Time spent commuting or on duty never counts as sleep.
   claim every i in 1..shifts.size {
     result[i].sleep <= max(0, life.leaves(shifts[i]) - life.gets_home(shifts[i - 1]))
@@ -48,21 +51,25 @@ pub fn estimate(shifts: [Shift], habits: Habits, tables: Tables, zone: Zone) -> 
   claim every found in result { 0 <= found.shortfall_before <= found.shortfall_after }
 
   // Each minute of that time that's in the usual hours adds a minute to the shortfall.
-  claim if are_apart(shifts) {
-    every i, shift in shifts {
+  claim every i, shift in shifts {
+    if are_apart(shifts) {
       result[i].shortfall_after == result[i].shortfall_before + life.sleep_lost(shifts, i)
         and result[i].shortfall_after
           >= life.usual_minutes(life.leaves(shift), life.gets_home(shift))
     }
+  } by {
+    time_away_is_owed(life, shifts, i)
   }
 
   // From one shift to the next, the shortfall grows by the sleep that they need, and only the sleep
   // that they get takes from it. Rounding accounts for a minute at most.
-  claim if are_apart(shifts) {
-    every i in 1..shifts.size {
-      owed = result[i - 1].shortfall_after + life.sleep_needed(shifts[i - 1], shifts[i])
+  claim every i in 1..shifts.size {
+    owed = result[i - 1].shortfall_after + life.sleep_needed(shifts[i - 1], shifts[i])
+    if are_apart(shifts) {
       owed - 1 <= result[i].shortfall_after + result[i].sleep <= owed
     }
+  } by {
+    ledgers_balance(life, shifts, i)
   }
 
   first = shifts.first() else return []
@@ -70,28 +77,14 @@ pub fn estimate(shifts: [Shift], habits: Habits, tables: Tables, zone: Zone) -> 
   var clock = WallClock(zone)
   for at, shift in shifts {
     invariant identical(clock.zone, zone)
-    invariant if at == 0 {
-      sleeper.now == life.gets_up(first)
-    } else {
-      sleeper.now >= life.gets_home(shifts[at - 1])
-    }
+    invariant if at > 0 { sleeper.now >= shifts[at - 1].end + habits.minutes_home }
+    invariant sleeper.ledger(0)
+      == if at == 0 { life.before(shifts, 0) } else { life.after(shifts, at - 1) }
+    invariant every i, found in estimates { life.gives(shifts, i, found) }
 
-    invariant if at > 0 {
-      estimates[at - 1].shortfall_after == sleeper.shortfall.ceil_div(whole_minute)
-    }
-
-    invariant if at > 0 and are_apart(shifts) {
-      sleeper.now == life.can_sleep(shifts[at - 1])
-        and sleeper.shortfall
-          >= whole_minute * life.usual_minutes(life.gets_up(shifts[at - 1]), sleeper.now)
-    }
-
-    spec began = sleeper.now
     slept = sleeper.rest_until(gets_up_for(shift, habits, tables), habits, tables, edit clock)
     owed = sleeper.shortfall
-    spec got_up = sleeper.now
     sleeper.stay_awake_until(can_sleep_after(shift, habits, tables), habits, tables, edit clock)
-    proof shift_is_counted(life, shifts, at, began, got_up)
 
     // The rounding never makes someone look better rested.
     estimates.push(Estimate {
@@ -123,6 +116,7 @@ type Sleeper {
   carried: Size = 0,
   is_in_usual_hours: Bool = false,
 }
+  claim @carried <= @shortfall
 
 // Returns how much they slept.
 fn Sleeper.rest_until(
@@ -136,14 +130,13 @@ fn Sleeper.rest_until(
   claim @now == max(old @now, until)
   claim 0 <= result <= (@now - old @now) * whole_minute
   claim identical(clock.zone, old clock.zone)
-  claim @shortfall + result == old @shortfall + whole_minute * life.usual_minutes(old @now, @now)
+  claim @ledger(result) == life.until((old self).ledger(0), until, is_free: true)
 
   var slept = 0
   while @now < until {
     invariant identical(clock.zone, old clock.zone)
     invariant old @now <= @now <= max(old @now, until)
-    invariant @shortfall + slept
-      == old @shortfall + whole_minute * life.usual_minutes(old @now, @now)
+    invariant @ledger(slept) == life.until((old self).ledger(0), @now, is_free: true)
 
     wall = clock.at(@now)
     var minutes = min(@next_spell(wall, habits, tables), min(until, clock.valid_until) - @now)
@@ -156,7 +149,7 @@ fn Sleeper.rest_until(
       slept += caught_up
     }
 
-    proof spell_is_counted(life, old @now, @now, @now + minutes, @is_in_usual_hours)
+    proof spell_is_its_minutes(life, (old self).ledger(0), @now, minutes, is_free: true)
     @now += minutes
   }
 
@@ -173,17 +166,18 @@ fn Sleeper.stay_awake_until(
   spec life = Life { habits, tables, zone: old clock.zone }
   claim @now == max(old @now, until)
   claim identical(clock.zone, old clock.zone)
-  claim @shortfall == old @shortfall + whole_minute * life.usual_minutes(old @now, @now)
+  claim @ledger(0) == life.until((old self).ledger(0), until, is_free: false)
+  claim @shortfall >= old @shortfall
 
   while @now < until {
     invariant identical(clock.zone, old clock.zone)
     invariant old @now <= @now <= max(old @now, until)
-    invariant @shortfall == old @shortfall + whole_minute * life.usual_minutes(old @now, @now)
+    invariant @ledger(0) == life.until((old self).ledger(0), @now, is_free: false)
 
     wall = clock.at(@now)
     minutes = min(@next_spell(wall, habits, tables), min(until, clock.valid_until) - @now)
     if @is_in_usual_hours { @shortfall += minutes * whole_minute }
-    proof spell_is_counted(life, old @now, @now, @now + minutes, @is_in_usual_hours)
+    proof spell_is_its_minutes(life, (old self).ledger(0), @now, minutes, is_free: false)
     @now += minutes
   }
 }

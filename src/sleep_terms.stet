@@ -54,3 +54,80 @@ spec fn Life.sleep_lost(self, shifts: [Shift], i: Int) -> Int {
 spec fn Life.sleep_needed(self, earlier: Shift, later: Shift) -> Int {
   @usual_minutes(@can_sleep(earlier), @can_sleep(later))
 }
+
+// ## README.md's rules for sleep, a minute at a time
+
+// Someone's sleep as the minute `now` begins, in hundredths of a minute.
+spec data Ledger {
+  now: Int,
+  slept: Int,  // since they last got up for a shift
+  owed: Int,
+  payable: Int,  // the part of that which they can pay back before their next bedtime
+  was_usual: Bool,
+}
+
+spec fn Life.one_minute(self, ledger: Ledger, is_free: Bool) -> Ledger {
+  is_usual = @is_usual(ledger.now)
+  is_bedtime = is_usual and not ledger.was_usual
+  daily = 100 * @tables.recovery_minutes_per_day
+  payable = if is_bedtime { min(ledger.owed, daily) } else { ledger.payable }
+  needed = if is_usual { 100 } else { 0 }
+  slept = if not is_free {
+    0
+  } else if is_usual {
+    100
+  } else {
+    min(@catch_up_percent(ledger.now), payable)
+  }
+
+  Ledger {
+    now: ledger.now + 1,
+    slept: ledger.slept + slept,
+    owed: ledger.owed + needed - slept,
+    payable: payable + needed - slept,
+    was_usual: is_usual,
+  }
+}
+
+spec fn Life.catch_up_percent(self, minute: Int) -> Int {
+  @tables.catch_up_percent_by_hour[shown_at(@zone, minute) / 60]
+}
+
+spec fn Life.until(self, ledger: Ledger, to: Int, is_free: Bool) -> Ledger {
+  opaque
+
+  claim result.now == max(ledger.now, to)
+  decreases to - ledger.now
+
+  if to <= ledger.now { ledger } else { @one_minute(@until(ledger, to - 1, is_free), is_free) }
+}
+
+// As they get up for the shift at `i`. They're taken to be rested before the first.
+spec fn Life.before(self, shifts: [Shift], i: Int) -> Ledger {
+  require 0 <= i < shifts.size
+  decreases (i, 0)
+
+  gets_up = @gets_up(shifts[i])
+  if i == 0 {
+    return Ledger { now: gets_up, slept: 0, owed: 0, payable: 0, was_usual: false }
+  }
+
+  @until(@after(shifts, i - 1), gets_up, is_free: true)
+}
+
+// Once they can sleep after it.
+spec fn Life.after(self, shifts: [Shift], i: Int) -> Ledger {
+  require 0 <= i < shifts.size
+  decreases (i, 1)
+
+  @until(Ledger { ..@before(shifts, i), slept: 0 }, @can_sleep(shifts[i]), is_free: false)
+}
+
+// The rounding never makes someone look better rested.
+spec fn Life.gives(self, shifts: [Shift], i: Int, found: Estimate) -> Bool {
+  require 0 <= i < shifts.size
+
+  found.sleep == @before(shifts, i).slept / 100
+    and found.shortfall_before == @before(shifts, i).owed.ceil_div(100)
+    and found.shortfall_after == @after(shifts, i).owed.ceil_div(100)
+}

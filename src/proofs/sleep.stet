@@ -1,6 +1,62 @@
 // Lemmas for the proofs in sleep.stet.
 part of sleep
 
+// ## The code goes a spell at a time, and the rules a minute at a time
+
+spec fn Sleeper.ledger(self, slept: Int) -> Ledger {
+  Ledger {
+    now: @now,
+    slept,
+    owed: @shortfall,
+    payable: @shortfall - @carried,
+    was_usual: @is_in_usual_hours,
+  }
+}
+
+// A spell is all in the usual hours or all outside them, and has one rate of catching up.
+proof fn spell_is_its_minutes(life: Life, first: Ledger, start: Int, minutes: Int, is_free: Bool) {
+  spec ledger = life.until(first, start, is_free)
+  spec (is_usual, percent) = (life.is_usual(start), life.catch_up_percent(start))
+
+  require first.now <= start and minutes >= 1 and 0 <= ledger.payable <= ledger.owed
+  require every minute in start..start + minutes { life.is_usual(minute) == is_usual }
+  require if is_free and not is_usual and ledger.payable > 0 {
+    every minute in start..start + minutes { life.catch_up_percent(minute) == percent }
+  }
+
+  spec daily = 100 * life.tables.recovery_minutes_per_day
+  spec payable = if is_usual and not ledger.was_usual {
+    min(ledger.owed, daily)
+  } else {
+    ledger.payable
+  }
+
+  spec needed = if is_usual { 100 * minutes } else { 0 }
+  spec slept = if not is_free {
+    0
+  } else if is_usual {
+    needed
+  } else {
+    min(minutes * percent, payable)
+  }
+
+  claim life.until(first, start + minutes, is_free) == Ledger {
+    now: start + minutes,
+    slept: ledger.slept + slept,
+    owed: ledger.owed + needed - slept,
+    payable: payable + needed - slept,
+    was_usual: is_usual,
+  }
+
+  decreases minutes
+
+  if minutes > 1 {
+    spell_is_its_minutes(life, first, start, minutes - 1, is_free)
+  }
+}
+
+// ## The rules lose no minute of the usual hours
+
 proof fn usual_minutes_add_up(life: Life, from: Int, middle: Int, to: Int) {
   claim if from <= middle <= to {
     life.usual_minutes(from, to)
@@ -8,38 +64,65 @@ proof fn usual_minutes_add_up(life: Life, from: Int, middle: Int, to: Int) {
   }
 }
 
-// The usual minutes around the shift at `at`, which they're awake for from `got_up`, once the one
-// before has let them go at `began`.
-proof fn shift_is_counted(life: Life, shifts: [Shift], at: Int, began: Int, got_up: Int) {
-  require 0 <= at < shifts.size
+spec fn Ledger.is_sound(self) -> Bool { @slept >= 0 and 0 <= @payable <= @owed }
 
-  spec shift = shifts[at]
-  spec (up, down) = (life.gets_up(shift), life.can_sleep(shift))
-  claim if began <= got_up <= down {
-    life.usual_minutes(began, down)
-      == life.usual_minutes(began, got_up) + life.usual_minutes(got_up, down)
-  }
+proof fn usual_minutes_are_slept_or_owed(life: Life, ledger: Ledger, to: Int, is_free: Bool) {
+  spec later = life.until(ledger, to, is_free)
 
-  claim life.usual_minutes(life.leaves(shift), life.gets_home(shift))
-    <= life.usual_minutes(up, down)
-  claim if at > 0 and life.gets_up(shifts[at - 1]) <= up <= began <= down {
-    life.usual_minutes(up, down)
-      <= life.usual_minutes(life.gets_up(shifts[at - 1]), began) + life.usual_minutes(began, down)
-  }
+  require ledger.is_sound()
 
-  usual_minutes_add_up(life, began, got_up, down)
-  usual_minutes_add_up(life, up, life.leaves(shift), down)
-  usual_minutes_add_up(life, life.leaves(shift), life.gets_home(shift), down)
-  usual_minutes_add_up(life, up, began, down)
-  if at > 0 {
-    usual_minutes_add_up(life, life.gets_up(shifts[at - 1]), up, began)
+  claim later.is_sound() and (is_free or later.slept == ledger.slept)
+  claim later.slept + later.owed
+    == ledger.slept + ledger.owed + 100 * life.usual_minutes(ledger.now, later.now)
+
+  decreases to - ledger.now
+
+  if to > ledger.now {
+    usual_minutes_are_slept_or_owed(life, ledger, to - 1, is_free)
   }
 }
 
-// A spell is some minutes that are all in the usual hours, or all outside them.
-proof fn spell_is_counted(life: Life, from: Int, start: Int, end: Int, are_usual: Bool) {
-  require from <= start <= end
-  require every minute in start..end { life.is_usual(minute) == are_usual }
-  claim life.usual_minutes(from, end)
-    == life.usual_minutes(from, start) + if are_usual { end - start } else { 0 }
+proof fn ledgers_balance(life: Life, shifts: [Shift], i: Int) {
+  require 0 <= i < shifts.size and are_apart(shifts)
+
+  spec (before, after) = (life.before(shifts, i), life.after(shifts, i))
+  claim before.is_sound() and after.is_sound()
+  claim after.slept == 0 and after.now == life.can_sleep(shifts[i])
+  claim after.owed == before.owed + 100 * life.sleep_lost(shifts, i)
+  claim after.owed >= 100 * life.usual_minutes(life.gets_up(shifts[i]), after.now)
+  claim if i > 0 {
+    after.owed + before.slept
+      == life.after(shifts, i - 1).owed + 100 * life.sleep_needed(shifts[i - 1], shifts[i])
+  }
+
+  decreases i
+
+  if i > 0 {
+    earlier = life.after(shifts, i - 1)
+    ledgers_balance(life, shifts, i - 1)
+    usual_minutes_are_slept_or_owed(life, earlier, life.gets_up(shifts[i]), is_free: true)
+    usual_minutes_add_up(life, earlier.now, before.now, after.now)
+    usual_minutes_add_up(life, life.gets_up(shifts[i]), earlier.now, after.now)
+    usual_minutes_add_up(life, life.gets_up(shifts[i - 1]), life.gets_up(shifts[i]), earlier.now)
+  }
+
+  usual_minutes_are_slept_or_owed(
+    life,
+    Ledger { ..before, slept: 0 },
+    life.can_sleep(shifts[i]),
+    is_free: false,
+  )
+}
+
+proof fn time_away_is_owed(life: Life, shifts: [Shift], i: Int) {
+  require 0 <= i < shifts.size and are_apart(shifts)
+
+  spec shift = shifts[i]
+  spec owed = life.after(shifts, i).owed
+  claim owed == life.before(shifts, i).owed + 100 * life.sleep_lost(shifts, i)
+  claim owed >= 100 * life.usual_minutes(life.leaves(shift), life.gets_home(shift))
+
+  ledgers_balance(life, shifts, i)
+  usual_minutes_add_up(life, life.gets_up(shift), life.leaves(shift), life.can_sleep(shift))
+  usual_minutes_add_up(life, life.leaves(shift), life.gets_home(shift), life.can_sleep(shift))
 }
