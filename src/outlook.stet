@@ -1,7 +1,8 @@
 // Scores each of a forecaster's shifts for how tiring it is.
 import error
 import json { Json }
-import ./clock { WallClock }
+import zone { Zone }
+import ./clock { shown_at, WallClock }
 import ./problems { Overrun, Problem }
 import ./scoring { points_for, Tables }
 import ./shifts { Shift, ShiftView }
@@ -33,8 +34,23 @@ pub fn Scored.as_problem(self, tables: Tables) -> Problem {
 pub fn project(rows: [(Text, Shift)], habits: Habits, tables: Tables) -> List<Scored> {
   claim result.size == rows.size
   claim every i, scored in result { scored.id == rows[i].0 and scored.shift == rows[i].1 }
-  claim every scored in result {
-    if scored.starts_recovered { scored.estimate.shortfall_before == 0 }
+  claim every i, scored in result {
+    scored.estimate == sleep.estimate(rows.map(row => row.1), habits, tables, tables.zone())[i]
+  }
+
+  // Each part of a score comes from its own table.
+  claim every i, scored in result {
+    scored.stretch_minutes == minutes_out(rows, i, habits, tables)
+      and scored.points.stretch == points_for(tables.stretch_points, scored.stretch_minutes)
+      and scored.points.shortfall
+        == points_for(tables.shortfall_points, scored.estimate.shortfall_after)
+      and is_worst_hour(scored.points.hour, scored.shift, tables, tables.zone())
+  }
+
+  // Nobody counts as recovered while they owe sleep, or without a full break.
+  claim every i, scored in result {
+    scored.starts_recovered
+      == (scored.estimate.shortfall_before == 0 and follows_a_break(rows, i, habits, tables))
   }
 
   zone = tables.zone()
@@ -42,6 +58,12 @@ pub fn project(rows: [(Text, Shift)], habits: Habits, tables: Tables) -> List<Sc
   var wall_clock = WallClock(zone)
   var outlook = List<Scored>(), stretch_start = 0, got_home = 0
   for i, (id, shift) in rows {
+    invariant identical(wall_clock.zone, zone)
+    invariant if i > 0 {
+      got_home == rows[i - 1].1.end + habits.minutes_home
+        and got_home - stretch_start == minutes_out(rows, i - 1, habits, tables)
+    }
+
     leaves = shift.start - habits.minutes_to_work
     had_break = i == 0 or leaves - got_home >= tables.shortest_break_minutes
     if had_break { stretch_start = leaves }
@@ -61,10 +83,52 @@ pub fn project(rows: [(Text, Shift)], habits: Habits, tables: Tables) -> List<Sc
   outlook
 }
 
+// Whether they're at home for a full break before the shift at `i`.
+spec fn follows_a_break(rows: [(Text, Shift)], i: Int, habits: Habits, tables: Tables) -> Bool {
+  require 0 <= i < rows.size
+
+  commutes = habits.minutes_home + habits.minutes_to_work
+  i == 0 or rows[i].1.start - rows[i - 1].1.end >= commutes + tables.shortest_break_minutes
+}
+
+// From the end of their last full break until they're home from the shift at `i`.
+spec fn minutes_out(rows: [(Text, Shift)], i: Int, habits: Habits, tables: Tables) -> Int {
+  require 0 <= i < rows.size
+  decreases i
+
+  shift = rows[i].1
+  if follows_a_break(rows, i, habits, tables) {
+    habits.minutes_to_work + (shift.end - shift.start) + habits.minutes_home
+  } else {
+    minutes_out(rows, i - 1, habits, tables) + (shift.end - rows[i - 1].1.end)
+  }
+}
+
+spec fn points_at(minute: Int, tables: Tables, zone: Zone) -> Int {
+  tables.points_by_hour[shown_at(zone, minute) / 60]
+}
+
+spec fn is_worst_hour(points: Int, shift: Shift, tables: Tables, zone: Zone) -> Bool {
+  (every minute in shift.start..shift.end { points_at(minute, tables, zone) <= points })
+    and (any minute in shift.start..shift.end { points_at(minute, tables, zone) == points })
+}
+
 // The most points of any hour of the day that the shift touches.
 fn worst_hour(shift: Shift, tables: Tables, edit wall_clock: WallClock) -> Int {
+  spec zone = old wall_clock.zone
+  claim identical(wall_clock.zone, zone)
+  claim is_worst_hour(result, shift, tables, zone)
+
   var worst = 0, minute: Int = shift.start
   while minute < shift.end {
+    invariant identical(wall_clock.zone, zone) and minute >= shift.start
+    invariant every done in shift.start..minute { points_at(done, tables, zone) <= worst }
+    invariant if minute == shift.start {
+      worst == 0
+    } else {
+      any done in shift.start..min(minute, shift.end) { points_at(done, tables, zone) == worst }
+    }
+
     wall = wall_clock.at(minute)
     worst = max(worst, tables.points_by_hour[wall.hour()])
     minute = min(minute + wall.minutes_left_in_hour(), wall_clock.valid_until)
@@ -75,6 +139,12 @@ fn worst_hour(shift: Shift, tables: Tables, edit wall_clock: WallClock) -> Int {
 
 // The forecaster's whole roster, scored. It's none until they've entered their habits.
 pub fn of(state: State, forecaster: Str, tables: Tables) -> List<Scored>? {
+  claim if state.habits.row(forecaster) is some(habits) {
+    result == project(state.shifts_of(forecaster), habits, tables)
+  } else {
+    result is none
+  }
+
   project(state.shifts_of(forecaster), try state.habits.get(forecaster), tables)
 }
 
