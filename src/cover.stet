@@ -76,11 +76,16 @@ pub fn gaps(state: State, desk: Str, from: Minute, to: Minute) -> List<Gap> {
     .map(gap => Gap { desk, from: Time(gap.from), to: Time(gap.to) })
 }
 
-// The times from now on that this shift covered `before`, and that nobody covers `after`.
-pub fn lost_from(before: State, after: State, shift: Shift, now: Minute) -> List<Gap> {
-  claim result.is_empty() == every minute in now..shift.end {
+// Each minute from now on that this shift covered `before` is covered `after`.
+pub spec fn is_kept(before: State, after: State, shift: Shift, now: Int) -> Bool {
+  every minute in now..shift.end {
     if covers(before, shift, shift.desk, minute) { is_covered(after, shift.desk, minute) }
   }
+}
+
+// The times from now on that this shift covered `before`, and that nobody covers `after`.
+pub fn lost_from(before: State, after: State, shift: Shift, now: Minute) -> List<Gap> {
+  claim result.is_empty() == is_kept(before, after, shift, now)
 
   covered = cover_from(before, shift)
   gaps(after, shift.desk, max(covered.from, now), covered.to)
@@ -88,6 +93,12 @@ pub fn lost_from(before: State, after: State, shift: Shift, now: Minute) -> List
 
 // The same for all of a desk's shifts, as when its handover gets longer.
 pub fn lost_at(before: State, after: State, desk: Str, now: Minute) -> List<Gap> {
+  claim result.is_empty() == every id: Text {
+    if before.shifts.row(id) is some(shift) and shift.desk == desk {
+      is_kept(before, after, shift, now)
+    }
+  }
+
   before.shifts_at_near(desk, now, clock.last_minute)
     .flat_map(((_, shift)) => lost_from(before, after, shift, now))
 }

@@ -15,9 +15,8 @@ pub fn problems_with(
   tables: Tables,
   now: Minute,
 ) -> List<Problem> {
-  claim if result.is_empty() {
-    every person in parties(edits) { stays_within_limit(after, edits, person, tables) }
-  }
+  // Nothing that's wrong gets through, and nothing else is refused.
+  claim result.is_empty() == is_acceptable(before, after, edits, tables, now)
 
   started = edits.filter_map(one => {
     one.versions().first_where(shift => shift.start <= now).map(shift => {
@@ -29,11 +28,33 @@ pub fn problems_with(
   started + staffing.problems_with(before, after, edits, now) + tiring
 }
 
+pub spec fn is_acceptable(
+  before: State,
+  after: State,
+  edits: [Edit],
+  tables: Tables,
+  now: Int,
+) -> Bool {
+  staffing.allows(before, after, edits, now)
+    and (every one in edits { is_still_to_come(one, now) })
+    and (every person in parties(edits) { stays_within_limit(after, edits, person, tables) })
+}
+
+// The shift hasn't started, either as it was or as it would be.
+spec fn is_still_to_come(one: Edit, now: Int) -> Bool {
+  (if one.before is some(shift) { shift.start > now })
+    and (if one.after is some(shift) { shift.start > now })
+}
+
 // Everyone who gains, loses or has a change to a shift.
 pub fn parties(edits: [Edit]) -> List<Text> {
   claim every one in edits {
     (if one.before is some(shift) { result.has(shift.forecaster) })
       and (if one.after is some(shift) { result.has(shift.forecaster) })
+  }
+
+  claim every person in result {
+    any shift in touched(edits) { shift.forecaster == person }
   }
 
   var people = List<Text>()

@@ -6,10 +6,45 @@ import ./problems { AboutShift, Clash, Problem }
 import ./shifts { Edit, Shift, ShiftView }
 import ./state { State }
 
+// Whoever has the shift is qualified for its desk, unless it's over.
+pub spec fn is_in_good_hands(state: State, shift: Shift, now: Int) -> Bool {
+  shift.end <= now
+    or (state.forecasters.row(shift.forecaster) is some(holder) and holder.desks.has(shift.desk))
+}
+
+pub spec fn is_double_booked(state: State, id: Str, shift: Shift) -> Bool {
+  any other_id: Text {
+    other_id != id
+      and state.shifts.row(other_id) is some(other)
+      and other.forecaster == shift.forecaster
+      and max(other.start, shift.start) < min(other.end, shift.end)
+  }
+}
+
+pub spec fn can_be_worked(after: State, one: Edit, now: Int) -> Bool {
+  if one.after is some(shift) {
+    is_in_good_hands(after, shift, now) and not is_double_booked(after, one.id, shift)
+  }
+}
+
+pub spec fn keeps_cover(before: State, after: State, one: Edit, now: Int) -> Bool {
+  if one.before is some(shift) { cover.is_kept(before, after, shift, now) }
+}
+
+pub spec fn allows(before: State, after: State, edits: [Edit], now: Int) -> Bool {
+  every one in edits {
+    can_be_worked(after, one, now) and keeps_cover(before, after, one, now)
+  }
+}
+
 // `after` is the State with the edits made.
 pub fn problems_with(before: State, after: State, edits: [Edit], now: Minute) -> List<Problem> {
+  claim result.is_empty() == allows(before, after, edits, now)
+
   var found = List<Problem>()
-  for one in edits {
+  for at, one in edits {
+    invariant found.is_empty() == every done in edits[..at] { can_be_worked(after, done, now) }
+
     shift = one.after else continue
     if lacks_qualification(after, shift, now) {
       found.push(:not_qualified(AboutShift { shift: shift.view(one.id) }))
@@ -20,21 +55,30 @@ pub fn problems_with(before: State, after: State, edits: [Edit], now: Minute) ->
     }
   }
 
-  for one in edits {
-    replaced = one.before else continue
-    for gap in cover.lost_from(before, after, replaced, now) { found.push_unique(:uncovered(gap)) }
-  }
+  lost = edits.flat_map(one => {
+    cover.lost_from(before, after, one.before else return [], now)
+  })
+
+  for gap in lost { found.push_unique(:uncovered(gap)) }
 
   found
 }
 
 // A shift that's over is history, and stays when its holder's qualification ends.
 pub fn lacks_qualification(state: State, shift: Shift, now: Minute) -> Bool {
+  claim result == not is_in_good_hands(state, shift, now)
+
   shift.end > now and not state.is_qualified(shift.forecaster, shift.desk)
 }
 
 // The forecaster's shifts that they aren't qualified for.
 pub fn unqualified_shifts(state: State, forecaster: Str, now: Minute) -> List<Problem> {
+  claim result.is_empty() == every id: Text {
+    if state.shifts.row(id) is some(shift) and shift.forecaster == forecaster {
+      is_in_good_hands(state, shift, now)
+    }
+  }
+
   state.shifts_of(forecaster)
     .filter(((_, shift)) => lacks_qualification(state, shift, now))
     .map(((id, shift)) => Problem.not_qualified(AboutShift { shift: shift.view(id) }))
@@ -42,12 +86,7 @@ pub fn unqualified_shifts(state: State, forecaster: Str, now: Minute) -> List<Pr
 
 // Returns another of the same forecaster's shifts that overlaps this one.
 pub fn clash(state: State, id: Str, shift: Shift) -> ShiftView? {
-  claim (result is not none) == any other_id: Text {
-    other_id != id
-      and state.shifts.row(other_id) is some(other)
-      and other.forecaster == shift.forecaster
-      and max(other.start, shift.start) < min(other.end, shift.end)
-  }
+  claim (result is not none) == is_double_booked(state, id, shift)
 
   nearby = state.shifts_of_near(shift.forecaster, shift.start, shift.end)
   (other_id, other) =
