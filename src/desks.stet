@@ -32,13 +32,14 @@ fn list(caller: SignedIn<Text>, request: Request) -> DeskList {
 
 fn put(manager: Staff<Text>, request: Request, code: DeskCode, form: DeskForm) -> Response {
   database.write(request, manager, (state, tx) => {
-    before = copy state
-    state.desks.put(code, Desk { handover_minutes: form.handover_minutes })
-    lost = cover.lost_at(before, state, code, clock.minute_of(tx.now))
+    var after = copy state
+    after.desks.put(code, Desk { handover_minutes: form.handover_minutes })
+    lost = cover.lost_at(state, after, code, clock.minute_of(tx.now))
     if not lost.is_empty() {
       return problems.refuse(lost.map(gap => Problem.uncovered(gap)))
     }
 
+    state = after
     http.json_of(200, DeskView { code, handover_minutes: form.handover_minutes })
   })
 }

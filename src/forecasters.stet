@@ -6,7 +6,7 @@ import server/verbs { Verbs }
 import ./access
 import ./changes
 import ./clock
-import ./problems
+import ./problems { Problem }
 import ./sleep { Habits }
 import ./staffing
 import ./state { database, DeskCode, Forecaster, State }
@@ -42,6 +42,21 @@ fn known_desks(state: State, codes: [DeskCode]) -> List<Text> {
   state.desks.all().keys().filter(desk => codes.any(code => code == desk))
 }
 
+// Saves a forecaster, or removes them if it's none. If they would be left with shifts that they
+// aren't qualified for, this returns those and changes nothing.
+fn save(edit state: State, id: Str, forecaster: Forecaster?, now: Moment) -> List<Problem> {
+  var after = copy state
+  if forecaster is some(kept) {
+    after.forecasters.put(id, kept)
+  } else {
+    after.forecasters.remove(id)
+  }
+
+  found = staffing.unqualified_shifts(after, id, clock.minute_of(now))
+  if found.is_empty() { state = after }
+  found
+}
+
 data Enrollment is Json { name: Text, desks: List<DeskCode> }
 
 fn enroll(manager: Staff<Text>, request: Request, form: Enrollment) -> Response {
@@ -53,7 +68,8 @@ fn enroll(manager: Staff<Text>, request: Request, form: Enrollment) -> Response 
     }
 
     forecaster = Forecaster { name: account.name, desks: known_desks(state, form.desks) }
-    state.forecasters.insert(account.id, forecaster)
+    found = save(edit state, account.id, forecaster, tx.now)
+    if not found.is_empty() { return problems.refuse(found) }
     http.json_of(201, view(account.id, forecaster))
   })
 }
@@ -64,8 +80,7 @@ fn set_desks(manager: Staff<Text>, request: Request, id: Str, form: Qualificatio
   database.write(request, manager, (state, tx) => {
     var forecaster = error.found(state.forecasters.get(id))
     forecaster.desks = known_desks(state, form.desks)
-    state.forecasters.put(id, forecaster)
-    found = staffing.unqualified_shifts(state, id, clock.minute_of(tx.now))
+    found = save(edit state, id, forecaster, tx.now)
     if not found.is_empty() { return problems.refuse(found) }
     http.json_of(200, view(id, forecaster))
   })
@@ -74,8 +89,7 @@ fn set_desks(manager: Staff<Text>, request: Request, id: Str, form: Qualificatio
 fn remove(manager: Staff<Text>, request: Request, id: Str) -> Response {
   database.write(request, manager, (state, tx) => {
     _ = error.found(state.forecasters.get(id))
-    state.forecasters.remove(id)
-    found = staffing.unqualified_shifts(state, id, clock.minute_of(tx.now))
+    found = save(edit state, id, none, tx.now)
     if not found.is_empty() { return problems.refuse(found) }
     state.habits.remove(id)
     tx.withhold_stored_responses(id)

@@ -144,6 +144,8 @@ fn confirms(before: State, after: State, one: Edit) -> Bool {
   })
 }
 
+fn has_started(shift: Shift?, now: Int) -> Bool { shift is some(found) and found.start <= now }
+
 pub State is saved_state.Stored {
   keeps_members = true
 
@@ -155,21 +157,24 @@ pub State is saved_state.Stored {
     now = clock.minute_of(tx.now)
 
     manager_sets_desks = desks.all_changes(before.desks, (_, _, _) => is_manager)
-    tx.guard_rule("only the manager changes a desk", manager_sets_desks)
+    kept_manager_sets_desks = tx.keeps_rule("only the manager changes a desk", manager_sets_desks)
+    proved require kept_manager_sets_desks
 
-    tx.guard_rule(
-      "only the manager sets the scoring tables",
-      is_manager or scoring == before.scoring,
-    )
+    manager_scores = is_manager or scoring == before.scoring
+    kept_manager_scores = tx.keeps_rule("only the manager sets the scoring tables", manager_scores)
+    proved require kept_manager_scores
 
     manager_enrolls = forecasters.all_changes(before.forecasters, (_, _, _) => is_manager)
-    tx.guard_rule("only the manager enrolls and qualifies forecasters", manager_enrolls)
+    kept_manager_enrolls =
+      tx.keeps_rule("only the manager enrolls and qualifies forecasters", manager_enrolls)
+    proved require kept_manager_enrolls
 
     own_habits = habits.all_changes(before.habits, (id, _, new) => {
       if new is none { not forecasters.has(id) } else { id == tx.user_id }
     })
 
-    tx.guard_rule("only a forecaster changes their habits", own_habits)
+    kept_own_habits = tx.keeps_rule("only a forecaster changes their habits", own_habits)
+    proved require kept_own_habits
 
     terms_are_fixed = proposals.all_changes(before.proposals, (_, was, new) => {
       if was is some(open) { open.status is :pending and new?.edits == open.edits } else { true }
@@ -198,6 +203,14 @@ pub State is saved_state.Stored {
     kept_is_agreed = tx.keeps_rule("a confirmed proposal has every party's consent", is_agreed)
     proved require kept_is_agreed
 
+    is_still_to_come = shifts.all_changes(before.shifts, (_, was, new) => {
+      is_manager or not (has_started(was, now) or has_started(new, now))
+    })
+
+    kept_is_still_to_come =
+      tx.keeps_rule("only the manager changes or adds a shift that has started", is_still_to_come)
+    proved require kept_is_still_to_come
+
     is_judged = proposals.all_changes(before.proposals, (_, _, new) => {
       proposal = new else return true
       proposal.status is not :confirmed
@@ -205,7 +218,9 @@ pub State is saved_state.Stored {
           and judge.problems_with(before, after, proposal.edits, tables, now).is_empty())
     })
 
-    tx.guard_rule("a confirmed proposal leaves its parties within the limit", is_judged)
+    kept_is_judged =
+      tx.keeps_rule("a confirmed proposal leaves its parties within the limit", is_judged)
+    proved require kept_is_judged
 
     is_authorized = shifts.all_changes(before.shifts, (id, was, new) => {
       is_manager or confirms(before, after, Edit { id, before: was, after: new })
@@ -224,13 +239,16 @@ pub State is saved_state.Stored {
       staffing.unqualified_shifts(after, id, now).is_empty()
     })
 
-    tx.guard_rule("a forecaster is qualified for their shifts", is_qualified and stays_qualified)
+    kept_qualified =
+      tx.keeps_rule("a forecaster is qualified for their shifts", is_qualified and stays_qualified)
+    proved require kept_qualified
 
     in_one_place = shifts.all_changes(before.shifts, (id, _, new) => {
       not (new is some(shift) and staffing.clash(after, id, shift) is not none)
     })
 
-    tx.guard_rule("nobody is in two places at once", in_one_place)
+    kept_in_one_place = tx.keeps_rule("nobody is in two places at once", in_one_place)
+    proved require kept_in_one_place
 
     // This can be broken by changing a shift, or a desk's handover. Taking away a qualification
     // that gives cover breaks the rule above.
@@ -242,6 +260,7 @@ pub State is saved_state.Stored {
       desks.has(code) and cover.lost_at(before, after, code, now).is_empty()
     })
 
-    tx.guard_rule("a desk never loses cover", shifts_keep_cover and desks_keep_cover)
+    kept_cover = tx.keeps_rule("a desk never loses cover", shifts_keep_cover and desks_keep_cover)
+    proved require kept_cover
   }
 }

@@ -133,6 +133,19 @@ test "a confirmed proposal leaves its parties within the limit" {
     == "a confirmed proposal leaves its parties within the limit"
 }
 
+test "only the manager changes or adds a shift that has started" {
+  (future, started) = (shift("ann", 1, 500), shift("ann", 0, 500))
+  (was, new) =
+    each<(Shift?, Shift?)>((started, future), (future, started), (none, started), (started, none))
+  var before = office()
+  before.apply([Edit { id: "second", before: none, after: was }])
+  one = Edit { id: "second", before: was, after: new }
+  rule = "only the manager changes or adds a shift that has started"
+  expect rule_against_saving(before, "ann", Proposal { ..offer(["ann"], :confirmed), edits: [one] })
+    == rule
+  expect broken_rule(before, "manager", state => state.apply([one])) != rule
+}
+
 test "a proposal's edits never change, and it's decided once" {
   rule = "a proposal's edits never change, and it's decided once"
   expect rule_against_saving(offered(), "bo", Proposal { ..offer(["ann"], :pending), edits: [] })
