@@ -103,6 +103,15 @@ pub fn lost_at(before: State, after: State, desk: Str, now: Minute) -> List<Gap>
     .flat_map(((_, shift)) => lost_from(before, after, shift, now))
 }
 
+// Every minute from now on that any desk had cover for, it still has.
+pub spec fn is_never_lost(before: State, after: State, now: Int) -> Bool {
+  every desk: Text {
+    every minute in now..clock.last_minute {
+      if is_covered(before, desk, minute) { is_covered(after, desk, minute) }
+    }
+  }
+}
+
 test "spans in any order leave just the minutes that none of them has" (ends: List<(u8, u8)>) {
   spans = ends.map(((from, to)) => Span { from, to })
   missing = missing_from(spans, Span { from: 3, to: 200 })

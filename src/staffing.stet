@@ -21,6 +21,17 @@ pub spec fn is_double_booked(state: State, id: Str, shift: Shift) -> Bool {
   }
 }
 
+// Nobody on the whole roster is unqualified or in two places at once.
+pub spec fn is_sound(state: State, now: Int) -> Bool {
+  every id: Text {
+    if state.shifts.row(id) is some(shift) {
+      is_in_good_hands(state, shift, now) and not is_double_booked(state, id, shift)
+    }
+  }
+}
+
+pub proof fn a_new_office_is_sound(now: Int) { claim is_sound(State {}, now) }
+
 pub spec fn can_be_worked(after: State, one: Edit, now: Int) -> Bool {
   if one.after is some(shift) {
     is_in_good_hands(after, shift, now) and not is_double_booked(after, one.id, shift)

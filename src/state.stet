@@ -262,5 +262,12 @@ pub State is saved_state.Stored {
 
     kept_cover = tx.keeps_rule("a desk never loses cover", shifts_keep_cover and desks_keep_cover)
     proved require kept_cover
+
+    // Those rules only look at the rows that changed. This proves that they miss no other way to do
+    // the same harm.
+    if not tx.skips_proof {
+      proved require cover.is_never_lost(before, after, now)
+      proved require if staffing.is_sound(before, now) { staffing.is_sound(after, now) }
+    }
   }
 }
