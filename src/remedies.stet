@@ -1,5 +1,7 @@
 // Looks for a way to mend a proposal that's too tiring. The search only proposes: whatever it finds
 // goes through the same judge as any proposal, so it can't open a gap or tire out someone else.
+part proofs/remedies
+
 import json { Json }
 import time
 import ./changes { Add, Change, Drop, Give, most_proposed, Retime }
@@ -29,6 +31,16 @@ const two_days = 2 * clock.minutes_per_day
 // Returns suggestions that have one fix for each person whom the proposal would tire out. There are
 // none if it's acceptable as it is, or has a problem other than tiredness.
 pub fn suggest(state: State, proposed: [Change], tables: Tables, now: Minute) -> List<Suggestion> {
+  // Anyone who could propose the original can propose the suggestion, and the judge accepts it.
+  claim every suggestion in result {
+    1 <= suggestion.changes.size <= most_proposed
+      and changes.resolve(state, suggestion.changes, changes.unsaved_batch, now) returns edits
+      and judge.is_acceptable(state, state.edited(edits), edits, tables, now)
+      and suggestion.parties == judge.parties(edits)
+      and changes.resolve(state, proposed, changes.unsaved_batch, now) returns asked
+      and every person in judge.parties(asked) { suggestion.parties.has(person) }
+  }
+
   search = Search { state, tables, now }
   original = search.draft(proposed, []) else return []
   var tired = List<Text>()
@@ -38,8 +50,15 @@ pub fn suggest(state: State, proposed: [Change], tables: Tables, now: Minute) ->
   }
 
   if tired.is_empty() { return [] }
+  spec asked_for = original
   var plans: List<Plan> = [original]
   for done, person in tired {
+    invariant every plan in plans {
+      search.is_drafted(plan)
+        and keeps_parties(plan, asked_for)
+        and (if done == tired.size { search.is_acceptable(plan) })
+    }
+
     goal = Goal { person, still_tired: tired[done + 1..] }
 
     // Only the first person's fix comes in both kinds, or the work would double with each person.
@@ -63,6 +82,8 @@ type Goal { person: Str, still_tired: [Text] }
 
 // Returns none if nobody could propose these changes.
 fn Search.draft(self, take proposed: List<Change>, take fixes: List<Fix>) -> Plan? {
+  claim if result is some(plan) { @is_drafted(plan) and plan.changes == old proposed }
+
   if proposed.size > most_proposed { return none }
   edits = changes.resolve(@state, proposed, changes.unsaved_batch, @now) catch _ { return none }
   Plan { changes: proposed, fixes, after: @state.edited(edits), edits }
@@ -83,7 +104,11 @@ fn Search.staffing_problems(self, plan: Plan) -> List<Problem> {
 
 // A fix mustn't cancel part of what was asked for, which might leave the proposer out of it.
 fn Search.meets(self, goal: Goal, plan: Plan, earlier: Plan) -> Bool {
+  claim if result and @is_drafted(plan) { @is_mended(goal, plan, earlier) }
+
+  parties = judge.parties(plan.edits)
   earlier.edits.all(one => plan.edits.any(kept => kept.id == one.id))
+    and judge.parties(earlier.edits).all(person => parties.has(person))
     and @problems(plan).all(problem => {
       problem is :too_tiring(overrun) and goal.still_tired.has(overrun.shift.forecaster)
     })
@@ -91,8 +116,14 @@ fn Search.meets(self, goal: Goal, plan: Plan, earlier: Plan) -> Bool {
 
 // Returns plans that meet the goal: one with a later start, one with a rest day, or both.
 fn Search.mend(self, plan: Plan, goal: Goal, wants_both: Bool) -> List<Plan> {
+  proved require @is_drafted(plan)
+  claim every found in result { @is_mended(goal, found, plan) }
+
   tiredness = judge.tiredness_of(plan.after, plan.edits, goal.person, @tables)
-  if tiredness.first() is not some(:too_tiring(overrun)) { return [copy plan] }
+  if tiredness.first() is not some(:too_tiring(overrun)) {
+    return if @meets(goal, plan, plan) { [copy plan] } else { [] }
+  }
+
   leading_up = @shifts_leading_to(plan, goal.person, overrun.shift.start.minute)
   var mended = List<Plan>()
   if @later_start(plan, goal, leading_up) is some(found) { mended.push(found) }
@@ -121,6 +152,8 @@ fn Search.shifts_leading_to(self, plan: Plan, person: Str, start: Minute) -> Lis
 
 // Finds the shortest delay that's enough.
 fn Search.later_start(self, plan: Plan, goal: Goal, shifts: [(Text, Shift)]) -> Plan? {
+  claim if result is some(found) { @is_mended(goal, found, plan) }
+
   // If the longest delay to a shift doesn't help, a shorter one won't.
   promising = shifts.filter(((id, shift)) => {
     latest = Time(min(shift.start + longest_delay, shift.end - shortest_shift))
@@ -140,6 +173,8 @@ fn Search.later_start(self, plan: Plan, goal: Goal, shifts: [(Text, Shift)]) -> 
 
 // If nobody else covers the minutes that this frees, whoever is on before has to stay on.
 fn Search.start_at(self, plan: Plan, goal: Goal, shift: ShiftView, start: Time) -> Plan? {
+  claim if result is some(found) { @is_mended(goal, found, plan) }
+
   fix = LaterStart { shift, start, covered_by: none }
   delayed = try @draft(plan.with_start(shift.id, start), plan.fixes + [:later_start(fix)])
   if not @is_rested(delayed, goal.person) { return none }
@@ -179,6 +214,8 @@ fn Plan.with_start(self, id: Str, start: Time) -> List<Change> {
 
 // Finds the latest day that's enough, on which they would start no shift.
 fn Search.rest_day(self, plan: Plan, goal: Goal, shifts: [(Text, Shift)]) -> Plan? {
+  claim if result is some(found) { @is_mended(goal, found, plan) }
+
   zone = @tables.zone()
   for (_, shift) in shifts {
     date = zone.to_local(clock.moment_of(shift.start)).date
@@ -200,6 +237,8 @@ fn Search.rest_day(self, plan: Plan, goal: Goal, shifts: [(Text, Shift)]) -> Pla
 // If the desk needs those shifts, a colleague has to take them. Those who are already in the
 // proposal are asked first.
 fn Search.rest_on(self, plan: Plan, goal: Goal, day: RestDay) -> Plan? {
+  claim if result is some(found) { @is_mended(goal, found, plan) }
+
   rested = try @with_rest(plan, day)
   if not @is_rested(rested, goal.person) { return none }
   if @staffing_problems(rested).is_empty() and @meets(goal, rested, plan) { return rested }

@@ -1,4 +1,7 @@
+import json
 import random
+import ./assessments { ProposalForm }
+import ./consent { Proposal }
 import ./state { Forecaster }
 import ./samples {
   example_tables, swap, extra, give, march, night, office_with, random_office, random_proposal,
@@ -114,4 +117,35 @@ test "every suggestion is acceptable as it's given, and keeps the original's par
     original = changes.resolve(state, proposed, "new", now)
     expect judge.parties(original).all(person => suggestion.parties.has(person))
   }
+}
+
+// The proof is about the changes as they're tried out. This covers the rest of the way: they're
+// sent as JSON, the shifts that they add get real ids, and each party consents.
+fn is_confirmed(take state: State, suggestion: Suggestion, now: Minute) -> Bool {
+  form = json.decode<ProposalForm>(json.encode(suggestion))
+  edits = changes.resolve(state, form.changes, "p", now)
+  made_at = clock.moment_of(now)
+  var proposal = Proposal { proposer: suggestion.parties[0], made_at, changes: form.changes, edits }
+  for person in suggestion.parties {
+    if not consent.agree(edit state, "p", proposal, person, now).is_empty() { return false }
+    proposal = state.proposals.get("p") else return false
+  }
+
+  proposal.status is :confirmed
+}
+
+// The seeds are fixed, so that the counts can show that both kinds of fix were really tried.
+test "a suggestion is confirmed once its parties agree" {
+  var fixes = List<Fix>()
+  for seed in 0..1_000 {
+    var rng = random.new(u64(seed))
+    (state, now) = (random_office(edit rng), march("01T09:00"))
+    for suggestion in suggest(state, random_proposal(state, edit rng), example_tables(), now) {
+      expect is_confirmed(copy state, suggestion, now)
+      fixes.extend(suggestion.fixes)
+    }
+  }
+
+  expect fixes.count(fix => fix is :later_start(_)) >= 25
+  expect fixes.count(fix => fix is :rest_day(_)) >= 25
 }
