@@ -26,11 +26,9 @@ pub fn Proposal.parties(self) -> List<Text> { judge.parties(@edits) }
 
 pub fn Proposal.has_every_consent(self) -> Bool {
   // Whoever has one of the shifts now, or would have it afterward, has agreed.
-  claim if result {
-    every one in @edits {
-      (if one.before is some(shift) { @consents.has(shift.forecaster) })
-        and (if one.after is some(shift) { @consents.has(shift.forecaster) })
-    }
+  claim result == every one in @edits {
+    (if one.before is some(shift) { @consents.has(shift.forecaster) })
+      and (if one.after is some(shift) { @consents.has(shift.forecaster) })
   }
 
   @parties().all(person => @consents.has(person))
@@ -57,6 +55,35 @@ pub fn agree(
   person: Str,
   now: Minute,
 ) -> List<Problem> {
+  spec was = old state
+  spec offer = old proposal
+
+  // An open proposal whose shifts are as they were is accepted, unless the judge objects.
+  claim if offer.status is :pending
+      and (every one in offer.edits { was.shifts.row(one.id) == one.before })
+      and was.scoring is some(tables) {
+    succeeds
+      and result.is_empty()
+        == judge.is_acceptable(was, was.edited(offer.edits), offer.edits, tables, now)
+  } else {
+    fails
+  }
+
+  // Their consent is saved, and the last one confirms it.
+  claim if succeeds and result.is_empty() {
+    state.proposals.row(id) is some(saved)
+      and saved.edits == offer.edits
+      and saved.consents.has(person)
+      and (every earlier in offer.consents { saved.consents.has(earlier) })
+      and (saved.status is :confirmed) == saved.has_every_consent()
+      and identical(
+        State { ..state, proposals: was.proposals },
+        if saved.status is :confirmed { was.edited(offer.edits) } else { was },
+      )
+  } else {
+    identical(state, was)
+  }
+
   proposal.require_pending()
   if proposal.is_outdated(state) {
     fail error.conflict("one of its shifts has changed since it was proposed", code: "outdated")

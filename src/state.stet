@@ -127,6 +127,10 @@ pub fn State.apply(edit self, edits: [Edit]) {
       or any one in edits { one.id == id and one.after == @shifts.row(id) }
   }
 
+  claim every one in edits {
+    any made in edits { made.id == one.id and made.after == @shifts.row(one.id) }
+  }
+
   // Each edit is made, unless a later one is to the same shift.
   claim every i, one in edits {
     @shifts.row(one.id) == one.after or any later in edits[i + 1..] { later.id == one.id }
@@ -141,6 +145,14 @@ pub fn State.apply(edit self, edits: [Edit]) {
 fn confirms(before: State, after: State, one: Edit) -> Bool {
   not after.proposals.all_changes(before.proposals, (_, _, new) => {
     not (new is some(proposal) and proposal.status is :confirmed and proposal.edits.has(one))
+  })
+}
+
+// Whether each of these shifts was as its edit expects, and is now as an edit says.
+fn are_made(before: State, after: State, edits: [Edit]) -> Bool {
+  edits.all(one => {
+    before.shifts.get(one.id) == one.before
+      and edits.any(made => made.id == one.id and made.after == after.shifts.get(one.id))
   })
 }
 
@@ -229,6 +241,14 @@ pub State is saved_state.Stored {
     kept_is_authorized =
       tx.keeps_rule("only the manager or a confirmed proposal changes a shift", is_authorized)
     proved require kept_is_authorized
+
+    is_made_whole = proposals.all_changes(before.proposals, (_, _, new) => {
+      proposal = new else return true
+      proposal.status is not :confirmed or are_made(before, after, proposal.edits)
+    })
+
+    kept_is_made_whole = tx.keeps_rule("every edit of a confirmed proposal is made", is_made_whole)
+    proved require kept_is_made_whole
 
     // This can be broken by saving a shift, or by changing a forecaster.
     is_qualified = shifts.all_changes(before.shifts, (_, _, new) => {

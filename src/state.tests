@@ -163,3 +163,12 @@ test "a confirmed proposal allows no edit but its own" {
 
   expect rule == "only the manager or a confirmed proposal changes a shift"
 }
+
+test "every edit of a confirmed proposal is made" {
+  rule = broken_rule(
+    offered(),
+    "bo",
+    state => state.proposals.put("p", offer(["ann", "bo"], :confirmed)),
+  )
+  expect rule == "every edit of a confirmed proposal is made"
+}
