@@ -33,8 +33,8 @@
 - A forecaster is taken to be rested before their first shift on record.
 - Forecasters can't change or add a shift that has started, and can't be in a proposal until they've
   entered their habits.
-- If a proposal is too tiring for a colleague, its other parties learn the shift and its score, but
-  not the sleep behind it.
+- If a proposal is too tiring for a colleague, its other parties learn the shift, but not its score
+  or the sleep behind it.
 - Proposing counts as consenting. A consent that's refused isn't saved, and the proposal stays open.
 - Forecasters may shorten or drop their own shift without the manager, if others cover its minutes.
 - A forecaster makes at most 200 proposals in 24 hours, each of up to 20 changes.

@@ -6,7 +6,7 @@ import ./consent { Proposal }
 import ./state { manager_role, State }
 
 // Someone who belongs to the office.
-pub check Viewer { id: Text, is_manager: Bool }
+pub check Viewer { pub readonly id: Text, pub readonly is_manager: Bool }
 
 pub fn viewer(state: State, caller: SignedIn<Text>) -> Viewer {
   is_manager = caller.role >= manager_role

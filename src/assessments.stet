@@ -8,7 +8,7 @@ import ./changes { Change, most_proposed }
 import ./clock { Minute }
 import ./judge
 import ./outlook { ScoredView }
-import ./problems { Problem }
+import ./problems { Overrun, Problem }
 import ./remedies { Suggestion }
 import ./shifts { EditView }
 import ./state { database, State }
@@ -60,6 +60,14 @@ fn assess_now(caller: SignedIn<Text>, request: Request, proposed: [Change]) -> A
 }
 
 fn assessment(state: State, viewer: Viewer, proposed: [Change], now: Minute) -> Assessment {
+  // It has no score and no sleep but the viewer's own, unless they're the manager.
+  claim if succeeds and not viewer.is_manager {
+    (every shown in result.outlook { shown.shift.forecaster == viewer.id })
+      and every problem in result.problems {
+        if problem.scored_person() is some(person) { person == viewer.id }
+      }
+  }
+
   edits = changes.resolve(state, proposed, changes.unsaved_batch, now)
   parties = judge.parties(edits)
   if not viewer.may_see_proposal(parties) { fail access.not_a_party() }
@@ -77,8 +85,17 @@ fn assessment(state: State, viewer: Viewer, proposed: [Change], now: Minute) -> 
     acceptable: found.is_empty(),
     edits: edits.map(one => one.view()),
     parties,
-    problems: found,
+    problems: found.map(problem => with_score(problem, followed)),
     suggestions: remedies.suggest(state, proposed, tables, now),
     outlook: followed,
   }
+}
+
+// Adds the score of a shift that's too tiring, if it's among those that the viewer is shown.
+fn with_score(problem: Problem, shown: [ScoredView]) -> Problem {
+  :too_tiring(overrun) = problem else return problem
+  :too_tiring(Overrun {
+    ..overrun,
+    score: shown.first_where(one => one.shift == overrun.shift)?.score,
+  })
 }

@@ -7,7 +7,7 @@ import server/verbs { Verbs }
 import ./access
 import ./clock { Time }
 import ./outlook { ScoredView }
-import ./problems { AboutForecaster, Problem }
+import ./problems { AboutForecaster, Overrun, Problem }
 import ./scoring { Tables }
 import ./state { database }
 
@@ -72,7 +72,10 @@ fn list_alerts(_: Staff<Text>, request: Request) -> AlertList {
       }
 
       for one in scored {
-        if one.shift.end > now and one.is_over_limit(tables) { alerts.push(one.as_problem(tables)) }
+        if one.shift.end > now and one.is_over_limit(tables) {
+          shift = one.shift.view(one.id)
+          alerts.push(:too_tiring(Overrun { shift, score: one.score(), limit: tables.limit }))
+        }
       }
     }
 

@@ -1,7 +1,7 @@
 // Decides whether forecasters may make some edits to the roster.
 import ./clock { Minute }
 import ./outlook { Scored }
-import ./problems { AboutForecaster, AboutShift, Problem }
+import ./problems { AboutForecaster, AboutShift, Overrun, Problem }
 import ./scoring { Tables }
 import ./shifts { Edit, Shift }
 import ./staffing
@@ -17,6 +17,7 @@ pub fn problems_with(
 ) -> List<Problem> {
   // Nothing that's wrong gets through, and nothing else is refused.
   claim result.is_empty() == is_acceptable(before, after, edits, tables, now)
+  claim every problem in result { problem.scored_person() is none }
 
   started = edits.filter_map(one => {
     one.versions().first_where(shift => shift.start <= now).map(shift => {
@@ -78,25 +79,43 @@ spec fn is_before_recovery(roster: [Scored], changed_at: Int, scored: Scored) ->
   }
 }
 
+spec fn is_within_limit(scored: Scored, tables: Tables) -> Bool {
+  scored.points.shortfall + scored.points.stretch + scored.points.hour <= tables.limit
+}
+
 spec fn stays_within_limit(after: State, edits: [Edit], person: Str, tables: Tables) -> Bool {
   outlook.of(after, person, tables) is some(roster) and every scored in roster {
     if any shift in touched(edits) {
       shift.forecaster == person and is_before_recovery(roster, shift.start, scored)
     } {
-      scored.points.shortfall + scored.points.stretch + scored.points.hour <= tables.limit
+      is_within_limit(scored, tables)
     }
   }
 }
 
-// The problems that the edits leave this person with, in order of time.
+// The problems that the edits leave this person with, in order of time. Their colleagues will read
+// these, so they name the shifts that are too tiring and say nothing more.
 pub fn tiredness_of(after: State, edits: [Edit], person: Str, tables: Tables) -> List<Problem> {
   claim result.is_empty() == stays_within_limit(after, edits, person, tables)
+  claim every problem in result { problem.scored_person() is none }
+
+  // Each shift that it names is really over the limit.
+  claim if outlook.of(after, person, tables) is some(roster) {
+    every problem in result {
+      problem is :too_tiring(overrun) and any scored in roster {
+        overrun.shift == scored.shift.view(scored.id) and not is_within_limit(scored, tables)
+      }
+    }
+  }
 
   roster = outlook.of(after, person, tables)
     else return [:habits_missing(AboutForecaster { forecaster: person })]
   followed(roster, edits, person)
     .filter(scored => scored.is_over_limit(tables))
-    .map(scored => scored.as_problem(tables))
+    .map(scored => Problem.too_tiring(Overrun {
+      shift: scored.shift.view(scored.id),
+      limit: tables.limit,
+    }))
 }
 
 // The person's shifts from each of their changes until they've recovered from it. There's no fixed

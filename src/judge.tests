@@ -1,23 +1,30 @@
 import random
 import ./changes { Change, Drop }
+import ./shifts { ShiftView }
 import ./samples {
   example_tables, extra, give, swap, march, night, office_with, random_office, random_proposal,
   shift,
+}
+
+fn score_of(state: State, shift: ShiftView) -> Int {
+  roster = outlook.of(state, shift.forecaster, example_tables()) else panic("they have habits")
+  roster.first_where(scored => scored.id == shift.id)?.score() else panic("it's their shift")
 }
 
 // Each problem in a few words. The shifts' ids are their positions in the list.
 fn verdict(state: State, proposed: [Change]) -> List<Text> {
   now = march("01T09:00")
   edits = changes.resolve(state, proposed, "new", now) catch _ { panic("that makes no sense") }
-  problems_with(state, state.edited(edits), edits, example_tables(), now)
-    .map(problem => match problem {
-      :too_tiring(found) => "{found.shift.forecaster} scores {found.score} on {found.shift.id}"
-      :habits_missing(found) => "{found.forecaster} has no habits"
-      :already_started(found) => "{found.shift.id} has started"
-      :not_qualified(found) => "{found.shift.forecaster} isn't qualified"
-      :double_booked(found) => "{found.shift.id} overlaps {found.other.id}"
-      :uncovered(gap) => "uncovered from {gap.from}"
-    })
+  after = state.edited(edits)
+  problems_with(state, after, edits, example_tables(), now).map(problem => match problem {
+    :too_tiring(found) =>
+      "{found.shift.forecaster} scores {score_of(after, found.shift)} on {found.shift.id}"
+    :habits_missing(found) => "{found.forecaster} has no habits"
+    :already_started(found) => "{found.shift.id} has started"
+    :not_qualified(found) => "{found.shift.forecaster} isn't qualified"
+    :double_booked(found) => "{found.shift.id} overlaps {found.other.id}"
+    :uncovered(gap) => "uncovered from {gap.from}"
+  })
 }
 
 fn for_bo(shift: Shift) -> Shift { Shift { ..shift, forecaster: "bo" } }

@@ -311,17 +311,22 @@ fn tiring_swap(office: Office) -> (Text, Text) {
   (swap(nights[3], roster_night(meg, bo, 2)), nights[2])
 }
 
-test "an assessment names the shift that becomes too tiring, and shows only the asker's sleep"
+test "an assessment names the shift that becomes too tiring, and shows only the asker's scores"
     with scenarios {
   with_office(office => {
     Office { meg, ann, bo, cy } = office
     (change, last_night) = tiring_swap(office)
     roster = meg.get("/roster").body
-    for (client, shown) in [(ann.client, 4), (bo.client, 1), (meg, 5)] {
+    for (client, shown, has_score) in [
+      (ann.client, 4, true),
+      (bo.client, 1, false),
+      (meg, 5, true),
+    ] {
       assessed = client.post("/assessments", batch([change]))
       expect assessed.json_at("acceptable") == "false" and assessed.int_at("problems.size") == 1
       expect assessed.text_at("problems.0.shift.id") == last_night
       expect assessed.int_at("outlook.size") == shown
+      expect assessed.json_at("problems").contains(`"score":11`) == has_score
     }
 
     expect cy.client.post("/assessments", batch([change])).text_at("error") == "not_a_party"

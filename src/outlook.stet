@@ -3,7 +3,6 @@ import error
 import json { Json }
 import zone { Zone }
 import ./clock { shown_at, WallClock }
-import ./problems { Overrun, Problem }
 import ./scoring { points_for, Tables }
 import ./shifts { Shift, ShiftView }
 import ./sleep { Estimate, Habits }
@@ -25,10 +24,6 @@ pub data Scored {
 pub fn Scored.score(self) -> Int { @points.shortfall + @points.stretch + @points.hour }
 
 pub fn Scored.is_over_limit(self, tables: Tables) -> Bool { @score() > tables.limit }
-
-pub fn Scored.as_problem(self, tables: Tables) -> Problem {
-  :too_tiring(Overrun { shift: @shift.view(@id), score: @score(), limit: tables.limit })
-}
 
 // Scores one person's shifts, which have to be in order.
 pub fn project(rows: [(Text, Shift)], habits: Habits, tables: Tables) -> List<Scored> {

@@ -16,9 +16,21 @@ pub Problem is Json { tag = :member("type") }
 
 pub data AboutShift { shift: ShiftView }
 pub data AboutForecaster { forecaster: Text }
-pub data Overrun { shift: ShiftView, score: Int, limit: Int }
+
+// A score says a lot about someone's habits, so it's left out unless the reader may see those.
+pub data Overrun { shift: ShiftView, score: Int? = none, limit: Int }
+
 pub data Clash { shift: ShiftView, other: ShiftView }
 pub data Gap is Json { desk: Text, from: Time, to: Time }
+
+// The forecaster whose score this gives away, if any.
+pub spec fn Problem.scored_person(self) -> Text? {
+  if self is :too_tiring(overrun) and overrun.score is not none {
+    overrun.shift.forecaster
+  } else {
+    none
+  }
+}
 
 pub const refused_status = 422
 pub const refused_code: Str = "refused"
