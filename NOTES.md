@@ -1,6 +1,11 @@
 # Notes
 
 ## Open questions
+- **May a colleague be told that a roster is too tiring for me, before I've agreed to it?** The spec
+  has the service name the shift that becomes too tiring, so today they are, even for a shift that
+  they made up. About ten such answers give away my round trip to the minute, and I see no trace of
+  the asking. So rule 7 doesn't hold against a colleague who sets out to break it. To stop that,
+  each person would be judged only as they consent, and no suggestion could count on a colleague.
 - **May someone who is already over the limit give a shift away, if that helps but isn't enough?**
   The spec wants both scores within the limit until recovery, so today it's refused, and the
   suggestions look for a change that is enough. The manager can still move the shift.
@@ -19,7 +24,9 @@
 4. Time that I spend commuting or on duty never counts as sleep.
 5. I'm never rostered on a desk that I'm not qualified for, or in two places at once.
 6. A suggested fix works: proposed as it's given, on the same roster, it's accepted.
-7. Only the manager and I can see my commute and my sleeping hours.
+7. Only the manager and I can see my commute and my sleeping hours, or my sleep and scores. A
+   colleague is told only whether I've entered them, and which of my shifts would be too tiring on a
+   roster that they ask about or that the search for suggestions tries. See the first question.
 
 ## Other rules
 - Usual sleep is 4 to 12 hours and a commute at most 6 hours each way, so that a slip such as 11:00
@@ -33,8 +40,6 @@
 - A forecaster is taken to be rested before their first shift on record.
 - Forecasters can't change or add a shift that has started, and can't be in a proposal until they've
   entered their habits.
-- If a proposal is too tiring for a colleague, its other parties learn the shift, but not its score
-  or the sleep behind it.
 - Proposing counts as consenting. A consent that's refused isn't saved, and the proposal stays open.
 - Forecasters may shorten or drop their own shift without the manager, if others cover its minutes.
 - A forecaster makes at most 200 proposals in 24 hours, each of up to 20 changes.

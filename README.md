@@ -87,6 +87,20 @@ has set the office's own. Hours of the day are in their `time_zone`.
 - **Cover.** A shift covers its desk from the end of the handover until the shift ends, so a relief
   has to overlap the shift before by the desk's handover minutes.
 
+## What a colleague can learn
+
+Only you and the manager are shown your habits, your sleep and your scores. So a `too_tiring`
+problem about a colleague has no `score`. But any forecaster can ask about any roster for you, by
+adding a small shift of their own to it, and the reply tells them:
+
+- whether you've entered your habits
+- which of your shifts would be over the limit, from the change until you've recovered
+- through its suggestions, the same yes or no for other rosters, even if you weren't in the proposal
+
+**That's enough to work your habits out.** With the example's tables, varying the length of a
+made-up shift gives your round trip to the minute in about ten requests. Varying its time narrows
+down your sleeping hours. Assessments and refused proposals aren't saved, so you wouldn't know.
+
 ## What's proved, and what isn't
 
 **Proved:**

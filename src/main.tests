@@ -5,7 +5,8 @@ import tasks
 import server/access_test { Customer }
 import server/request_search
 import server/scenarios { Reply, TestClient, anonymous, as_user, wait }
-import ./samples { example_scoring, example_tables }
+import server/two_worlds
+import ./samples { by_stretch_alone, example_scoring, example_tables }
 
 fn with_server(scene: fn()) {
   scenarios.run(main, settings: ["MANAGER_NAME=meg", "MANAGER_PASSWORD=meg password"], scene)
@@ -36,14 +37,14 @@ fn enroll(meg: TestClient, name: Str) -> Person {
 
 data Office { meg: TestClient, ann: Person, bo: Person, cy: Person }
 
-fn with_office(scene: fn(Office)) {
-  with_server(() => {
-    meg = log_in("meg")
-    expect meg.put("/desks/taf", `{"handover_minutes":15}`).status() == 200
-    expect meg.put("/scoring", example_scoring).status() == 200
-    scene(Office { meg, ann: enroll(meg, "ann"), bo: enroll(meg, "bo"), cy: enroll(meg, "cy") })
-  })
+fn open_office() -> Office {
+  meg = log_in("meg")
+  expect meg.put("/desks/taf", `{"handover_minutes":15}`).status() == 200
+  expect meg.put("/scoring", example_scoring).status() == 200
+  Office { meg, ann: enroll(meg, "ann"), bo: enroll(meg, "bo"), cy: enroll(meg, "cy") }
 }
+
+fn with_office(scene: fn(Office)) { with_server(() => scene(open_office())) }
 
 // A time in March 2027, where `at` is the day and the time in UTC, such as "02T06:00".
 fn march(at: Str) -> Text { "2027-03-{at}:00Z" }
@@ -489,6 +490,80 @@ test "a forecaster makes at most 200 proposals in a day" with scenarios {
     expect office.meg.get("/proposals?cursor={second_page}").int_at("proposals.size") == 100
     wait(25h)
     expect office.ann.propose([change]).status() == 201
+  })
+}
+
+// ## What a colleague can learn
+
+const night_owl_habits: Str =
+  `{"minutes_to_work":50,"minutes_home":10,"bedtime":"03:00","wake_time":"12:00"}`
+
+// Bo's two sets of habits have the same round trip, so these tables give the same yes or no for
+// both, with different scores. Ann and Cy then try every route.
+test "no reply tells a colleague more than which shifts are too tiring" with scenarios {
+  set_time_limit(5m)
+  two_worlds.run(with_server, worlds => {
+    Office { meg, ann, bo, cy } = open_office()
+    expect meg.put("/scoring", json.encode(by_stretch_alone())).status() == 200
+    _ = worlds.secretly_either(
+      owner: bo.client,
+      outsiders: [ann.client, cy.client],
+      () => bo.client.put("/me/habits", usual_habits),
+      () => bo.client.put("/me/habits", night_owl_habits),
+    )
+
+    (first, second) = (roster_night(meg, ann, 2), roster_night(meg, ann, 9))
+    expect bo.agree(ann.propose([give(first, bo)]).text_at("id")).status() == 200
+    offer = bo.propose([give(second, bo)]).text_at("id")
+    _ = roster_shift(meg, bo, "09T19:00", "09T22:00")
+    _ = roster_shift(meg, cy, "09T12:00", "09T19:15")
+
+    // Each of these is too tiring for Bo, unless he starts later and Cy stays on.
+    for reply in [ann.propose([give(second, bo)]), ann.agree(offer)] {
+      expect reply.text_at("problems.0.shift.forecaster") == bo.id
+      expect reply.int_at("suggestions.size") > 0
+    }
+  })
+}
+
+// This isn't in that scene, since two_worlds would then try too many variations of it to finish.
+test "nor does an assessment that a colleague asks for" with scenarios {
+  with_office(office => {
+    Office { meg, ann, bo, cy } = office
+    expect meg.put("/scoring", json.encode(by_stretch_alone())).status() == 200
+    _ = roster_shift(meg, bo, "09T19:00", "09T22:00")
+    _ = roster_shift(meg, cy, "09T12:00", "09T19:15")
+    offer = batch([give(roster_night(meg, ann, 9), bo)])
+    askers = [ann.client, bo.client]
+    before = askers.map(client => client.post("/assessments", offer))
+    expect bo.client.put("/me/habits", night_owl_habits).status() == 200
+    after = askers.map(client => client.post("/assessments", offer))
+
+    expect before[0].body == after[0].body and before[0].int_at("suggestions.size") > 0
+    expect before[1].int_at("problems.0.score") != after[1].int_at("problems.0.score")
+  })
+}
+
+// README.md and NOTES.md warn of this. If it's ever stopped, they should say so.
+test "but a colleague who keeps asking can work out a round trip, and leaves no trace"
+    with scenarios {
+  with_office(office => {
+    Office { ann, bo, .. } = office
+    habits = `{"minutes_to_work":47,"minutes_home":42,"bedtime":"23:00","wake_time":"07:00"}`
+    expect bo.client.put("/me/habits", habits).status() == 200
+
+    // In the example's tables, a stretch of 960 minutes is over the limit by itself.
+    var fits = 700, too_long = 960
+    while too_long - fits > 1 {
+      length = (fits + too_long) / 2
+      end = 7 * 60 + length
+      made_up = add(bo, "02T07:00", "02T{(end / 60).zero_pad(2)}:{(end % 60).zero_pad(2)}")
+      reply = ann.client.post("/assessments", batch([add(ann, "09T09:00", "09T09:15"), made_up]))
+      if reply.json_at("acceptable") == "true" { fits = length } else { too_long = length }
+    }
+
+    expect 960 - too_long == 47 + 42
+    expect bo.client.get("/proposals").int_at("proposals.size") == 0
   })
 }
 

@@ -3,7 +3,7 @@ import json
 import random { Rng }
 import ./changes { Add, Change, Drop, Give, Retime, Swap }
 import ./clock { Minute, Time, WallTime }
-import ./scoring { Tables }
+import ./scoring { Band, Tables }
 import ./shifts { Shift }
 import ./sleep { Habits }
 import ./state { Desk, Forecaster, State }
@@ -12,6 +12,17 @@ pub const example_scoring: Str = embed "../examples/scoring.json"
 
 pub fn example_tables() -> Tables {
   json.try_decode<Tables>(example_scoring) else panic("examples/scoring.json can't be read")
+}
+
+// Only a stretch of 11 hours is over this limit, so on any roster, two people with the same round
+// trip get the same yes or no. Their sleep, their scores and when they recover still differ.
+pub fn by_stretch_alone() -> Tables {
+  Tables {
+    ..example_tables(),
+    stretch_points: [Band { from_minutes: 660, points: 100 }],
+    shortest_break_minutes: 240,
+    limit: 99,
+  }
 }
 
 // Asleep from 23:00 to 07:00, and half an hour from the office.

@@ -1,0 +1,2 @@
+// For tests that have no server to sign in to.
+pub fn as_forecaster(id: Str) -> Viewer { Viewer { id, is_manager: false } }
