@@ -374,6 +374,43 @@ test "a swap waits for the other forecaster, and nobody can answer for them" wit
   })
 }
 
+// The proofs are about the edits that are saved. This is about the ones that are shown.
+test "a party is shown exactly what they're asked to agree to, and gets exactly that"
+    with scenarios {
+  with_office(office => {
+    Office { meg, ann, bo, .. } = office
+    night = roster_night(meg, ann, 2)
+    was = meg.get("/roster").json_at("shifts.0")
+    id = ann.propose([give(night, bo), retime(night, "end", "03T07:00")]).text_at("id")
+    shown = bo.client.get("/proposals/{id}")
+    expect shown.int_at("edits.size") == 1 and shown.json_at("edits.0.before") == was
+    expect shown.json_at("edits.0.after") == was.replace(ann.id, bo.id).replace("06:15", "07:00")
+    expect shown.int_at("consents.size") == 1 and shown.text_at("consents.0") == ann.id
+
+    expect bo.agree(id).status() == 200
+    expect meg.get("/roster").json_at("shifts.0") == shown.json_at("edits.0.after")
+  })
+}
+
+test "no kind of change can be assessed or proposed by someone who isn't in it" with scenarios {
+  with_office(office => {
+    Office { meg, ann, bo, cy } = office
+    (one, other) = (roster_night(meg, ann, 2), roster_night(meg, bo, 9))
+    changes = [
+      swap(one, other),
+      give(one, bo),
+      retime(one, "end", "03T07:00"),
+      drop(one),
+      add(ann, "20T09:00", "20T17:00"),
+    ]
+    for change in changes {
+      for path in ["/assessments", "/proposals"] {
+        expect cy.client.post(path, batch([change])).text_at("error") == "not_a_party"
+      }
+    }
+  })
+}
+
 test "an extra shift is confirmed at once, until it's too tiring" with scenarios {
   with_office(office => {
     nights = [2, 3, 4, 5].map(day => office.ann.propose([

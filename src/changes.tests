@@ -1,0 +1,74 @@
+// Whoever proposes some changes consents to the edits that they come to, without seeing those
+// first.
+import random
+import ./samples { extra, give, march, night, office_with, random_office, random_proposal, swap }
+
+// Makes the changes one by one, on a plain copy of the roster. Returns none if one names a shift
+// that has been dropped.
+fn plainly_changed(state: State, changes: [Change]) -> Map<Text, Shift>? {
+  var roster = state.shifts.all().to_map()
+  for position, change in changes {
+    match change {
+      :add(add) => {
+        (start, end) = (add.start.minute, add.end.minute)
+        roster["p-{position}"] = Shift { desk: add.desk, forecaster: add.forecaster, start, end }
+      }
+      :swap(pair) => {
+        (one, other) = (copy try roster.get(pair.shift), copy try roster.get(pair.other))
+        roster[pair.shift] = Shift { ..one, forecaster: other.forecaster }
+        roster[pair.other] = Shift { ..other, forecaster: one.forecaster }
+      }
+      :give(gift) => roster[gift.shift] = Shift {
+        ..try roster.get(gift.shift),
+        forecaster: gift.to,
+      }
+      :retime(times) => {
+        var shift = try roster.get(times.shift)
+        if times.start is some(start) { shift.start = start.minute }
+        if times.end is some(end) { shift.end = end.minute }
+        roster[times.shift] = shift
+      }
+      :drop(dropped) => _ = try roster.swap_remove(dropped.shift)
+    }
+  }
+
+  roster
+}
+
+// With up to twelve changes to 36 shifts, one often follows another to the same shift.
+test "the edits come to the same as making each change in turn" (seed: u64) {
+  var rng = random.new(seed)
+  state = random_office(edit rng)
+  proposed = List
+    .filled_by(1 + rng.below(6), _ => random_proposal(state, edit rng))
+    .flat_map(some_changes => some_changes)
+  expected = plainly_changed(state, proposed)
+  edits = resolve(state, proposed, "p", march("01T09:00")) catch _ {
+    expect expected is none or expected == state.shifts.all().to_map()
+    return
+  }
+
+  expect expected == state.edited(edits).shifts.all().to_map()
+  expect edits.all(one => one.before == state.shifts.get(one.id) and one.before != one.after)
+  expect Set.of(edits.map(one => one.id)).size == edits.size
+}
+
+// A suggestion that named one would pass when it's tried out, and fail when it's proposed.
+test "a change can't name a shift that the same batch adds" {
+  later = each(give("new-0", "bo"), swap("0", "new-0"))
+  expect resolve(
+    office_with([night(2)]),
+    [extra(night(9)), later],
+    unsaved_batch,
+    march("01T09:00"),
+  ) fails error.Error { status: 400, .. }
+}
+
+test "a shift can't be given to someone who isn't enrolled" {
+  expect resolve(
+    office_with([night(2)]),
+    [give("0", "zed")],
+    "p",
+    march("01T09:00"),
+  ) fails error.Error { status: 400, .. }
+}
