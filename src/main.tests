@@ -123,6 +123,15 @@ test "an account sees nothing until it's enrolled, or after it's removed" with s
   })
 }
 
+test "a removed forecaster's habits can't be had back by repeating a request" with scenarios {
+  with_office(office => {
+    ann = office.ann.client.with_header("idempotency-key", "once")
+    expect ann.put("/me/habits", usual_habits).contains("bedtime")
+    expect office.meg.delete("/forecasters/{office.ann.id}").status() == 204
+    expect not ann.put("/me/habits", usual_habits).contains("bedtime")
+  })
+}
+
 test "only a forecaster and the manager see their habits" with scenarios {
   with_office(office => {
     path = "/forecasters/{office.ann.id}/habits"
@@ -281,6 +290,9 @@ test "an outlook counts past shifts, and is private" with scenarios {
     expect shown.int_at("shifts.0.sleep_minutes") == 333
     expect shown.int_at("shifts.0.shortfall_before_minutes") == 294
     expect shown.int_at("shifts.0.shortfall_after_minutes") == 774
+    expect shown.int_at("shifts.0.stretch_minutes") == 555
+    expect shown.json_at("shifts.0.starts_recovered") == "false"
+    expect shown.json_at("shifts.0.points") == `{"shortfall":6,"stretch":0,"hour":3}`
     expect meg.get("{path}?from={march("01T00:00")}").int_at("shifts.size") == 3
     expect bo.client.get(path).status() == 403
   })
@@ -299,6 +311,15 @@ test "the manager is alerted when a longer commute makes a roster too tiring" wi
     expect alerts.int_at("alerts.size") == 2
     expect alerts.contains(`"type":"too_tiring","shift":{"id":"` + nights[2])
     expect alerts.contains(`"type":"habits_missing","forecaster":"` + di)
+  })
+}
+
+test "an alert has the score, and lasts until the shift is over" with scenarios {
+  with_office(office => {
+    _ = roster_shift(office.meg, office.ann, "01T07:00", "01T22:00")
+    expect office.meg.get("/alerts").int_at("alerts.0.score") == 11
+    wait(13h)
+    expect office.meg.get("/alerts").int_at("alerts.size") == 0
   })
 }
 

@@ -57,6 +57,14 @@ test "an extra shift is itself proposed with a later start" {
   expect found[0].changes == [extra(shift("ann", "03T07:00", "03T14:00"))]
 }
 
+test "a start is put off by up to four hours" {
+  state = office_with([shift("ann", "02T16:00", "03T00:00")])
+  expect advice(state, [extra(shift("ann", "03T03:00", "03T14:00"))])
+    == ["new-0 starts 240 later, for nobody", "ann rests on 2027-03-02, for bo"]
+  expect advice(state, [extra(shift("ann", "03T02:59", "03T14:00"))])
+    == ["ann rests on 2027-03-02, for bo"]
+}
+
 fn nights(person: Str, days: [Int]) -> List<Shift> {
   days.map(day => Shift { ..night(day), forecaster: person })
 }
@@ -77,6 +85,13 @@ test "a rest day passes over colleagues who are busy, would be too tired or aren
     == ["2 starts 210 later, for bo", "ann rests on 2027-03-05, for ed"]
   for name in ["bo", "cy", "ed"] { state.habits.remove(name) }
   expect advice(state, [extra(night(2))]) == ["new-0 starts 225 later, for nobody"]
+}
+
+// London is an hour ahead of UTC by then, so each of these shifts starts at midnight.
+test "a rest day is a date on the office's calendar" {
+  nights_from_midnight = [28, 29, 30].map(day => shift("ann", "{day}T23:00", "{day + 1}T09:00"))
+  state = office_with(nights_from_midnight[..2])
+  expect advice(state, [extra(nights_from_midnight[2])]).has("ann rests on 2027-03-30, for bo")
 }
 
 test "nobody has to take over a rest day that's covered anyway" {
