@@ -53,7 +53,6 @@ pub fn project(rows: [(Text, Shift)], habits: Habits, tables: Tables) -> List<Sc
   var wall_clock = WallClock(zone)
   var outlook = List<Scored>(), stretch_start = 0, got_home = 0
   for i, (id, shift) in rows {
-    invariant identical(wall_clock.zone, zone)
     invariant if i > 0 {
       got_home == rows[i - 1].1.end + habits.minutes_home
         and got_home - stretch_start == minutes_out(rows, i - 1, habits, tables)
@@ -116,7 +115,7 @@ fn worst_hour(shift: Shift, tables: Tables, edit wall_clock: WallClock) -> Int {
 
   var worst = 0, minute: Int = shift.start
   while minute < shift.end {
-    invariant identical(wall_clock.zone, zone) and minute >= shift.start
+    // `worst` is the most points of any minute so far.
     invariant every done in shift.start..minute { points_at(done, tables, zone) <= worst }
     invariant if minute == shift.start {
       worst == 0

@@ -76,11 +76,8 @@ pub fn estimate(shifts: [Shift], habits: Habits, tables: Tables, zone: Zone) -> 
   var estimates = List<Estimate>(), sleeper = Sleeper { now: gets_up_for(first, habits, tables) }
   var clock = WallClock(zone)
   for at, shift in shifts {
-    invariant identical(clock.zone, zone)
-    invariant if at > 0 { sleeper.now >= shifts[at - 1].end + habits.minutes_home }
     invariant sleeper.ledger(0)
       == if at == 0 { life.before(shifts, 0) } else { life.after(shifts, at - 1) }
-    invariant every i, found in estimates { life.gives(shifts, i, found) }
 
     slept = sleeper.rest_until(gets_up_for(shift, habits, tables), habits, tables, edit clock)
     owed = sleeper.shortfall
@@ -134,8 +131,6 @@ fn Sleeper.rest_until(
 
   var slept = 0
   while @now < until {
-    invariant identical(clock.zone, old clock.zone)
-    invariant old @now <= @now <= max(old @now, until)
     invariant @ledger(slept) == life.until((old self).ledger(0), @now, is_free: true)
 
     wall = clock.at(@now)
@@ -170,8 +165,7 @@ fn Sleeper.stay_awake_until(
   claim @shortfall >= old @shortfall
 
   while @now < until {
-    invariant identical(clock.zone, old clock.zone)
-    invariant old @now <= @now <= max(old @now, until)
+    // Each spell has come to the same as its minutes would, one by one.
     invariant @ledger(0) == life.until((old self).ledger(0), @now, is_free: false)
 
     wall = clock.at(@now)

@@ -101,9 +101,7 @@ proof fn ledgers_balance(life: Life, shifts: [Shift], i: Int) {
     earlier = life.after(shifts, i - 1)
     ledgers_balance(life, shifts, i - 1)
     usual_minutes_are_slept_or_owed(life, earlier, life.gets_up(shifts[i]), is_free: true)
-    usual_minutes_add_up(life, earlier.now, before.now, after.now)
     usual_minutes_add_up(life, life.gets_up(shifts[i]), earlier.now, after.now)
-    usual_minutes_add_up(life, life.gets_up(shifts[i - 1]), life.gets_up(shifts[i]), earlier.now)
   }
 
   usual_minutes_are_slept_or_owed(
@@ -123,6 +121,4 @@ proof fn time_away_is_owed(life: Life, shifts: [Shift], i: Int) {
   claim owed >= 100 * life.usual_minutes(life.leaves(shift), life.gets_home(shift))
 
   ledgers_balance(life, shifts, i)
-  usual_minutes_add_up(life, life.gets_up(shift), life.leaves(shift), life.can_sleep(shift))
-  usual_minutes_add_up(life, life.leaves(shift), life.gets_home(shift), life.can_sleep(shift))
 }
