@@ -103,25 +103,48 @@ down your sleeping hours. Assessments and refused proposals aren't saved, so you
 
 ## What's proved, and what isn't
 
-**Proved:**
-- Unless the manager makes it, no route changes a shift except as a proposal said, with the consent
-  of whoever had that shift and whoever gets it. Nobody consents for someone else, and a proposal's
-  edits never change.
-- The judge passes a proposal only if each party's scores are within the limit from each of their
-  changes until they've recovered, and nobody counts as recovered while they owe sleep. Working out
-  the shortfall and the scores is only tested.
-- The sleep that's counted between two shifts is never more than the time from getting home to
-  leaving again. The shortfall never falls from getting up for a shift until being back from it.
-- The check on cover passes exactly when each minute still to come that a changed shift covered is
-  still covered by someone qualified, whose handover is over. The check on double booking finds
-  exactly the shifts that have an overlap.
+**Proved for every route,** and checked again on each write, which isn't saved if it fails:
+- Unless the manager makes it, no shift changes except as a confirmed proposal said, with the
+  consent of whoever had that shift and whoever gets it. Nobody consents for someone else, a
+  proposal's edits never change, and all of them are made together.
+- A proposal is confirmed only if the judge accepts it then.
+- Only the manager changes or adds a shift that has started.
+- No desk loses qualified cover for a minute still to come, handover included.
+- Nobody is put in two places at once, or left with a shift to work that they aren't qualified for.
+- Only the manager changes desks, tables and qualifications, and only a forecaster sets their
+  habits.
 
-**Checked on every write,** which isn't saved if it fails: a confirmed proposal passes the judge, no
-desk loses cover, nobody is unqualified or double-booked, only the manager changes desks, tables and
-qualifications, and only a forecaster sets their habits.
+These proofs start from a proposal's saved edits. That those are what the proposer wrote, and what
+the other parties are shown, is only tested.
+
+**Proved of the judging:**
+- The judge accepts a proposal exactly when none of its shifts has started, it keeps to the rules
+  above on cover, qualifications and one place at a time, and each party has habits and is within
+  the limit from each of their changes until they've recovered. A shift that it calls too tiring is
+  over the limit.
+- A consent to an open, up-to-date proposal that the judge accepts is saved, and the last one
+  confirms it. That the routes get a valid request that far is only tested.
+- The sleep, the shortfall, each part of the score and recovery are exactly as "How a roster is
+  judged" says, minute by minute and across changes of the clocks. Whether real people sleep like
+  that hasn't been checked.
+- The sleep between two shifts is never more than the time at home. Where someone's shifts don't
+  overlap, each minute of commuting or duty in their usual hours adds a minute to their shortfall,
+  and only that sleep takes from it, to within a minute's rounding for each shift.
+- The judge accepts every suggestion, on the same roster at the same minute, and everyone who was in
+  the original is still in it. That holds because the search checks each plan with the judge, on
+  every call. It may miss a fix that exists.
+- An assessment has no score or sleep but the viewer's own, unless they're the manager, and the
+  judge's own refusals have no score at all.
+
+The proofs say nothing of a request that panics or runs out of time. They trust the libraries for
+sign-in, time zones and the store, including that its indexes list no shift twice.
 
 **Only tested:**
-- The sleep estimate, against a minute-by-minute version, across changes of the clocks.
-- That an accepted change puts no shift at all over the limit, on generated rosters.
-- That suggestions are acceptable. The search is limited, so it may miss a fix that exists.
-- Who may see what, simultaneous requests, crashes and disk faults, and ten years of roster.
+- That a suggestion is confirmed once it's sent as JSON and agreed to, that its `fixes` describe its
+  `changes`, and that one is found in the usual cases.
+- That an accepted change puts no shift at all over the limit, even after recovery, on generated
+  rosters.
+- That a colleague learns no more than is listed above. The tests compare replies for different
+  habits that get the same yes or no. They don't compare how long a reply takes.
+- Who may use each route, what the lists and alerts show, simultaneous requests, crashes and disk
+  faults, and ten years of roster.
