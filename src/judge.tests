@@ -65,6 +65,15 @@ test "a double shift is too tiring, though it costs no sleep until it ends" {
   expect verdict(state, [extra(shift("ann", "02T16:00", "02T23:15"))]) == ["ann scores 12 on new-0"]
 }
 
+// That's 4 points for the shortfall, 4 for the stretch and 3 for working through the small hours.
+test "a night that's too long is refused in two parts too, even with a minute between them" {
+  state = office_with([])
+  expect verdict(state, [extra(shift("ann", "02T22:00", "03T11:00"))]) == ["ann scores 11 on new-0"]
+  morning = shift("ann", each("03T07:00", "03T07:01"), "03T11:00")
+  expect verdict(state, [extra(shift("ann", "02T22:00", "03T07:00")), extra(morning)])
+    == ["ann scores 11 on new-1"]
+}
+
 test "nobody is judged without their habits" {
   var state = office_with([night(2)])
   state.habits.remove("bo")
