@@ -1,4 +1,5 @@
-import ./samples { example_tables, night, shift, usual }
+import random
+import ./samples { example_tables, march, night, shift, usual }
 
 fn scored(shifts: [Shift]) -> List<Scored> {
   project(shifts.map(one => (Text(), one)), usual, example_tables())
@@ -29,3 +30,25 @@ test "an hour counts if any minute of it is on duty, by the office's clock" {
 }
 
 test "an empty roster has no scores" { expect scored([]).is_empty() }
+
+// This doesn't look at how a score is made, so it holds any new part of one to the same law.
+test "the same duty gets the same scores, however it's cut into shifts" (seed: u64) {
+  var rng = random.new(seed)
+  var whole = List<Shift>(), pieces = List<Shift>(), end = march("25T00:00")
+  for _ in 0..4 {
+    start = end + rng.below(2_000)
+    end = start
+    for _ in 0..=rng.below(3) {
+      piece = Shift { desk: "taf", forecaster: "ann", start: end, end: end + 15 + rng.below(466) }
+      pieces.push(piece)
+      end = piece.end
+    }
+
+    whole.push(Shift { desk: "taf", forecaster: "ann", start, end })
+  }
+
+  in_pieces = scored(pieces)
+  for one in scored(whole) {
+    expect in_pieces.first_where(piece => piece.shift.end == one.shift.end)?.points == one.points
+  }
+}
