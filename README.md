@@ -80,8 +80,9 @@ has set the office's own. Hours of the day are in their `time_zone`.
   `catch_up_percent_by_hour`. From one bedtime to the next, they can make up that night's loss and
   at most `recovery_minutes_per_day` more.
 - **A shift's score** adds `shortfall_points` for the shortfall after it, `stretch_points` for the
-  time since they left home, and the highest of `points_by_hour` while on duty. Time at home that's
-  under `shortest_break_minutes` doesn't end a stretch. A score may equal `limit`, but not pass it.
+  time since they left home, and the highest of `points_by_hour` while on duty in that stretch. Time
+  at home that's under `shortest_break_minutes` doesn't end a stretch, so cutting a shift in two
+  gains nothing. A score may equal `limit`, but not pass it.
 - **Recovery.** Each party's shifts are checked from each change until they get up for one with no
   shortfall, after a full break. A proposal is judged again at every consent.
 - **Cover.** A shift covers its desk from the end of the handover until the shift ends, so a relief

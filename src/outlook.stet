@@ -39,7 +39,7 @@ pub fn project(rows: [(Text, Shift)], habits: Habits, tables: Tables) -> List<Sc
       and scored.points.stretch == points_for(tables.stretch_points, scored.stretch_minutes)
       and scored.points.shortfall
         == points_for(tables.shortfall_points, scored.estimate.shortfall_after)
-      and is_worst_hour(scored.points.hour, scored.shift, tables, tables.zone())
+      and is_worst_of_stretch(scored.points.hour, rows, i, habits, tables)
   }
 
   // Nobody counts as recovered while they owe sleep, or without a full break.
@@ -51,23 +51,31 @@ pub fn project(rows: [(Text, Shift)], habits: Habits, tables: Tables) -> List<Sc
   zone = tables.zone()
   estimates = sleep.estimate(rows.map(row => row.1), habits, tables, zone)
   var wall_clock = WallClock(zone)
-  var outlook = List<Scored>(), stretch_start = 0, got_home = 0
+  var outlook = List<Scored>(), stretch_start = 0, got_home = 0, hour_points = 0
   for i, (id, shift) in rows {
     invariant if i > 0 {
       got_home == rows[i - 1].1.end + habits.minutes_home
         and got_home - stretch_start == minutes_out(rows, i - 1, habits, tables)
+        and is_worst_of_stretch(hour_points, rows, i - 1, habits, tables)
     }
 
     leaves = shift.start - habits.minutes_to_work
     had_break = i == 0 or leaves - got_home >= tables.shortest_break_minutes
-    if had_break { stretch_start = leaves }
+    if had_break {
+      stretch_start = leaves
+      hour_points = 0
+    }
+
     got_home = shift.end + habits.minutes_home
+
+    // The hours count for the rest of the stretch, or cutting a shift in two would lower its score.
+    hour_points = max(hour_points, worst_hour(shift, tables, edit wall_clock))
 
     (estimate, stretch_minutes) = (estimates[i], got_home - stretch_start)
     points = Breakdown {
       shortfall: points_for(tables.shortfall_points, estimate.shortfall_after),
       stretch: points_for(tables.stretch_points, stretch_minutes),
-      hour: worst_hour(shift, tables, edit wall_clock),
+      hour: hour_points,
     }
 
     starts_recovered = had_break and estimate.shortfall_before == 0
@@ -102,9 +110,41 @@ spec fn points_at(minute: Int, tables: Tables, zone: Zone) -> Int {
   tables.points_by_hour[shown_at(zone, minute) / 60]
 }
 
+spec fn has_no_worse_hour(points: Int, shift: Shift, tables: Tables, zone: Zone) -> Bool {
+  every minute in shift.start..shift.end { points_at(minute, tables, zone) <= points }
+}
+
 spec fn is_worst_hour(points: Int, shift: Shift, tables: Tables, zone: Zone) -> Bool {
-  (every minute in shift.start..shift.end { points_at(minute, tables, zone) <= points })
+  has_no_worse_hour(points, shift, tables, zone)
     and (any minute in shift.start..shift.end { points_at(minute, tables, zone) == points })
+}
+
+// The first shift since their last full break, as of the one at `i`.
+spec fn first_of_stretch(rows: [(Text, Shift)], i: Int, habits: Habits, tables: Tables) -> Int {
+  require 0 <= i < rows.size
+  claim 0 <= result <= i
+  decreases i
+
+  if follows_a_break(rows, i, habits, tables) {
+    i
+  } else {
+    first_of_stretch(rows, i - 1, habits, tables)
+  }
+}
+
+// Whether these are the most points of any minute on duty, from that shift to the one at `i`.
+spec fn is_worst_of_stretch(
+  points: Int,
+  rows: [(Text, Shift)],
+  i: Int,
+  habits: Habits,
+  tables: Tables,
+) -> Bool {
+  require 0 <= i < rows.size
+
+  first = first_of_stretch(rows, i, habits, tables)
+  (every at in first..=i { has_no_worse_hour(points, rows[at].1, tables, tables.zone()) })
+    and (any at in first..=i { is_worst_hour(points, rows[at].1, tables, tables.zone()) })
 }
 
 // The most points of any hour of the day that the shift touches.

@@ -29,6 +29,12 @@ test "an hour counts if any minute of it is on duty, by the office's clock" {
   expect scored([shift("ann", "28T00:30", "28T01:01")])[0].points.hour == 3
 }
 
+test "the worst hour counts until a full break, and no longer" {
+  small_hours = shift("ann", "02T02:00", "02T04:00")
+  expect scored([small_hours, shift("ann", "02T10:59", "02T12:00")])[1].points.hour == 3
+  expect scored([small_hours, shift("ann", "02T11:00", "02T12:00")])[1].points.hour == 0
+}
+
 test "an empty roster has no scores" { expect scored([]).is_empty() }
 
 // This doesn't look at how a score is made, so it holds any new part of one to the same law.
