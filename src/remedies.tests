@@ -110,6 +110,12 @@ test "a swap that tires both people gets a fix for each" {
     == ["ann rests on 2027-03-05, for cy; bo rests on 2027-03-15, for ann"]
 }
 
+test "one person's rest day isn't used to cover another's" {
+  state = office_with(nights("ann", [3, 4, 5]) + [shift("bo", "05T16:00", "05T23:00")])
+  expect advice(state, [extra(night(2)), extra(shift("bo", "06T00:00", "06T10:00"))])[1]
+    == "ann rests on 2027-03-05, for cy; bo rests on 2027-03-05, for di"
+}
+
 test "a suggestion allows for sleep that was lost in shifts that are over" {
   state = office_with(nights("ann", [2, 10, 11, 13]))
   found = suggest(state, [extra(night(12))], example_tables(), march("12T12:00"))
