@@ -1,5 +1,5 @@
 import json
-import random
+import random { Rng }
 import ./assessments { ProposalForm }
 import ./consent { Proposal }
 import ./state { Forecaster }
@@ -169,4 +169,57 @@ test "a suggestion is confirmed once its parties agree" {
 
   expect fixes.count(fix => fix is :later_start(_)) >= 25
   expect fixes.count(fix => fix is :rest_day(_)) >= 25
+}
+
+// Everyone but Ed has a shift on each day from the 2nd to the 5th, at any hour. For three of them
+// the last is only proposed, so that their fixes compete for the same days.
+fn crowded_week(edit rng: Rng) -> (State, List<Change>) {
+  var roster = List<Shift>(), proposed = List<Change>()
+  for position, forecaster in samples.team[..4] {
+    var end = march("02T00:00")
+    for day in 0..4 {
+      start = max(end, march("02T00:00") + day * 1_440 + 15 * rng.below(96))
+      end = start + 15 * (16 + rng.below(24))
+      one = Shift { desk: "taf", forecaster, start, end }
+      if day == 3 and position < 3 { proposed.push(extra(one)) } else { roster.push(one) }
+    }
+  }
+
+  (office_with(roster), proposed)
+}
+
+// People decide by the fixes, and it's the changes that are made.
+test "each fix is true of the roster that its suggestion leads to" {
+  var with_two_rest_days = 0, with_both_kinds = 0
+  for seed in 0..500 {
+    var rng = random.new(u64(seed))
+    (state, proposed) = crowded_week(edit rng)
+    for suggestion in suggestions(state, proposed) {
+      after = state.edited(changes.resolve(state, suggestion.changes, "new", march("01T09:00")))
+      for fix in suggestion.fixes {
+        match fix {
+          :later_start(later) => {
+            made = after.shifts.get(later.shift.id)
+            expect made?.forecaster == later.shift.forecaster and made?.start == later.start.minute
+            if later.covered_by is some(colleague) {
+              expect after.shifts_of(colleague)
+                .any(((_, one)) => one.end == later.start.minute + 15)
+            }
+          }
+          :rest_day(day) => {
+            expect day.shifts.all(one => after.shifts.get(one.id)?.forecaster == day.covered_by)
+            starts =
+              after.shifts_of(day.shifts[0].forecaster).map(((_, one)) => "{Time(one.start)}")
+            expect not starts.any(start => start.starts_with("{day.date}"))
+          }
+        }
+      }
+
+      rest_days = suggestion.fixes.count(fix => fix is :rest_day(_))
+      if rest_days >= 2 { with_two_rest_days += 1 }
+      if 0 < rest_days < suggestion.fixes.size { with_both_kinds += 1 }
+    }
+  }
+
+  expect with_two_rest_days >= 25 and with_both_kinds >= 25
 }
