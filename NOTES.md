@@ -46,3 +46,5 @@
 - A suggestion has one fix for each tired person, among the seven shifts up to their first tiring
   one: the shortest delay, in quarter hours up to 4 hours, or the latest rest day that's enough.
   There are at most two suggestions, and none while a proposal has a problem other than tiredness.
+- A rest day is a date on the office's calendar on which someone starts no shift, though one from
+  the night before may run into it. No other fix in the suggestion gives them a shift on it.

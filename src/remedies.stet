@@ -102,13 +102,15 @@ fn Search.staffing_problems(self, plan: Plan) -> List<Problem> {
   staffing.problems_with(@state, plan.after, plan.edits, @now)
 }
 
-// A fix mustn't cancel part of what was asked for, which might leave the proposer out of it.
+// A fix mustn't cancel part of what was asked for, which might leave the proposer out of it. Nor
+// may it use up a rest day that an earlier fix gave to someone else.
 fn Search.meets(self, goal: Goal, plan: Plan, earlier: Plan) -> Bool {
   claim if result and @is_drafted(plan) { @is_mended(goal, plan, earlier) }
 
   parties = judge.parties(plan.edits)
   earlier.edits.all(one => plan.edits.any(kept => kept.id == one.id))
     and judge.parties(earlier.edits).all(person => parties.has(person))
+    and earlier.fixes.all(fix => if fix is :rest_day(day) { @is_free_on(plan, day) } else { true })
     and @problems(plan).all(problem => {
       problem is :too_tiring(overrun) and goal.still_tired.has(overrun.shift.forecaster)
     })
@@ -216,13 +218,8 @@ fn Plan.with_start(self, id: Str, start: Time) -> List<Change> {
 fn Search.rest_day(self, plan: Plan, goal: Goal, shifts: [(Text, Shift)]) -> Plan? {
   claim if result is some(found) { @is_mended(goal, found, plan) }
 
-  zone = @tables.zone()
   for (_, shift) in shifts {
-    date = zone.to_local(clock.moment_of(shift.start)).date
-    nearby = plan.after.shifts_of_near(goal.person, shift.start - two_days, shift.start + two_days)
-    that_day = nearby.filter_map(((id, other)) => {
-      if zone.to_local(clock.moment_of(other.start)).date == date { other.view(id) } else { none }
-    })
+    (date, that_day) = @day_of(plan, goal.person, shift.start)
 
     // Doing without a shift that the proposal is about wouldn't be a fix.
     if that_day.any(other => plan.edits.any(one => one.id == other.id)) { continue }
@@ -232,6 +229,24 @@ fn Search.rest_day(self, plan: Plan, goal: Goal, shifts: [(Text, Shift)]) -> Pla
   }
 
   none
+}
+
+// The office's date at that minute, and the shifts that the person would start on it.
+fn Search.day_of(self, plan: Plan, person: Str, minute: Minute) -> (time.Date, List<ShiftView>) {
+  zone = @tables.zone()
+  date = zone.to_local(clock.moment_of(minute)).date
+  nearby = plan.after.shifts_of_near(person, minute - two_days, minute + two_days)
+  that_day = nearby.filter_map(((id, shift)) => {
+    if zone.to_local(clock.moment_of(shift.start)).date == date { shift.view(id) } else { none }
+  })
+
+  (date, that_day)
+}
+
+fn Search.is_free_on(self, plan: Plan, day: RestDay) -> Bool {
+  given_up = day.shifts.first() else panic("a rest day takes the place of a shift")
+  (_, that_day) = @day_of(plan, given_up.forecaster, given_up.start.minute)
+  that_day.is_empty()
 }
 
 // If the desk needs those shifts, a colleague has to take them. Those who are already in the

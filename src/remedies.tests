@@ -191,7 +191,7 @@ fn crowded_week(edit rng: Rng) -> (State, List<Change>) {
 // People decide by the fixes, and it's the changes that are made.
 test "each fix is true of the roster that its suggestion leads to" {
   var with_two_rest_days = 0, with_both_kinds = 0
-  for seed in 0..500 {
+  for seed in 0..2_500 {
     var rng = random.new(u64(seed))
     (state, proposed) = crowded_week(edit rng)
     for suggestion in suggestions(state, proposed) {
@@ -202,8 +202,11 @@ test "each fix is true of the roster that its suggestion leads to" {
             made = after.shifts.get(later.shift.id)
             expect made?.forecaster == later.shift.forecaster and made?.start == later.start.minute
             if later.covered_by is some(colleague) {
-              expect after.shifts_of(colleague)
-                .any(((_, one)) => one.end == later.start.minute + 15)
+              // They stay on until the handover is over, or until someone else covers the desk.
+              expect after.shifts_of(colleague).any(((id, one)) => {
+                one.end > (state.shifts.get(id)?.end else one.end)
+                  and later.shift.start.minute + 15 < one.end <= later.start.minute + 15
+              })
             }
           }
           :rest_day(day) => {
