@@ -65,6 +65,12 @@ test "a start is put off by up to four hours" {
     == ["ann rests on 2027-03-02, for bo"]
 }
 
+test "someone who asks to come in four hours early is offered a later start than that" {
+  state = office_with([shift("ann", "02T16:00", "03T00:00"), shift("ann", "03T10:00", "03T14:00")])
+  early = Change.retime(Retime { shift: "1", start: Time(march("03T06:00")) })
+  expect advice(state, [early]).has("1 starts 60 later, for nobody")
+}
+
 fn nights(person: Str, days: [Int]) -> List<Shift> {
   days.map(day => Shift { ..night(day), forecaster: person })
 }
