@@ -232,3 +232,105 @@ test "each fix is true of the roster that its suggestion leads to" {
 
   expect with_two_rest_days >= 25 and with_both_kinds >= 25
 }
+
+// ## A plain search, which rules nothing out early
+
+// Whether the judge accepts `mended`, and it still has each of the original's shifts and parties.
+fn is_a_fix(state: State, original: [Edit], mended: [Change]) -> Bool {
+  now = march("01T09:00")
+  edits = changes.resolve(state, mended, "new", now) catch _ { return false }
+  original.all(one => edits.any(kept => kept.id == one.id))
+    and judge.parties(original).all(person => judge.parties(edits).has(person))
+    and judge.problems_with(state, state.edited(edits), edits, example_tables(), now).is_empty()
+}
+
+// The seven shifts up to the first that's too tiring. There are none unless just one person is
+// tired, and nothing else is wrong.
+fn shifts_to_mend(state: State, edits: [Edit]) -> List<(Text, Shift)> {
+  after = state.edited(edits)
+  found = judge.problems_with(state, after, edits, example_tables(), march("01T09:00"))
+  some(:too_tiring(first)) = found.first() else return []
+  person = first.shift.forecaster
+  if not found.all(one => one is :too_tiring(overrun) and overrun.shift.forecaster == person) {
+    return []
+  }
+
+  so_far = after.shifts_of(person).filter(((_, one)) => one.start <= first.shift.start.minute)
+  copy so_far.last_items(7)
+}
+
+fn shortest_delay(state: State, proposed: [Change], edits: [Edit]) -> Int? {
+  (shifts, roster) = (shifts_to_mend(state, edits), state.edited(edits).shifts.all().to_map())
+  for delay in 15..=240 by 15 {
+    for (id, one) in shifts {
+      (start, briefed) = (Time(one.start + delay), Time(one.start + delay + 15))
+      var delayed = copy proposed
+      if id.strip_prefix("new-")?.to_int() is some(at) and proposed[at] is :add(add) {
+        delayed[at] = :add(Add { ..add, start })
+      } else {
+        delayed.push(:retime(Retime { shift: id, start }))
+      }
+
+      if is_a_fix(state, edits, delayed) { return delay }
+      for other_id, other in roster {
+        if not (one.start + 15 <= other.end < briefed.minute) { continue }
+        stays_on = Change.retime(Retime { shift: other_id, end: briefed })
+        if is_a_fix(state, edits, delayed + [stays_on]) { return delay }
+      }
+    }
+  }
+
+  none
+}
+
+// The office's days are UTC's until the clocks change, which is after these rosters end.
+fn has_rest_day(state: State, proposed: [Change], edits: [Edit]) -> Bool {
+  after = state.edited(edits)
+  shifts_to_mend(state, edits).any(((_, one)) => {
+    that_day = after.shifts_of(one.forecaster)
+      .filter(((_, other)) => other.start / 1_440 == one.start / 1_440)
+      .map(row => row.0)
+    if that_day.any(id => edits.any(edited => edited.id == id)) { return false }
+    is_a_fix(state, edits, proposed + that_day.map(id => Change.drop(Drop { shift: id })))
+      or samples.team.any(to => is_a_fix(state, edits, proposed + that_day.map(id => give(id, to))))
+  })
+}
+
+// People ask for whole hours, which random minutes would hardly ever come to.
+fn earlier_by_hours(state: State, edit rng: Rng) -> List<Change> {
+  id = "{rng.below(36)}"
+  chosen = state.shifts.get(id) else panic("random_office has that shift")
+  [:retime(Retime { shift: id, start: Time(chosen.start - 60 * (1 + rng.below(6))) })]
+}
+
+test "the search finds the shortest delay, and a rest day, whenever the plain one does" {
+  set_time_limit(2m)
+  var delays = 0, rest_days = 0
+  for seed in 0..1_200 {
+    var rng = random.new(u64(seed))
+    state = random_office(edit rng)
+    proposed = if seed % 2 == 0 {
+      random_proposal(state, edit rng)
+    } else {
+      earlier_by_hours(state, edit rng)
+    }
+
+    edits = changes.resolve(state, proposed, "new", march("01T09:00")) catch _ { continue }
+    if shifts_to_mend(state, edits).is_empty() { continue }
+
+    var delay: Int? = none, is_rest_found = false
+    for fix in suggestions(state, proposed).flat_map(one => one.fixes) {
+      match fix {
+        :later_start(later) => delay = later.start.minute - later.shift.start.minute
+        :rest_day(_) => is_rest_found = true
+      }
+    }
+
+    expect delay == shortest_delay(state, proposed, edits)
+    expect is_rest_found == has_rest_day(state, proposed, edits)
+    if delay is not none { delays += 1 }
+    if is_rest_found { rest_days += 1 }
+  }
+
+  expect delays >= 25 and rest_days >= 25
+}
