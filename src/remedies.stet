@@ -156,10 +156,12 @@ fn Search.shifts_leading_to(self, plan: Plan, person: Str, start: Minute) -> Lis
 fn Search.later_start(self, plan: Plan, goal: Goal, shifts: [(Text, Shift)]) -> Plan? {
   claim if result is some(found) { @is_mended(goal, found, plan) }
 
-  // If the longest delay to a shift doesn't help, a shorter one won't.
+  // If the longest delay to a shift doesn't help, a shorter one won't. One that can't be proposed,
+  // as when it would undo the whole proposal, says nothing about the shorter ones.
   promising = shifts.filter(((id, shift)) => {
     latest = Time(min(shift.start + longest_delay, shift.end - shortest_shift))
-    @draft(plan.with_start(id, latest), []) is some(delayed) and @is_rested(delayed, goal.person)
+    delayed = @draft(plan.with_start(id, latest), []) else return true
+    @is_rested(delayed, goal.person)
   })
 
   for delay in delay_step..=longest_delay by delay_step {
