@@ -479,6 +479,31 @@ test "a later start needs the consent of whoever stays on" with scenarios {
   })
 }
 
+test "a refused consent names an added shift as the proposal does" with scenarios {
+  with_office(office => {
+    Office { meg, ann, bo, .. } = office
+    offer = ann.propose([add(ann, "20T09:00", "20T17:00"), add(bo, "05T22:00", "06T06:15")])
+    for day in [2, 3, 4] { _ = roster_night(meg, bo, day) }
+    refused = bo.agree(offer.text_at("id"))
+    expect refused.json_at("problems.0.shift") == offer.json_at("edits.1.after")
+    expect refused.json_at("suggestions.0.fixes.0.shift") == offer.json_at("edits.1.after")
+  })
+}
+
+// Giving Cy her own shift changes nothing, so Bo is never shown it.
+test "a refused consent suggests nothing that was hidden in the proposal" with scenarios {
+  with_office(office => {
+    Office { meg, ann, bo, cy } = office
+    cys = roster_shift(meg, cy, "20T09:00", "20T17:00")
+    id = ann.propose([give(roster_night(meg, ann, 5), bo), give(cys, cy)]).text_at("id")
+    expect meg.post("/roster", batch([give(cys, bo)])).status() == 200
+    for day in [2, 3, 4] { _ = roster_night(meg, bo, day) }
+    refused = bo.agree(id)
+    expect refused.text_at("problems.0.type") == "too_tiring"
+    expect not refused.contains(cys)
+  })
+}
+
 test "either party can call a swap off" with scenarios {
   with_office(office => {
     Office { meg, ann, bo, .. } = office
