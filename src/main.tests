@@ -1,6 +1,7 @@
 // These tests run the real server on a simulated network, disk and clock, which starts on Monday
 // 2027-03-01 just after 09:00 UTC.
 import json
+import random { Rng }
 import tasks
 import server/access_test { Customer }
 import server/request_search
@@ -502,6 +503,44 @@ test "a refused consent suggests nothing that was hidden in the proposal" with s
     expect refused.text_at("problems.0.type") == "too_tiring"
     expect not refused.contains(cys)
   })
+}
+
+// With so few people and shifts, a change often does nothing, or does something only later.
+fn Office.any_change(self, shifts: [Text], edit rng: Rng) -> Text {
+  person = [@ann, @bo, @cy][rng.below(3)]
+  (one, other, day) =
+    (shifts[rng.below(shifts.size)], shifts[rng.below(shifts.size)], 20 + rng.below(5))
+  match rng.below(5) {
+    0 => add(person, "{day}T09:00", "{day}T17:00")
+    1 => swap(one, other)
+    else => give(one, person)
+  }
+}
+
+test "whatever has happened since, a refused consent is about the edits that were shown"
+    with scenarios {
+  set_time_limit(2m)
+  for seed in 0..30 {
+    with_office(office => {
+      Office { meg, ann, bo, cy } = office
+      var rng = random.new(u64(seed))
+      shifts = [roster_night(meg, bo, 9), roster_night(meg, cy, 16)]
+      more = List.filled_by(1 + rng.below(2), _ => office.any_change(shifts, edit rng))
+      offer = ann.propose([give(roster_night(meg, ann, 2), bo)] + more)
+      if offer.status() != 201 { return }
+
+      is_changed = meg.post("/roster", batch([office.any_change(shifts, edit rng)])).status() == 200
+      expect meg.put("/scoring", example_scoring.replace(`"limit": 10`, `"limit": 6`)).status()
+        == 200
+      id = offer.text_at("id")
+      refused = bo.agree(id)
+      is_outdated = bo.client.get("/proposals/{id}").json_at("outdated") == "true"
+      expect refused.status() == if is_outdated { 409 } else { 422 }
+      if not is_changed or refused.contains(`"suggestions"`) {
+        expect refused.json_at("edits") == offer.json_at("edits")
+      }
+    })
+  }
 }
 
 test "either party can call a swap off" with scenarios {
