@@ -48,3 +48,6 @@
   There are at most two suggestions, and none while a proposal has a problem other than tiredness.
 - A rest day is a date on the office's calendar on which someone starts no shift, though one from
   the night before may run into it. No other fix in the suggestion gives them a shift on it.
+- A suggestion is left out if it would need more than 20 changes.
+- A refused consent has only its `problems`, with no scores or suggestions, if the roster has
+  changed so that what the proposer wrote no longer comes to the edits that the parties were shown.

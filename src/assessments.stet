@@ -6,6 +6,7 @@ import server/verbs { Verbs }
 import ./access { Viewer }
 import ./changes { Change, most_proposed }
 import ./clock { Minute }
+import ./consent { Proposal }
 import ./judge
 import ./outlook { ScoredView }
 import ./problems { Overrun, Problem }
@@ -29,7 +30,7 @@ data Assessment is Json {
 }
 
 fn assess(caller: SignedIn<Text>, request: Request, form: ProposalForm) -> Assessment {
-  assess_now(caller, request, form.changes)
+  assess_now(caller, request, form.changes, changes.unsaved_batch)
 }
 
 // Adds suggestions to the response of a write that the judge refused. The search for them comes
@@ -40,26 +41,70 @@ pub fn explain(
   request: Request,
   proposed: [Change],
 ) -> Response {
-  if response.status != problems.refused_status { return response }
+  found =
+    assess_refused(response, caller, request, proposed, changes.unsaved_batch) else return response
+  found.refusal()
+}
 
-  // If the roster has changed in between, the plain refusal is all that there is to say.
-  found = assess_now(caller, request, proposed) catch error.Error { status: 400..=409, .. } {
-    return response
+// The same for a refused consent, which is about the edits that the parties were shown.
+pub fn explain_consent(
+  take response: Response,
+  caller: SignedIn<Text>,
+  request: Request,
+  id: Str,
+  proposal: Proposal,
+) -> Response {
+  found = assess_refused(response, caller, request, proposal.changes, id) else return response
+
+  // A change that did nothing when it was proposed may do something by now, and nobody has seen it.
+  if found.edits != proposal.edits.map(one => one.view()) { return response }
+  found.refusal()
+}
+
+// It's none if the write wasn't refused, or if the roster has changed since, so that the plain
+// refusal is all that there is to say.
+fn assess_refused(
+  response: Response,
+  caller: SignedIn<Text>,
+  request: Request,
+  proposed: [Change],
+  batch: Str,
+) -> Assessment? {
+  if response.status != problems.refused_status { return none }
+  found = assess_now(caller, request, proposed, batch) catch error.Error { status: 400..=409, .. } {
+    return none
   }
 
-  if found.acceptable { return response }
+  if found.acceptable { none } else { found }
+}
+
+fn Assessment.refusal(self) -> Response {
   http.json(problems.refused_status, json.encode(Assessment {
-    ..found,
+    ..self,
     error: problems.refused_code,
   }))
 }
 
-fn assess_now(caller: SignedIn<Text>, request: Request, proposed: [Change]) -> Assessment {
+fn assess_now(
+  caller: SignedIn<Text>,
+  request: Request,
+  proposed: [Change],
+  batch: Str,
+) -> Assessment {
   now = clock.minute_of(Clock.now())
-  database.read(request, state => assessment(state, access.viewer(state, caller), proposed, now))
+  database.read(
+    request,
+    state => assessment(state, access.viewer(state, caller), proposed, batch, now),
+  )
 }
 
-fn assessment(state: State, viewer: Viewer, proposed: [Change], now: Minute) -> Assessment {
+fn assessment(
+  state: State,
+  viewer: Viewer,
+  proposed: [Change],
+  batch: Str,
+  now: Minute,
+) -> Assessment {
   // It has no score and no sleep but the viewer's own, unless they're the manager.
   claim if succeeds and not viewer.is_manager {
     (every shown in result.outlook { shown.shift.forecaster == viewer.id })
@@ -68,7 +113,7 @@ fn assessment(state: State, viewer: Viewer, proposed: [Change], now: Minute) -> 
       }
   }
 
-  edits = changes.resolve(state, proposed, changes.unsaved_batch, now)
+  edits = changes.resolve(state, proposed, batch, now)
   parties = judge.parties(edits)
   if not viewer.may_see_proposal(parties) { fail access.not_a_party() }
 
@@ -86,7 +131,7 @@ fn assessment(state: State, viewer: Viewer, proposed: [Change], now: Minute) -> 
     edits: edits.map(one => one.view()),
     parties,
     problems: found.map(problem => with_score(problem, followed)),
-    suggestions: remedies.suggest(state, proposed, tables, now),
+    suggestions: remedies.suggest(state, proposed, batch, tables, now),
     outlook: followed,
   }
 }

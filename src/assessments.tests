@@ -31,7 +31,7 @@ fn with_other_habits(state: State, asker: Str, change: fn(Habits) -> Habits) -> 
 }
 
 fn ask(state: State, asker: Str, proposed: [Change]) -> Assessment {
-  assessment(state, access.as_forecaster(asker), proposed, march("01T09:00"))
+  assessment(state, access.as_forecaster(asker), proposed, "new", march("01T09:00"))
 }
 
 // Each party's scores, from their changes until they've recovered.

@@ -117,7 +117,7 @@ fn agree(caller: SignedIn<Text>, request: Request, id: Str) -> Response {
   })
 
   proposal = database.state().proposals.get(id) else panic("proposals are never removed")
-  assessments.explain(response, caller, request, proposal.changes)
+  assessments.explain_consent(response, caller, request, id, proposal)
 }
 
 fn decline(caller: SignedIn<Text>, request: Request, id: Str) -> Response {

@@ -29,19 +29,26 @@ const longest_delay = 240
 const two_days = 2 * clock.minutes_per_day
 
 // Returns suggestions that have one fix for each person whom the proposal would tire out. There are
-// none if it's acceptable as it is, or has a problem other than tiredness.
-pub fn suggest(state: State, proposed: [Change], tables: Tables, now: Minute) -> List<Suggestion> {
+// none if it's acceptable as it is, or has a problem other than tiredness. The shifts that it adds
+// are named for `batch`.
+pub fn suggest(
+  state: State,
+  proposed: [Change],
+  batch: Str,
+  tables: Tables,
+  now: Minute,
+) -> List<Suggestion> {
   // Anyone who could propose the original can propose the suggestion, and the judge accepts it.
   claim every suggestion in result {
     1 <= suggestion.changes.size <= most_proposed
-      and changes.resolve(state, suggestion.changes, changes.unsaved_batch, now) returns edits
+      and changes.resolve(state, suggestion.changes, batch, now) returns edits
       and judge.is_acceptable(state, state.edited(edits), edits, tables, now)
       and suggestion.parties == judge.parties(edits)
-      and changes.resolve(state, proposed, changes.unsaved_batch, now) returns asked
+      and changes.resolve(state, proposed, batch, now) returns asked
       and every person in judge.parties(asked) { suggestion.parties.has(person) }
   }
 
-  search = Search { state, tables, now }
+  search = Search { state, batch, tables, now }
   original = search.draft(proposed, []) else return []
   var tired = List<Text>()
   for problem in search.problems(original) {
@@ -72,7 +79,7 @@ pub fn suggest(state: State, proposed: [Change], tables: Tables, now: Minute) ->
   })
 }
 
-type Search { state: read State, tables: read Tables, now: Minute }
+type Search { state: read State, batch: Str, tables: read Tables, now: Minute }
 
 // A version of the proposal, and the State that it would lead to.
 type Plan { changes: List<Change>, fixes: List<Fix>, edits: List<Edit>, after: State }
@@ -85,7 +92,7 @@ fn Search.draft(self, take proposed: List<Change>, take fixes: List<Fix>) -> Pla
   claim if result is some(plan) { @is_drafted(plan) and plan.changes == old proposed }
 
   if proposed.size > most_proposed { return none }
-  edits = changes.resolve(@state, proposed, changes.unsaved_batch, @now) catch _ { return none }
+  edits = changes.resolve(@state, proposed, @batch, @now) catch _ { return none }
   Plan { changes: proposed, fixes, after: @state.edited(edits), edits }
 }
 
@@ -160,7 +167,7 @@ fn Search.later_start(self, plan: Plan, goal: Goal, shifts: [(Text, Shift)]) -> 
   // as when it would undo the whole proposal, says nothing about the shorter ones.
   promising = shifts.filter(((id, shift)) => {
     latest = Time(min(shift.start + longest_delay, shift.end - shortest_shift))
-    delayed = @draft(plan.with_start(id, latest), []) else return true
+    delayed = @draft(@with_start(plan, id, latest), []) else return true
     @is_rested(delayed, goal.person)
   })
 
@@ -180,7 +187,7 @@ fn Search.start_at(self, plan: Plan, goal: Goal, shift: ShiftView, start: Time) 
   claim if result is some(found) { @is_mended(goal, found, plan) }
 
   fix = LaterStart { shift, start, covered_by: none }
-  delayed = try @draft(plan.with_start(shift.id, start), plan.fixes + [:later_start(fix)])
+  delayed = try @draft(@with_start(plan, shift.id, start), plan.fixes + [:later_start(fix)])
   if not @is_rested(delayed, goal.person) { return none }
   gaps = @staffing_problems(delayed)
     .filter_map(problem => if problem is :uncovered(gap) { gap } else { none })
@@ -202,10 +209,10 @@ fn Search.start_at(self, plan: Plan, goal: Goal, shift: ShiftView, start: Time) 
   none
 }
 
-fn Plan.with_start(self, id: Str, start: Time) -> List<Change> {
-  var proposed = copy @changes
+fn Search.with_start(self, plan: Plan, id: Str, start: Time) -> List<Change> {
+  var proposed = copy plan.changes
   for position in 0..proposed.size {
-    if changes.added_id(changes.unsaved_batch, position) == id and proposed[position] is :add(add) {
+    if changes.added_id(@batch, position) == id and proposed[position] is :add(add) {
       proposed[position] = :add(Add { ..add, start })
       return proposed
     }

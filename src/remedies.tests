@@ -9,7 +9,7 @@ import ./samples {
 }
 
 fn suggestions(state: State, proposed: [Change]) -> List<Suggestion> {
-  suggest(state, proposed, state.scoring else panic("it has tables"), march("01T09:00"))
+  suggest(state, proposed, "new", state.scoring else panic("it has tables"), march("01T09:00"))
 }
 
 // Each suggestion in a few words. The shifts' ids are their positions in the list.
@@ -124,7 +124,7 @@ test "one person's rest day isn't used to cover another's" {
 
 test "a suggestion allows for sleep that was lost in shifts that are over" {
   state = office_with(nights("ann", [2, 10, 11, 13]))
-  found = suggest(state, [extra(night(12))], example_tables(), march("12T12:00"))
+  found = suggest(state, [extra(night(12))], "new", example_tables(), march("12T12:00"))
   expect found.map(one => describe(one.fixes[0])).has("ann rests on 2027-03-13, for bo")
 }
 
@@ -138,7 +138,7 @@ test "every suggestion is acceptable as it's given, and keeps the original's par
   var rng = random.new(seed)
   (state, now) = (random_office(edit rng), march("01T09:00") + rng.below(7 * 1_440))
   proposed = random_proposal(state, edit rng)
-  for suggestion in suggest(state, proposed, example_tables(), now) {
+  for suggestion in suggest(state, proposed, "new", example_tables(), now) {
     edits = changes.resolve(state, suggestion.changes, "another-id", now)
     expect judge.problems_with(state, state.edited(edits), edits, example_tables(), now).is_empty()
     original = changes.resolve(state, proposed, "new", now)
@@ -167,7 +167,13 @@ test "a suggestion is confirmed once its parties agree" {
   for seed in 0..1_000 {
     var rng = random.new(u64(seed))
     (state, now) = (random_office(edit rng), march("01T09:00"))
-    for suggestion in suggest(state, random_proposal(state, edit rng), example_tables(), now) {
+    for suggestion in suggest(
+      state,
+      random_proposal(state, edit rng),
+      "new",
+      example_tables(),
+      now,
+    ) {
       expect is_confirmed(copy state, suggestion, now)
       fixes.extend(suggestion.fixes)
     }

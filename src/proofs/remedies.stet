@@ -3,7 +3,7 @@ part of remedies
 
 spec fn Search.is_drafted(self, plan: Plan) -> Bool {
   1 <= plan.changes.size <= most_proposed
-    and changes.resolve(@state, plan.changes, changes.unsaved_batch, @now) returns edits
+    and changes.resolve(@state, plan.changes, @batch, @now) returns edits
     and edits == plan.edits
     and identical(@state.edited(edits), plan.after)
 }
