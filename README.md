@@ -121,8 +121,8 @@ the other parties are shown, is only tested.
 **Proved of the judging:**
 - The judge accepts a proposal exactly when none of its shifts has started, it keeps to the rules
   above on cover, qualifications and one place at a time, and each party has habits and is within
-  the limit from each of their changes until they've recovered. A shift that it calls too tiring is
-  over the limit.
+  the limit from each of their changes until they've recovered. It names every shift in that time
+  that's over the limit, and no other.
 - A consent to an open, up-to-date proposal that the judge accepts is saved, and the last one
   confirms it. That the routes get a valid request that far is only tested.
 - The sleep, the shortfall, each part of the score and recovery are exactly as "How a roster is

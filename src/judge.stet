@@ -19,6 +19,17 @@ pub fn problems_with(
   claim result.is_empty() == is_acceptable(before, after, edits, tables, now)
   claim every problem in result { problem.scored_person() is none }
 
+  // It names each party's shifts that are too tiring, and no others.
+  claim every person in parties(edits) {
+    every problem in tiredness_of(after, edits, person, tables) { result.has(problem) }
+  }
+
+  claim every problem in result {
+    if problem is :too_tiring(_) {
+      any person in parties(edits) { tiredness_of(after, edits, person, tables).has(problem) }
+    }
+  }
+
   started = edits.filter_map(one => {
     one.versions().first_where(shift => shift.start <= now).map(shift => {
       Problem.already_started(AboutShift { shift: shift.view(one.id) })
@@ -99,11 +110,22 @@ pub fn tiredness_of(after: State, edits: [Edit], person: Str, tables: Tables) ->
   claim result.is_empty() == stays_within_limit(after, edits, person, tables)
   claim every problem in result { problem.scored_person() is none }
 
-  // Each shift that it names is really over the limit.
+  // Each shift that it names is really over the limit, and comes before they've recovered.
   claim if outlook.of(after, person, tables) is some(roster) {
     every problem in result {
       problem is :too_tiring(overrun) and any scored in roster {
-        overrun.shift == scored.shift.view(scored.id) and not is_within_limit(scored, tables)
+        overrun.shift == scored.shift.view(scored.id)
+          and not is_within_limit(scored, tables)
+          and followed(roster, edits, person).has(scored)
+      }
+    }
+  }
+
+  // And it names every such shift.
+  claim if outlook.of(after, person, tables) is some(roster) {
+    every scored in followed(roster, edits, person) {
+      is_within_limit(scored, tables) or any problem in result {
+        problem is :too_tiring(overrun) and overrun.shift == scored.shift.view(scored.id)
       }
     }
   }

@@ -51,6 +51,7 @@ pub spec fn allows(before: State, after: State, edits: [Edit], now: Int) -> Bool
 // `after` is the State with the edits made.
 pub fn problems_with(before: State, after: State, edits: [Edit], now: Minute) -> List<Problem> {
   claim result.is_empty() == allows(before, after, edits, now)
+  claim every problem in result { problem is not :too_tiring(_) }
 
   var found = List<Problem>()
   for at, one in edits {
