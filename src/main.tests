@@ -728,6 +728,29 @@ test "two people who cover for each other can't both drop out" with scenarios {
   })
 }
 
+// A refusal is explained after its write is over, so the manager's change may come in between.
+test "a refusal still gives its reason if the roster changes as it's made" with scenarios {
+  with_office(office => {
+    Office { meg, ann, bo, cy } = office
+    offered = roster_night(meg, ann, 5)
+    id = ann.propose([give(offered, bo)]).text_at("id")
+    nights = [2, 3, 4].map(day => roster_night(meg, bo, day))
+
+    // One makes it acceptable, and the other makes it outdated.
+    (moved, status_after) = each((nights[1], 200), (offered, 409))
+    replies = simulate(only: [], () => tasks.map_index(2, i => {
+      if i == 0 { bo.agree(id) } else { meg.post("/roster", batch([give(moved, cy)])) }
+    }))
+
+    expect replies[1].status() == 200
+    if replies[0].status() != status_after {
+      expect replies[0].status() == 422 and replies[0].text_at("problems.0.shift.id") == offered
+      expect not replies[0].json_at("problems").contains(cy.id)
+      expect bo.client.get("/proposals/{id}").text_at("status") == "pending"
+    }
+  })
+}
+
 // This runs with each fault in turn, such as a crash, a power loss or a full disk.
 test "whatever fails, a swap is made whole or not at all, and a retry makes it once"
     with scenarios {

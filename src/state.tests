@@ -89,6 +89,20 @@ test "a desk never loses cover" {
   expect broken_rule(office(), "manager", state => state.desks.put("taf", longer)) == rule
 }
 
+// The proofs don't cover this, and a shift that was listed twice would be scored twice.
+test "a forecaster's shifts are each listed once, however they've been moved" (
+  steps: List<(u8, Bool, u8?)>,
+) {
+  var state = State {}
+  for (id, is_anns, start) in steps {
+    holder = if is_anns { "ann" } else { "bo" }
+    after = start.map(minute => shift(holder, minute % 4, 500))
+    state.apply([Edit { id: "{id % 8}", before: state.shifts.get("{id % 8}"), after }])
+    hers = state.shifts.all().to_map().count((_, one) => one.forecaster == "ann")
+    expect state.shifts_of("ann").size == hers
+  }
+}
+
 // ## Proposals
 
 // Ann's offer to Bo of her night on the 2nd, which is shift "0" in `offered`.
