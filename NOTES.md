@@ -10,25 +10,43 @@
   The spec wants both scores within the limit until recovery, so today it's refused, and the
   suggestions look for a change that is enough. The manager can still move the shift.
 - **Is the manager bound by the limit?** The spec judges swaps and extra shifts. Today the
-  manager's own changes need no consent and aren't refused for tiredness, but raise an alert.
+  manager's own changes, even a `swap`, need no consent and aren't refused for tiredness, but raise
+  an alert. The alternative is to judge them as a proposal is, or to ask for an explicit override.
 - **May the manager leave a desk empty?** The spec says that every desk keeps cover, so today nobody
-  can take cover away, even from a shift entered by mistake. It has to be replaced.
+  can take cover away, even from a shift entered by mistake. It has to be replaced. So a forecaster
+  who adds a shift where nobody is rostered yet, up to two years ahead, can't withdraw it, and keeps
+  their access until the manager has found someone else for it. The alternative is to let the
+  manager drop such shifts, or suspend an account.
+- **Should a consent lapse?** Today it lasts until the proposal is confirmed or declined. If I offer
+  a shift to Bo, give it to Cy and later take it back, my offer is no longer outdated, and Bo can
+  take it without asking again. Nor does being removed and enrolled again end it. The alternative is
+  to close a proposal for good once one of its shifts changes or a party is removed.
+- **Should a proposer confirm what their changes came to?** Today they name shifts by id, and that
+  counts as consent. If Bo lengthens his shift just before I propose a swap for it, I've agreed to
+  the longer one, unless I decline before he consents. The alternative is for every proposal to
+  include the edits that the proposer last saw.
+- **Should the manager approve a change of habits?** Today they're taken on trust, and count at
+  once, even for past shifts. By claiming to sleep from 09:00 to 13:00, a forecaster can be
+  confirmed for eleven nights in a row. The manager is alerted only if they change them back.
 - **Is the sleep estimate the one that the office wants?** The spec gives no formula. The one in
   README.md is this program's own, and hasn't been validated against measured sleep.
 
 ## What must always hold
-1. No swap or extra shift changes my roster unless I agreed to exactly those shifts.
-2. No swap or extra shift is confirmed if it leaves anyone in it over the limit, on that shift or
-   on any later one before they have recovered.
+1. Nobody but the manager changes my roster unless I agreed to exactly those shifts, or proposed the
+   changes that came to them.
+2. No proposal is confirmed if it leaves anyone in it over the limit, on that shift or on any later
+   one before they have recovered. Cutting the same duty into more shifts doesn't get it through.
 3. A desk never loses qualified cover for any minute still to come, handover included.
 4. Time that I spend commuting or on duty never counts as sleep.
 5. I'm never rostered on a desk that I'm not qualified for, or in two places at once.
-6. A suggested fix works: proposed as it's given, on the same roster, it's accepted.
+6. A suggested fix works: proposed as it's given, on the same roster, it's accepted, and gives the
+   later start or the rest day that it promised.
 7. Only the manager and I can see my commute and my sleeping hours, or my sleep and scores. A
    colleague is told only whether I've entered them, and which of my shifts would be too tiring on a
    roster that they ask about or that the search for suggestions tries. See the first question.
 
 ## Other rules
+- There's no way to change or reset a password.
 - Usual sleep is 4 to 12 hours and a commute at most 6 hours each way, so that a slip such as 11:00
   for 23:00 is caught. A handover is at most 4 hours.
 - Removing a forecaster deletes their habits. Their account stays, and can see nothing.

@@ -11,7 +11,8 @@ later start or a rest day. NOTES.md has the open questions and the smaller rules
     MANAGER_NAME=meg MANAGER_PASSWORD='a long password' tmp/main
 
 It listens on 127.0.0.1:8080 (`HOST`, `PORT`) and keeps its data in data/ (`DATA`). Anyone may join,
-but sees nothing until the manager enrolls them. In another shell, with jq and GNU date:
+but sees nothing until the manager enrolls them. A name goes to whoever takes it first, so the
+manager should ask each person which one is theirs. In another shell, with jq and GNU date:
 
     api() { curl -s -X "$2" "127.0.0.1:8080$3" -H "Authorization: Bearer $1" --json "${4:-}"; }
     sign_in() { curl -s "127.0.0.1:8080/$1" -d "name=$2&password=a+long+password" | jq -r .token; }
@@ -81,8 +82,8 @@ has set the office's own. Hours of the day are in their `time_zone`.
   at most `recovery_minutes_per_day` more.
 - **A shift's score** adds `shortfall_points` for the shortfall after it, `stretch_points` for the
   time since they left home, and the highest of `points_by_hour` while on duty in that stretch. Time
-  at home that's under `shortest_break_minutes` doesn't end a stretch, so cutting a shift in two
-  gains nothing. A score may equal `limit`, but not pass it.
+  at home that's under `shortest_break_minutes` doesn't end a stretch. So unless that's 0, cutting a
+  shift in two gains nothing. A score may equal `limit`, but not pass it.
 - **Recovery.** Each party's shifts are checked from each change until they get up for one with no
   shortfall, after a full break. A proposal is judged again at every consent.
 - **Cover.** A shift covers its desk from the end of the handover until the shift ends, so a relief
@@ -138,11 +139,17 @@ the other parties are shown, is only tested.
   judge's own refusals have no score at all.
 
 The proofs say nothing of a request that panics or runs out of time. They trust the libraries for
-sign-in, time zones and the store, including that its indexes list no shift twice.
+sign-in, time zones and the store, including that its indexes list no shift twice, which is tested.
 
 **Only tested:**
-- That a suggestion is confirmed once it's sent as JSON and agreed to, that its `fixes` describe its
-  `changes`, and that one is found in the usual cases.
+- That a suggestion is confirmed once it's sent as JSON and agreed to, and that its `fixes` describe
+  its `changes`.
+- That where one person is too tired, the search finds the fixes that a plain search would, within
+  the bounds in NOTES.md.
+- That a refused consent is explained in terms of the edits that the parties were shown.
+- That the same duty gets the same score, however it's cut into shifts.
+- Turning the machine's time into minutes, and finding the zone that `time_zone` names. The proofs
+  use the same code for those as the program does.
 - That an accepted change puts no shift at all over the limit, even after recovery, on generated
   rosters.
 - That a colleague learns no more than is listed above. The tests compare replies for different
