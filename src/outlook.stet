@@ -39,7 +39,7 @@ pub fn project(rows: [(Text, Shift)], habits: Habits, tables: Tables) -> List<Sc
       and scored.points.stretch == points_for(tables.stretch_points, scored.stretch_minutes)
       and scored.points.shortfall
         == points_for(tables.shortfall_points, scored.estimate.shortfall_after)
-      and is_worst_of_stretch(scored.points.hour, rows, i, habits, tables)
+      and is_worst_of_stretch(scored.points.hour, rows, i, habits, tables, tables.zone())
   }
 
   // Nobody counts as recovered while they owe sleep, or without a full break.
@@ -56,7 +56,7 @@ pub fn project(rows: [(Text, Shift)], habits: Habits, tables: Tables) -> List<Sc
     invariant if i > 0 {
       got_home == rows[i - 1].1.end + habits.minutes_home
         and got_home - stretch_start == minutes_out(rows, i - 1, habits, tables)
-        and is_worst_of_stretch(hour_points, rows, i - 1, habits, tables)
+        and is_worst_of_stretch(hour_points, rows, i - 1, habits, tables, zone)
     }
 
     leaves = shift.start - habits.minutes_to_work
@@ -139,12 +139,13 @@ spec fn is_worst_of_stretch(
   i: Int,
   habits: Habits,
   tables: Tables,
+  zone: Zone,
 ) -> Bool {
   require 0 <= i < rows.size
 
   first = first_of_stretch(rows, i, habits, tables)
-  (every at in first..=i { has_no_worse_hour(points, rows[at].1, tables, tables.zone()) })
-    and (any at in first..=i { is_worst_hour(points, rows[at].1, tables, tables.zone()) })
+  (every at in first..=i { has_no_worse_hour(points, rows[at].1, tables, zone) })
+    and (any at in first..=i { is_worst_hour(points, rows[at].1, tables, zone) })
 }
 
 // The most points of any hour of the day that the shift touches.
