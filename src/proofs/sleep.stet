@@ -57,13 +57,6 @@ proof fn spell_is_its_minutes(life: Life, first: Ledger, start: Int, minutes: In
 
 // ## The rules lose no minute of the usual hours
 
-proof fn usual_minutes_add_up(life: Life, from: Int, middle: Int, to: Int) {
-  claim if from <= middle <= to {
-    life.usual_minutes(from, to)
-      == life.usual_minutes(from, middle) + life.usual_minutes(middle, to)
-  }
-}
-
 spec fn Ledger.is_sound(self) -> Bool { @slept >= 0 and 0 <= @payable <= @owed }
 
 proof fn usual_minutes_are_slept_or_owed(life: Life, ledger: Ledger, to: Int, is_free: Bool) {
@@ -101,7 +94,6 @@ proof fn ledgers_balance(life: Life, shifts: [Shift], i: Int) {
     earlier = life.after(shifts, i - 1)
     ledgers_balance(life, shifts, i - 1)
     usual_minutes_are_slept_or_owed(life, earlier, life.gets_up(shifts[i]), is_free: true)
-    usual_minutes_add_up(life, life.gets_up(shifts[i]), earlier.now, after.now)
   }
 
   usual_minutes_are_slept_or_owed(
