@@ -1,22 +1,6 @@
 # Notes
 
 ## Open questions
-- **May a colleague be told that a roster is too tiring for me, before I've agreed to it?** The spec
-  has the service name the shift that becomes too tiring, so today they are, even for a shift that
-  they made up. About ten such answers give away my round trip to the minute, and I see no trace of
-  the asking. So rule 7 doesn't hold against a colleague who sets out to break it. To stop that,
-  each person would be judged only as they consent, and no suggestion could count on a colleague.
-- **May someone who is already over the limit give a shift away, if that helps but isn't enough?**
-  The spec wants both scores within the limit until recovery, so today it's refused, and the
-  suggestions look for a change that is enough. The manager can still move the shift.
-- **Is the manager bound by the limit?** The spec judges swaps and extra shifts. Today the
-  manager's own changes, even a `swap`, need no consent and aren't refused for tiredness, but raise
-  an alert. The alternative is to judge them as a proposal is, or to ask for an explicit override.
-- **May the manager leave a desk empty?** The spec says that every desk keeps cover, so today nobody
-  can take cover away, even from a shift entered by mistake. It has to be replaced. So a forecaster
-  who adds a shift where nobody is rostered yet, up to two years ahead, can't withdraw it, and keeps
-  their access until the manager has found someone else for it. The alternative is to let the
-  manager drop such shifts, or suspend an account.
 - **Should a consent lapse?** Today it lasts until the proposal is confirmed or declined. If I offer
   a shift to Bo, give it to Cy and later take it back, my offer is no longer outdated, and Bo can
   take it without asking again. Nor does being removed and enrolled again end it. The alternative is
@@ -25,11 +9,6 @@
   counts as consent. If Bo lengthens his shift just before I propose a swap for it, I've agreed to
   the longer one, unless I decline before he consents. The alternative is for every proposal to
   include the edits that the proposer last saw.
-- **Should the manager approve a change of habits?** Today they're taken on trust, and count at
-  once, even for past shifts. By claiming to sleep from 09:00 to 13:00, a forecaster can be
-  confirmed for eleven nights in a row. The manager is alerted only if they change them back.
-- **Is the sleep estimate the one that the office wants?** The spec gives no formula. The one in
-  README.md is this program's own, and hasn't been validated against measured sleep.
 
 ## What must always hold
 1. Nobody but the manager changes my roster unless I agreed to exactly those shifts, or proposed the
@@ -43,9 +22,23 @@
    later start or the rest day that it promised.
 7. Only the manager and I can see my commute and my sleeping hours, or my sleep and scores. A
    colleague is told only whether I've entered them, and which of my shifts would be too tiring on a
-   roster that they ask about or that the search for suggestions tries. See the first question.
+   roster that they ask about or that the search for suggestions tries, and never my score. That
+   doesn't stop a colleague who sets out to learn more: they may ask about shifts that they made
+   up, about ten answers give away my round trip to the minute, and I see no trace of the asking.
 
 ## Other rules
+- Someone who's over the limit can't give a shift away unless that's enough, even if it would help.
+  The suggestions look for a change that is enough, and the manager can still move the shift.
+- The manager's own changes, even a `swap`, need no consent and aren't bound by the limit. They
+  raise an alert for each coming shift that's over it. Rules 3 and 5 still bind the manager.
+- Nobody takes cover away, not even the manager, so a shift that's needed for cover has to be
+  replaced, even if it was entered by mistake. A forecaster who adds one where nobody is rostered,
+  up to two years ahead, can't withdraw it, or be removed, until someone else takes it.
+- Habits are taken on trust, and the manager can read them. They count at once, even for past
+  shifts, so rule 2 is only as good as they are: claiming to sleep from 09:00 to 13:00 gets eleven
+  nights in a row confirmed, with no alert until the habits are changed back.
+- The sleep estimate is the program's own, since the spec gives no formula. It hasn't been validated
+  against measured sleep, and README.md has to say so.
 - There's no way to change or reset a password.
 - Usual sleep is 4 to 12 hours and a commute at most 6 hours each way, so that a slip such as 11:00
   for 23:00 is caught. A handover is at most 4 hours.

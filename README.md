@@ -72,7 +72,8 @@ as they are. If a colleague has to stay on or take a shift, they become a party 
 ## How a roster is judged
 
 The numbers in examples/scoring.json only illustrate the tables. Nothing is judged until the manager
-has set the office's own. Hours of the day are in their `time_zone`.
+has set the office's own. Hours of the day are in their `time_zone`. **The sleep estimate is this
+program's own, and is unvalidated:** nobody has compared it with measured sleep.
 
 - **Sleep.** Nobody sleeps from `minutes_to_get_ready` before leaving home until
   `minutes_to_wind_down` after getting back. Any other minute of their usual hours is slept, and
