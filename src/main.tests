@@ -5,7 +5,7 @@ import random { Rng }
 import tasks
 import server/access_test { Customer }
 import server/request_search
-import server/scenarios { Reply, TestClient, anonymous, as_user, wait }
+import server/scenarios { Reply, TestClient, anonymous, as_user, kill, start, wait }
 import server/two_worlds
 import ./samples { by_stretch_alone, example_scoring, example_tables }
 
@@ -612,6 +612,94 @@ test "a forecaster makes at most 200 proposals in a day" with scenarios {
     expect office.meg.get("/proposals?cursor={second_page}").int_at("proposals.size") == 100
     wait(25h)
     expect office.ann.propose([change]).status() == 201
+  })
+}
+
+// ## Outdated proposals
+
+// Ann works from 09:00 to 17:00 on the 11th, and Bo on the 13th. Returns the ids of those shifts.
+fn two_day_shifts(office: Office) -> (Text, Text) {
+  Office { meg, ann, bo, .. } = office
+  expect meg.put("/scoring", example_scoring.replace("Europe/London", "UTC")).status() == 200
+  (roster_shift(meg, ann, "11T09:00", "11T17:00"), roster_shift(meg, bo, "13T09:00", "13T17:00"))
+}
+
+fn is_refused_as_outdated(reply: Reply) -> Bool {
+  reply.status() == 409 and reply.text_at("error") == "outdated"
+}
+
+test "an offer stays outdated when its shift comes back, but can be made afresh" with scenarios {
+  with_office(office => {
+    Office { ann, bo, cy, .. } = office
+    (a, _) = two_day_shifts(office)
+    id = ann.propose([give(a, bo)]).text_at("id")
+    expect cy.agree(ann.propose([give(a, cy)]).text_at("id")).text_at("status") == "confirmed"
+    expect ann.agree(cy.propose([give(a, ann)]).text_at("id")).text_at("status") == "confirmed"
+    kill()
+    start([])
+
+    shown = bo.client.get("/proposals/{id}")
+    expect shown.text_at("status") == "pending" and shown.json_at("outdated") == "true"
+    expect is_refused_as_outdated(bo.agree(id))
+    expect office.holders() == [ann.id, bo.id]
+    expect bo.agree(ann.propose([give(a, bo)]).text_at("id")).text_at("status") == "confirmed"
+  })
+}
+
+test "the manager's changes outdate an offer for good, and it can still be declined"
+    with scenarios {
+  with_office(office => {
+    Office { meg, ann, bo, cy } = office
+    (a, _) = two_day_shifts(office)
+    id = ann.propose([give(a, bo)]).text_at("id")
+    for holder in [cy, ann] {
+      expect meg.post("/roster", batch([give(a, holder)])).status() == 200
+    }
+
+    expect is_refused_as_outdated(bo.agree(id))
+
+    declined = ann.decline(id)
+    expect declined.status() == 200 and declined.text_at("status") == "declined"
+    expect declined.json_at("outdated") == "false" and bo.agree(id).text_at("error") == "closed"
+  })
+}
+
+test "removing a party outdates an offer, even if they're enrolled again" with scenarios {
+  with_office(office => {
+    Office { meg, ann, bo, cy } = office
+    (a, _) = two_day_shifts(office)
+    id = cy.propose([give(a, cy)]).text_at("id")
+    expect meg.delete("/forecasters/{cy.id}").status() == 204
+    expect ann.client.get("/proposals/{id}").json_at("outdated") == "true"
+
+    expect meg.post("/forecasters", `{"name":"cy","desks":["taf"]}`).status() == 201
+    expect cy.client.put("/me/habits", usual_habits).status() == 200
+    expect is_refused_as_outdated(ann.agree(id))
+    expect office.holders() == [ann.id, bo.id]
+    expect ann.agree(cy.propose([give(a, cy)]).text_at("id")).text_at("status") == "confirmed"
+  })
+}
+
+test "an offer outlasts other shifts' changes, new habits and a batch that undoes itself"
+    with scenarios {
+  with_office(office => {
+    Office { meg, ann, bo, cy } = office
+    (a, b) = two_day_shifts(office)
+    id = ann.propose([give(a, bo)]).text_at("id")
+    changes = [give(a, cy), give(a, ann), retime(b, "end", "13T18:00")]
+    expect meg.post("/roster", batch(changes)).status() == 200
+    expect bo.client.put("/me/habits", usual_habits.replace(":30,", ":40,")).status() == 200
+    expect bo.client.get("/proposals/{id}").json_at("outdated") == "false"
+    expect bo.agree(id).text_at("status") == "confirmed"
+  })
+}
+
+test "a new proposal isn't outdated, even if it names someone who has left" with scenarios {
+  with_office(office => {
+    Office { meg, ann, cy, .. } = office
+    worked = roster_shift(meg, cy, "01T00:00", "01T08:00")
+    expect meg.delete("/forecasters/{cy.id}").status() == 204
+    expect ann.propose([give(worked, ann)]).text_at("problems.0.type") == "already_started"
   })
 }
 
