@@ -39,6 +39,26 @@ pub fn Proposal.is_outdated(self, state: State) -> Bool {
   @edits.any(one => state.shifts.get(one.id) != one.before)
 }
 
+// Whether one of its shifts changes, or one of its parties is removed, from `before` to `after`.
+spec fn Proposal.is_disturbed(self, before: State, after: State) -> Bool {
+  (any one in @edits { after.shifts.row(one.id) != before.shifts.row(one.id) })
+    or any person in @parties() {
+      before.forecasters.row(person) is not none and after.forecasters.row(person) is none
+    }
+}
+
+// A proposal that's still pending is outdated if it already was, or has just been disturbed, and
+// not otherwise.
+pub spec fn outdates_exactly(before: State, after: State) -> Bool {
+  every id: Text {
+    if before.proposals.row(id) is some(was)
+        and after.proposals.row(id) is some(open)
+        and open.status is :pending {
+      open.is_outdated(after) == (was.is_outdated(before) or was.is_disturbed(before, after))
+    }
+  }
+}
+
 fn Proposal.require_pending(self) {
   if @status is not :pending {
     fail error.conflict("it has already been decided", code: "closed")

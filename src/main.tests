@@ -703,6 +703,55 @@ test "a new proposal isn't outdated, even if it names someone who has left" with
   })
 }
 
+// Makes a request that may change one of the shifts, or who is enrolled, or something else. Only Cy
+// is ever removed, and she's left without habits if she's enrolled again.
+fn Office.do_anything(self, shifts: [Text], edit rng: Rng) {
+  (one, other) = (shifts[rng.below(shifts.size)], shifts[rng.below(shifts.size)])
+  (person, taker) = ([@ann, @bo][rng.below(2)], [@ann, @bo][rng.below(2)])
+  match rng.below(9) {
+    0 => _ = @meg.post("/roster", batch([give(one, person), give(other, taker)]))
+    1 => _ = @meg.post("/roster", batch([swap(one, other)]))
+    2 => {
+      offer = person.propose([give(one, taker)])
+      if offer.status() == 201 { _ = taker.agree(offer.text_at("id")) }
+    }
+    3 => _ = @meg.delete("/forecasters/{@cy.id}")
+    4 => _ = @meg.post("/forecasters", `{"name":"cy","desks":["taf"]}`)
+    5 => _ = @meg.put("/forecasters/{@cy.id}/desks", `{"desks":[]}`)
+    6 => _ = person.client.put("/me/habits", usual_habits.replace(":30,", ":{rng.below(60)},"))
+    7 => _ = @meg.put("/scoring", example_scoring)
+    else => {
+      kill()
+      start([])
+    }
+  }
+}
+
+// The proofs are about what's saved. This only goes by what the office is shown after each step.
+test "whatever happens, an offer is outdated from the first change to its shift or its parties"
+    with scenarios {
+  set_time_limit(2m)
+  for seed in 0..20 {
+    with_office(office => {
+      Office { meg, ann, bo, cy } = office
+      var rng = random.new(u64(seed)), is_shift_changed = false, is_cy_removed = false
+      (a, b) = two_day_shifts(office)
+      (to_bo, to_cy) =
+        (ann.propose([give(a, bo)]).text_at("id"), ann.propose([give(a, cy)]).text_at("id"))
+      for _ in 0..10 {
+        office.do_anything([a, b], edit rng)
+        if office.holders()[0] != ann.id { is_shift_changed = true }
+        if not meg.get("/forecasters").contains(cy.id) { is_cy_removed = true }
+        expect meg.get("/proposals/{to_bo}").json_at("outdated") == "{is_shift_changed}"
+        expect meg.get("/proposals/{to_cy}").json_at("outdated")
+          == "{is_shift_changed or is_cy_removed}"
+      }
+
+      expect bo.agree(to_bo).status() == if is_shift_changed { 409 } else { 200 }
+    })
+  }
+}
+
 // ## What a colleague can learn
 
 const night_owl_habits: Str =

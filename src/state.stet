@@ -215,6 +215,13 @@ pub State is saved_state.Stored {
     kept_is_agreed = tx.keeps_rule("a confirmed proposal has every party's consent", is_agreed)
     proved require kept_is_agreed
 
+    is_up_to_date = proposals.all_changes(before.proposals, (_, was, new) => {
+      not (new?.status == :confirmed and was is some(open) and open.is_outdated(before))
+    })
+
+    kept_is_up_to_date = tx.keeps_rule("an outdated proposal is never confirmed", is_up_to_date)
+    proved require kept_is_up_to_date
+
     is_still_to_come = shifts.all_changes(before.shifts, (_, was, new) => {
       is_manager or not (has_started(was, now) or has_started(new, now))
     })
@@ -288,6 +295,7 @@ pub State is saved_state.Stored {
     if not tx.skips_proof {
       proved require cover.is_never_lost(before, after, now)
       proved require if staffing.is_sound(before, now) { staffing.is_sound(after, now) }
+      proved require consent.outdates_exactly(before, after)
     }
   }
 }

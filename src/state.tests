@@ -142,6 +142,14 @@ test "a proposal is confirmed only by its parties' own consents" {
     == "a confirmed proposal has every party's consent"
 }
 
+test "an outdated proposal is never confirmed" {
+  var before = offered()
+  before.shifts.put("0", Shift { ..night(2), forecaster: "cy" })
+  expect rule_against_saving(before, "bo", offer(["ann", "bo"], :confirmed))
+    == "an outdated proposal is never confirmed"
+  expect rule_against_saving(before, "bo", offer(["ann"], :declined)) == ""
+}
+
 test "a confirmed proposal leaves its parties within the limit" {
   expect rule_against_saving(offered([3, 4, 5]), "bo", offer(["ann", "bo"], :confirmed))
     == "a confirmed proposal leaves its parties within the limit"
