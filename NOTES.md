@@ -1,10 +1,6 @@
 # Notes
 
 ## Open questions
-- **Should a consent lapse?** Today it lasts until the proposal is confirmed or declined. If I offer
-  a shift to Bo, give it to Cy and later take it back, my offer is no longer outdated, and Bo can
-  take it without asking again. Nor does being removed and enrolled again end it. The alternative is
-  to close a proposal for good once one of its shifts changes or a party is removed.
 - **Should a proposer confirm what their changes came to?** Today they name shifts by id, and that
   counts as consent. If Bo lengthens his shift just before I propose a swap for it, I've agreed to
   the longer one, unless I decline before he consents. The alternative is for every proposal to
@@ -25,6 +21,7 @@
    roster that they ask about or that the search for suggestions tries, and never my score. That
    doesn't stop a colleague who sets out to learn more: they may ask about shifts that they made
    up, about ten answers give away my round trip to the minute, and I see no trace of the asking.
+8. Once a proposal is outdated, it stays so, and it's never confirmed.
 
 ## Other rules
 - Someone who's over the limit can't give a shift away unless that's enough, even if it would help.
@@ -52,6 +49,12 @@
 - Forecasters can't change or add a shift that has started, and can't be in a proposal until they've
   entered their habits.
 - Proposing counts as consenting. A consent that's refused isn't saved, and the proposal stays open.
+- A proposal's shifts are those in its `edits`, so one that its changes name but leave as it was
+  can't outdate it. Nor can a change to a party's qualifications.
+- Only a pending proposal shows as outdated. Once it's declined, it shows `outdated: false`, and a
+  consent gets 409 `closed`.
+- In data from a release that kept no revisions, a proposal isn't outdated by a change or a removal
+  that had already been undone, since nothing recorded it.
 - Forecasters may shorten or drop their own shift without the manager, if others cover its minutes.
 - A forecaster makes at most 200 proposals in 24 hours, each of up to 20 changes.
 - A suggestion has one fix for each tired person, among the seven shifts up to their first tiring

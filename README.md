@@ -69,6 +69,11 @@ A refusal is a 422 whose `problems` are `too_tiring`, `uncovered`, `not_qualifie
 `already_started` or `habits_missing`. Each of its `suggestions` has `changes` that can be proposed
 as they are. If a colleague has to stay on or take a shift, they become a party too.
 
+A pending proposal becomes `outdated` for good as soon as anyone, the manager included, changes one
+of its shifts, or one of its parties is removed. Nothing else outdates it. A consent to it gets 409
+`outdated`, but it stays `pending` until a party declines it, and the same changes may be proposed
+afresh.
+
 ## How a roster is judged
 
 The numbers in examples/scoring.json only illustrate the tables. Nothing is judged until the manager
@@ -110,12 +115,15 @@ down your sleeping hours. Assessments and refused proposals aren't saved, so you
 - Unless the manager makes it, no shift changes except as a confirmed proposal said, with the
   consent of whoever had that shift and whoever gets it. Nobody consents for someone else, a
   proposal's edits never change, and all of them are made together.
-- A proposal is confirmed only if the judge accepts it then.
+- A proposal is confirmed only if it isn't outdated, and the judge accepts it then.
 - Only the manager changes or adds a shift that has started.
 - No desk loses qualified cover for a minute still to come, handover included.
 - Nobody is put in two places at once, or left with a shift to work that they aren't qualified for.
 - Only the manager changes desks, tables and qualifications, and only a forecaster sets their
   habits.
+
+It's also proved for every route that a pending proposal is outdated exactly when one of its shifts
+has changed, or one of its parties has been removed, at any time since it was made.
 
 These proofs start from a proposal's saved edits. That those are what the proposer wrote, and what
 the other parties are shown, is only tested.
@@ -155,5 +163,6 @@ sign-in, time zones and the store, including that its indexes list no shift twic
   rosters.
 - That a colleague learns no more than is listed above. The tests compare replies for different
   habits that get the same yes or no. They don't compare how long a reply takes.
+- That a proposal is shown as outdated when it is, and still is after a restart.
 - Who may use each route, what the lists and alerts show, simultaneous requests, crashes and disk
   faults, and ten years of roster.

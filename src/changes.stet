@@ -26,6 +26,10 @@ pub fn added_id(batch: Str, position: Int) -> Text { "{batch}-{position}" }
 // Returns one edit for each shift that the changes leave different. Each change sees the result of
 // those before it. This fails if a change makes no sense, and doesn't ask whether it's a good one.
 pub fn resolve(state: State, changes: [Change], batch: Str, now: Minute) -> List<Edit> {
+  claim if succeeds {
+    every one in result { one.before == state.shifts.row(one.id) }
+  }
+
   var draft = Draft {}
   for position, change in changes {
     match change {

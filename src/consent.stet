@@ -6,7 +6,7 @@ import ./clock { Minute }
 import ./judge
 import ./outlook
 import ./problems { Problem }
-import ./shifts { Edit }
+import ./shifts { Edit, Shift }
 import ./state { State }
 
 pub type Status = pending | confirmed | declined
@@ -20,6 +20,7 @@ pub data Proposal {
   edits: List<Edit>,
   consents: List<Text> = [],
   status: Status = :pending,
+  revision: Int = 0,  // the State's, when it was proposed
 }
 
 pub fn Proposal.parties(self) -> List<Text> { judge.parties(@edits) }
@@ -34,27 +35,44 @@ pub fn Proposal.has_every_consent(self) -> Bool {
   @parties().all(person => @consents.has(person))
 }
 
-// Whether one of its shifts is no longer as it was when it was proposed.
+// Whether one of its shifts has changed, or one of its parties has been removed, since it was
+// proposed. Shifts are compared too, since data from earlier releases has changes with no revision.
 pub fn Proposal.is_outdated(self, state: State) -> Bool {
-  @edits.any(one => state.shifts.get(one.id) != one.before)
+  @edits.any(one => {
+    state.shifts.get(one.id) != one.before
+      or (state.shift_revisions.get(one.id) is some(changed_in) and changed_in > @revision)
+      or @has_lost_holder(state, one.before)
+      or @has_lost_holder(state, one.after)
+  })
+}
+
+fn Proposal.has_lost_holder(self, state: State, shift: Shift?) -> Bool {
+  held = shift else return false
+  holder = state.forecasters.get(held.forecaster) else return true
+  holder.enrolled_in > @revision
 }
 
 // Whether one of its shifts changes, or one of its parties is removed, from `before` to `after`.
 spec fn Proposal.is_disturbed(self, before: State, after: State) -> Bool {
-  (any one in @edits { after.shifts.row(one.id) != before.shifts.row(one.id) })
-    or any person in @parties() {
-      before.forecasters.row(person) is not none and after.forecasters.row(person) is none
-    }
+  any one in @edits {
+    after.shifts.row(one.id) != before.shifts.row(one.id)
+      or (one.before is some(shift) and is_removed(shift.forecaster, before, after))
+      or (one.after is some(shift) and is_removed(shift.forecaster, before, after))
+  }
+}
+
+spec fn is_removed(person: Str, before: State, after: State) -> Bool {
+  before.forecasters.row(person) is not none and after.forecasters.row(person) is none
 }
 
 // A proposal that's still pending is outdated if it already was, or has just been disturbed, and
-// not otherwise.
+// not otherwise. So a new one never is.
 pub spec fn outdates_exactly(before: State, after: State) -> Bool {
   every id: Text {
-    if before.proposals.row(id) is some(was)
-        and after.proposals.row(id) is some(open)
-        and open.status is :pending {
-      open.is_outdated(after) == (was.is_outdated(before) or was.is_disturbed(before, after))
+    if after.proposals.row(id) is some(open) and open.status is :pending {
+      open.is_outdated(after)
+        == (before.proposals.row(id) is some(was)
+          and (was.is_outdated(before) or was.is_disturbed(before, after)))
     }
   }
 }
@@ -78,9 +96,9 @@ pub fn agree(
   spec was = old state
   spec offer = old proposal
 
-  // An open proposal whose shifts are as they were is accepted, unless the judge objects.
+  // An open proposal that's new or up to date is accepted, unless the judge objects.
   claim if offer.status is :pending
-      and (every one in offer.edits { was.shifts.row(one.id) == one.before })
+      and (was.proposals.row(id) is none or not offer.is_outdated(was))
       and was.scoring is some(tables) {
     succeeds
       and result.is_empty()
@@ -98,15 +116,28 @@ pub fn agree(
       and (saved.status is :confirmed) == saved.has_every_consent()
       and identical(
         State { ..state, proposals: was.proposals },
-        if saved.status is :confirmed { was.edited(offer.edits) } else { was },
+        if saved.status is :confirmed {
+          State {
+            ..was.edited(offer.edits),
+            revision: state.revision,
+            shift_revisions: state.shift_revisions,
+          }
+        } else {
+          was
+        },
       )
   } else {
     identical(state, was)
   }
 
   proposal.require_pending()
-  if proposal.is_outdated(state) {
-    fail error.conflict("one of its shifts has changed since it was proposed", code: "outdated")
+
+  // If a new proposal names someone who has left, that's for the judge to refuse.
+  if state.proposals.has(id) and proposal.is_outdated(state) {
+    fail error.conflict(
+      "one of its shifts has changed, or a party has been removed, since it was proposed",
+      code: "outdated",
+    )
   }
 
   after = state.edited(proposal.edits)
@@ -116,7 +147,7 @@ pub fn agree(
   proposal.consents.push_unique(person)
   if proposal.has_every_consent() {
     proposal.status = :confirmed
-    state.apply(proposal.edits)
+    state.revise(proposal.edits)
   }
 
   state.proposals.put(id, proposal)

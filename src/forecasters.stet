@@ -67,7 +67,9 @@ fn enroll(manager: Staff<Text>, request: Request, form: Enrollment) -> Response 
       fail error.conflict("they're already a forecaster", code: "already_enrolled")
     }
 
-    forecaster = Forecaster { name: account.name, desks: known_desks(state, form.desks) }
+    desks = known_desks(state, form.desks)
+    state.revision += 1
+    forecaster = Forecaster { name: account.name, desks, enrolled_in: state.revision }
     found = save(edit state, account.id, forecaster, tx.now)
     if not found.is_empty() { return problems.refuse(found) }
     http.json_of(201, view(account.id, forecaster))

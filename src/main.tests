@@ -580,7 +580,7 @@ test "a forecaster who has been removed can't see, answer or gain from their pro
     id = bo.propose([give(roster_night(meg, ann, 2), bo)]).text_at("id")
     expect meg.delete("/forecasters/{bo.id}").status() == 204
     expect bo.client.get("/proposals/{id}").status() == 403 and bo.agree(id).status() == 403
-    expect ann.agree(id).text_at("problems.0.type") == "not_qualified"
+    expect is_refused_as_outdated(ann.agree(id))
     expect office.holders() == [ann.id]
   })
 }

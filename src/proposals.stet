@@ -99,7 +99,14 @@ fn propose(caller: SignedIn<Text>, request: Request, form: ProposalForm) -> Resp
     (id, now) = (tx.new_id(), clock.minute_of(tx.now))
     if state.proposals.has(id) { panic("a new id is never in use") }
     edits = changes.resolve(state, form.changes, id, now)
-    proposal = Proposal { proposer: tx.user_id, made_at: tx.now, changes: form.changes, edits }
+    proposal = Proposal {
+      proposer: tx.user_id,
+      made_at: tx.now,
+      changes: form.changes,
+      edits,
+      revision: state.revision,
+    }
+
     if not proposal.parties().has(tx.user_id) { fail access.not_a_party() }
 
     found = consent.agree(edit state, id, proposal, tx.user_id, now)

@@ -50,7 +50,7 @@ fn change(manager: Staff<Text>, request: Request, form: RosterForm) -> Response 
     edits = changes.resolve(state, form.changes, tx.new_id(), now)
     found = staffing.problems_with(state, state.edited(edits), edits, now)
     if not found.is_empty() { return problems.refuse(found) }
-    state.apply(edits)
+    state.revise(edits)
     http.json_of(200, Changed { edits: edits.map(one => one.view()) })
   })
 }

@@ -22,7 +22,11 @@ pub type DeskCode = Text
 pub type HandoverMinutes = Int where 0 <= it <= 240
 pub data Desk { handover_minutes: HandoverMinutes }
 
-pub data Forecaster { name: Text, desks: List<Text> }  // the desks that they're qualified for
+pub data Forecaster {
+  name: Text,
+  desks: List<Text>,     // the desks that they're qualified for
+  enrolled_in: Int = 0,  // a revision of the State
+}
 
 pub data ShiftIndexes {
   start: store.Index<Int>,
@@ -54,6 +58,11 @@ pub type State {
   pub shifts: store.Table<Text, Shift, store.InMemory, ShiftIndexes> = store.Table(),
   pub proposals: store.Table<Text, Proposal, store.InMemory, ProposalIndexes> = store.Table(),
   pub scoring: Tables? = none,  // Nothing is judged until the manager has set these.
+
+  // This goes up when shifts change or someone is enrolled. A proposal keeps the revision that it
+  // was made at, so it can be outdated for good without being rewritten, however many there are.
+  pub revision: Int = 0,
+  pub shift_revisions: store.Table<Text, Int> = store.Table(),  // when each shift last changed
 }
 
 pub State is store.Tables
@@ -141,6 +150,47 @@ pub fn State.apply(edit self, edits: [Edit]) {
   }
 }
 
+// Makes the edits for real, which outdates the pending proposals about those shifts.
+pub fn State.revise(edit self, edits: [Edit]) {
+  spec was = old self
+  claim identical(self, State {
+    ..was.edited(edits),
+    revision: @revision,
+    shift_revisions: @shift_revisions,
+  })
+
+  claim @revision > was.revision
+  claim every id: Text {
+    if @shifts.row(id) == was.shifts.row(id) {
+      @shift_revisions.row(id) == was.shift_revisions.row(id)
+    } else {
+      @shift_revisions.row(id) == @revision
+    }
+  }
+
+  earlier = copy @shifts
+  @apply(edits)
+  @revision += 1
+  for one in edits {
+    if @shifts.get(one.id) != earlier.get(one.id) { @shift_revisions.put(one.id, @revision) }
+  }
+}
+
+// No row has a revision that's still to come, and only those who are enrolled have habits.
+spec fn State.is_valid(self) -> Bool {
+  every id: Text {
+    (if @proposals.row(id) is some(proposal) { proposal.revision <= @revision })
+      and (if @shift_revisions.row(id) is some(changed_in) { changed_in <= @revision })
+      and (if @forecasters.row(id) is some(forecaster) {
+        forecaster.enrolled_in <= @revision
+      } else {
+        @habits.row(id) is none
+      })
+  }
+}
+
+pub proof fn a_new_office_is_valid() { claim State {}.is_valid() }
+
 // Whether this change confirms a proposal that has exactly this edit.
 fn confirms(before: State, after: State, one: Edit) -> Bool {
   not after.proposals.all_changes(before.proposals, (_, _, new) => {
@@ -164,7 +214,17 @@ pub State is saved_state.Stored {
   // This runs after every change, whichever route made it. If a rule is broken, nothing is saved.
   fn rules(before: State, after: State, edit tx: Tx) {
     // A new table won't compile until it's listed here.
-    State { desks, forecasters, habits, shifts, proposals, scoring } = after
+    State {
+      desks,
+      forecasters,
+      habits,
+      shifts,
+      proposals,
+      scoring,
+      revision: _,
+      shift_revisions: _,
+    } = after
+
     is_manager = tx.role >= manager_role
     now = clock.minute_of(tx.now)
 
@@ -295,7 +355,8 @@ pub State is saved_state.Stored {
     if not tx.skips_proof {
       proved require cover.is_never_lost(before, after, now)
       proved require if staffing.is_sound(before, now) { staffing.is_sound(after, now) }
-      proved require consent.outdates_exactly(before, after)
+      proved require if before.is_valid() { after.is_valid() }
+      proved require if before.is_valid() { consent.outdates_exactly(before, after) }
     }
   }
 }

@@ -150,6 +150,17 @@ test "an outdated proposal is never confirmed" {
   expect rule_against_saving(before, "bo", offer(["ann"], :declined)) == ""
 }
 
+// Nothing in `offered` has a revision, like the data that earlier releases saved.
+test "an offer that was outdated before there were revisions stays so" {
+  (gift, to_cy) = (offer(["ann"], :pending), Shift { ..night(2), forecaster: "cy" })
+  var state = offered()
+  expect not gift.is_outdated(state)
+  state.shifts.put("0", to_cy)
+  expect gift.is_outdated(state)
+  state.revise([Edit { id: "0", before: to_cy, after: night(2) }])
+  expect gift.is_outdated(state)
+}
+
 test "a confirmed proposal leaves its parties within the limit" {
   expect rule_against_saving(offered([3, 4, 5]), "bo", offer(["ann", "bo"], :confirmed))
     == "a confirmed proposal leaves its parties within the limit"
