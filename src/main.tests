@@ -752,6 +752,108 @@ test "whatever happens, an offer is outdated from the first change to its shift 
   }
 }
 
+// ## Proposing the edits that were seen
+
+// The edits that the changes come to, each as JSON.
+fn Person.assess(self, changes: [Text]) -> List<Text> {
+  assessed = @client.post("/assessments", batch(changes))
+  List.filled_by(assessed.int_at("edits.size"), i => assessed.json_at("edits.{i}"))
+}
+
+fn batch_with(changes: [Text], edits: Str) -> Text {
+  `{"changes":[` + changes.join(",") + `],"edits":` + edits + "}"
+}
+
+fn Person.propose_seen(self, changes: [Text], edits: [Text]) -> Reply {
+  @client.post("/proposals", batch_with(changes, "[" + edits.join(",") + "]"))
+}
+
+test "a proposer who sends what they saw isn't bound to a shift that has grown since"
+    with scenarios {
+  with_office(office => {
+    Office { ann, bo, .. } = office
+    (a, b) = two_day_shifts(office)
+    seen = ann.assess([swap(a, b)])
+    expect bo.propose([retime(b, "end", "13T21:00")]).text_at("status") == "confirmed"
+    expect is_refused_as_outdated(ann.propose_seen([swap(a, b)], seen))
+    expect ann.client.get("/proposals").int_at("proposals.size") == 0
+
+    offer = ann.propose_seen([swap(a, b)], ann.assess([swap(a, b)]))
+    expect offer.status() == 201 and offer.text_at("status") == "pending"
+  })
+}
+
+test "the edits may be in any order, with any id for an added shift, but each has to be there once"
+    with scenarios {
+  with_office(office => {
+    Office { ann, bo, .. } = office
+    (a, b) = two_day_shifts(office)
+    changes = [give(a, bo), add(ann, "15T09:00", "15T17:00")]
+    [given, added] = ann.assess(changes) else panic("there are two changes")
+    expect added.contains(`"id":"new-1"`)
+    for same in [added, added.replace("new-1", a), added.replace("09:00:00Z", "10:00:00+01:00")] {
+      offer = ann.propose_seen(changes, [same, given])
+      expect offer.status() == 201 and offer.text_at("status") == "pending"
+    }
+
+    others: List<List<Text>> = [
+      [given],
+      [],
+      [given, given],
+      [given, added, added],
+      [given.replace(a, b), added],
+      [given.replace(`"after":{"id":"` + a, `"after":{"id":"` + b), added],
+      [given, added.replace("taf", "sigmet")],
+      [given, added.replace(ann.id, bo.id)],
+      [given, added.replace("17:00", "17:01")],
+    ]
+
+    for other in others {
+      expect is_refused_as_outdated(ann.propose_seen(changes, other))
+    }
+  })
+}
+
+test "malformed edits get 400, and an assessment takes none" with scenarios {
+  with_office(office => {
+    Office { ann, bo, .. } = office
+    (a, _) = two_day_shifts(office)
+    changes = [give(a, bo)]
+    seen = "[" + ann.assess(changes)[0] + "]"
+    malformed: List<Text> = [
+      "null",
+      "7",
+      "[null]",
+      `[{}]`,
+      `[{"before":null,"after":null}]`,
+      seen.replace(`"desk":"taf",`, ""),
+      seen.replace("17:00:00Z", "teatime"),
+      seen.replace(`"before"`, `"earlier"`),
+    ]
+
+    for edits in malformed {
+      expect ann.client.post("/proposals", batch_with(changes, edits)).status() == 400
+    }
+
+    expect ann.client.post("/assessments", batch_with(changes, seen)).status() == 400
+    expect ann.client.post("/proposals", batch_with(changes, seen)).status() == 201
+  })
+}
+
+test "the edits are compared after the 400s and 403s, and before the judge" with scenarios {
+  with_office(office => {
+    Office { ann, bo, cy, .. } = office
+    (a, _) = two_day_shifts(office)
+    expect ann.propose_seen([drop("nothing")], []).text_at("error") == "unknown_shift"
+    expect ann.propose_seen([give(a, ann)], []).text_at("error") == "no_change"
+    expect cy.propose_seen([give(a, bo)], []).text_at("error") == "not_a_party"
+    expect sign_up("di").post("/proposals", batch_with([give(a, bo)], "[]")).status() == 403
+    expect is_refused_as_outdated(ann.propose_seen([drop(a)], []))
+    refused = ann.propose_seen([drop(a)], ann.assess([drop(a)]))
+    expect refused.status() == 422 and refused.body == ann.propose([drop(a)]).body
+  })
+}
+
 // ## What a colleague can learn
 
 const night_owl_habits: Str =
