@@ -854,6 +854,68 @@ test "the edits are compared after the 400s and 403s, and before the judge" with
   })
 }
 
+// The seeds are fixed, so that the counts can show that both answers were reached.
+test "whatever has happened since, a proposal is saved with the edits that were seen or not at all"
+    with scenarios {
+  set_time_limit(2m)
+  with_office(office => {
+    Office { meg, ann, bo, cy } = office
+    var rng = random.new(1), saved = 0, outdated = 0
+    shifts = [roster_night(meg, bo, 9), roster_night(meg, cy, 16)]
+    gift = give(roster_night(meg, ann, 2), bo)
+    for _ in 0..150 {
+      changes = [gift] + List.filled_by(1 + rng.below(3), _ => office.any_change(shifts, edit rng))
+      seen = ann.assess(changes)
+      meanwhile = [
+        give(shifts[rng.below(2)], [ann, bo, cy][rng.below(3)]),
+        retime(shifts[0], "end", "10T06:{15 + rng.below(2)}"),
+      ]
+
+      _ = meg.post("/roster", batch([meanwhile[rng.below(2)]]))
+      var shuffled = copy seen
+      rng.shuffle(edit shuffled)
+      newest = ann.client.get("/proposals").json_at("proposals")
+      reply = ann.propose_seen(changes, shuffled)
+      if ann.assess(changes).sorted() != seen.sorted() {
+        expect is_refused_as_outdated(reply)
+        expect ann.client.get("/proposals").json_at("proposals") == newest
+        outdated += 1
+      } else if reply.status() == 201 {
+        expect reply.json_at("edits").replace(reply.text_at("id"), "new")
+          == "[" + ann.assess(changes).join(",") + "]"
+        saved += 1
+      } else {
+        expect reply.status() == 422 and reply.body == ann.propose(changes).body
+      }
+    }
+
+    expect saved >= 25 and outdated >= 25
+  })
+}
+
+// The second is refused, and a refusal is explained after its write is over.
+test "a proposal that races a change to its shift is answered about the edits that were seen"
+    with scenarios {
+  with_office(office => {
+    Office { ann, bo, .. } = office
+    (a, b) = two_day_shifts(office)
+    (change, status) = each((swap(a, b), 201), (drop(b), 422))
+    changes = [add(ann, "15T09:00", "15T17:00"), change]
+    seen = ann.assess(changes)
+    replies = simulate(only: [], () => tasks.map_index(2, i => {
+      if i == 0 {
+        ann.propose_seen(changes, seen)
+      } else {
+        bo.propose([retime(b, "end", "13T21:00")])
+      }
+    }))
+
+    expect replies[1].text_at("status") == "confirmed"
+    expect replies[0].status() == status or is_refused_as_outdated(replies[0])
+    expect not replies[0].contains("13T21:00")
+  })
+}
+
 // ## What a colleague can learn
 
 const night_owl_habits: Str =
