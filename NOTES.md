@@ -1,14 +1,12 @@
 # Notes
 
 ## Open questions
-- **Should a proposer confirm what their changes came to?** Today they name shifts by id, and that
-  counts as consent. If Bo lengthens his shift just before I propose a swap for it, I've agreed to
-  the longer one, unless I decline before he consents. The alternative is for every proposal to
-  include the edits that the proposer last saw.
+None.
 
 ## What must always hold
 1. Nobody but the manager changes my roster unless I agreed to exactly those shifts, or proposed the
-   changes that came to them.
+   changes that came to them. If I send the edits that I saw, I'm never taken to have agreed to any
+   others.
 2. No proposal is confirmed if it leaves anyone in it over the limit, on that shift or on any later
    one before they have recovered. Cutting the same duty into more shifts doesn't get it through.
 3. A desk never loses qualified cover for any minute still to come, handover included.
@@ -49,6 +47,8 @@
 - Forecasters can't change or add a shift that has started, and can't be in a proposal until they've
   entered their habits.
 - Proposing counts as consenting. A consent that's refused isn't saved, and the proposal stays open.
+- A proposal's `edits` are malformed if they're null, or if one has neither a `before` nor an
+  `after`. Each edit has to be sent exactly once, and an added shift still needs some `id`.
 - A proposal's shifts are those in its `edits`, so one that its changes name but leave as it was
   can't outdate it. Nor can a change to a party's qualifications.
 - Only a pending proposal shows as outdated. Once it's declined, it shows `outdated: false`, and a

@@ -52,7 +52,7 @@ Ann's extra night is refused, because her shift three nights later would score 1
 | `PUT /me/habits` | forecaster | Their commute and usual sleeping hours |
 | `GET /forecasters/:id/habits`, `/outlook?from` | they, manager | The outlook scores each shift |
 | `POST /assessments` | party, manager | Judges `{changes}`, and saves nothing |
-| `POST /proposals` | party | Proposes `{changes}` |
+| `POST /proposals` | party | Proposes `{changes}`, or more safely `{changes, edits}` |
 | `POST /proposals/:id/consent`, `/decline` | party | The last consent confirms it |
 | `GET /proposals?status&cursor`, `/proposals/:id` | party, manager | Pending, confirmed or declined |
 
@@ -68,6 +68,20 @@ for its next page. A change is one of these:
 A refusal is a 422 whose `problems` are `too_tiring`, `uncovered`, `not_qualified`, `double_booked`,
 `already_started` or `habits_missing`. Each of its `suggestions` has `changes` that can be proposed
 as they are. If a colleague has to stay on or take a shift, they become a party too.
+
+**Send the `edits` that you saw with your proposal.** Changes name shifts by id, and proposing counts
+as consenting. So without `edits`, you agree to those shifts as they are when your request arrives.
+If a colleague has just lengthened theirs, they can consent at once, and you'll have to work it.
+
+    changes=$(night $id 12)
+    seen=$(api $ann POST /assessments "$changes" | jq .edits)    # read these first
+    api $ann POST /proposals "$(jq --argjson seen "$seen" '.edits = $seen' <<< "$changes")"
+
+If the changes now come to any other edits, the reply is 409 `outdated` and nothing is saved, so
+assess them again. The order of the edits doesn't matter, nor does the id of a shift that's being
+added. An empty list matches nothing, and malformed `edits` get 400. They're compared after the
+other 400s and the 403s, and before the proposal is judged. A suggestion has edits of its own, which
+you get by assessing its `changes`.
 
 A pending proposal becomes `outdated` for good as soon as anyone, the manager included, changes one
 of its shifts, or one of its parties is removed. Nothing else outdates it. A consent to it gets 409
@@ -125,8 +139,10 @@ down your sleeping hours. Assessments and refused proposals aren't saved, so you
 It's also proved for every route that a pending proposal is outdated exactly when one of its shifts
 has changed, or one of its parties has been removed, at any time since it was made.
 
-These proofs start from a proposal's saved edits. That those are what the proposer wrote, and what
-the other parties are shown, is only tested.
+These proofs start from a proposal's saved edits. It's proved that a proposal that's drawn up from
+`changes` and `edits` has each of those edits and no other. That the route reads and saves just
+that one, and takes it whenever the edits match, is only tested. So is that the saved edits are what
+the proposer's changes come to, and what the other parties are shown.
 
 **Proved of the judging:**
 - The judge accepts a proposal exactly when none of its shifts has started, it keeps to the rules
@@ -155,7 +171,8 @@ sign-in, time zones and the store, including that its indexes list no shift twic
   its `changes`.
 - That where one person is too tired, the search finds the fixes that a plain search would, within
   the bounds in NOTES.md.
-- That a refused consent is explained in terms of the edits that the parties were shown.
+- That a refused consent is explained in terms of the edits that the parties were shown, and a
+  refused proposal in terms of any that its proposer sent.
 - That the same duty gets the same score, however it's cut into shifts.
 - Turning the machine's time into minutes, and finding the zone that `time_zone` names. The proofs
   use the same code for those as the program does.

@@ -17,7 +17,7 @@ import ./state { database, State }
 pub fn add_routes(edit router: http.Router<Text>) { router.read("POST /assessments", assess) }
 
 pub type ProposedChanges = List<Change> where 1 <= it.size <= most_proposed
-pub data ProposalForm is Json { changes: ProposedChanges }
+data AssessmentForm is Json { changes: ProposedChanges }
 
 data Assessment is Json {
   error: Text? = none,
@@ -29,7 +29,7 @@ data Assessment is Json {
   outlook: List<ScoredView>,  // until recovery, for the parties whose sleep the viewer may see
 }
 
-fn assess(caller: SignedIn<Text>, request: Request, form: ProposalForm) -> Assessment {
+fn assess(caller: SignedIn<Text>, request: Request, form: AssessmentForm) -> Assessment {
   assess_now(caller, request, form.changes, changes.unsaved_batch)
 }
 
@@ -40,9 +40,13 @@ pub fn explain(
   caller: SignedIn<Text>,
   request: Request,
   proposed: [Change],
+  seen: [EditView]?,
 ) -> Response {
   found =
     assess_refused(response, caller, request, proposed, changes.unsaved_batch) else return response
+
+  // The roster may have changed since the write, and the proposer only asked about what they saw.
+  if seen is some(edits) and not shifts.are_same_edits(edits, found.edits) { return response }
   found.refusal()
 }
 

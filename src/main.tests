@@ -5,7 +5,7 @@ import random { Rng }
 import tasks
 import server/access_test { Customer }
 import server/request_search
-import server/scenarios { Reply, TestClient, anonymous, as_user, kill, start, wait }
+import server/scenarios { Reply, TestClient, anonymous, as_user, kill, set_disk_fault, start, wait }
 import server/two_worlds
 import ./samples { by_stretch_alone, example_scoring, example_tables }
 
@@ -837,6 +837,10 @@ test "malformed edits get 400, and an assessment takes none" with scenarios {
 
     expect ann.client.post("/assessments", batch_with(changes, seen)).status() == 400
     expect ann.client.post("/proposals", batch_with(changes, seen)).status() == 201
+
+    // In a change, a null is the same as leaving the field out.
+    later = retime(a, "end", "11T18:00").replace(`"end"`, `"start":null,"end"`)
+    expect ann.propose([later]).status() == 201
   })
 }
 
@@ -854,7 +858,7 @@ test "the edits are compared after the 400s and 403s, and before the judge" with
   })
 }
 
-// The seeds are fixed, so that the counts can show that both answers were reached.
+// The seed is fixed, so that the counts can show that both answers were reached.
 test "whatever has happened since, a proposal is saved with the edits that were seen or not at all"
     with scenarios {
   set_time_limit(2m)
@@ -862,9 +866,10 @@ test "whatever has happened since, a proposal is saved with the edits that were 
     Office { meg, ann, bo, cy } = office
     var rng = random.new(1), saved = 0, outdated = 0
     shifts = [roster_night(meg, bo, 9), roster_night(meg, cy, 16)]
-    gift = give(roster_night(meg, ann, 2), bo)
+    night = roster_night(meg, ann, 2)
     for _ in 0..150 {
-      changes = [gift] + List.filled_by(1 + rng.below(3), _ => office.any_change(shifts, edit rng))
+      var changes = List.filled_by(1 + rng.below(3), _ => office.any_change(shifts, edit rng))
+      changes.push(if rng.below(4) == 0 { drop(night) } else { give(night, bo) })
       seen = ann.assess(changes)
       meanwhile = [
         give(shifts[rng.below(2)], [ann, bo, cy][rng.below(3)]),
@@ -897,22 +902,28 @@ test "whatever has happened since, a proposal is saved with the edits that were 
 test "a proposal that races a change to its shift is answered about the edits that were seen"
     with scenarios {
   with_office(office => {
-    Office { ann, bo, .. } = office
+    Office { ann, bo, cy, .. } = office
     (a, b) = two_day_shifts(office)
     (change, status) = each((swap(a, b), 201), (drop(b), 422))
     changes = [add(ann, "15T09:00", "15T17:00"), change]
     seen = ann.assess(changes)
-    replies = simulate(only: [], () => tasks.map_index(2, i => {
-      if i == 0 {
-        ann.propose_seen(changes, seen)
-      } else {
-        bo.propose([retime(b, "end", "13T21:00")])
+
+    // With a pause, Ann's refusal waits for Cy's write to be saved, and Bo's is saved along with
+    // it.
+    pause = each(0ms, 5ms)
+    set_disk_fault(:slow(50ms))
+    replies = simulate(only: [], () => tasks.map_index(3, i => {
+      wait(pause * i)
+      match i {
+        0 => cy.client.put("/me/habits", night_owl_habits)
+        1 => ann.propose_seen(changes, seen)
+        else => bo.propose([retime(b, "end", "13T21:00")])
       }
     }))
 
-    expect replies[1].text_at("status") == "confirmed"
-    expect replies[0].status() == status or is_refused_as_outdated(replies[0])
-    expect not replies[0].contains("13T21:00")
+    expect replies[2].text_at("status") == "confirmed"
+    expect replies[1].status() == status or is_refused_as_outdated(replies[1])
+    expect not replies[1].contains("13T21:00")
   })
 }
 
@@ -1086,7 +1097,8 @@ fn set_up_customer(name: Str) -> Customer {
   (mine, theirs) = (roster_night(meg, one, 2), roster_night(meg, other, 9))
   expect one.client.post("/assessments", batch([swap(mine, theirs)])).status() == 200
   expect one.agree(other.propose([swap(mine, theirs)]).text_at("id")).status() == 200
-  expect one.decline(one.propose([give(theirs, other)]).text_at("id")).status() == 200
+  offer = one.propose_seen([give(theirs, other)], one.assess([give(theirs, other)]))
+  expect one.decline(offer.text_at("id")).status() == 200
   expect other.propose([give(mine, one), retime(mine, "end", "03T07:00")]).status() == 201
   expect spare.client.get("/forecasters/{spare.id}/habits").status() == 200
   Customer {

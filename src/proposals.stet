@@ -4,12 +4,12 @@ import json { Json }
 import server/http { Request, Response, SignedIn }
 import server/verbs { Verbs }
 import ./access
-import ./assessments { ProposalForm }
+import ./assessments { ProposedChanges }
 import ./changes
 import ./clock
 import ./consent { Proposal, Status }
 import ./problems
-import ./shifts { EditView }
+import ./shifts { Edit, EditView, ShiftView }
 import ./state { database, State }
 
 pub fn add_routes(edit router: http.Router<Text>) {
@@ -86,6 +86,13 @@ fn show_saved(status: http.Success, state: State, id: Str) -> Response {
 
 const most_per_day = 200
 
+type SeenEdit = EditView
+  where it.before is not none or it.after is not none, "must have a before or an after"
+
+// A null for `edits` is refused, or a client that had lost them would agree to whatever there is.
+pub data ProposalForm { changes: ProposedChanges, edits: List<SeenEdit>? = none }
+pub ProposalForm is Json { null_is_none = false }
+
 // Proposing counts as consenting, so an extra shift that passes is confirmed at once.
 fn propose(caller: SignedIn<Text>, request: Request, form: ProposalForm) -> Response {
   response = database.write(request, caller, (state, tx) => {
@@ -98,22 +105,49 @@ fn propose(caller: SignedIn<Text>, request: Request, form: ProposalForm) -> Resp
 
     (id, now) = (tx.new_id(), clock.minute_of(tx.now))
     if state.proposals.has(id) { panic("a new id is never in use") }
-    edits = changes.resolve(state, form.changes, id, now)
-    proposal = Proposal {
-      proposer: tx.user_id,
-      made_at: tx.now,
-      changes: form.changes,
-      edits,
-      revision: state.revision,
-    }
-
-    if not proposal.parties().has(tx.user_id) { fail access.not_a_party() }
-
+    proposal = draw_up(state, id, form, tx.user_id, tx.now)
     found = consent.agree(edit state, id, proposal, tx.user_id, now)
     if found.is_empty() { show_saved(201, state, id) } else { problems.refuse(found) }
   })
 
-  assessments.explain(response, caller, request, form.changes)
+  assessments.explain(response, caller, request, form.changes, form.edits)
+}
+
+// The proposal that the form comes to, which has yet to be judged.
+fn draw_up(state: State, id: Str, form: ProposalForm, proposer: Str, made_at: Moment) -> Proposal {
+  // It starts from the roster as it is.
+  claim if succeeds {
+    result.revision == state.revision
+      and every one in result.edits { one.before == state.shifts.row(one.id) }
+  }
+
+  // Someone who sends the edits that they saw agrees to each of those, and to no other.
+  claim if succeeds and form.edits is some(seen) {
+    (every one in result.edits {
+      any shown in seen { describes(shown, one) }
+    })
+      and every shown in seen {
+        any one in result.edits { describes(shown, one) }
+      }
+  }
+
+  edits = changes.resolve(state, form.changes, id, clock.minute_of(made_at))
+  proposal = Proposal { proposer, made_at, changes: form.changes, edits, revision: state.revision }
+  if not proposal.parties().has(proposer) { fail access.not_a_party() }
+  if form.edits is some(seen) and not shifts.are_same_edits(seen, edits.map(one => one.view())) {
+    fail error.conflict("those changes don't come to those edits now", code: "outdated")
+  }
+
+  proposal
+}
+
+spec fn describes(shown: EditView, one: Edit) -> Bool {
+  if one.before is none {
+    shown.before is none
+      and shown.after.map(shift => ShiftView { ..shift, id: one.id }) == one.view().after
+  } else {
+    shown == one.view()
+  }
 }
 
 fn agree(caller: SignedIn<Text>, request: Request, id: Str) -> Response {

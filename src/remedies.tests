@@ -1,6 +1,6 @@
 import json
 import random { Rng }
-import ./assessments { ProposalForm }
+import ./proposals { ProposalForm }
 import ./consent { Proposal }
 import ./state { Forecaster }
 import ./samples {

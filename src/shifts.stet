@@ -36,3 +36,21 @@ pub fn Edit.view(self) -> EditView {
     after: @after.map(shift => shift.view(@id)),
   }
 }
+
+// Whether these are the same edits, in any order, and whatever ids they give to added shifts.
+pub fn are_same_edits(these: [EditView], those: [EditView]) -> Bool {
+  claim result == is_permutation(
+    these.map(one => one.without_added_id()),
+    those.map(one => one.without_added_id()),
+  )
+
+  ours = these.map(one => one.without_added_id())
+  theirs = those.map(one => one.without_added_id())
+  (ours + theirs).all(one => ours.count(each => each == one) == theirs.count(each => each == one))
+}
+
+// An added shift has no real id until it's proposed.
+fn EditView.without_added_id(self) -> EditView {
+  if @before is not none { return copy self }
+  EditView { before: none, after: @after.map(shift => ShiftView { ..shift, id: "" }) }
+}
