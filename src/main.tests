@@ -89,6 +89,13 @@ fn roster_night(meg: TestClient, person: Person, day: Int) -> Text {
   roster_shift(meg, person, "{day.zero_pad(2)}T22:00", "{(day + 1).zero_pad(2)}T06:15")
 }
 
+// Ann works from 09:00 to 17:00 on the 11th, and Bo on the 13th. Returns the ids of those shifts.
+fn two_day_shifts(office: Office) -> (Text, Text) {
+  Office { meg, ann, bo, .. } = office
+  expect meg.put("/scoring", example_scoring.replace("Europe/London", "UTC")).status() == 200
+  (roster_shift(meg, ann, "11T09:00", "11T17:00"), roster_shift(meg, bo, "13T09:00", "13T17:00"))
+}
+
 // ## Desks
 
 test "only the manager sets up a desk" with scenarios {
@@ -265,6 +272,62 @@ test "cover that's past can be corrected, and another desk's is no substitute" w
     id = roster_shift(meg, ann, "01T06:00", "01T14:00")
     expect meg.post("/roster", batch([retime(id, "start", "01T08:00")])).status() == 200
     expect meg.post("/roster", batch([drop(id)])).text_at("problems.0.from") == march("01T09:00")
+  })
+}
+
+fn uncovered(from: Str, to: Str) -> Text {
+  json.object()
+    .put("type", "uncovered")
+    .put("desk", "taf")
+    .put("from", march(from))
+    .put("to", march(to))
+    .finish()
+}
+
+fn is_refused_for(reply: Reply, problems: [Text]) -> Bool {
+  reply.status() == 422 and reply.json_at("problems") == "[" + problems.join(",") + "]"
+}
+
+test "minutes that two shifts both cover are one gap" with scenarios {
+  with_office(office => {
+    Office { meg, ann, cy, .. } = office
+    (a, _) = two_day_shifts(office)
+    cys = roster_shift(meg, cy, "11T09:10", "11T17:00")
+    handovers = [uncovered("11T09:15", "11T09:30"), uncovered("13T09:15", "13T09:30")]
+    expect is_refused_for(meg.put("/desks/taf", `{"handover_minutes":30}`), handovers)
+
+    (both, gap) = (batch([drop(a), drop(cys)]), uncovered("11T09:15", "11T17:00"))
+    expect is_refused_for(meg.post("/roster", both), [gap])
+    expect is_refused_for(ann.client.post("/proposals", both), [gap])
+    expect ann.client.post("/assessments", both).json_at("problems") == "[{gap}]"
+  })
+}
+
+test "gaps that touch are one, and the rest come in order of time" with scenarios {
+  with_office(office => {
+    Office { meg, cy, .. } = office
+    (a, b) = two_day_shifts(office)
+    cys = roster_shift(meg, cy, "11T16:45", "11T21:00")
+    gaps = [uncovered("11T09:15", "11T21:00"), uncovered("13T09:15", "13T17:00")]
+    expect is_refused_for(meg.post("/roster", batch([drop(cys), drop(a)])), gaps[..1])
+    expect is_refused_for(meg.post("/roster", batch([drop(b), drop(cys), drop(a)])), gaps)
+  })
+}
+
+test "taking away a forecaster or their desk is refused with the cover that it would cost"
+    with scenarios {
+  with_office(office => {
+    Office { meg, ann, cy, .. } = office
+    _ = two_day_shifts(office)
+    _ = roster_shift(meg, cy, "11T12:00", "11T21:00")
+    path = "/forecasters/{ann.id}"
+    for refused in [meg.delete(path), meg.put("{path}/desks", `{"desks":[]}`)] {
+      expect refused.text_at("problems.0.type") == "not_qualified"
+      expect is_refused_for(refused, [
+        refused.json_at("problems.0"),
+        uncovered("11T09:15", "11T12:15"),
+      ])
+    }
   })
 }
 
@@ -616,13 +679,6 @@ test "a forecaster makes at most 200 proposals in a day" with scenarios {
 }
 
 // ## Outdated proposals
-
-// Ann works from 09:00 to 17:00 on the 11th, and Bo on the 13th. Returns the ids of those shifts.
-fn two_day_shifts(office: Office) -> (Text, Text) {
-  Office { meg, ann, bo, .. } = office
-  expect meg.put("/scoring", example_scoring.replace("Europe/London", "UTC")).status() == 200
-  (roster_shift(meg, ann, "11T09:00", "11T17:00"), roster_shift(meg, bo, "13T09:00", "13T17:00"))
-}
 
 fn is_refused_as_outdated(reply: Reply) -> Bool {
   reply.status() == 409 and reply.text_at("error") == "outdated"
