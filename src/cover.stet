@@ -1,7 +1,7 @@
 // Which minutes a desk is covered. Someone who comes on duty spends the desk's handover minutes
 // being briefed, and only then covers it. So cover is unbroken only if shifts overlap by that much.
 import ./clock { Minute, Time }
-import ./problems { Gap }
+import ./problems { Gap, Problem }
 import ./shifts { Shift }
 import ./state { State }
 
@@ -109,6 +109,41 @@ pub spec fn is_never_lost(before: State, after: State, now: Int) -> Bool {
     every minute in now..clock.last_minute {
       if is_covered(before, desk, minute) { is_covered(after, desk, minute) }
     }
+  }
+}
+
+spec fn is_listed(problems: [Problem], desk: Str, minute: Int) -> Bool {
+  any problem in problems {
+    problem is :uncovered(gap) and gap.desk == desk and gap.from.minute <= minute < gap.to.minute
+  }
+}
+
+// No gap is empty, and each ends before the desk's next one starts, so they don't even touch.
+pub spec fn are_apart(problems: [Problem]) -> Bool {
+  every at, problem in problems {
+    if problem is :uncovered(gap) {
+      gap.from.minute < gap.to.minute and every earlier in problems[..at] {
+        if earlier is :uncovered(other) and other.desk == gap.desk {
+          other.to.minute < gap.from.minute
+        }
+      }
+    }
+  }
+}
+
+// The problems have each minute from now on that the desk would lose cover for, and no other.
+pub spec fn lists_the_loss(
+  problems: [Problem],
+  before: State,
+  after: State,
+  desk: Str,
+  now: Int,
+) -> Bool {
+  every minute: Int {
+    is_listed(problems, desk, minute)
+      == (minute >= now
+        and is_covered(before, desk, minute)
+        and not is_covered(after, desk, minute))
   }
 }
 

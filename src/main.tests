@@ -331,6 +331,93 @@ test "taking away a forecaster or their desk is refused with the cover that it w
   })
 }
 
+// A shift on the 11th, in quarter hours since midnight.
+data Duty { id: Text, desk: Text, holder: Text, start: Int, end: Int }
+
+fn quarter(count: Int) -> Text {
+  "11T{(count / 4).zero_pad(2)}:{(count % 4 * 15).zero_pad(2)}"
+}
+
+// Goes through the day a quarter hour at a time. Each handover takes one, or two once it's
+// `longer`.
+fn plainly_lost(before: [Duty], after: [Duty], desk: Str, longer: Str) -> List<Text> {
+  handover = if desk == longer { 2 } else { 1 }
+  var gaps = List<Text>(), since: Int? = none
+  for at in 0..96 {
+    is_lost = before.any(one => one.desk == desk and one.start + 1 <= at < one.end)
+      and not after.any(one => one.desk == desk and one.start + handover <= at < one.end)
+    if is_lost and since is none { since = at }
+    if not is_lost and since.take() is some(from) {
+      gaps.push(uncovered(quarter(from), quarter(at)).replace("taf", desk))
+    }
+  }
+
+  gaps
+}
+
+// Ann, Bo and Cy each get three short shifts in one morning, on either of two desks.
+fn crowded_morning(office: Office, edit rng: Rng) -> List<Duty> {
+  Office { meg, ann, bo, cy } = office
+  expect meg.put("/desks/sigmet", `{"handover_minutes":15}`).status() == 200
+  var duties = List<Duty>()
+  for person in [ann, bo, cy] {
+    expect meg.put("/forecasters/{person.id}/desks", `{"desks":["sigmet","taf"]}`).status() == 200
+    var end = 24
+    for _ in 0..3 {
+      (desk, start) = (if rng.below(3) == 0 { "sigmet" } else { "taf" }, end + rng.below(3))
+      end = start + 1 + rng.below(6)
+      change = add(person, quarter(start), quarter(end)).replace("taf", desk)
+      id = meg.post("/roster", batch([change])).text_at("edits.0.after.id")
+      duties.push(Duty { id, desk, holder: person.id, start, end })
+    }
+  }
+
+  duties
+}
+
+test "whatever is refused, its gaps are the stretches of cover that each desk would lose"
+    with scenarios {
+  set_time_limit(2m)
+  for seed in 0..90 {
+    with_office(office => {
+      Office { meg, ann, .. } = office
+      var rng = random.new(u64(seed))
+      before = crowded_morning(office, edit rng)
+
+      // Ann's first shift is dropped, and each of the others is dropped, cut short or left alone.
+      var changes: List<Text> = [drop(before[0].id)], edited = List<Duty>()
+      for one in before[1..] {
+        end = one.start + rng.below(one.end - one.start + 1)
+        changes.push(
+          if end == one.start { drop(one.id) } else { retime(one.id, "end", quarter(end)) }
+        )
+        edited.push(Duty { ..one, end })
+      }
+
+      rng.shuffle(edit changes)
+      (reply, after, longer) = match seed % 6 {
+        0 => (meg.post("/roster", batch(changes)), edited, "")
+        1 => (ann.propose(changes), edited, "")
+        2 => (ann.client.post("/assessments", batch(changes)), edited, "")
+        3 => (meg.put("/desks/taf", `{"handover_minutes":30}`), copy before, "taf")
+        4 => (meg.delete("/forecasters/{ann.id}"), before.filter(one => one.holder != ann.id), "")
+        else => (
+          meg.put("/forecasters/{ann.id}/desks", `{"desks":["sigmet"]}`),
+          before.filter(one => one.holder != ann.id or one.desk == "sigmet"),
+          "",
+        )
+      }
+
+      count = if reply.contains(`"problems"`) { reply.int_at("problems.size") } else { 0 }
+      problems = List.filled_by(count, i => reply.json_at("problems.{i}"))
+      for desk in ["sigmet", "taf"] {
+        expect problems.filter(one => one.starts_with(`{"type":"uncovered","desk":"` + desk))
+          == plainly_lost(before, after, desk, longer)
+      }
+    })
+  }
+}
+
 // ## Scoring
 
 test "the manager's tables are checked, and every forecaster can read them" with scenarios {

@@ -48,10 +48,23 @@ pub spec fn allows(before: State, after: State, edits: [Edit], now: Int) -> Bool
   }
 }
 
+// Whether the edits start from `before`, and lead to `after`.
+pub spec fn lead_to(edits: [Edit], before: State, after: State) -> Bool {
+  identical(after, State { ..before, shifts: after.shifts })
+    and (every one in edits { one.before == before.shifts.row(one.id) })
+    and every id: Text {
+      after.shifts.row(id) == before.shifts.row(id) or any one in edits { one.id == id }
+    }
+}
+
 // `after` is the State with the edits made.
 pub fn problems_with(before: State, after: State, edits: [Edit], now: Minute) -> List<Problem> {
   claim result.is_empty() == allows(before, after, edits, now)
   claim every problem in result { problem is not :too_tiring(_) }
+  claim cover.are_apart(result)
+  claim if lead_to(edits, before, after) {
+    every desk: Text { cover.lists_the_loss(result, before, after, desk, now) }
+  }
 
   var found = List<Problem>()
   for at, one in edits {
