@@ -20,6 +20,7 @@ None.
    doesn't stop a colleague who sets out to learn more: they may ask about shifts that they made
    up, about ten answers give away my round trip to the minute, and I see no trace of the asking.
 8. Once a proposal is outdated, it stays so, and it's never confirmed.
+9. A refusal lists every minute of cover that would be lost, once, and no other minute.
 
 ## Other rules
 - Someone who's over the limit can't give a shift away unless that's enough, even if it would help.
@@ -42,6 +43,7 @@ None.
   two years. The manager may add or correct past shifts, since they count toward a shortfall.
 - One person's shifts may touch but not overlap, even by a handover on the same desk.
 - A forecaster can't be removed, or lose a desk, while they hold a shift there that isn't over.
+  The refusal lists those shifts as `not_qualified`, and then any cover that would go with them.
 - Usual hours are on the office's clock, so a night that the clocks shorten leaves no shortfall.
 - A forecaster is taken to be rested before their first shift on record.
 - Forecasters can't change or add a shift that has started, and can't be in a proposal until they've

@@ -68,6 +68,8 @@ for its next page. A change is one of these:
 A refusal is a 422 whose `problems` are `too_tiring`, `uncovered`, `not_qualified`, `double_booked`,
 `already_started` or `habits_missing`. Each of its `suggestions` has `changes` that can be proposed
 as they are. If a colleague has to stay on or take a shift, they become a party too.
+A refusal or an assessment has one `uncovered` problem for each unbroken stretch of cover that a
+desk would lose, in order of time for each desk. Gaps that overlap or touch are one.
 
 **Send the `edits` that you saw with your proposal.** Changes name shifts by id, and proposing counts
 as consenting. So without `edits`, you agree to those shifts as they are when your request arrives.
@@ -149,6 +151,9 @@ the proposer's changes come to, and what the other parties are shown.
   above on cover, qualifications and one place at a time, and each party has habits and is within
   the limit from each of their changes until they've recovered. It names every shift in that time
   that's over the limit, and no other.
+- The gaps that are found for some edits, a new handover or a change to a forecaster have every
+  minute of cover that would be lost, once, and no other minute. Each desk's are in order of time,
+  and don't touch. That each route asks about the right change and sends those gaps is only tested.
 - A consent to an open, up-to-date proposal that the judge accepts is saved, and the last one
   confirms it. That the routes get a valid request that far is only tested.
 - The sleep, the shortfall, each part of the score and recovery are exactly as "How a roster is

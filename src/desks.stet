@@ -6,7 +6,7 @@ import server/verbs { Verbs }
 import ./access
 import ./clock { minutes_per_day }
 import ./cover
-import ./problems { Gap, Problem }
+import ./problems { Gap }
 import ./state { database, Desk, DeskCode, HandoverMinutes }
 
 pub fn add_routes(edit router: http.Router<Text>) {
@@ -35,10 +35,7 @@ fn put(manager: Staff<Text>, request: Request, code: DeskCode, form: DeskForm) -
     var after = copy state
     after.desks.put(code, Desk { handover_minutes: form.handover_minutes })
     lost = cover.lost_at(state, after, code, clock.minute_of(tx.now))
-    if not lost.is_empty() {
-      return problems.refuse(lost.map(gap => Problem.uncovered(gap)))
-    }
-
+    if not lost.is_empty() { return problems.refuse(lost) }
     state = after
     http.json_of(200, DeskView { code, handover_minutes: form.handover_minutes })
   })

@@ -43,7 +43,7 @@ fn known_desks(state: State, codes: [DeskCode]) -> List<Text> {
 }
 
 // Saves a forecaster, or removes them if it's none. If they would be left with shifts that they
-// aren't qualified for, this returns those and changes nothing.
+// aren't qualified for, this returns those and the cover that they give, and changes nothing.
 fn save(edit state: State, id: Str, forecaster: Forecaster?, now: Moment) -> List<Problem> {
   var after = copy state
   if forecaster is some(kept) {
@@ -52,7 +52,7 @@ fn save(edit state: State, id: Str, forecaster: Forecaster?, now: Moment) -> Lis
     after.forecasters.remove(id)
   }
 
-  found = staffing.unqualified_shifts(after, id, clock.minute_of(now))
+  found = staffing.problems_with_desks(state, after, id, clock.minute_of(now))
   if found.is_empty() { state = after }
   found
 }

@@ -1,5 +1,6 @@
 // Decides whether forecasters may make some edits to the roster.
 import ./clock { Minute }
+import ./cover
 import ./outlook { Scored }
 import ./problems { AboutForecaster, AboutShift, Overrun, Problem }
 import ./scoring { Tables }
@@ -18,6 +19,12 @@ pub fn problems_with(
   // Nothing that's wrong gets through, and nothing else is refused.
   claim result.is_empty() == is_acceptable(before, after, edits, tables, now)
   claim every problem in result { problem.scored_person() is none }
+
+  // It lists every minute of cover that would be lost, once, and no other minute.
+  claim cover.are_apart(result)
+  claim if staffing.lead_to(edits, before, after) {
+    every desk: Text { cover.lists_the_loss(result, before, after, desk, now) }
+  }
 
   // It names each party's shifts that are too tiring, and no others.
   claim every person in parties(edits) {

@@ -69,6 +69,7 @@ pub fn problems_with(before: State, after: State, edits: [Edit], now: Minute) ->
   var found = List<Problem>()
   for at, one in edits {
     invariant found.is_empty() == every done in edits[..at] { can_be_worked(after, done, now) }
+    invariant every problem in found { problem is not :uncovered(_) }
 
     shift = one.after else continue
     if lacks_qualification(after, shift, now) {
@@ -80,13 +81,9 @@ pub fn problems_with(before: State, after: State, edits: [Edit], now: Minute) ->
     }
   }
 
-  lost = edits.flat_map(one => {
-    cover.lost_from(before, after, one.before else return [], now)
-  })
-
-  for gap in lost { found.push_unique(:uncovered(gap)) }
-
-  found
+  changed = edits.filter_map(one => one.before)
+  prove if lead_to(edits, before, after) { cover.hold_all_loss(changed, before, after, now) }
+  found + cover.lost_from_all(before, after, changed, now)
 }
 
 // A shift that's over is history, and stays when its holder's qualification ends.
@@ -104,9 +101,42 @@ pub fn unqualified_shifts(state: State, forecaster: Str, now: Minute) -> List<Pr
     }
   }
 
+  claim every problem in result { problem is :not_qualified(_) }
+
   state.shifts_of(forecaster)
     .filter(((_, shift)) => lacks_qualification(state, shift, now))
     .map(((id, shift)) => Problem.not_qualified(AboutShift { shift: shift.view(id) }))
+}
+
+spec fn only_changes(forecaster: Str, before: State, after: State) -> Bool {
+  identical(after, State { ..before, forecasters: after.forecasters })
+    and after.forecasters.differs_only_at(before.forecasters, forecaster)
+}
+
+// The reasons why the forecaster can't be left with just the desks that they have `after`, if any.
+pub fn problems_with_desks(
+  before: State,
+  after: State,
+  forecaster: Str,
+  now: Minute,
+) -> List<Problem> {
+  claim if identical(after.shifts, before.shifts) {
+    result.is_empty() == unqualified_shifts(after, forecaster, now).is_empty()
+  }
+
+  claim cover.are_apart(result)
+  claim if only_changes(forecaster, before, after) {
+    every desk: Text { cover.lists_the_loss(result, before, after, desk, now) }
+  }
+
+  stranded = before.shifts_of(forecaster)
+    .map(((_, shift)) => shift)
+    .filter(shift => lacks_qualification(after, shift, now))
+  prove if only_changes(forecaster, before, after) {
+    cover.hold_all_loss(stranded, before, after, now)
+  }
+
+  unqualified_shifts(after, forecaster, now) + cover.lost_from_all(before, after, stranded, now)
 }
 
 // Returns another of the same forecaster's shifts that overlaps this one.
