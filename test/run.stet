@@ -59,6 +59,23 @@ fn add(forecaster: Str, today: Moment, day: Int, hour: Int) -> Text {
 
 fn batch(changes: [Text]) -> Text { `{"changes":[` + changes.join(",") + "]}" }
 
+// The largest proposal has 20 swaps, which come to 40 edits. Fay and Gus have no other shifts.
+fn propose_the_most_edits(meg: web.Client, fay_id: Str, gus_id: Str, today: Moment) {
+  swaps = List.filled_by(20, week => {
+    pair = [add(fay_id, today, 7 * week + 1, 9), add(gus_id, today, 7 * week + 2, 9)]
+    added = call(meg, "POST", "/roster", batch(pair))
+    ids = [0, 1].map(at => added.at("edits").item(at).at("after").at("id").text())
+    json.object().put("type", "swap").put("shift", ids[0]).put("other", ids[1]).finish()
+  })
+
+  fay = sign_in("/login", "fay")
+  seen = call(fay, "POST", "/assessments", batch(swaps))
+  form = `{"changes":[` + swaps.join(",") + `],"edits":` + seen.at("edits").json() + "}"
+  id = call(fay, "POST", "/proposals", form).at("id").text()
+  agreed = call(sign_in("/login", "gus"), "POST", "/proposals/{id}/consent", "")
+  if agreed.at("status").text() != "confirmed" { panic("twenty swaps weren't confirmed") }
+}
+
 fn main() {
   var server = start()
   meg = sign_in("/login", "meg")
@@ -68,14 +85,14 @@ fn main() {
   _ = call(meg, "PUT", "/desks/taf", `{"handover_minutes":15}`)
 
   var ids = List<Text>()
-  for name in ["ann", "bo", "cy", "di", "ed"] {
+  for name in ["ann", "bo", "cy", "di", "ed", "fay", "gus"] {
     client = sign_in("/join", name)
     enrollment = json.object().put("name", name).put("desks", ["taf"]).finish()
     ids.push(call(meg, "POST", "/forecasters", enrollment).at("id").text())
     _ = call(client, "PUT", "/me/habits", habits)
   }
 
-  // Each works two earlies, two lates and two nights, and then has four days off.
+  // Each of the first five works two earlies, two lates and two nights, and then has four days off.
   today = Clock.now().round_down(24h)
   var roster = List<Text>()
   for day in -2_920..730 {
@@ -103,5 +120,6 @@ fn main() {
 
   mended = `{"changes":` + fourth.at("suggestions").item(0).at("changes").json() + "}"
   _ = call(ann, "POST", "/proposals", mended)
+  propose_the_most_edits(meg, ids[5], ids[6], today)
   if exec.stop(server, :term, 10s) is not :exited(0) { panic("the server didn't stop cleanly") }
 }
