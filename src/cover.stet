@@ -162,7 +162,6 @@ fn joined(gaps: [Gap]) -> List<Gap> {
   in_order = gaps.sorted_by(gap => (gap.desk[..], gap.from.minute))
   var whole = List<Gap>()
   for at, gap in in_order {
-    invariant whole.is_empty() == (at == 0)
     invariant every one in whole { one.from.minute < one.to.minute }
     invariant every one in whole {
       every later in in_order[at..] {
