@@ -3,7 +3,7 @@
 An HTTP service for a weather office that's staffed around the clock. Forecasters propose swaps and
 extra shifts. The service estimates the sleep that each roster would allow, carries the shortfall
 forward, and either accepts the change or names the shift that becomes too tiring and suggests a
-later start or a rest day. NOTES.md has the open questions and the smaller rules.
+later start or a rest day. NOTES.md has the rules that must always hold, and the smaller ones.
 
 ## Running it
 
@@ -71,9 +71,9 @@ as they are. If a colleague has to stay on or take a shift, they become a party 
 A refusal or an assessment has one `uncovered` problem for each unbroken stretch of cover that a
 desk would lose, in order of time for each desk. Gaps that overlap or touch are one.
 
-**Send the `edits` that you saw with your proposal.** Changes name shifts by id, and proposing counts
-as consenting. So without `edits`, you agree to those shifts as they are when your request arrives.
-If a colleague has just lengthened theirs, they can consent at once, and you'll have to work it.
+**Send the `edits` that you saw with your proposal.** Changes name shifts by id, and to propose is
+to consent. So without `edits`, you agree to those shifts as they are when your request arrives. If
+a colleague has just lengthened theirs, they can consent at once, and you'll have to work it.
 
     changes=$(night $id 12)
     seen=$(api $ann POST /assessments "$changes" | jq .edits)    # read these first
@@ -139,12 +139,13 @@ down your sleeping hours. Assessments and refused proposals aren't saved, so you
   habits.
 
 It's also proved for every route that a pending proposal is outdated exactly when one of its shifts
-has changed, or one of its parties has been removed, at any time since it was made.
+has changed, or one of its parties has been removed, at any time since it was made. That leaves out
+what was done and undone under a release that kept no revisions.
 
 These proofs start from a proposal's saved edits. It's proved that a proposal that's drawn up from
 `changes` and `edits` has each of those edits and no other. That the route reads and saves just
-that one, and takes it whenever the edits match, is only tested. So is that the saved edits are what
-the proposer's changes come to, and what the other parties are shown.
+that one, and takes it whenever the edits match, is only tested. It's also only tested that the
+saved edits are what the proposer's changes come to, and what the other parties are shown.
 
 **Proved of the judging:**
 - The judge accepts a proposal exactly when none of its shifts has started, it keeps to the rules
@@ -179,8 +180,8 @@ sign-in, time zones and the store, including that its indexes list no shift twic
 - That a refused consent is explained in terms of the edits that the parties were shown, and a
   refused proposal in terms of any that its proposer sent.
 - That the same duty gets the same score, however it's cut into shifts.
-- Turning the machine's time into minutes, and finding the zone that `time_zone` names. The proofs
-  use the same code for those as the program does.
+- Turning the machine's time into minutes, finding the zone that `time_zone` names, and turning an
+  edit into what's shown of it. The proofs use the same code for those as the program does.
 - That an accepted change puts no shift at all over the limit, even after recovery, on generated
   rosters.
 - That a colleague learns no more than is listed above. The tests compare replies for different
