@@ -1,7 +1,8 @@
 # Notes
 
 ## Open questions
-None.
+- Should periods away that are over be limited, or deleted after a while? The ticket only limits
+  those that aren't over, so a forecaster can record any number in the past, and they're all kept.
 
 ## What must always hold
 1. Nobody but the manager changes my roster unless I agreed to exactly those shifts, or proposed the
@@ -21,12 +22,16 @@ None.
    up, about ten answers give away my round trip to the minute, and I see no trace of the asking.
 8. Once a proposal is outdated, it stays so, and it's never confirmed.
 9. A refusal lists every minute of cover that would be lost, once, and no other minute.
+10. I'm never rostered while I'm away, whoever asks, and in whatever order. Only the manager and I
+    can record or delete my time away.
+11. A shift's options are exactly the gifts, and the swaps in its window, that would be accepted.
+12. The options tell me nothing about a colleague's sleep that assessments wouldn't.
 
 ## Other rules
 - Someone who's over the limit can't give a shift away unless that's enough, even if it would help.
   The suggestions look for a change that is enough, and the manager can still move the shift.
 - The manager's own changes, even a `swap`, need no consent and aren't bound by the limit. They
-  raise an alert for each coming shift that's over it. Rules 3 and 5 still bind the manager.
+  raise an alert for each coming shift that's over it. Rules 3, 5 and 10 still bind the manager.
 - Nobody takes cover away, not even the manager, so a shift that's needed for cover has to be
   replaced, even if it was entered by mistake. A forecaster who adds one where nobody is rostered,
   up to two years ahead, can't withdraw it, or be removed, until someone else takes it.
@@ -38,7 +43,8 @@ None.
 - There's no way to change or reset a password.
 - Usual sleep is 4 to 12 hours and a commute at most 6 hours each way, so that a slip such as 11:00
   for 23:00 is caught. A handover is at most 4 hours.
-- Removing a forecaster deletes their habits. Their account stays, and can see nothing.
+- Removing a forecaster deletes their habits and their time away. Their account stays, and can see
+  nothing.
 - Times are whole minutes, from 2000 on. A shift lasts from 15 minutes to 24 hours, and starts within
   two years. The manager may add or correct past shifts, since they count toward a shortfall.
 - One person's shifts may touch but not overlap, even by a handover on the same desk.
@@ -67,3 +73,14 @@ None.
 - A suggestion is left out if it would need more than 20 changes.
 - A refused consent has only its `problems`, with no scores or suggestions, if the roster has
   changed so that what the proposer wrote no longer comes to the edits that the parties were shown.
+- Rule 10 holds for the past too. So to record a sickness, the manager first corrects any shift that
+  it overlaps, even one that has started or is over.
+- A period that's already over is accepted even from someone who has 100 that aren't. Too many
+  periods is the answer before any shifts that the new one overlaps.
+- Periods that start together are listed in the order that they were recorded.
+- A colleague, for a shift's options, is any forecaster but its holder, even if the manager asks.
+- A shift that starts in the window counts in full toward a colleague's minutes there, even if it's
+  over or ends outside it. One that starts before the window doesn't count.
+- Names are put in order without regard to case. Accented letters come after z.
+- Asking for the options of a shift that has started gets `already_started` both as the `error` and
+  as the one problem. Without scoring tables the 409 comes first, as it does for an assessment.
