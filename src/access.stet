@@ -2,6 +2,7 @@
 // enrolled belong to the office. A route that's only for the manager takes a `Staff`.
 import error
 import server/http { SignedIn }
+import server/saved_state { Tx }
 import ./consent { Proposal }
 import ./state { manager_role, State }
 
@@ -9,9 +10,16 @@ import ./state { manager_role, State }
 pub check Viewer { pub readonly id: Text, pub readonly is_manager: Bool }
 
 pub fn viewer(state: State, caller: SignedIn<Text>) -> Viewer {
-  is_manager = caller.role >= manager_role
-  if not is_manager { require_forecaster(state, caller.id) }
-  Viewer { id: caller.id, is_manager }
+  admit(state, caller.id, caller.role)
+}
+
+// The same for whoever a change is made for, which is who `State.rules` goes by.
+pub fn writer(state: State, tx: Tx) -> Viewer { admit(state, tx.user_id, tx.role) }
+
+fn admit(state: State, id: Str, role: Int) -> Viewer {
+  is_manager = role >= manager_role
+  if not is_manager { require_forecaster(state, id) }
+  Viewer { id, is_manager }
 }
 
 pub fn require_forecaster(state: State, account: Str) {
@@ -26,6 +34,13 @@ pub fn Viewer.may_see_sleep_of(self, forecaster: Str) -> Bool { @is_manager or @
 pub fn Viewer.require_sleep_of(self, forecaster: Str) {
   if not @may_see_sleep_of(forecaster) {
     fail error.forbidden("only that forecaster and the manager may see this", code: "private")
+  }
+}
+
+// The office sees a forecaster's time away, but only they and the manager record or delete it.
+pub fn Viewer.require_time_away_of(self, forecaster: Str) {
+  if not (@is_manager or @id == forecaster) {
+    fail error.forbidden("only that forecaster and the manager may do this", code: "not_yours")
   }
 }
 

@@ -15,7 +15,7 @@ pub data Retime { shift: Text, start: Time? = none, end: Time? = none }
 pub data Drop { shift: Text }
 
 pub const most_proposed = 20
-const furthest_ahead = 731 * minutes_per_day
+pub const furthest_ahead = 731 * minutes_per_day
 
 // The name of a batch that's only being tried out.
 pub const unsaved_batch: Str = "new"

@@ -94,6 +94,7 @@ fn remove(manager: Staff<Text>, request: Request, id: Str) -> Response {
     found = save(edit state, id, none, tx.now)
     if not found.is_empty() { return problems.refuse(found) }
     state.habits.remove(id)
+    state.remove_time_away_of(id)
     tx.withhold_stored_responses(id)
     http.empty(204)
   })

@@ -11,6 +11,7 @@ import server/members
 import server/saved_state
 import ./accounts
 import ./assessments
+import ./away
 import ./desks
 import ./fatigue
 import ./forecasters
@@ -23,6 +24,7 @@ fn add_routes(edit router: http.Router<Text>) {
   desks.add_routes(edit router)
   forecasters.add_routes(edit router)
   roster.add_routes(edit router)
+  away.add_routes(edit router)
   fatigue.add_routes(edit router)
   assessments.add_routes(edit router)
   proposals.add_routes(edit router)

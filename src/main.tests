@@ -1070,6 +1070,131 @@ test "a proposal that races a change to its shift is answered about the edits th
   })
 }
 
+// ## Time away
+
+fn period(from: Str, to: Str) -> Text { json.object().put("from", from).put("to", to).finish() }
+
+// Has the client record that the person is away between two times in March.
+fn record_away(client: TestClient, person: Person, from: Str, to: Str) -> Reply {
+  client.post("/forecasters/{person.id}/away", period(march(from), march(to)))
+}
+
+fn Person.go_away(self, from: Str, to: Str) -> Reply { record_away(@client, self, from, to) }
+
+fn periods_in(page: Reply) -> List<Text> {
+  List.filled_by(page.int_at("away.size"), i => page.json_at("away.{i}"))
+}
+
+test "the office sees the periods that aren't over, in order of start, even after a restart"
+    with scenarios {
+  with_office(office => {
+    Office { meg, ann, bo, cy } = office
+    later = ann.go_away("12T00:00", "13T00:00")
+    expect later.status() == 201
+    expect later.body
+      == json.object()
+        .put("id", later.text_at("id"))
+        .put("forecaster", ann.id)
+        .put("from", march("12T00:00"))
+        .put("to", march("13T00:00"))
+        .finish()
+
+    overlapping = ann.go_away("11T00:00", "14T00:00").body
+    begun = record_away(meg, bo, "01T00:00", "01T09:01").body
+    over = bo.go_away("01T01:00", "01T09:00").body
+    expect periods_in(cy.client.get("/away")) == [begun, overlapping, later.body]
+    kill()
+    start([])
+
+    expect periods_in(meg.get("/away?from={march("01T08:59")}&forecaster={bo.id}")) == [begun, over]
+    expect periods_in(meg.get("/away?from={march("13T00:00")}")) == [overlapping]
+    expect sign_up("di").get("/away").status() == 403
+  })
+}
+
+test "only a forecaster and the manager record or delete their time away" with scenarios {
+  with_office(office => {
+    Office { meg, ann, bo, .. } = office
+    expect record_away(bo.client, ann, "11T00:00", "12T00:00").status() == 403
+    expect record_away(meg, Person { ..ann, id: "nobody" }, "11T00:00", "12T00:00").status() == 404
+    for (recorder, deleter) in [(ann.client, meg), (meg, ann.client)] {
+      id = record_away(recorder, ann, "11T00:00", "12T00:00").text_at("id")
+      expect bo.client.delete("/away/{id}").status() == 403
+      expect deleter.delete("/away/{id}").status() == 204
+      expect deleter.delete("/away/{id}").status() == 404
+    }
+
+    expect meg.get("/away").body == `{"away":[],"next":null}`
+  })
+}
+
+test "a period lasts from a minute to 366 days, and starts within two years" with scenarios {
+  with_office(office => {
+    path = "/forecasters/{office.ann.id}/away"
+    for (from, to, status) in [
+      ("2027-03-11T00:00:00Z", "2027-03-11T00:00:00Z", 400),
+      ("2027-03-11T00:01:00Z", "2027-03-11T00:00:00Z", 400),
+      ("2027-03-11T00:00:00Z", "2027-03-11T00:01:00Z", 201),
+      ("2027-03-11T00:00:00Z", "2027-03-11T00:01:30Z", 400),
+      ("2026-03-01T00:00:00Z", "2027-03-02T00:00:00Z", 201),
+      ("2026-03-01T00:00:00Z", "2027-03-02T00:01:00Z", 400),
+      ("2026-03-01T00:00:00Z", "2027-03-03T00:00:00Z", 400),
+      ("2029-03-01T09:00:00Z", "2030-03-01T00:00:00Z", 201),
+      ("2029-03-01T09:01:00Z", "2030-03-01T00:00:00Z", 400),
+      ("2000-01-01T00:00:00Z", "2000-01-02T00:00:00Z", 201),
+    ] {
+      expect office.ann.client.post(path, period(from, to)).status() == status
+    }
+
+    expect office.meg.get("/away?from={march("01T23:59")}").int_at("away.size") == 3
+  })
+}
+
+test "a forecaster has at most 100 periods that aren't over" with scenarios {
+  with_office(office => {
+    Office { meg, ann, bo, .. } = office
+    expect ann.go_away("01T00:00", "01T10:00").status() == 201
+    for _ in 0..99 { expect ann.go_away("11T00:00", "12T00:00").status() == 201 }
+    for client in [ann.client, meg] {
+      refused = record_away(client, ann, "20T00:00", "21T00:00")
+      expect refused.status() == 409 and refused.text_at("error") == "too_many_periods"
+    }
+
+    expect ann.go_away("01T00:00", "01T09:00").status() == 201
+    expect bo.go_away("20T00:00", "21T00:00").status() == 201
+    wait(1h)
+    expect ann.go_away("20T00:00", "21T00:00").status() == 201
+    expect ann.go_away("20T00:00", "21T00:00").status() == 409
+  })
+}
+
+test "a long list of periods comes in pages" with scenarios {
+  set_time_limit(2m)
+  with_office(office => {
+    ids = List.filled_by(501, _ => office.ann.go_away("01T00:00", "01T01:00").text_at("id"))
+    path = "/away?from={march("01T00:00")}"
+    first = office.bo.client.get(path)
+    expect first.int_at("away.size") == 500 and first.text_at("away.499.id") == ids[499]
+    second = office.bo.client.get("{path}&cursor={first.text_at("next")}")
+    expect second.text_at("away.0.id") == ids[500] and second.json_at("next") == "null"
+  })
+}
+
+test "removing a forecaster deletes their periods, and nobody else's" with scenarios {
+  with_office(office => {
+    Office { meg, ann, bo, .. } = office
+    for (from, to) in [("01T00:00", "01T01:00"), ("30T00:00", "31T00:00")] {
+      expect ann.go_away(from, to).status() == 201
+    }
+
+    his = bo.go_away("30T00:00", "31T00:00").body
+    expect meg.delete("/forecasters/{ann.id}").status() == 204
+    expect ann.go_away("30T00:00", "31T00:00").status() == 403
+    expect meg.post("/forecasters", `{"name":"ann","desks":["taf"]}`).status() == 201
+    expect periods_in(meg.get("/away?from={march("01T00:00")}")) == [his]
+  })
+}
+
 // ## What a colleague can learn
 
 const night_owl_habits: Str =
@@ -1094,6 +1219,7 @@ test "no reply tells a colleague more than which shifts are too tiring" with sce
     offer = bo.propose([give(second, bo)]).text_at("id")
     _ = roster_shift(meg, bo, "09T19:00", "09T22:00")
     _ = roster_shift(meg, cy, "09T12:00", "09T19:15")
+    expect ann.go_away("20T00:00", "21T00:00").status() == 201
 
     // Each of these is too tiring for Bo, unless he starts later and Cy stays on.
     for reply in [ann.propose([give(second, bo)]), ann.agree(offer)] {
@@ -1244,6 +1370,10 @@ fn set_up_customer(name: Str) -> Customer {
   expect one.decline(offer.text_at("id")).status() == 200
   expect other.propose([give(mine, one), retime(mine, "end", "03T07:00")]).status() == 201
   expect spare.client.get("/forecasters/{spare.id}/habits").status() == 200
+  for person in [one, spare] {
+    expect person.go_away("20T00:00", "21T00:00").status() == 201
+  }
+
   Customer {
     people: [one.client],
     staff: [meg],
@@ -1252,7 +1382,7 @@ fn set_up_customer(name: Str) -> Customer {
       "POST /roster",
       "PUT /scoring",
       "GET /alerts",
-      "POST PUT DELETE /forecasters/*",
+      "POST PUT DELETE /forecasters/* except /forecasters/:id/away",
     ],
     refused: [(sign_up("{name}-outsider"), "/* except /join /login /logout /healthz")],
     leavers: [(spare.client, meg.new_request("DELETE", "/forecasters/{spare.id}", ""))],

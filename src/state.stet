@@ -5,6 +5,7 @@ import ./clock
 import ./consent { Proposal }
 import ./cover
 import ./judge
+import ./periods { Period }
 import ./scoring { Tables }
 import ./shifts { Edit, longest_shift, Shift }
 import ./sleep { Habits }
@@ -51,12 +52,22 @@ pub ProposalIndexes is store.Indexes<Text, Proposal> {
   }
 }
 
+pub data PeriodIndexes { start: store.Index<Int>, forecaster_and_end: store.Index<(Text, Int)> }
+
+pub PeriodIndexes is store.Indexes<Text, Period> {
+  fn add_keys(edit self, _id: Text, period: Period) {
+    @start.add(period.from)
+    @forecaster_and_end.add((period.forecaster, period.to))
+  }
+}
+
 pub type State {
   pub desks: store.Table<Text, Desk> = store.Table(),              // by code
   pub forecasters: store.Table<Text, Forecaster> = store.Table(),  // by account id
   pub habits: store.Table<Text, Habits> = store.Table(),           // by account id
   pub shifts: store.Table<Text, Shift, store.InMemory, ShiftIndexes> = store.Table(),
   pub proposals: store.Table<Text, Proposal, store.InMemory, ProposalIndexes> = store.Table(),
+  pub away: store.Table<Text, Period, store.InMemory, PeriodIndexes> = store.Table(),
   pub scoring: Tables? = none,  // Nothing is judged until the manager has set these.
 
   // This goes up when shifts change or someone is enrolled. A proposal keeps the revision that it
@@ -176,6 +187,10 @@ pub fn State.revise(edit self, edits: [Edit]) {
   }
 }
 
+pub fn State.remove_time_away_of(edit self, forecaster: Str) {
+  for id in @away.all_by(it => it.forecaster_and_end).under(forecaster).keys() { @away.remove(id) }
+}
+
 // No row has a revision that's still to come, and only those who are enrolled have habits.
 spec fn State.is_valid(self) -> Bool {
   every id: Text {
@@ -220,6 +235,7 @@ pub State is saved_state.Stored {
       habits,
       shifts,
       proposals,
+      away,
       scoring,
       revision: _,
       shift_revisions: _,
@@ -247,6 +263,16 @@ pub State is saved_state.Stored {
 
     kept_own_habits = tx.keeps_rule("only a forecaster changes their habits", own_habits)
     proved require kept_own_habits
+
+    own_time_away = away.all_changes(before.away, (_, was, new) => {
+      is_manager
+        or ((was is none or was?.forecaster == tx.user_id)
+          and (new is none or new?.forecaster == tx.user_id))
+    })
+
+    kept_own_time_away =
+      tx.keeps_rule("only a forecaster or the manager changes their time away", own_time_away)
+    proved require kept_own_time_away
 
     terms_are_fixed = proposals.all_changes(before.proposals, (_, was, new) => {
       if was is some(open) { open.status is :pending and new?.edits == open.edits } else { true }

@@ -39,6 +39,21 @@ test "only a forecaster changes their habits" (habits: Habits) {
     == "only a forecaster changes their habits"
 }
 
+test "only a forecaster or the manager changes their time away" {
+  (hers, his) = (period("ann", 1, 2), period("bo", 1, 2))
+  var recorded = State {}
+  recorded.away.put("p", hers)
+  rule = "only a forecaster or the manager changes their time away"
+  (user, broken) = each(("ann", ""), ("manager", ""), ("bo", rule))
+  expect broken_rule(State {}, user, state => state.away.put("p", hers)) == broken
+  expect broken_rule(recorded, user, state => state.away.remove("p")) == broken
+  expect broken_rule(recorded, each("ann", "bo"), state => state.away.put("p", his)) == rule
+}
+
+fn period(forecaster: Str, from: clock.Minute, to: clock.Minute) -> Period {
+  Period { forecaster, from, to }
+}
+
 // Ann and Bo are qualified for the desk "taf", where Ann works from minute 1000 to 1500.
 fn office() -> State {
   var state = State {}
