@@ -7,6 +7,8 @@ import ./access
 import ./changes { furthest_ahead }
 import ./clock { Minute, Time }
 import ./periods { longest_period, Period, PeriodView }
+import ./problems
+import ./staffing
 import ./state { database, State }
 
 pub fn add_routes(edit router: http.Router<Text>) {
@@ -47,6 +49,8 @@ fn record(caller: SignedIn<Text>, request: Request, id: Str, form: PeriodForm) -
     now = clock.minute_of(tx.now)
     period = new_period(id, form.from.minute, form.to.minute, now)
     require_room_for(state, period, now)
+    held = staffing.shifts_during(state, period)
+    if not held.is_empty() { return problems.refuse(held) }
 
     period_id = tx.new_id()
     state.away.insert(period_id, period)

@@ -23,6 +23,7 @@ fn verdict(state: State, proposed: [Change]) -> List<Text> {
     :already_started(found) => "{found.shift.id} has started"
     :not_qualified(found) => "{found.shift.forecaster} isn't qualified"
     :double_booked(found) => "{found.shift.id} overlaps {found.other.id}"
+    :away(found) => "{found.shift.forecaster} is away for {found.shift.id}"
     :uncovered(gap) => "uncovered from {gap.from}"
   })
 }

@@ -1195,6 +1195,107 @@ test "removing a forecaster deletes their periods, and nobody else's" with scena
   })
 }
 
+// Each problem in a few words, where `names` has a word for each shift's id.
+fn describe_problems(reply: Reply, path: Str, names: [(Text, Text)]) -> List<Text> {
+  List.filled_by(reply.int_at("{path}.size"), i => {
+    kind = reply.text_at("{path}.{i}.type")
+    if kind == "uncovered" { return reply.json_at("{path}.{i}") }
+    id = reply.text_at("{path}.{i}.shift.id")
+    "{kind} on {names.first_where(name => name.0 == id)?.1 else id}"
+  })
+}
+
+// Whether it's refused just because someone is away for these shifts.
+fn is_refused_as_away(reply: Reply, shifts: [Text]) -> Bool {
+  reply.status() == 422
+    and describe_problems(reply, "problems", []) == shifts.map(id => "away on {id}")
+}
+
+test "a period is refused for each shift that it overlaps, even one that's over" with scenarios {
+  with_office(office => {
+    Office { meg, ann, .. } = office
+    (a, _) = two_day_shifts(office)
+    worked = roster_shift(meg, ann, "01T00:00", "01T08:00")
+    night = roster_night(meg, ann, 5)
+    for client in [ann.client, meg] {
+      refused = record_away(client, ann, "01T07:59", "11T09:01")
+      expect is_refused_as_away(refused, [worked, night, a])
+    }
+
+    expect is_refused_as_away(ann.go_away("01T08:00", "11T09:00"), [night])
+    expect meg.get("/away").int_at("away.size") == 0
+    expect ann.go_away("06T06:15", "11T09:00").status() == 201
+  })
+}
+
+test "no kind of change leaves someone a shift while they're away, whoever asks" with scenarios {
+  with_office(office => {
+    Office { meg, ann, bo, .. } = office
+    (a, b) = two_day_shifts(office)
+    id = bo.go_away("11T16:59", "13T09:00").text_at("id")
+    changes = [
+      give(a, bo),
+      swap(a, b),
+      retime(b, "start", "13T08:59"),
+      add(bo, "12T09:00", "12T17:00"),
+    ]
+    for change in changes {
+      body = batch([change])
+      for reply in [
+        meg.post("/roster", body),
+        bo.propose([change]),
+        bo.client.post("/assessments", body),
+      ] {
+        expect reply.int_at("problems.size") == 1 and reply.text_at("problems.0.type") == "away"
+        expect reply.text_at("problems.0.shift.forecaster") == bo.id
+      }
+    }
+
+    expect office.holders() == [ann.id, bo.id]
+    expect meg.delete("/away/{id}").status() == 204
+    expect meg.post("/roster", batch([give(a, bo)])).status() == 200
+  })
+}
+
+test "time away blocks a consent, but leaves the proposal open" with scenarios {
+  with_office(office => {
+    Office { meg, ann, cy, .. } = office
+    (a, _) = two_day_shifts(office)
+    id = ann.propose([give(a, cy)]).text_at("id")
+    away = record_away(meg, cy, "11T00:00", "12T00:00").text_at("id")
+    kill()
+    start([])
+
+    expect is_refused_as_away(cy.agree(id), [a])
+    shown = cy.client.get("/proposals/{id}")
+    expect shown.text_at("status") == "pending" and shown.json_at("outdated") == "false"
+    expect cy.client.delete("/away/{away}").status() == 204
+    expect cy.agree(id).text_at("status") == "confirmed"
+  })
+}
+
+test "a shift may touch time away, and has one problem however many periods it overlaps"
+    with scenarios {
+  with_office(office => {
+    Office { meg, cy, .. } = office
+    expect cy.go_away("15T17:00", "16T00:00").status() == 201
+    expect cy.go_away("15T17:30", "17T00:00").status() == 201
+    id = roster_shift(meg, cy, "15T09:00", "15T17:00")
+    expect is_refused_as_away(cy.propose([retime(id, "end", "15T18:00")]), [id])
+  })
+}
+
+test "for sleep, time away is ordinary free time" with scenarios {
+  with_office(office => {
+    Office { meg, ann, .. } = office
+    for day in [2, 3, 5] { _ = roster_night(meg, ann, day) }
+    path = "/forecasters/{ann.id}/outlook"
+    scored = meg.get(path).body
+    expect ann.go_away("04T06:15", "05T22:00").status() == 201
+    expect meg.get(path).body == scored
+  })
+}
+
 // ## What a colleague can learn
 
 const night_owl_habits: Str =
@@ -1306,6 +1407,24 @@ test "two people who cover for each other can't both drop out" with scenarios {
     statuses =
       simulate(only: [], () => tasks.map_index(2, i => pair[i].propose([drop(nights[i])]).status()))
     expect statuses.sorted() == [201, 422]
+  })
+}
+
+test "of a period and two ways to roster someone during it, just one is saved" with scenarios {
+  with_office(office => {
+    Office { meg, ann, bo, .. } = office
+    (a, b) = two_day_shifts(office)
+    id = ann.propose([give(a, bo)]).text_at("id")
+    statuses = simulate(only: [], () => tasks.map_index(3, i => match i {
+      0 => bo.go_away("11T00:00", "12T00:00").status()
+      1 => bo.agree(id).status()
+      else => meg.post("/roster", batch([add(bo, "11T12:00", "11T20:00")])).status()
+    }))
+
+    expect statuses is [201, 422, 422] | [422, 200, 422] | [422, 422, 200]
+    is_away = meg.get("/away").int_at("away.size") == 1
+    expect is_away == (statuses[0] == 201)
+    expect is_away == (meg.get("/roster?forecaster={bo.id}").text_at("shifts.0.id") == b)
   })
 }
 

@@ -7,6 +7,7 @@ import ./shifts { ShiftView }
 pub type Problem =
   | not_qualified(AboutShift)
   | double_booked(Clash)
+  | away(AboutShift)
   | uncovered(Gap)
   | habits_missing(AboutForecaster)
   | already_started(AboutShift)

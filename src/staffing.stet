@@ -1,7 +1,8 @@
 // What any change to the roster has to meet, whoever makes it: desks keep their cover, and people
-// are qualified and in one place at a time.
+// are qualified, in one place at a time and not away.
 import ./clock { Minute }
 import ./cover
+import ./periods { Period }
 import ./problems { AboutShift, Clash, Problem }
 import ./shifts { Edit, Shift, ShiftView }
 import ./state { State }
@@ -79,6 +80,8 @@ pub fn problems_with(before: State, after: State, edits: [Edit], now: Minute) ->
     if clash(after, one.id, shift) is some(other) {
       found.push(:double_booked(Clash { shift: shift.view(one.id), other }))
     }
+
+    if is_holder_away(after, shift) { found.push(:away(AboutShift { shift: shift.view(one.id) })) }
   }
 
   changed = edits.filter_map(one => one.before)
@@ -147,4 +150,17 @@ pub fn clash(state: State, id: Str, shift: Shift) -> ShiftView? {
   (other_id, other) =
     try nearby.first_where(((each_id, other)) => each_id != id and other.overlaps(shift))
   other.view(other_id)
+}
+
+// Whether whoever has the shift is away for any minute of it.
+pub fn is_holder_away(state: State, shift: Shift) -> Bool {
+  nearby = state.periods_of_near(shift.forecaster, shift.start, shift.end)
+  nearby.any(((_, period)) => period.overlaps(shift))
+}
+
+// The shifts that the forecaster has to hand on before they can be away, in order of their starts.
+pub fn shifts_during(state: State, period: Period) -> List<Problem> {
+  state.shifts_of(period.forecaster)
+    .filter(((_, shift)) => period.overlaps(shift))
+    .map(((id, shift)) => Problem.away(AboutShift { shift: shift.view(id) }))
 }

@@ -5,7 +5,7 @@ import ./clock
 import ./consent { Proposal }
 import ./cover
 import ./judge
-import ./periods { Period }
+import ./periods { longest_period, Period }
 import ./scoring { Tables }
 import ./shifts { Edit, longest_shift, Shift }
 import ./sleep { Habits }
@@ -131,6 +131,12 @@ pub fn State.shifts_at_near(self, desk: Str, from: Int, to: Int) -> List<(Text, 
   }
 
   @shifts.all_by(it => it.desk).from((desk, from - longest_shift)).before((desk, to)).to_list()
+}
+
+// The same for a forecaster's periods away.
+pub fn State.periods_of_near(self, forecaster: Str, from: Int, to: Int) -> List<(Text, Period)> {
+  rows = @away.all_by(it => it.forecaster_and_end)
+  rows.after((forecaster, from)).before((forecaster, to + longest_period)).to_list()
 }
 
 // The State as it would be after the edits. Tables share their rows, so the copy is cheap.
@@ -362,6 +368,21 @@ pub State is saved_state.Stored {
 
     kept_in_one_place = tx.keeps_rule("nobody is in two places at once", in_one_place)
     proved require kept_in_one_place
+
+    // This can be broken by saving a shift, or by saving a period.
+    shifts_avoid_periods = shifts.all_changes(before.shifts, (_, _, new) => {
+      not (new is some(shift) and staffing.is_holder_away(after, shift))
+    })
+
+    periods_avoid_shifts = away.all_changes(before.away, (_, _, new) => {
+      new is not some(period) or staffing.shifts_during(after, period).is_empty()
+    })
+
+    kept_time_away = tx.keeps_rule(
+      "nobody is rostered while they're away",
+      shifts_avoid_periods and periods_avoid_shifts,
+    )
+    proved require kept_time_away
 
     // This can be broken by changing a shift, or a desk's handover. Taking away a qualification
     // that gives cover breaks the rule above.

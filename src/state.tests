@@ -95,6 +95,27 @@ test "nobody is in two places at once" {
   expect rule_against("second", shift("bo", 1_499, 2_000)) == ""
 }
 
+test "nobody is rostered while they're away" {
+  rule = "nobody is rostered while they're away"
+  (person, from, to, broken) = each(
+    ("ann", 900, 1_000, ""),
+    ("ann", 900, 1_001, rule),
+    ("ann", 1_200, 1_201, rule),
+    ("ann", 0, longest_period, rule),
+    ("ann", 1_499, 1_499 + longest_period, rule),
+    ("ann", 1_500, 2_000, ""),
+    ("bo", 1_000, 1_500, ""),
+  )
+
+  // It makes no difference whether the shift or the period comes first.
+  var before = office()
+  expect broken_rule(before, person, state => state.away.put("p", period(person, from, to)))
+    == broken
+  before.shifts.remove("first")
+  before.away.put("p", period(person, from, to))
+  expect broken_rule(before, "manager", state => state.shifts = office().shifts) == broken
+}
+
 test "a desk never loses cover" {
   rule = "a desk never loses cover"
   expect rule_against("first", shift("ann", 1_001, 1_500)) == rule
