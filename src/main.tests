@@ -1257,34 +1257,6 @@ test "no kind of change leaves someone a shift while they're away, whoever asks"
   })
 }
 
-test "time away blocks a consent, but leaves the proposal open" with scenarios {
-  with_office(office => {
-    Office { meg, ann, cy, .. } = office
-    (a, _) = two_day_shifts(office)
-    id = ann.propose([give(a, cy)]).text_at("id")
-    away = record_away(meg, cy, "11T00:00", "12T00:00").text_at("id")
-    kill()
-    start([])
-
-    expect is_refused_as_away(cy.agree(id), [a])
-    shown = cy.client.get("/proposals/{id}")
-    expect shown.text_at("status") == "pending" and shown.json_at("outdated") == "false"
-    expect cy.client.delete("/away/{away}").status() == 204
-    expect cy.agree(id).text_at("status") == "confirmed"
-  })
-}
-
-test "a shift may touch time away, and has one problem however many periods it overlaps"
-    with scenarios {
-  with_office(office => {
-    Office { meg, cy, .. } = office
-    expect cy.go_away("15T17:00", "16T00:00").status() == 201
-    expect cy.go_away("15T17:30", "17T00:00").status() == 201
-    id = roster_shift(meg, cy, "15T09:00", "15T17:00")
-    expect is_refused_as_away(cy.propose([retime(id, "end", "15T18:00")]), [id])
-  })
-}
-
 test "for sleep, time away is ordinary free time" with scenarios {
   with_office(office => {
     Office { meg, ann, .. } = office
@@ -1293,6 +1265,84 @@ test "for sleep, time away is ordinary free time" with scenarios {
     scored = meg.get(path).body
     expect ann.go_away("04T06:15", "05T22:00").status() == 201
     expect meg.get(path).body == scored
+  })
+}
+
+// An office with two desks. Ed is qualified for "sigmet" alone, and the others for "taf". Each of
+// `a`, `b`, `c` and `e` is the id of the shift that's held by the person with that initial.
+data TwoDesks {
+  meg: TestClient,
+  ann: Person,
+  bo: Person,
+  cy: Person,
+  di: Person,
+  ed: Person,
+  a: Text,
+  b: Text,
+  c: Text,
+  e: Text,
+}
+
+fn with_two_desks(scene: fn(TwoDesks)) {
+  with_office(office => {
+    Office { meg, ann, bo, cy } = office
+    (a, b) = two_day_shifts(office)
+    (di, ed) = (enroll(meg, "di"), enroll(meg, "ed"))
+    expect meg.put("/desks/sigmet", `{"handover_minutes":15}`).status() == 200
+    expect meg.put("/forecasters/{ed.id}/desks", `{"desks":["sigmet"]}`).status() == 200
+    on_sigmet = add(ed, "12T09:00", "12T17:00").replace("taf", "sigmet")
+    e = meg.post("/roster", batch([on_sigmet])).text_at("edits.0.after.id")
+    scene(TwoDesks { meg, ann, bo, cy, di, ed, a, b, c: roster_night(meg, cy, 10), e })
+  })
+}
+
+test "time away blocks a consent, but leaves the proposal open" with scenarios {
+  with_two_desks(office => {
+    TwoDesks { meg, ann, di, a, .. } = office
+    id = ann.propose([give(a, di)]).text_at("id")
+    away = record_away(meg, di, "11T00:00", "12T00:00").text_at("id")
+    kill()
+    start([])
+
+    shown = di.client.get("/proposals/{id}")
+    expect shown.text_at("status") == "pending" and shown.json_at("outdated") == "false"
+    expect is_refused_as_away(di.agree(id), [a])
+    expect di.client.delete("/away/{away}").status() == 204
+    expect di.agree(id).text_at("status") == "confirmed"
+  })
+}
+
+test "a shift may touch time away, and has one problem however many periods it overlaps"
+    with scenarios {
+  with_two_desks(office => {
+    TwoDesks { meg, di, .. } = office
+    expect di.go_away("15T17:00", "16T00:00").status() == 201
+    expect di.go_away("15T17:30", "17T00:00").status() == 201
+    id = roster_shift(meg, di, "15T09:00", "15T17:00")
+    expect is_refused_as_away(di.propose([retime(id, "end", "15T18:00")]), [id])
+  })
+}
+
+test "a rest day passes over colleagues who are away, until there's nobody left" with scenarios {
+  with_two_desks(office => {
+    TwoDesks { meg, ann, bo, cy, di, .. } = office
+    nights = [22, 23, 24].map(day => roster_night(meg, ann, day))
+    for person in [bo, cy] {
+      expect person.go_away("21T00:00", "26T00:00").status() == 201
+    }
+
+    extra = batch([add(ann, "21T22:00", "22T06:15")])
+    assessed = ann.client.post("/assessments", extra)
+    expect describe_problems(assessed, "problems", []) == ["too_tiring on {nights[2]}"]
+    expect assessed.int_at("problems.0.score") == 11 and assessed.int_at("suggestions.size") == 2
+    expect assessed.text_at("suggestions.0.fixes.0.shift.id") == "new-0"
+    expect assessed.text_at("suggestions.0.fixes.0.start") == march("22T01:45")
+    expect assessed.text_at("suggestions.1.fixes.0.date") == "2027-03-24"
+    expect assessed.text_at("suggestions.1.fixes.0.covered_by") == di.id
+
+    expect di.go_away("21T00:00", "26T00:00").status() == 201
+    expect ann.client.post("/assessments", extra).json_at("suggestions")
+      == "[{assessed.json_at("suggestions.0")}]"
   })
 }
 

@@ -2,6 +2,7 @@ import json
 import random { Rng }
 import ./proposals { ProposalForm }
 import ./consent { Proposal }
+import ./periods { Period }
 import ./state { Forecaster }
 import ./samples {
   example_tables, swap, extra, give, march, night, office_with, random_office, random_proposal,
@@ -48,6 +49,18 @@ test "nobody has to stay on if the desk is covered anyway" {
 test "a later start isn't suggested if it would leave the desk empty, or tire out the other person" {
   long_night = shift("cy", "02T17:30", "03T06:15")
   state = quick_return(each(List<Shift>(), [long_night]))
+  expect not advice(state, [give("1", "ann")]).any(words => words.contains("later"))
+}
+
+test "nobody stays on into their time away, but someone else who's on duty may" {
+  var state =
+    quick_return([shift("cy", "02T23:45", "03T06:15"), shift("di", "02T23:45", "03T06:15")])
+  for (person, from, stays_on) in [("cy", "03T07:15", "cy"), ("cy", "03T07:14", "di")] {
+    state.away.put(person, Period { forecaster: person, from: march(from), to: march("04T00:00") })
+    expect advice(state, [give("1", "ann")]).has("1 starts 60 later, for {stays_on}")
+  }
+
+  state.away.put("di", Period { forecaster: "di", from: march("03T06:15"), to: march("03T06:16") })
   expect not advice(state, [give("1", "ann")]).any(words => words.contains("later"))
 }
 
@@ -309,6 +322,19 @@ fn earlier_by_hours(state: State, edit rng: Rng) -> List<Change> {
   [:retime(Retime { shift: id, start: Time(chosen.start - 60 * (1 + rng.below(6))) })]
 }
 
+// The delay that's suggested, if any, and whether a rest day is.
+fn fixes_found(state: State, proposed: [Change]) -> (Int?, Bool) {
+  var delay: Int? = none, is_rest_found = false
+  for fix in suggestions(state, proposed).flat_map(one => one.fixes) {
+    match fix {
+      :later_start(later) => delay = later.start.minute - later.shift.start.minute
+      :rest_day(_) => is_rest_found = true
+    }
+  }
+
+  (delay, is_rest_found)
+}
+
 test "the search finds the shortest delay, and a rest day, whenever the plain one does" {
   set_time_limit(2m)
   var delays = 0, rest_days = 0
@@ -324,14 +350,7 @@ test "the search finds the shortest delay, and a rest day, whenever the plain on
     edits = changes.resolve(state, proposed, "new", march("01T09:00")) catch _ { continue }
     if shifts_to_mend(state, edits).is_empty() { continue }
 
-    var delay: Int? = none, is_rest_found = false
-    for fix in suggestions(state, proposed).flat_map(one => one.fixes) {
-      match fix {
-        :later_start(later) => delay = later.start.minute - later.shift.start.minute
-        :rest_day(_) => is_rest_found = true
-      }
-    }
-
+    (delay, is_rest_found) = fixes_found(state, proposed)
     expect delay == shortest_delay(state, proposed, edits)
     expect is_rest_found == has_rest_day(state, proposed, edits)
     if delay is not none { delays += 1 }
@@ -339,4 +358,34 @@ test "the search finds the shortest delay, and a rest day, whenever the plain on
   }
 
   expect delays >= 25 and rest_days >= 25
+}
+
+test "it still does when people are away, and rosters none of them" {
+  set_time_limit(2m)
+  var changed_by_time_away = 0
+  for seed in 0..2_000 {
+    var rng = random.new(u64(seed))
+    var state = random_office(edit rng)
+    proposed = if seed % 2 == 0 {
+      random_proposal(state, edit rng)
+    } else {
+      earlier_by_hours(state, edit rng)
+    }
+
+    with_nobody_away = suggestions(state, proposed)
+    samples.add_time_away(edit state, edit rng)
+    edits = changes.resolve(state, proposed, "new", march("01T09:00")) catch _ { continue }
+    found = suggestions(state, proposed)
+    for suggestion in found {
+      after = state.edited(changes.resolve(state, suggestion.changes, "new", march("01T09:00")))
+      expect not samples.is_anyone_rostered_while_away(after)
+    }
+
+    if shifts_to_mend(state, edits).is_empty() { continue }
+    expect fixes_found(state, proposed)
+      == (shortest_delay(state, proposed, edits), has_rest_day(state, proposed, edits))
+    if found != with_nobody_away { changed_by_time_away += 1 }
+  }
+
+  expect changed_by_time_away >= 25
 }

@@ -3,6 +3,7 @@ import json
 import random { Rng }
 import ./changes { Add, Change, Drop, Give, Retime, Swap }
 import ./clock { Minute, Time, WallTime }
+import ./periods { Period }
 import ./scoring { Band, Tables }
 import ./shifts { Shift }
 import ./sleep { Habits }
@@ -103,6 +104,27 @@ pub fn random_office(edit rng: Rng) -> State {
   }
 
   state
+}
+
+// Has people go away after half of their shifts, often at once, and at most until their next.
+pub fn add_time_away(edit state: State, edit rng: Rng) {
+  for (id, one) in state.shifts.all().to_list() {
+    if rng.below(2) == 0 { continue }
+    next = state.shifts_of(one.forecaster).first_where(row => row.1.start > one.start)?.1.start
+    from = one.end + 15 * rng.below(3)
+    to = min(from + rng.below(4_000), next else clock.last_minute)
+    if from < to {
+      state.away.put(id, Period { forecaster: one.forecaster, from, to })
+    }
+  }
+}
+
+// This compares every shift with every period, and uses none of the program's own code for that.
+pub fn is_anyone_rostered_while_away(state: State) -> Bool {
+  periods = state.away.all().values()
+  state.shifts.all().values().any(one => periods.any(period => {
+    period.forecaster == one.forecaster and max(period.from, one.start) < min(period.to, one.end)
+  }))
 }
 
 pub fn random_proposal(state: State, edit rng: Rng) -> List<Change> {
