@@ -11,7 +11,8 @@ import ./judge
 import ./outlook { ScoredView }
 import ./problems { Overrun, Problem }
 import ./remedies { Suggestion }
-import ./shifts { EditView }
+import ./scoring { Tables }
+import ./shifts { Edit, EditView }
 import ./state { database, State }
 
 pub fn add_routes(edit router: http.Router<Text>) { router.read("POST /assessments", assess) }
@@ -121,23 +122,38 @@ fn assessment(
   parties = judge.parties(edits)
   if not viewer.may_see_proposal(parties) { fail access.not_a_party() }
 
-  (tables, after) = (outlook.tables_of(state), state.edited(edits))
+  tables = outlook.tables_of(state)
+  found = verdict(state, viewer, edits, tables, now)
+  Assessment {
+    acceptable: found.problems.is_empty(),
+    edits: edits.map(one => one.view()),
+    parties,
+    problems: found.problems,
+    suggestions: remedies.suggest(state, proposed, batch, tables, now),
+    outlook: found.outlook,
+  }
+}
+
+pub data Verdict { problems: List<Problem>, outlook: List<ScoredView> }
+
+// What the judge says of the edits, with as much of the parties' sleep as the viewer may see.
+pub fn verdict(
+  state: State,
+  viewer: Viewer,
+  edits: [Edit],
+  tables: Tables,
+  now: Minute,
+) -> Verdict {
+  after = state.edited(edits)
   found = judge.problems_with(state, after, edits, tables, now)
   var followed = List<ScoredView>()
-  for person in parties {
+  for person in judge.parties(edits) {
     if not viewer.may_see_sleep_of(person) { continue }
     roster = outlook.of(after, person, tables) else continue
     for scored in judge.followed(roster, edits, person) { followed.push(scored.view()) }
   }
 
-  Assessment {
-    acceptable: found.is_empty(),
-    edits: edits.map(one => one.view()),
-    parties,
-    problems: found.map(problem => with_score(problem, followed)),
-    suggestions: remedies.suggest(state, proposed, batch, tables, now),
-    outlook: followed,
-  }
+  Verdict { problems: found.map(problem => with_score(problem, followed)), outlook: followed }
 }
 
 // Adds the score of a shift that's too tiring, if it's among those that the viewer is shown.
