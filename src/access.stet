@@ -44,6 +44,11 @@ pub fn Viewer.require_time_away_of(self, forecaster: Str) {
   }
 }
 
+// The holder is a party to each of a shift's options, so they could assess any of them.
+pub fn Viewer.require_options_of(self, holder: Str) {
+  if not @may_see_proposal([holder]) { fail not_a_party() }
+}
+
 // A proposal is for those whose shifts it changes, and the manager.
 pub fn Viewer.may_see_proposal(self, parties: [Text]) -> Bool { @is_manager or parties.has(@id) }
 

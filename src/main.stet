@@ -15,6 +15,7 @@ import ./away
 import ./desks
 import ./fatigue
 import ./forecasters
+import ./options
 import ./proposals
 import ./roster
 import ./state { database, manager_role }
@@ -27,6 +28,7 @@ fn add_routes(edit router: http.Router<Text>) {
   away.add_routes(edit router)
   fatigue.add_routes(edit router)
   assessments.add_routes(edit router)
+  options.add_routes(edit router)
   proposals.add_routes(edit router)
   router.health("/healthz", () => true)
 }

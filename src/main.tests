@@ -1346,6 +1346,133 @@ test "a rest day passes over colleagues who are away, until there's nobody left"
   })
 }
 
+// ## Who can take a shift
+
+fn TwoDesks.letters(self) -> List<(Text, Text)> { [(@a, "A"), (@b, "B"), (@c, "C"), (@e, "E")] }
+
+fn TwoDesks.ask(self, query: Str = "") -> Reply { @ann.client.get("/shifts/{@a}/options{query}") }
+
+// Each of the options that Ann is given for A, in a few words.
+fn TwoDesks.options(self, query: Str = "") -> List<Text> {
+  reply = @ask(query)
+  List.filled_by(reply.int_at("options.size"), i => {
+    if reply.text_at("options.{i}.type") == "give" {
+      return "give to {reply.text_at("options.{i}.name")}"
+    }
+
+    other = reply.text_at("options.{i}.changes.0.other")
+    "swap with {@letters().first_where(letter => letter.0 == other)?.1 else other}"
+  })
+}
+
+fn TwoDesks.ruled_out(self) -> List<Text> {
+  reply = @ask()
+  List.filled_by(reply.int_at("ruled_out.size"), i => {
+    problems = describe_problems(reply, "ruled_out.{i}.problems", @letters())
+    "{reply.text_at("ruled_out.{i}.name")}: {problems.join(", ")}"
+  })
+}
+
+const every_option: List<Text> = ["give to di", "give to bo", "swap with C", "swap with B"]
+
+test "a shift's options come in order, and can be proposed as they are" with scenarios {
+  with_two_desks(office => {
+    TwoDesks { meg, ann, cy, a, .. } = office
+    expect office.options() == every_option
+    expect office.ruled_out()
+      == ["cy: too_tiring on A", "ed: not_qualified on A, {uncovered("11T09:15", "11T17:00")}"]
+
+    (hers, megs) = (office.ask(), meg.get("/shifts/{a}/options"))
+    expect not hers.contains("score") and megs.int_at("ruled_out.0.problems.0.score") == 17
+    expect megs.body.replace(`"score":17,`, "") == hers.body
+    expect hers.text_at("ruled_out.0.forecaster") == cy.id
+    expect hers.text_at("options.2.forecaster") == cy.id and hers.text_at("options.2.name") == "cy"
+    expect meg.get("/proposals").int_at("proposals.size") == 0
+
+    offer = ann.client.post(
+      "/proposals",
+      batch_with([hers.json_at("options.2.changes.0")], hers.json_at("options.2.edits")),
+    )
+    expect offer.status() == 201
+    expect cy.agree(offer.text_at("id")).text_at("status") == "confirmed"
+  })
+}
+
+test "the window is 1 to 14 days either way, with its ends, and 7 by default" with scenarios {
+  with_two_desks(office => {
+    TwoDesks { meg, bo, .. } = office
+    expect office.options("?days=2") == every_option
+    expect office.options("?days=1") == ["give to bo", "give to di", "swap with C"]
+    for days in ["0", "15", "-1", "1.5", "week", ""] {
+      expect office.ask("?days={days}").status() == 400
+    }
+
+    inside = roster_shift(meg, bo, "04T09:00", "04T17:00")
+    outside = roster_shift(meg, bo, "18T09:01", "18T17:00")
+    expect office.options() == every_option + ["swap with {inside}"]
+    expect office.options("?days=14")
+      == every_option + ["swap with {inside}", "swap with {outside}"]
+  })
+}
+
+test "only the holder and the manager get options, and only before the shift starts"
+    with scenarios {
+  with_two_desks(office => {
+    TwoDesks { meg, bo, di, a, .. } = office
+    expect bo.client.get("/shifts/{a}/options").status() == 403
+    expect bo.client.get("/shifts/nothing/options").status() == 404
+
+    yesterday = add(di, "01T09:00", "01T17:00").replace("03-01", "02-28")
+    worked = meg.post("/roster", batch([yesterday])).text_at("edits.0.after.id")
+    for id in [worked, roster_shift(meg, di, "01T09:00", "01T17:00")] {
+      refused = di.client.get("/shifts/{id}/options")
+      expect refused.status() == 422 and refused.text_at("error") == "already_started"
+      expect describe_problems(refused, "problems", []) == ["already_started on {id}"]
+    }
+  })
+}
+
+test "there are no options until the manager has set the tables" with scenarios {
+  with_server(() => {
+    meg = log_in("meg")
+    expect meg.put("/desks/taf", `{"handover_minutes":15}`).status() == 200
+    ann = enroll(meg, "ann")
+    refused = ann.client.get("/shifts/{roster_night(meg, ann, 2)}/options")
+    expect refused.status() == 409 and refused.text_at("error") == "no_scoring"
+  })
+}
+
+test "a colleague who is away for a minute of the shift is ruled out" with scenarios {
+  with_two_desks(office => {
+    TwoDesks { meg, di, a, .. } = office
+    others = office.ruled_out()
+    away = di.go_away("11T16:59", "12T00:00")
+    expect away.status() == 201
+    expect office.options() == ["give to bo", "swap with C", "swap with B"]
+    expect office.ruled_out() == [others[0], "di: away on A", others[1]]
+    expect is_refused_as_away(meg.post("/roster", batch([give(a, di)])), [a])
+
+    expect meg.delete("/away/{away.text_at("id")}").status() == 204
+    expect record_away(meg, di, "11T17:00", "12T00:00").status() == 201
+    expect office.options() == every_option
+  })
+}
+
+test "a day off is had by handing its shift on first" with scenarios {
+  with_two_desks(office => {
+    TwoDesks { ann, bo, di, a, .. } = office
+    expect is_refused_as_away(ann.go_away("11T00:00", "12T00:00"), [a])
+    expect ann.client.get("/away").int_at("away.size") == 0
+    other_day = ann.go_away("13T00:00", "14T00:00")
+    expect office.options() == ["give to di", "give to bo", "swap with C"]
+
+    expect di.agree(ann.propose([give(a, di)]).text_at("id")).text_at("status") == "confirmed"
+    day_off = ann.go_away("11T00:00", "12T00:00")
+    expect day_off.status() == 201
+    expect periods_in(bo.client.get("/away")) == [day_off.body, other_day.body]
+  })
+}
+
 // ## What a colleague can learn
 
 const night_owl_habits: Str =
@@ -1371,6 +1498,7 @@ test "no reply tells a colleague more than which shifts are too tiring" with sce
     _ = roster_shift(meg, bo, "09T19:00", "09T22:00")
     _ = roster_shift(meg, cy, "09T12:00", "09T19:15")
     expect ann.go_away("20T00:00", "21T00:00").status() == 201
+    expect ann.client.get("/shifts/{second}/options").text_at("ruled_out.0.forecaster") == bo.id
 
     // Each of these is too tiring for Bo, unless he starts later and Cy stays on.
     for reply in [ann.propose([give(second, bo)]), ann.agree(offer)] {
@@ -1533,6 +1661,7 @@ fn set_up_customer(name: Str) -> Customer {
   // One proposal is confirmed, one is declined, and one is left open.
   other = enroll(meg, "{name}-other")
   (mine, theirs) = (roster_night(meg, one, 2), roster_night(meg, other, 9))
+  expect one.client.get("/shifts/{mine}/options").status() == 200
   expect one.client.post("/assessments", batch([swap(mine, theirs)])).status() == 200
   expect one.agree(other.propose([swap(mine, theirs)]).text_at("id")).status() == 200
   offer = one.propose_seen([give(theirs, other)], one.assess([give(theirs, other)]))

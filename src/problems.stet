@@ -41,3 +41,9 @@ data Refusal is Json { error: Text, problems: List<Problem> }
 pub fn refuse(take problems: List<Problem>) -> Response {
   http.json(refused_status, json.encode(Refusal { error: refused_code, problems }))
 }
+
+// For a question that makes no sense once the shift has started, so the error is named for that.
+pub fn refuse_as_started(take shift: ShiftView) -> Response {
+  problems: List<Problem> = [:already_started(AboutShift { shift })]
+  http.json(refused_status, json.encode(Refusal { error: "already_started", problems }))
+}

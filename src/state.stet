@@ -133,7 +133,12 @@ pub fn State.shifts_at_near(self, desk: Str, from: Int, to: Int) -> List<(Text, 
   @shifts.all_by(it => it.desk).from((desk, from - longest_shift)).before((desk, to)).to_list()
 }
 
-// The same for a forecaster's periods away.
+// The shifts that start from `first` to `last`, including both.
+pub fn State.shifts_starting(self, first: Int, last: Int) -> List<(Text, Shift)> {
+  @shifts.all_by(it => it.start).from(first).through(last).to_list()
+}
+
+// The forecaster's periods away that may reach into the time between `from` and `to`.
 pub fn State.periods_of_near(self, forecaster: Str, from: Int, to: Int) -> List<(Text, Period)> {
   rows = @away.all_by(it => it.forecaster_and_end)
   rows.after((forecaster, from)).before((forecaster, to + longest_period)).to_list()
