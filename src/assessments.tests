@@ -30,6 +30,18 @@ fn with_other_habits(state: State, asker: Str, change: fn(Habits) -> Habits) -> 
   other
 }
 
+pub fn with_same_round_trips(state: State, asker: Str, edit rng: Rng) -> State {
+  with_other_habits(
+    state,
+    asker,
+    habits => random_habits(edit rng, habits.minutes_to_work + habits.minutes_home),
+  )
+}
+
+pub fn as_json(state: State, viewer: Viewer, proposed: [Change], now: Minute) -> Text {
+  json.encode(assessment(state, viewer, proposed, "new", now))
+}
+
 fn ask(state: State, asker: Str, proposed: [Change]) -> Assessment {
   assessment(state, access.as_forecaster(asker), proposed, "new", march("01T09:00"))
 }
@@ -86,12 +98,7 @@ test "its suggestions tell nothing but which other rosters would be too tiring" 
     proposed = random_proposal(state, edit rng)
     edits = changes.resolve(state, proposed, "new", march("01T09:00")) catch _ { continue }
     asker = judge.parties(edits)[0]
-    other = with_other_habits(
-      state,
-      asker,
-      habits => random_habits(edit rng, habits.minutes_to_work + habits.minutes_home),
-    )
-
+    other = with_same_round_trips(state, asker, edit rng)
     reply = ask(state, asker, proposed)
     expect json.encode(reply) == json.encode(ask(other, asker, proposed))
     if reply.suggestions.any(one => one.parties.size > 1) { with_suggestions += 1 }
