@@ -16,7 +16,10 @@ import ./scoring { Tables }
 import ./shifts { Edit, EditView, Shift }
 import ./state { database, State }
 
-pub fn add_routes(edit router: http.Router<Text>) { router.read("GET /shifts/:id/options", show) }
+pub fn add_routes(edit router: http.Router<Text>) {
+  // Judging hundreds of swaps can take more than a request's usual CPU time, on a long roster.
+  router.with(http.Options { slow: :finish }, group => group.read("GET /shifts/:id/options", show))
+}
 
 type Days = Int where 1 <= it <= 14
 data Window is http.Query { days: Days = 7 }

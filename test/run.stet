@@ -1,63 +1,9 @@
 // Tries the built server with real sockets and files, on ten years of roster that's sent in the
-// largest batches allowed. It runs in an empty folder, with the program's path in PROGRAM, a free
-// port in PORT, and its address in URL.
+// largest batches allowed.
 import exec
 import json
-import settings
 import web
-
-const scoring: Str = embed "../examples/scoring.json"
-const habits: Str = `{"minutes_to_work":30,"minutes_home":30,"bedtime":"23:00","wake_time":"07:00"}`
-const password: Str = "a long password"
-const largest_batch = 2_000
-
-// Starts the server, and waits until it says that it's ready.
-fn start() -> exec.Child {
-  program = settings.program("PROGRAM") else panic("PROGRAM isn't set")
-  options = exec.Start {
-    output: :pipe,
-    error: :inherit,
-    overrides: exec.any_environment(),
-    settings: [
-      exec.EnvVar { name: "MANAGER_NAME", value: "meg" },
-      exec.EnvVar { name: "MANAGER_PASSWORD", value: "a long password" },
-    ],
-  }
-
-  :started(server) = exec.start(program, options) else panic("the server didn't start")
-  if Exec.stream(server, :output)?.next() is none { panic("the server didn't start") }
-  server
-}
-
-fn call(client: web.Client, method: Str, path: Url, body: Str) -> json.Doc {
-  json.parse(
-    client.request(path, web.Request { method, body: :bytes("application/json", body) }).body
-  )
-}
-
-// `route` is "/join" or "/login".
-fn sign_in(route: Url, name: Str) -> web.Client {
-  url = settings.url("URL") else panic("URL isn't set")
-  var client = web.Client { site: web.site(url) }
-  login = json.object().put("name", name).put("password", password).finish()
-  token = call(client, "POST", route, login).at("token").text()
-  client.auth = web.bearer_from_secret(copy token, url)
-  client
-}
-
-// A shift of 8 hours and a handover, which starts `hour` hours after midnight, `day` days from now.
-fn add(forecaster: Str, today: Moment, day: Int, hour: Int) -> Text {
-  begins = today + 24h * day + 1h * hour
-  json.object()
-    .put("type", "add")
-    .put("desk", "taf")
-    .put("forecaster", forecaster)
-    .put("start", begins)
-    .put("end", begins + 495m)
-    .finish()
-}
-
-fn batch(changes: [Text]) -> Text { `{"changes":[` + changes.join(",") + "]}" }
+import ./harness { add, batch, call, enroll, largest_batch, open_office, sign_in, start }
 
 // The largest proposal has 20 swaps, which come to 40 edits. Fay and Gus have no other shifts.
 fn propose_the_most_edits(meg: web.Client, fay_id: Str, gus_id: Str, today: Moment) {
@@ -78,19 +24,8 @@ fn propose_the_most_edits(meg: web.Client, fay_id: Str, gus_id: Str, today: Mome
 
 fn main() {
   var server = start()
-  meg = sign_in("/login", "meg")
-
-  // In UTC, the scores are the same whichever season this runs in.
-  _ = call(meg, "PUT", "/scoring", scoring.replace("Europe/London", "UTC"))
-  _ = call(meg, "PUT", "/desks/taf", `{"handover_minutes":15}`)
-
-  var ids = List<Text>()
-  for name in ["ann", "bo", "cy", "di", "ed", "fay", "gus"] {
-    client = sign_in("/join", name)
-    enrollment = json.object().put("name", name).put("desks", ["taf"]).finish()
-    ids.push(call(meg, "POST", "/forecasters", enrollment).at("id").text())
-    _ = call(client, "PUT", "/me/habits", habits)
-  }
+  meg = open_office(["taf"])
+  ids = ["ann", "bo", "cy", "di", "ed", "fay", "gus"].map(name => enroll(meg, name, ["taf"]))
 
   // Each of the first five works two earlies, two lates and two nights, and then has four days off.
   today = Clock.now().round_down(24h)
