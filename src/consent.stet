@@ -7,6 +7,7 @@ import ./judge
 import ./outlook
 import ./problems { Problem }
 import ./shifts { Edit, Shift }
+import ./staffing
 import ./state { State }
 
 pub type Status = pending | confirmed | declined
@@ -128,6 +129,17 @@ pub fn agree(
       )
   } else {
     identical(state, was)
+  }
+
+  // What the judge found still holds of the State that's saved.
+  claim if succeeds and result.is_empty() and state.proposals.row(id)?.status == :confirmed {
+    every one in offer.edits { staffing.keeps_cover(was, state, one, now) }
+  }
+
+  claim if succeeds and result.is_empty() {
+    state.proposals.differs_only_at(was.proposals, id)
+      and state.proposals.row(id)?.revision == offer.revision
+      and every person_in_it in offer.parties() { was.habits.row(person_in_it) is not none }
   }
 
   proposal.require_pending()

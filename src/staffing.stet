@@ -22,11 +22,24 @@ pub spec fn is_double_booked(state: State, id: Str, shift: Shift) -> Bool {
   }
 }
 
-// Nobody on the whole roster is unqualified or in two places at once.
+spec fn share_a_minute(period: Period, shift: Shift) -> Bool {
+  period.forecaster == shift.forecaster
+    and max(period.from, shift.start) < min(period.to, shift.end)
+}
+
+pub spec fn is_during_time_away(state: State, shift: Shift) -> Bool {
+  any id: Text {
+    state.away.row(id) is some(period) and share_a_minute(period, shift)
+  }
+}
+
+// Nobody on the whole roster is unqualified, in two places at once or away.
 pub spec fn is_sound(state: State, now: Int) -> Bool {
   every id: Text {
     if state.shifts.row(id) is some(shift) {
-      is_in_good_hands(state, shift, now) and not is_double_booked(state, id, shift)
+      is_in_good_hands(state, shift, now)
+        and not is_double_booked(state, id, shift)
+        and not is_during_time_away(state, shift)
     }
   }
 }
@@ -35,7 +48,9 @@ pub proof fn a_new_office_is_sound(now: Int) { claim is_sound(State {}, now) }
 
 pub spec fn can_be_worked(after: State, one: Edit, now: Int) -> Bool {
   if one.after is some(shift) {
-    is_in_good_hands(after, shift, now) and not is_double_booked(after, one.id, shift)
+    is_in_good_hands(after, shift, now)
+      and not is_double_booked(after, one.id, shift)
+      and not is_during_time_away(after, shift)
   }
 }
 
@@ -154,12 +169,18 @@ pub fn clash(state: State, id: Str, shift: Shift) -> ShiftView? {
 
 // Whether whoever has the shift is away for any minute of it.
 pub fn is_holder_away(state: State, shift: Shift) -> Bool {
+  claim result == is_during_time_away(state, shift)
+
   nearby = state.periods_of_near(shift.forecaster, shift.start, shift.end)
   nearby.any(((_, period)) => period.overlaps(shift))
 }
 
 // The shifts that the forecaster has to hand on before they can be away, in order of their starts.
 pub fn shifts_during(state: State, period: Period) -> List<Problem> {
+  claim result.is_empty() == every id: Text {
+    if state.shifts.row(id) is some(shift) { not share_a_minute(period, shift) }
+  }
+
   state.shifts_of(period.forecaster)
     .filter(((_, shift)) => period.overlaps(shift))
     .map(((id, shift)) => Problem.away(AboutShift { shift: shift.view(id) }))

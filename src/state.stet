@@ -140,8 +140,28 @@ pub fn State.shifts_starting(self, first: Int, last: Int) -> List<(Text, Shift)>
 
 // The forecaster's periods away that may reach into the time between `from` and `to`.
 pub fn State.periods_of_near(self, forecaster: Str, from: Int, to: Int) -> List<(Text, Period)> {
+  claim every row in result { @away.row(row.0) == row.1 and row.1.forecaster == forecaster }
+
+  claim every id: Text {
+    if @away.row(id) is some(period)
+        and period.forecaster == forecaster
+        and period.from < to
+        and from < period.to {
+      result.has((id, period))
+    }
+  }
+
   rows = @away.all_by(it => it.forecaster_and_end)
-  rows.after((forecaster, from)).before((forecaster, to + longest_period)).to_list()
+  found = rows.after((forecaster, from)).before((forecaster, to + longest_period)).to_list()
+  prove every id: Text {
+    if @away.row(id) is some(period)
+        and period.forecaster == forecaster
+        and from < period.to < to + longest_period {
+      found.map(row => row.0).has(id)
+    }
+  }
+
+  found
 }
 
 // The State as it would be after the edits. Tables share their rows, so the copy is cheap.
@@ -199,14 +219,30 @@ pub fn State.revise(edit self, edits: [Edit]) {
 }
 
 pub fn State.remove_time_away_of(edit self, forecaster: Str) {
-  for id in @away.all_by(it => it.forecaster_and_end).under(forecaster).keys() { @away.remove(id) }
+  claim identical(self, State { ..old self, away: @away })
+  claim every id: Text {
+    was = (old @away).row(id)
+    @away.row(id) == if was?.forecaster == forecaster { none } else { was }
+  }
+
+  theirs = @away.all_by(it => it.forecaster_and_end).under(forecaster).keys()
+  prove every id: Text { theirs.has(id) == (@away.row(id)?.forecaster == forecaster) }
+  for done, id in theirs {
+    invariant every other: Text {
+      @away.row(other) == if theirs[..done].has(other) { none } else { (old @away).row(other) }
+    }
+
+    @away.remove(id)
+  }
 }
 
-// No row has a revision that's still to come, and only those who are enrolled have habits.
+// No row has a revision that's still to come, and only those who are enrolled have habits or time
+// away.
 spec fn State.is_valid(self) -> Bool {
   every id: Text {
     (if @proposals.row(id) is some(proposal) { proposal.revision <= @revision })
       and (if @shift_revisions.row(id) is some(changed_in) { changed_in <= @revision })
+      and (if @away.row(id) is some(period) { @forecasters.row(period.forecaster) is not none })
       and (if @forecasters.row(id) is some(forecaster) {
         forecaster.enrolled_in <= @revision
       } else {
