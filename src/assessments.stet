@@ -144,6 +144,15 @@ pub fn verdict(
   tables: Tables,
   now: Minute,
 ) -> Verdict {
+  claim result.problems.is_empty()
+    == judge.is_acceptable(state, state.edited(edits), edits, tables, now)
+  claim if not viewer.is_manager {
+    (every shown in result.outlook { shown.shift.forecaster == viewer.id })
+      and every problem in result.problems {
+        if problem.scored_person() is some(person) { person == viewer.id }
+      }
+  }
+
   after = state.edited(edits)
   found = judge.problems_with(state, after, edits, tables, now)
   var followed = List<ScoredView>()

@@ -135,6 +135,14 @@ pub fn State.shifts_at_near(self, desk: Str, from: Int, to: Int) -> List<(Text, 
 
 // The shifts that start from `first` to `last`, including both.
 pub fn State.shifts_starting(self, first: Int, last: Int) -> List<(Text, Shift)> {
+  claim every found in result {
+    @shifts.row(found.0) == found.1 and first <= found.1.start <= last
+  }
+
+  claim every id: Text {
+    if @shifts.row(id) is some(shift) and first <= shift.start <= last { result.has((id, shift)) }
+  }
+
   @shifts.all_by(it => it.start).from(first).through(last).to_list()
 }
 
