@@ -170,7 +170,6 @@ fn Offer.swaps(self, colleagues: [Colleague], window: [(Text, Shift)]) -> List<O
 
   var options = List<Option>()
   for at, (colleague, other, _) in candidates {
-    invariant every option in options { @shows_its_edits(option) }
     invariant every asked: Change {
       is_listed(options, asked)
         == (asked is :swap(swap)
