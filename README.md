@@ -3,7 +3,8 @@
 An HTTP service for a weather office that's staffed around the clock. Forecasters propose swaps and
 extra shifts. The service estimates the sleep that each roster would allow, carries the shortfall
 forward, and either accepts the change or names the shift that becomes too tiring and suggests a
-later start or a rest day. NOTES.md has the rules that must always hold, and the smaller ones.
+later start or a rest day. It also knows who's away, and lists who can take a shift. NOTES.md has
+the rules that must always hold, and the smaller ones.
 
 ## Running it
 
@@ -43,7 +44,7 @@ Ann's extra night is refused, because her shift three nights later would score 1
 | `PUT /desks/:code` | manager | `{handover_minutes}` |
 | `POST /forecasters` | manager | Enrolls an account: `{name, desks}` |
 | `PUT /forecasters/:id/desks` | manager | What they're qualified for: `{desks}` |
-| `DELETE /forecasters/:id` | manager | Removes them from the office |
+| `DELETE /forecasters/:id` | manager | Removes them from the office, with their time away |
 | `POST /roster` | manager | Makes up to 2,000 `{changes}`, all or none |
 | `GET /alerts` | manager | Coming shifts that are over the limit, and who has no habits |
 | `GET /scoring`, `/desks`, `/forecasters` | the office | |
@@ -51,6 +52,10 @@ Ann's extra night is refused, because her shift three nights later would score 1
 | `GET /desks/:code/gaps?days` | the office | Times ahead that have no cover |
 | `PUT /me/habits` | forecaster | Their commute and usual sleeping hours |
 | `GET /forecasters/:id/habits`, `/outlook?from` | they, manager | The outlook scores each shift |
+| `POST /forecasters/:id/away` | they, manager | Records a period away: `{from, to}` |
+| `DELETE /away/:id` | they, manager | Deletes a period |
+| `GET /away?from&forecaster&cursor` | the office | Periods that end after `from`, or now |
+| `GET /shifts/:id/options?days` | holder, manager | Who can take the shift. It saves nothing |
 | `POST /assessments` | party, manager | Judges `{changes}`, and saves nothing |
 | `POST /proposals` | party | Proposes `{changes}`, or more safely `{changes, edits}` |
 | `POST /proposals/:id/consent`, `/decline` | party | The last consent confirms it |
@@ -66,8 +71,8 @@ for its next page. A change is one of these:
     {"type": "drop", "shift": ID}
 
 A refusal is a 422 whose `problems` are `too_tiring`, `uncovered`, `not_qualified`, `double_booked`,
-`already_started` or `habits_missing`. Each of its `suggestions` has `changes` that can be proposed
-as they are. If a colleague has to stay on or take a shift, they become a party too.
+`away`, `already_started` or `habits_missing`. Each of its `suggestions` has `changes` that can be
+proposed as they are. If a colleague has to stay on or take a shift, they become a party too.
 A refusal or an assessment has one `uncovered` problem for each unbroken stretch of cover that a
 desk would lose, in order of time for each desk. Gaps that overlap or touch are one.
 
@@ -89,6 +94,52 @@ A pending proposal becomes `outdated` for good as soon as anyone, the manager in
 of its shifts, or one of its parties is removed. Nothing else outdates it. A consent to it gets 409
 `outdated`, but it stays `pending` until a party declines it, and the same changes may be proposed
 afresh.
+
+## A day off
+
+In the same shell, Bo joins the office, and Ann is given a night on a day that she wants off:
+
+    bo=$(sign_in join bo)
+    api $meg POST /forecasters '{"name": "bo", "desks": ["taf"]}'
+    api $bo PUT /me/habits \
+      '{"minutes_to_work": 20, "minutes_home": 20, "bedtime": "23:00", "wake_time": "07:00"}'
+    api $meg POST /roster "$(night $id 20)"
+    day_off=$(jq -n --arg from "$(date -u -d '+20 days' +%FT00:00:00Z)" \
+      --arg to "$(date -u -d '+21 days' +%FT00:00:00Z)" '{from: $from, to: $to}')
+
+Her request is refused, and names the shift that's in the way. She asks who can take it, and
+proposes the first option, which gives it to Bo. Once he has agreed, the day is hers:
+
+    shift=$(api $ann POST /forecasters/$id/away "$day_off" | jq -r '.problems[0].shift.id')
+    option=$(api $ann GET /shifts/$shift/options | jq '.options[0] | {changes, edits}')
+    offer=$(api $ann POST /proposals "$option" | jq -r .id)
+    api $bo POST /proposals/$offer/consent | jq .status    # "confirmed"
+    api $ann POST /forecasters/$id/away "$day_off"         # 201
+    api $bo GET /away
+
+**Options.** The reply is `{options, ruled_out}`. The *window* is every shift that starts within
+`days` times 24 hours of this one's start, either way, ends included. `days` is 1 to 14, and 7 by
+default. An option is `{type, forecaster, name, changes, edits}`, and there's one for each of these
+that an assessment would accept now:
+
+1. `give`: a colleague takes the shift. Whoever has the fewest minutes of shifts in the window comes
+   first, then by name.
+2. `swap`: it's swapped for a colleague's shift in the window, on any desk. The nearest start comes
+   first, then the earlier, then by name.
+
+`ruled_out` has `{forecaster, name, problems}` for each colleague who can't simply be given the
+shift, in order of name, with the problems that an assessment would show you. They may still have a
+swap. A shift that has started gets 422 `already_started`.
+
+**Time away.** A period lasts from one minute to 366 days, and starts within two years or in the
+past. Periods may overlap, and no reason is recorded. A forecaster has at most 100 that aren't over,
+and another gets 409 `too_many_periods`. For sleep, time away is ordinary free time.
+
+Nobody holds a shift that shares a minute with their time away. The two may touch, and the commute
+doesn't count. So a period gets one `away` problem for each shift that it overlaps, and those have
+to be handed on first, by the manager if it's for sickness. A change gets one for each shift that it
+would leave with someone who's away. That binds the manager too, who can delete the period first.
+Time away outdates no proposal. A consent that it blocks is refused, and the proposal stays open.
 
 ## How a roster is judged
 
@@ -121,6 +172,9 @@ adding a small shift of their own to it, and the reply tells them:
 - which of your shifts would be over the limit, from the change until you've recovered
 - through its suggestions, the same yes or no for other rosters, even if you weren't in the proposal
 
+A shift's options give the same yes or no for each gift and swap of it, which its holder could have
+assessed one by one.
+
 **That's enough to work your habits out.** With the example's tables, varying the length of a
 made-up shift gives your round trip to the minute in about ten requests. Varying its time narrows
 down your sleeping hours. Assessments and refused proposals aren't saved, so you wouldn't know.
@@ -135,12 +189,14 @@ down your sleeping hours. Assessments and refused proposals aren't saved, so you
 - Only the manager changes or adds a shift that has started.
 - No desk loses qualified cover for a minute still to come, handover included.
 - Nobody is put in two places at once, or left with a shift to work that they aren't qualified for.
+- Nobody holds a shift that shares a minute with their time away, whichever was saved first.
 - Only the manager changes desks, tables and qualifications, and only a forecaster sets their
-  habits.
+  habits. Only they and the manager record or delete their time away.
 
 It's also proved for every route that a pending proposal is outdated exactly when one of its shifts
 has changed, or one of its parties has been removed, at any time since it was made. That leaves out
-what was done and undone under a release that kept no revisions.
+what was done and undone under a release that kept no revisions. And it's proved that only those who
+are enrolled have periods away.
 
 These proofs start from a proposal's saved edits. It's proved that a proposal that's drawn up from
 `changes` and `edits` has each of those edits and no other. That the route reads and saves just
@@ -149,9 +205,9 @@ saved edits are what the proposer's changes come to, and what the other parties 
 
 **Proved of the judging:**
 - The judge accepts a proposal exactly when none of its shifts has started, it keeps to the rules
-  above on cover, qualifications and one place at a time, and each party has habits and is within
-  the limit from each of their changes until they've recovered. It names every shift in that time
-  that's over the limit, and no other.
+  above on cover, qualifications, one place at a time and time away, and each party has habits and
+  is within the limit from each of their changes until they've recovered. It names every shift in
+  that time that's over the limit, and no other.
 - The gaps that are found for some edits, a new handover or a change to a forecaster have every
   minute of cover that would be lost, once, and no other minute. Each desk's are in order of time,
   and don't touch. That each route asks about the right change and sends those gaps is only tested.
@@ -168,6 +224,11 @@ saved edits are what the proposer's changes come to, and what the other parties 
   every call. It may miss a fix that exists.
 - An assessment has no score or sleep but the viewer's own, unless they're the manager, and the
   judge's own refusals have no score at all.
+- The options that are found for a shift are exactly the gifts, and the swaps in its window, that
+  the judge accepts, and each shows the edits that it comes to. A colleague is ruled out exactly if
+  the judge refuses the gift, and no score is shown but the viewer's own, unless they're the
+  manager. That the search ends without an error, and that the route asks about the right shift and
+  sends what was found, is only tested.
 
 The proofs say nothing of a request that panics or runs out of time. They trust the libraries for
 sign-in, time zones and the store, including that its indexes list no shift twice, which is tested.
@@ -179,6 +240,11 @@ sign-in, time zones and the store, including that its indexes list no shift twic
   the bounds in NOTES.md.
 - That a refused consent is explained in terms of the edits that the parties were shown, and a
   refused proposal in terms of any that its proposer sent.
+- The options' order and names, that none comes twice, and that `ruled_out` has an assessment's
+  problems. Those are compared with an assessment of every gift and swap, on generated rosters.
+- That the options come within two seconds, with 30 forecasters, four desks, a year's roster and
+  `days=14`.
+- Which `away` problems a refusal lists, the limits on periods, and that a valid period is saved.
 - That the same duty gets the same score, however it's cut into shifts.
 - Turning the machine's time into minutes, finding the zone that `time_zone` names, and turning an
   edit into what's shown of it. The proofs use the same code for those as the program does.
