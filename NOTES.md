@@ -1,8 +1,10 @@
 # Notes
 
 ## Open questions
-- Should periods away that are over be limited, or deleted after a while? The ticket only limits
-  those that aren't over, so a forecaster can record any number in the past, and they're all kept.
+- When should the colleague in a `leave_early` come in, on a desk that has a handover? The ticket's
+  cases have none. Starting at `at` would break rule 3, and keeping me for the handover would break
+  rule 13, so they start the handover's minutes before `at`. But they start no earlier than my shift
+  does, since the desk loses nothing by that.
 
 ## What must always hold
 1. Nobody but the manager changes my roster unless I agreed to exactly those shifts, or proposed the
@@ -26,6 +28,9 @@
     can record or delete my time away.
 11. A shift's options are exactly the gifts, and the swaps in its window, that would be accepted.
 12. The options tell me nothing about a colleague's sleep that assessments wouldn't.
+13. If my colleague can do the work and we both agree to a `leave_early`, I'm free from exactly the
+    minute that I asked for. Rule 2 still binds me too, if I'd be over the limit even so.
+14. A `leave_early` changes nobody else's shifts, and my colleague stays no later than I would have.
 
 ## Other rules
 - Someone who's over the limit can't give a shift away unless that's enough, even if it would help.
@@ -75,8 +80,10 @@
   changed so that what the proposer wrote no longer comes to the edits that the parties were shown.
 - Rule 10 holds for the past too. So to record a sickness, the manager first corrects any shift that
   it overlaps, even one that has started or is over.
-- A period that's already over is accepted even from someone who has 100 that aren't. Too many
-  periods is the answer before any shifts that the new one overlaps.
+- A forecaster has at most 2,000 periods in all, and those that are over are never deleted
+  automatically. Someone who had more before that limit keeps them, and can't add another.
+- Within that limit, a period that's already over is accepted even from someone who has 100 that
+  aren't. Too many periods is the answer before any shifts that the new one overlaps.
 - Periods that start together are listed in the order that they were recorded.
 - A colleague, for a shift's options, is any forecaster but its holder, even if the manager asks.
 - A shift that starts in the window counts in full toward a colleague's minutes there, even if it's
@@ -84,3 +91,9 @@
 - Names are put in order without regard to case. Accented letters come after z.
 - Asking for the options of a shift that has started gets `already_started` both as the `error` and
   as the one problem. Without scoring tables the 409 comes first, as it does for an assessment.
+- In a `leave_early`, the handover is part of the colleague's shift, even if someone else covers the
+  desk. So they have to be free for it, and one who's on duty until `at` is `double_booked`.
+- A pending `leave_early` keeps the times that it was proposed with. If the desk's handover has got
+  longer since, a consent is refused for any cover that would be lost.
+- A `leave_early` gets the suggestions that its `retime` and `add` would. A later start for the
+  colleague is written as those changes, and may ask whoever is leaving to stay on.
