@@ -133,7 +133,8 @@ swap. A shift that has started gets 422 `already_started`.
 
 **Time away.** A period lasts from one minute to 366 days, and starts within two years or in the
 past. Periods may overlap, and no reason is recorded. A forecaster has at most 100 that aren't over,
-and another gets 409 `too_many_periods`. For sleep, time away is ordinary free time.
+and 2,000 in all. Another gets 409 `too_many_periods`, whoever asks. Those that are over are kept
+until someone deletes them. For sleep, time away is ordinary free time.
 
 Nobody holds a shift that shares a minute with their time away. The two may touch, and the commute
 doesn't count. So a period gets one `away` problem for each shift that it overlaps, and those have

@@ -70,10 +70,15 @@ fn new_period(forecaster: Str, from: Minute, to: Minute, now: Minute) -> Period 
   Period { forecaster, from, to }
 }
 
+const most_in_all = 2_000
 const most_not_over = 100
 
 fn require_room_for(state: State, period: Period, now: Minute) {
   theirs = state.away.all_by(it => it.forecaster_and_end).under(period.forecaster)
+  if theirs.count() >= most_in_all {
+    fail error.conflict("there are already 2,000 periods", code: "too_many_periods")
+  }
+
   if period.to > now and theirs.after((period.forecaster, now)).count() >= most_not_over {
     fail error.conflict("there are already 100 periods that aren't over", code: "too_many_periods")
   }

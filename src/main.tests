@@ -1168,6 +1168,30 @@ test "a forecaster has at most 100 periods that aren't over" with scenarios {
   })
 }
 
+test "a forecaster has at most 2,000 periods in all, even if they're over" with scenarios {
+  set_time_limit(2m)
+  with_office(office => {
+    Office { meg, ann, bo, .. } = office
+    ids = List.filled_by(2_000, _ => bo.go_away("01T00:00", "01T01:00").text_at("id"))
+    for client in [bo.client, meg] {
+      for (from, to) in [("01T02:00", "01T03:00"), ("20T00:00", "21T00:00")] {
+        refused = record_away(client, bo, from, to)
+        expect refused.status() == 409 and refused.text_at("error") == "too_many_periods"
+      }
+    }
+
+    expect ann.go_away("01T02:00", "01T03:00").status() == 201
+    expect bo.client.delete("/away/{ids[0]}").status() == 204
+
+    // He and the manager both ask for the last place.
+    statuses = tasks.map_index(2, i => {
+      record_away([bo.client, meg][i], bo, "20T00:00", "21T00:00").status()
+    })
+
+    expect statuses.sorted() == [201, 409]
+  })
+}
+
 test "a long list of periods comes in pages" with scenarios {
   set_time_limit(2m)
   with_office(office => {
