@@ -69,6 +69,13 @@ for its next page. A change is one of these:
     {"type": "give", "shift": ID, "to": FORECASTER_ID}
     {"type": "retime", "shift": ID, "start": TIME, "end": TIME}     (either may be left out)
     {"type": "drop", "shift": ID}
+    {"type": "leave_early", "shift": ID, "at": TIME, "to": FORECASTER_ID}
+
+With `leave_early`, the shift ends at `at`, and the colleague in `to` gets a new one on the same
+desk until it would have ended. Theirs starts the desk's handover minutes before `at`, so that they
+can take over then, but no earlier than the shift itself. `at` has to be at least 15 minutes from
+each end of the shift, and `to` can't be its holder. Only the manager can do it to a shift that has
+started.
 
 A refusal is a 422 whose `problems` are `too_tiring`, `uncovered`, `not_qualified`, `double_booked`,
 `away`, `already_started` or `habits_missing`. Each of its `suggestions` has `changes` that can be

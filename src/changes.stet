@@ -5,7 +5,14 @@ import ./clock { Minute, minutes_per_day, Time }
 import ./shifts { Edit, longest_shift, Shift, shortest_shift }
 import ./state { State }
 
-pub type Change = add(Add) | swap(Swap) | give(Give) | retime(Retime) | drop(Drop)
+pub type Change =
+  | add(Add)
+  | swap(Swap)
+  | give(Give)
+  | retime(Retime)
+  | drop(Drop)
+  | leave_early(LeaveEarly)
+
 pub Change is Json { tag = :member("type") }
 
 pub data Add { desk: Text, forecaster: Text, start: Time, end: Time }
@@ -13,6 +20,7 @@ pub data Swap { shift: Text, other: Text }
 pub data Give { shift: Text, to: Text }
 pub data Retime { shift: Text, start: Time? = none, end: Time? = none }
 pub data Drop { shift: Text }
+pub data LeaveEarly { shift: Text, at: Time, to: Text }
 
 pub const most_proposed = 20
 pub const furthest_ahead = 731 * minutes_per_day
@@ -58,6 +66,12 @@ pub fn resolve(state: State, changes: [Change], batch: Str, now: Minute) -> List
         _ = draft.shift(state, drop.shift)
         draft.shifts.put(drop.shift, none)
       }
+      :leave_early(leave) => {
+        require_enrolled(state, leave.to)
+        (kept, taken_over) = split(state, draft.shift(state, leave.shift), leave, now)
+        draft.shifts.put(leave.shift, kept)
+        draft.shifts.put(added_id(batch, position), taken_over)
+      }
     }
   }
 
@@ -79,6 +93,26 @@ fn Draft.shift(self, state: State, id: Str) -> Shift {
   saved = state.shifts.get(id)
   found = if saved is not none and @shifts.get(id) is some(drafted) { drafted } else { saved }
   found else fail error.bad_request("there's no such shift", code: "unknown_shift")
+}
+
+// Returns what's left of the shift, and the colleague's new one. They come in early enough for the
+// handover to be over by `at`, but needn't come before the shift starts to cover all that it did.
+fn split(state: State, shift: Shift, leave: LeaveEarly, now: Minute) -> (Shift, Shift) {
+  if leave.to == shift.forecaster {
+    fail error.bad_request("that shift is already theirs", code: "same_forecaster")
+  }
+
+  at = leave.at.minute
+  if not (shift.start + shortest_shift <= at <= shift.end - shortest_shift) {
+    fail error.bad_request(
+      "`at` has to be at least 15 minutes after the shift starts, and 15 before it ends",
+      code: "bad_length",
+    )
+  }
+
+  desk = state.desks.get(shift.desk) else panic("desks are never removed")
+  arrival = max(at - desk.handover_minutes, shift.start)
+  (Shift { ..shift, end: at }, new_shift(shift.desk, leave.to, arrival, shift.end, now))
 }
 
 fn new_shift(desk: Str, forecaster: Str, start: Minute, end: Minute, now: Minute) -> Shift {

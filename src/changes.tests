@@ -4,7 +4,7 @@ import random
 import ./samples { extra, give, march, night, office_with, random_office, random_proposal, swap }
 
 // Makes the changes one by one, on a plain copy of the roster. Returns none if one names a shift
-// that has been dropped.
+// that has been dropped, or leaves one early in a way that isn't allowed.
 fn plainly_changed(state: State, changes: [Change]) -> Map<Text, Shift>? {
   var roster = state.shifts.all().to_map()
   for position, change in changes {
@@ -29,6 +29,14 @@ fn plainly_changed(state: State, changes: [Change]) -> Map<Text, Shift>? {
         roster[times.shift] = shift
       }
       :drop(dropped) => _ = try roster.swap_remove(dropped.shift)
+      :leave_early(leave) => {
+        (mine, at) = (copy try roster.get(leave.shift), leave.at.minute)
+        if at - mine.start < 15 or mine.end - at < 15 or leave.to == mine.forecaster { return none }
+        roster[leave.shift] = Shift { ..mine, end: at }
+
+        // The sample office's handover takes 15 minutes.
+        roster["p-{position}"] = Shift { ..mine, forecaster: leave.to, start: at - 15 }
+      }
     }
   }
 

@@ -77,6 +77,15 @@ fn drop(shift: Str) -> Text {
   json.object().put("type", "drop").put("shift", shift).finish()
 }
 
+fn leave_early(shift: Str, at: Str, to: Person) -> Text {
+  json.object()
+    .put("type", "leave_early")
+    .put("shift", shift)
+    .put("at", march(at))
+    .put("to", to.id)
+    .finish()
+}
+
 fn batch(changes: [Text]) -> Text { `{"changes":[` + changes.join(",") + "]}" }
 
 // Has the manager add a shift, and returns its id.
@@ -573,6 +582,7 @@ test "no kind of change can be assessed or proposed by someone who isn't in it" 
       give(one, bo),
       retime(one, "end", "03T07:00"),
       drop(one),
+      leave_early(one, "03T02:00", bo),
       add(ann, "20T09:00", "20T17:00"),
     ]
     for change in changes {
@@ -1494,6 +1504,139 @@ test "a day off is had by handing its shift on first" with scenarios {
     day_off = ann.go_away("11T00:00", "12T00:00")
     expect day_off.status() == 201
     expect periods_in(bo.client.get("/away")) == [day_off.body, other_day.body]
+  })
+}
+
+// ## Leaving early
+
+// The desk has no handover. Ann works from 09:00 to 17:00 on the 11th, and the scene is given that
+// shift's id. Cy works the night before.
+fn with_day_to_leave(scene: fn(Office, Text)) {
+  with_office(office => {
+    Office { meg, ann, cy, .. } = office
+    expect meg.put("/desks/taf", `{"handover_minutes":0}`).status() == 200
+    expect meg.put("/scoring", example_scoring.replace("Europe/London", "UTC")).status() == 200
+    _ = roster_shift(meg, cy, "10T22:00", "11T06:00")
+    scene(office, roster_shift(meg, ann, "11T09:00", "11T17:00"))
+  })
+}
+
+// The shift at this path of the reply, in a few words.
+fn Office.describe_shift(self, reply: Reply, path: Str) -> Text {
+  holder = reply.text_at("{path}.forecaster")
+  names = [(@ann.id, "ann"), (@bo.id, "bo"), (@cy.id, "cy")]
+  (start, end) = (reply.text_at("{path}.start"), reply.text_at("{path}.end"))
+  "{names.first_where(name => name.0 == holder)?.1 else holder} {start[11..16]}-{end[11..16]}"
+}
+
+// The shifts that come after Cy's night.
+fn Office.day_shifts(self) -> List<Text> {
+  listed = @meg.get("/roster?from={march("11T06:00")}")
+  List.filled_by(listed.int_at("shifts.size"), i => @describe_shift(listed, "shifts.{i}"))
+}
+
+test "leaving early comes to two edits, and frees the rest of the shift" with scenarios {
+  with_day_to_leave((office, a) => {
+    Office { ann, bo, .. } = office
+    changes = [leave_early(a, "11T14:00", bo)]
+    assessed = ann.client.post("/assessments", batch(changes))
+    expect assessed.json_at("acceptable") == "true" and assessed.int_at("edits.size") == 2
+    expect assessed.json_at("parties") == json.encode([ann.id, bo.id])
+    expect assessed.text_at("edits.0.after.id") == a
+    expect office.describe_shift(assessed, "edits.0.after") == "ann 09:00-14:00"
+    expect assessed.json_at("edits.1.before") == "null"
+    expect office.describe_shift(assessed, "edits.1.after") == "bo 14:00-17:00"
+
+    offer = ann.propose_seen(changes, ann.assess(changes))
+    expect offer.status() == 201
+    expect bo.agree(offer.text_at("id")).text_at("status") == "confirmed"
+    kill()
+    start([])
+
+    expect office.day_shifts() == ["ann 09:00-14:00", "bo 14:00-17:00"]
+    expect ann.go_away("11T14:00", "11T17:00").status() == 201
+  })
+}
+
+test "the colleague may propose to take over, but nobody else may" with scenarios {
+  with_day_to_leave((office, a) => {
+    Office { ann, bo, cy, .. } = office
+    change = leave_early(a, "11T14:00", bo)
+    offer = bo.propose([change])
+    expect offer.status() == 201 and cy.propose([change]).status() == 403
+    expect office.day_shifts() == ["ann 09:00-17:00"]
+    expect ann.agree(offer.text_at("id")).text_at("status") == "confirmed"
+    expect office.day_shifts() == ["ann 09:00-14:00", "bo 14:00-17:00"]
+  })
+}
+
+test "a shift is left to someone else, at least 15 minutes from either end" with scenarios {
+  with_day_to_leave((office, a) => {
+    Office { ann, bo, .. } = office
+    for at in ["11T09:15", "11T16:45"] {
+      assessed = ann.client.post("/assessments", batch([leave_early(a, at, bo)]))
+      expect assessed.json_at("acceptable") == "true"
+    }
+
+    good = leave_early(a, "11T14:00", bo)
+    for (change, code) in [
+      (leave_early(a, "11T09:14", bo), "bad_length"),
+      (leave_early(a, "11T16:46", bo), "bad_length"),
+      (leave_early(a, "11T17:00", bo), "bad_length"),
+      (good.replace(bo.id, ann.id), "same_forecaster"),
+      (good.replace(a, "nothing"), "unknown_shift"),
+      (good.replace(bo.id, "nobody"), "unknown_forecaster"),
+    ] {
+      refused = ann.client.post("/assessments", batch([change]))
+      expect refused.status() == 400 and refused.text_at("error") == code
+    }
+
+    expect ann.propose([good.replace("14:00:00", "14:00:30")]).status() == 400
+  })
+}
+
+test "a colleague who is away for part of the rest can't be left it, whoever asks" with scenarios {
+  with_day_to_leave((office, a) => {
+    Office { meg, ann, bo, .. } = office
+    expect bo.go_away("11T16:00", "11T18:00").status() == 201
+    change = leave_early(a, "11T14:00", bo)
+    for refused in [ann.propose([change]), meg.post("/roster", batch([change]))] {
+      expect refused.status() == 422 and refused.int_at("problems.size") == 1
+      expect refused.text_at("problems.0.type") == "away"
+      expect office.describe_shift(refused, "problems.0.shift") == "bo 14:00-17:00"
+    }
+
+    expect office.day_shifts() == ["ann 09:00-17:00"]
+  })
+}
+
+test "leaving early sees the shift as earlier changes left it" with scenarios {
+  with_day_to_leave((office, a) => {
+    Office { ann, bo, cy, .. } = office
+    (to_cy, to_bo) = (leave_early(a, "11T14:00", cy), leave_early(a, "11T11:00", bo))
+    expect ann.propose([to_bo, to_cy]).status() == 400
+    expect ann.propose([give(a, bo), to_bo]).text_at("error") == "same_forecaster"
+
+    id = ann.propose([to_cy, to_bo]).text_at("id")
+    expect bo.agree(id).text_at("status") == "pending"
+    expect cy.agree(id).text_at("status") == "confirmed"
+    expect office.day_shifts() == ["ann 09:00-11:00", "bo 11:00-14:00", "cy 14:00-17:00"]
+  })
+}
+
+test "only the manager lets someone leave a shift that has started" with scenarios {
+  with_day_to_leave((office, _) => {
+    Office { meg, ann, bo, .. } = office
+    begun = roster_shift(meg, ann, "01T07:00", "01T15:00")
+    change = leave_early(begun, "01T11:00", bo)
+    refused = ann.propose([change])
+    expect refused.status() == 422
+    expect describe_problems(refused, "problems", []) == ["already_started on {begun}"]
+
+    expect meg.post("/roster", batch([change])).status() == 200
+    listed = meg.get("/roster")
+    expect office.describe_shift(listed, "shifts.0") == "ann 07:00-11:00"
+    expect office.describe_shift(listed, "shifts.1") == "bo 11:00-15:00"
   })
 }
 

@@ -1,7 +1,7 @@
 // Data that several modules' tests share.
 import json
 import random { Rng }
-import ./changes { Add, Change, Drop, Give, Retime, Swap }
+import ./changes { Add, Change, Drop, Give, LeaveEarly, Retime, Swap }
 import ./clock { Minute, Time, WallTime }
 import ./periods { Period }
 import ./scoring { Band, Tables }
@@ -51,6 +51,10 @@ pub fn night(day: Int) -> Shift {
 
 pub fn give(id: Str, to: Str) -> Change { :give(Give { shift: id, to }) }
 pub fn swap(id: Str, other: Str) -> Change { :swap(Swap { shift: id, other }) }
+
+pub fn leave_early(id: Str, at: Minute, to: Str) -> Change {
+  :leave_early(LeaveEarly { shift: id, at: Time(at), to })
+}
 
 pub fn extra(shift: Shift) -> Change {
   :add(Add {
@@ -132,11 +136,12 @@ pub fn random_proposal(state: State, edit rng: Rng) -> List<Change> {
     (id, other) = ("{rng.below(36)}", "{rng.below(36)}")
     chosen = state.shifts.get(id) else panic("random_office has that shift")
     (start, end) = (Time(chosen.start - rng.below(200)), Time(chosen.end + rng.below(200)))
-    match rng.below(8) {
+    match rng.below(9) {
       0..=2 => Change.swap(Swap { shift: id, other })
       3..=4 => :give(Give { shift: id, to: anyone(edit rng) })
       5 => :add(Add { desk: "taf", forecaster: anyone(edit rng), start, end })
       6 => :retime(Retime { shift: id, start, end })
+      7 => leave_early(id, chosen.start + 15 + rng.below(466), anyone(edit rng))
       else => :drop(Drop { shift: id })
     }
   })
