@@ -1,9 +1,10 @@
 import random
 import ./changes { Change, Drop }
 import ./shifts { ShiftView }
+import ./state { Desk }
 import ./samples {
-  example_tables, extra, give, swap, march, night, office_with, random_office, random_proposal,
-  shift,
+  example_tables, extra, give, leave_early, swap, march, night, office_with, random_office,
+  random_proposal, shift,
 }
 
 fn score_of(state: State, shift: ShiftView) -> Int {
@@ -93,6 +94,14 @@ test "forecasters are held to cover, qualifications and one place at a time" {
   expect verdict(state, [:drop(Drop { shift: "0" })]) == ["uncovered from 2027-03-02T22:15:00Z"]
   expect verdict(state, [give("0", "bo")]).has("0 overlaps 1")
   expect verdict(state, [give("0", "trainee")]).has("trainee isn't qualified")
+}
+
+// Coming in a whole handover early would make Bo's shift start in the past, and last over 24 hours.
+test "the longest handover doesn't stop anyone from leaving a shift that's about to start" {
+  var state = office_with([shift("ann", "01T09:01", "02T09:01")])
+  state.desks.put("taf", Desk { handover_minutes: 240 })
+  found = verdict(state, [leave_early("0", march("01T09:16"), "bo")])
+  expect found.size == 1 and found[0].starts_with("bo scores")
 }
 
 // This doesn't use the idea of recovery at all, so it would notice if following stopped too soon.

@@ -1509,12 +1509,17 @@ test "a day off is had by handing its shift on first" with scenarios {
 
 // ## Leaving early
 
-// The desk has no handover. Ann works from 09:00 to 17:00 on the 11th, and the scene is given that
-// shift's id. Cy works the night before.
-fn with_day_to_leave(scene: fn(Office, Text)) {
+fn Office.set_handover(self, minutes: Int) {
+  desk = json.object().put("handover_minutes", minutes).finish()
+  expect @meg.put("/desks/taf", desk).status() == 200
+}
+
+// Ann works from 09:00 to 17:00 on the 11th, and the scene is given that shift's id. Cy works the
+// night before.
+fn with_day_to_leave(handover_minutes: Int, scene: fn(Office, Text)) {
   with_office(office => {
     Office { meg, ann, cy, .. } = office
-    expect meg.put("/desks/taf", `{"handover_minutes":0}`).status() == 200
+    office.set_handover(handover_minutes)
     expect meg.put("/scoring", example_scoring.replace("Europe/London", "UTC")).status() == 200
     _ = roster_shift(meg, cy, "10T22:00", "11T06:00")
     scene(office, roster_shift(meg, ann, "11T09:00", "11T17:00"))
@@ -1536,7 +1541,7 @@ fn Office.day_shifts(self) -> List<Text> {
 }
 
 test "leaving early comes to two edits, and frees the rest of the shift" with scenarios {
-  with_day_to_leave((office, a) => {
+  with_day_to_leave(0, (office, a) => {
     Office { ann, bo, .. } = office
     changes = [leave_early(a, "11T14:00", bo)]
     assessed = ann.client.post("/assessments", batch(changes))
@@ -1559,7 +1564,7 @@ test "leaving early comes to two edits, and frees the rest of the shift" with sc
 }
 
 test "the colleague may propose to take over, but nobody else may" with scenarios {
-  with_day_to_leave((office, a) => {
+  with_day_to_leave(0, (office, a) => {
     Office { ann, bo, cy, .. } = office
     change = leave_early(a, "11T14:00", bo)
     offer = bo.propose([change])
@@ -1571,7 +1576,7 @@ test "the colleague may propose to take over, but nobody else may" with scenario
 }
 
 test "a shift is left to someone else, at least 15 minutes from either end" with scenarios {
-  with_day_to_leave((office, a) => {
+  with_day_to_leave(0, (office, a) => {
     Office { ann, bo, .. } = office
     for at in ["11T09:15", "11T16:45"] {
       assessed = ann.client.post("/assessments", batch([leave_early(a, at, bo)]))
@@ -1596,7 +1601,7 @@ test "a shift is left to someone else, at least 15 minutes from either end" with
 }
 
 test "a colleague who is away for part of the rest can't be left it, whoever asks" with scenarios {
-  with_day_to_leave((office, a) => {
+  with_day_to_leave(0, (office, a) => {
     Office { meg, ann, bo, .. } = office
     expect bo.go_away("11T16:00", "11T18:00").status() == 201
     change = leave_early(a, "11T14:00", bo)
@@ -1611,7 +1616,7 @@ test "a colleague who is away for part of the rest can't be left it, whoever ask
 }
 
 test "leaving early sees the shift as earlier changes left it" with scenarios {
-  with_day_to_leave((office, a) => {
+  with_day_to_leave(0, (office, a) => {
     Office { ann, bo, cy, .. } = office
     (to_cy, to_bo) = (leave_early(a, "11T14:00", cy), leave_early(a, "11T11:00", bo))
     expect ann.propose([to_bo, to_cy]).status() == 400
@@ -1625,7 +1630,7 @@ test "leaving early sees the shift as earlier changes left it" with scenarios {
 }
 
 test "only the manager lets someone leave a shift that has started" with scenarios {
-  with_day_to_leave((office, _) => {
+  with_day_to_leave(0, (office, _) => {
     Office { meg, ann, bo, .. } = office
     begun = roster_shift(meg, ann, "01T07:00", "01T15:00")
     change = leave_early(begun, "01T11:00", bo)
@@ -1637,6 +1642,53 @@ test "only the manager lets someone leave a shift that has started" with scenari
     listed = meg.get("/roster")
     expect office.describe_shift(listed, "shifts.0") == "ann 07:00-11:00"
     expect office.describe_shift(listed, "shifts.1") == "bo 11:00-15:00"
+  })
+}
+
+test "the colleague comes in for the handover, but not before the shift starts" with scenarios {
+  for (at, his) in [
+    ("14:00", "13:30"),
+    ("16:45", "16:15"),
+    ("09:31", "09:01"),
+    ("09:15", "09:00"),
+  ] {
+    with_day_to_leave(30, (office, a) => {
+      Office { ann, bo, .. } = office
+      expect ann.propose([leave_early(a, "11T16:46", bo)]).status() == 400
+
+      id = ann.propose([leave_early(a, "11T{at}", bo)]).text_at("id")
+      expect bo.agree(id).text_at("status") == "confirmed"
+      expect office.day_shifts() == ["ann 09:00-{at}", "bo {his}-17:00"]
+      expect ann.go_away("11T{at}", "11T17:00").status() == 201
+    })
+  }
+}
+
+test "the colleague has to be free for the handover too" with scenarios {
+  with_day_to_leave(30, (office, a) => {
+    Office { meg, ann, bo, .. } = office
+    _ = roster_shift(meg, bo, "11T10:00", "11T14:00")
+    expect describe_problems(ann.propose([leave_early(a, "11T14:29", bo)]), "problems", [])
+      == ["double_booked on new-0"]
+    expect ann.propose([leave_early(a, "11T14:30", bo)]).status() == 201
+  })
+}
+
+test "a pending offer keeps its times when the handover changes" with scenarios {
+  with_office(office => {
+    Office { meg, ann, bo, cy } = office
+
+    // Cy is on duty already, and stays long enough for the handover to be lengthened.
+    _ = roster_shift(meg, cy, "01T08:00", "01T10:30")
+    changes = [leave_early(roster_shift(meg, ann, "01T10:00", "01T17:00"), "01T14:00", bo)]
+    (seen, id) = (ann.assess(changes), ann.propose(changes).text_at("id"))
+    office.set_handover(30)
+    expect is_refused_as_outdated(ann.propose_seen(changes, seen))
+    expect is_refused_for(bo.agree(id), [uncovered("01T14:00", "01T14:15")])
+
+    office.set_handover(0)
+    expect bo.agree(id).text_at("status") == "confirmed"
+    expect office.describe_shift(meg.get("/roster"), "shifts.2") == "bo 13:45-17:00"
   })
 }
 
