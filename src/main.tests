@@ -1600,6 +1600,31 @@ test "a shift is left to someone else, at least 15 minutes from either end" with
   })
 }
 
+test "a colleague who would be too tired to take over gets suggestions that work" with scenarios {
+  with_day_to_leave(0, (office, a) => {
+    Office { meg, ann, cy, .. } = office
+    change = leave_early(a, "11T12:00", cy)
+    refused = ann.propose([change])
+    expect refused.status() == 422 and not refused.json_at("problems").contains("score")
+    expect describe_problems(refused, "problems", []) == ["too_tiring on new-0"]
+    expect office.describe_shift(refused, "problems.0.shift") == "cy 12:00-17:00"
+    expect meg.post("/assessments", batch([change])).int_at("problems.0.score") == 16
+
+    mended = List.filled_by(refused.int_at("suggestions.size"), i => {
+      `{"changes":` + refused.json_at("suggestions.{i}.changes") + "}"
+    })
+
+    for body in mended + [batch([leave_early(a, "11T13:00", cy)])] {
+      expect ann.client.post("/assessments", body).json_at("acceptable") == "true"
+    }
+
+    expect refused.text_at("suggestions.0.fixes.0.start") == march("11T13:00")
+    expect refused.text_at("suggestions.0.fixes.0.covered_by") == ann.id
+    expect cy.agree(ann.client.post("/proposals", mended[0]).text_at("id")).status() == 200
+    expect office.day_shifts() == ["ann 09:00-13:00", "cy 13:00-17:00"]
+  })
+}
+
 test "a colleague who is away for part of the rest can't be left it, whoever asks" with scenarios {
   with_day_to_leave(0, (office, a) => {
     Office { meg, ann, bo, .. } = office

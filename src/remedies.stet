@@ -210,15 +210,41 @@ fn Search.start_at(self, plan: Plan, goal: Goal, shift: ShiftView, start: Time) 
 }
 
 fn Search.with_start(self, plan: Plan, id: Str, start: Time) -> List<Change> {
+  for position, change in plan.changes {
+    if changes.added_id(@batch, position) != id { continue }
+    var proposed = if change is :leave_early(leave) {
+      @spelled_out(plan, leave.shift)
+    } else {
+      copy plan.changes
+    }
+
+    proposed[position] = :add(Add { ..@add_at(plan, position), start })
+    return proposed
+  }
+
+  plan.changes + [:retime(Retime { shift: id, start })]
+}
+
+// A `leave_early` can't give the colleague a start of their own, so this writes it as an `add` and
+// a `retime`. It does that to each one for the shift, since the next depends on where it ends. The
+// `retime` goes last, so that every added shift keeps its id.
+fn Search.spelled_out(self, plan: Plan, id: Str) -> List<Change> {
   var proposed = copy plan.changes
-  for position in 0..proposed.size {
-    if changes.added_id(@batch, position) == id and proposed[position] is :add(add) {
-      proposed[position] = :add(Add { ..add, start })
-      return proposed
+  for position, change in plan.changes {
+    if change is :leave_early(leave) and leave.shift == id {
+      proposed[position] = :add(@add_at(plan, position))
     }
   }
 
-  proposed + [:retime(Retime { shift: id, start })]
+  kept = plan.after.shifts.get(id) else return proposed  // A later change drops it.
+  proposed + [:retime(Retime { shift: id, end: Time(kept.end) })]
+}
+
+// The shift that's added by the plan's change at this position.
+fn Search.add_at(self, plan: Plan, position: Int) -> Add {
+  Shift { desk, forecaster, start, end } = plan.after.shifts.get(changes.added_id(@batch, position))
+    else panic("no later change can name an added shift")
+  Add { desk, forecaster, start: Time(start), end: Time(end) }
 }
 
 // ## A rest day

@@ -5,8 +5,8 @@ import ./consent { Proposal }
 import ./periods { Period }
 import ./state { Forecaster }
 import ./samples {
-  example_tables, swap, extra, give, march, night, office_with, random_office, random_proposal,
-  shift,
+  example_tables, swap, extra, give, leave_early, march, night, office_with, random_office,
+  random_proposal, shift,
 }
 
 fn suggestions(state: State, proposed: [Change]) -> List<Suggestion> {
@@ -82,6 +82,17 @@ test "someone who asks to come in four hours early is offered a later start than
   state = office_with([shift("ann", "02T16:00", "03T00:00"), shift("ann", "03T10:00", "03T14:00")])
   early = Change.retime(Retime { shift: "1", start: Time(march("03T06:00")) })
   expect advice(state, [early]).has("1 starts 60 later, for nobody")
+}
+
+test "a colleague who takes over may start later, with whoever is leaving staying on if need be" {
+  var roster: List<Shift> = [
+    shift("ann", "02T16:00", "03T00:00"),
+    shift("bo", "03T04:00", "03T14:00"),
+  ]
+  leaving = [leave_early("1", march("03T06:15"), "ann")]
+  expect advice(office_with(roster), leaving).has("new-0 starts 60 later, for bo")
+  roster.push(shift("cy", "03T04:00", "03T12:00"))
+  expect advice(office_with(roster), leaving).has("new-0 starts 60 later, for nobody")
 }
 
 fn nights(person: Str, days: [Int]) -> List<Shift> {
@@ -278,13 +289,30 @@ fn shifts_to_mend(state: State, edits: [Edit]) -> List<(Text, Shift)> {
   copy so_far.last_items(7)
 }
 
+// The same proposal, with an `add` and a `retime` for each `leave_early`.
+fn without_leaving_early(proposed: [Change], edits: [Edit]) -> List<Change> {
+  var plain = copy proposed
+  for at, change in proposed {
+    :leave_early(leave) = change else continue
+    for one in edits {
+      made = one.after else continue
+      if one.id == "new-{at}" { plain[at] = extra(made) }
+      if one.id == leave.shift {
+        plain.push(:retime(Retime { shift: one.id, end: Time(made.end) }))
+      }
+    }
+  }
+
+  plain
+}
+
 fn shortest_delay(state: State, proposed: [Change], edits: [Edit]) -> Int? {
   (shifts, roster) = (shifts_to_mend(state, edits), state.edited(edits).shifts.all().to_map())
   for delay in 15..=240 by 15 {
     for (id, one) in shifts {
       (start, briefed) = (Time(one.start + delay), Time(one.start + delay + 15))
-      var delayed = copy proposed
-      if id.strip_prefix("new-")?.to_int() is some(at) and proposed[at] is :add(add) {
+      var delayed = without_leaving_early(proposed, edits)
+      if id.strip_prefix("new-")?.to_int() is some(at) and delayed[at] is :add(add) {
         delayed[at] = :add(Add { ..add, start })
       } else {
         delayed.push(:retime(Retime { shift: id, start }))
@@ -388,4 +416,50 @@ test "it still does when people are away, and rosters none of them" {
   }
 
   expect changed_by_time_away >= 25
+}
+
+// Someone leaves a shift early, once or twice, and may then give the rest away or drop it. Returns
+// that with `leave_early`, and with `retime` and `add`. A gift that does nothing comes before the
+// first, so that the added shifts get the same ids.
+fn both_ways_to_leave(state: State, edit rng: Rng) -> (List<Change>, List<Change>) {
+  id = "{rng.below(36)}"
+  mine = state.shifts.get(id) else panic("random_office has that shift")
+  colleagues = samples.team.filter(name => name != mine.forecaster)
+  var brief: List<Change> = [give(id, mine.forecaster)], adds = List<Change>(), end = mine.end
+  for _ in 0..1 + rng.below(2) {
+    (at, to) = (end - 15 - rng.below(225), colleagues[rng.below(4)])
+    brief.push(leave_early(id, at, to))
+    adds.push(extra(Shift { ..mine, forecaster: to, start: at - 15, end }))
+    end = at
+  }
+
+  then: List<Change> = match rng.below(4) {
+    0 => [give(id, colleagues[rng.below(4)])]
+    1 => [:drop(Drop { shift: id }), extra(Shift { ..mine, end })]
+    else => []
+  }
+
+  (brief + then, [Change.retime(Retime { shift: id, end: Time(end) })] + adds + then)
+}
+
+// Each suggestion's fixes, and the edits that it comes to, however its changes are written.
+fn outcomes(state: State, proposed: [Change]) -> List<(List<Fix>, List<Edit>)> {
+  suggestions(state, proposed).map(one => {
+    edits = changes.resolve(state, one.changes, "new", march("01T09:00"))
+    (one.fixes, edits.sorted_by(made => made.id[..]))
+  })
+}
+
+test "leaving early gets the suggestions that a retime and an add would" {
+  set_time_limit(2m)
+  var for_the_colleague = 0
+  for seed in 0..2_000 {
+    var rng = random.new(u64(seed))
+    state = random_office(edit rng)
+    (brief, in_full) = both_ways_to_leave(state, edit rng)
+    expect outcomes(state, brief) == outcomes(state, in_full)
+    if advice(state, brief).any(words => words.starts_with("new-")) { for_the_colleague += 1 }
+  }
+
+  expect for_the_colleague >= 25
 }
