@@ -1,7 +1,10 @@
 // The changes that people can ask for, and the exact edits to shifts that they come to.
+part proofs/changes
+
 import error
 import json { Json }
 import ./clock { Minute, minutes_per_day, Time }
+import ./cover
 import ./shifts { Edit, longest_shift, Shift, shortest_shift }
 import ./state { State }
 
@@ -38,8 +41,24 @@ pub fn resolve(state: State, changes: [Change], batch: Str, now: Minute) -> List
     every one in result { one.before == state.shifts.row(one.id) }
   }
 
+  // On its own, a `leave_early` comes to two edits. A batch's name is always new.
+  spec new_id = added_id(batch, 0)
+  spec is_new = state.shifts.row(new_id) is none
+  claim if succeeds and is_new and changes.size == 1 and changes[0] is :leave_early(leave) {
+    are_edits_for(state, leave, new_id, result)
+  }
+
   var draft = Draft {}
   for position, change in changes {
+    invariant if position == 0 { draft.shifts.is_empty() }
+    invariant if position == 1 and is_new and changes[0] is :leave_early(leave) {
+      draft.shifts.keys() == [leave.shift, new_id]
+        and state.shifts.row(leave.shift) is some(shift)
+        and draft.shifts.get(leave.shift) is some(some(mine))
+        and draft.shifts.get(new_id) is some(some(theirs))
+        and is_split(state, shift, leave, mine, theirs)
+    }
+
     match change {
       :add(add) => {
         if not state.desks.has(add.desk) { fail unknown_desk() }
@@ -98,6 +117,16 @@ fn Draft.shift(self, state: State, id: Str) -> Shift {
 // Returns what's left of the shift, and the colleague's new one. They come in early enough for the
 // handover to be over by `at`, but needn't come before the shift starts to cover all that it did.
 fn split(state: State, shift: Shift, leave: LeaveEarly, now: Minute) -> (Shift, Shift) {
+  claim if succeeds { is_split(state, shift, leave, result.0, result.1) }
+
+  // It's refused only for these reasons.
+  claim if state.desks.row(shift.desk) is some(desk) {
+    succeeds
+      == (leave.to != shift.forecaster
+        and shift.start + 15 <= leave.at.minute <= shift.end - 15
+        and max(leave.at.minute - desk.handover_minutes, shift.start) <= now + furthest_ahead)
+  }
+
   if leave.to == shift.forecaster {
     fail error.bad_request("that shift is already theirs", code: "same_forecaster")
   }
