@@ -1,7 +1,7 @@
 // Tries the built server with real sockets and files, on ten years of roster that's sent in the
 // largest batches allowed.
 import exec
-import json
+import json { Json }
 import web
 import ./harness { add, batch, call, enroll, largest_batch, open_office, sign_in, start }
 
@@ -20,6 +20,45 @@ fn propose_the_most_edits(meg: web.Client, fay_id: Str, gus_id: Str, today: Mome
   id = call(fay, "POST", "/proposals", form).at("id").text()
   agreed = call(sign_in("/login", "gus"), "POST", "/proposals/{id}/consent", "")
   if agreed.at("status").text() != "confirmed" { panic("twenty swaps weren't confirmed") }
+}
+
+data Listed is Json { id: Text, forecaster: Text, end: Moment }
+data Page is Json { shifts: List<Listed>, next: Text? }
+
+fn Listed.leave_last_hour(self, to: Str) -> Text {
+  json.object()
+    .put("type", "leave_early")
+    .put("shift", @id)
+    .put("at", @end - 1h)
+    .put("to", to)
+    .finish()
+}
+
+// Leaving early counts as one change, so the largest lists come to twice as many edits. Hal has no
+// other shifts. Ann leaves him 20 of hers, and then the manager leaves him 2,000 of the others'.
+fn leave_the_most_shifts(meg: web.Client, ann: web.Client, ids: [Text], today: Moment) {
+  hal_id = enroll(meg, "hal", ["taf"])
+  var roster = List<Listed>(), cursor = ""
+  loop {
+    page = json.decode<Page>(meg.get("/roster?from={today - 24h * 365}&cursor={cursor}").body)
+    roster.extend(page.shifts)
+    cursor = page.next else break
+  }
+
+  anns = roster
+    .filter(shift => shift.forecaster == ids[0])
+    .last_items(20)
+    .map(shift => shift.leave_last_hour(hal_id))
+  id = call(ann, "POST", "/proposals", batch(anns)).at("id").text()
+  agreed = call(sign_in("/login", "hal"), "POST", "/proposals/{id}/consent", "")
+  if agreed.at("status").text() != "confirmed" { panic("Ann couldn't leave twenty shifts") }
+
+  others = roster
+    .filter(shift => ids[1..5].has(shift.forecaster))
+    .last_items(largest_batch)
+    .map(shift => shift.leave_last_hour(hal_id))
+  made = call(meg, "POST", "/roster", batch(others))
+  if made.at("edits").items().count() != 2 * largest_batch { panic("an edit was left out") }
 }
 
 fn main() {
@@ -56,5 +95,6 @@ fn main() {
   mended = `{"changes":` + fourth.at("suggestions").item(0).at("changes").json() + "}"
   _ = call(ann, "POST", "/proposals", mended)
   propose_the_most_edits(meg, ids[5], ids[6], today)
+  leave_the_most_shifts(meg, ann, ids, today)
   if exec.stop(server, :term, 10s) is not :exited(0) { panic("the server didn't stop cleanly") }
 }
