@@ -211,6 +211,12 @@ These proofs start from a proposal's saved edits. It's proved that a proposal th
 that one, and takes it whenever the edits match, is only tested. It's also only tested that the
 saved edits are what the proposer's changes come to, and what the other parties are shown.
 
+**Proved of leaving early,** where it's the only change in its list and doesn't get 400: it comes to
+two edits and no more. Your shift ends at exactly `at`, and your colleague's starts as described
+above and ends when yours would have. If they're qualified, the desk loses no cover, whatever its
+handover. That relies on the new shift's id being unused. What it comes to among other changes, and
+that the routes take each valid one, is only tested.
+
 **Proved of the judging:**
 - The judge accepts a proposal exactly when none of its shifts has started, it keeps to the rules
   above on cover, qualifications, one place at a time and time away, and each party has habits and
@@ -246,6 +252,8 @@ sign-in, time zones and the store, including that its indexes list no shift twic
   its `changes`.
 - That where one person is too tired, the search finds the fixes that a plain search would, within
   the bounds in NOTES.md.
+- That a `leave_early` gets the suggestions that a `retime` and an `add` would, on generated
+  rosters.
 - That a refused consent is explained in terms of the edits that the parties were shown, and a
   refused proposal in terms of any that its proposer sent.
 - The options' order and names, that none comes twice, and that `ruled_out` has an assessment's
