@@ -189,6 +189,9 @@ down your sleeping hours. Assessments and refused proposals aren't saved, so you
 
 ## What's proved, and what isn't
 
+Here *the judge* is the code that accepts or refuses a proposal. A proposal's *edits* are its shifts
+as they were and as they would be, which is what its parties consent to.
+
 **Proved for every route,** and checked again on each write, which isn't saved if it fails:
 - Unless the manager makes it, no shift changes except as a confirmed proposal said, with the
   consent of whoever had that shift and whoever gets it. Nobody consents for someone else, a
@@ -201,53 +204,59 @@ down your sleeping hours. Assessments and refused proposals aren't saved, so you
 - Only the manager changes desks, tables and qualifications, and only a forecaster sets their
   habits. Only they and the manager record or delete their time away.
 
-It's also proved for every route that a pending proposal is outdated exactly when one of its shifts
-has changed, or one of its parties has been removed, at any time since it was made. That leaves out
-what was done and undone under a release that kept no revisions. And it's proved that only those who
-are enrolled have periods away.
+**Also proved for every route:**
+- A pending proposal is outdated exactly when one of its shifts has changed, or one of its parties
+  has been removed, since it was made. An early release kept no record of a change that was then
+  undone, so those are left out.
+- Only those who are enrolled have periods away.
 
-These proofs start from a proposal's saved edits. It's proved that a proposal that's drawn up from
-`changes` and `edits` has each of those edits and no other. That the route reads and saves just
-that one, and takes it whenever the edits match, is only tested. It's also only tested that the
-saved edits are what the proposer's changes come to, and what the other parties are shown.
+**The rest is proved of the code that works out each answer, and not of the routes.** It's only
+tested that a route takes every valid request, asks that code the right question, and saves or sends
+its answer unchanged. That includes an assessment's `acceptable` and `problems`, and the sleep and
+scores that you're shown.
 
-**Proved of leaving early,** where it's the only change in its list and doesn't get 400: it comes to
-two edits and no more. Your shift ends at exactly `at`, and your colleague's starts as described
-above and ends when yours would have. If they're qualified, the desk loses no cover, whatever its
-handover. That relies on the new shift's id being unused. What it comes to among other changes, and
-that the routes take each valid one, is only tested.
+*Proposing*
+- If you send `edits`, your proposal has each of those edits and no other.
+- A consent to an open, up-to-date proposal that the judge accepts is saved, and the last one
+  confirms it.
+- A valid `leave_early`, alone in its list, comes to just two edits. Your shift ends at exactly
+  `at`, and your colleague's starts as described above and ends when yours would have. If they're
+  qualified, the desk loses no cover, with the handover that it has when you ask. The judge may
+  still refuse it, as it does if their own next shift overlaps yours for a handover.
 
-**Proved of the judging:**
+*Judging*
 - The judge accepts a proposal exactly when none of its shifts has started, it keeps to the rules
   above on cover, qualifications, one place at a time and time away, and each party has habits and
   is within the limit from each of their changes until they've recovered. It names every shift in
   that time that's over the limit, and no other.
-- The gaps that are found for some edits, a new handover or a change to a forecaster have every
-  minute of cover that would be lost, once, and no other minute. Each desk's are in order of time,
-  and don't touch. That each route asks about the right change and sends those gaps is only tested.
-- A consent to an open, up-to-date proposal that the judge accepts is saved, and the last one
-  confirms it. That the routes get a valid request that far is only tested.
+- When a change to shifts, a handover or a forecaster would lose cover, the gaps list every lost
+  minute once, and no other. Each desk's are in order of time, and don't touch.
 - The sleep, the shortfall, each part of the score and recovery are exactly as "How a roster is
   judged" says, minute by minute and across changes of the clocks. Whether real people sleep like
   that hasn't been checked.
 - The sleep between two shifts is never more than the time at home. Where someone's shifts don't
   overlap, each minute of commuting or duty in their usual hours adds a minute to their shortfall,
-  and only that sleep takes from it, to within a minute's rounding for each shift.
+  and only sleep takes from it, to within a minute's rounding for each shift.
+
+*Suggestions and options*
 - The judge accepts every suggestion, on the same roster at the same minute, and everyone who was in
-  the original is still in it. That holds because the search checks each plan with the judge, on
-  every call. It may miss a fix that exists.
-- An assessment has no score or sleep but the viewer's own, unless they're the manager, and the
-  judge's own refusals have no score at all.
-- The options that are found for a shift are exactly the gifts, and the swaps in its window, that
-  the judge accepts, and each shows the edits that it comes to. A colleague is ruled out exactly if
-  the judge refuses the gift, and no score is shown but the viewer's own, unless they're the
-  manager. That the search ends without an error, and that the route asks about the right shift and
-  sends what was found, is only tested.
+  the original is still in it. That's checked on every call, since the search asks the judge about
+  each one. It may miss a fix that exists.
+- If the search for a shift's options ends without an error, they're exactly the gifts, and the
+  swaps in its window, that the judge accepts, and each shows its edits. A colleague is ruled out
+  exactly if the judge refuses the gift.
+
+*Privacy*
+- Assessments, options and the judge's refusals show nobody's score or sleep but your own, unless
+  you're the manager. That only you and the manager can read your habits and outlook is only tested.
 
 The proofs say nothing of a request that panics or runs out of time. They trust the libraries for
-sign-in, time zones and the store, including that its indexes list no shift twice, which is tested.
+sign-in, time zones and the store. The one for `leave_early` takes it that the new shift's id isn't
+in use. Those for sleep take it that the store lists no shift twice, which is tested.
 
 **Only tested:**
+- That an `add`, `swap`, `give`, `retime` or `drop`, or any list of several changes, comes to the
+  edits that you meant, and that the other parties are shown the edits that were saved.
 - That a suggestion is confirmed once it's sent as JSON and agreed to, and that its `fixes` describe
   its `changes`.
 - That where one person is too tired, the search finds the fixes that a plain search would, within
