@@ -1,5 +1,57 @@
 # Reviews
 
+## 2027-01-09, of 01220f2
+
+**No bug found.** This looked where the review of a8be53e didn't. The code is the same, so that
+review's cases still stand.
+
+### What was tried
+All of it was sent to the built server.
+
+- Data from three earlier releases, each after a stop and after a kill. Nothing was lost, open
+  proposals could be confirmed, and outdated ones stayed so. Going back to the older release after
+  a `leave_early` was refused, and harmed nothing.
+- Writes until there was no room, which got 507 and lost nothing, and a data folder behind a link.
+- Sleep and scores against a minute-by-minute model of README.md, with extreme tables, in 598 time
+  zones, 233 of them near a change of the clocks. They agreed, but for Europe/Chisinau in 2024,
+  where the model's older zone data changes the clocks an hour earlier.
+- 5,400 random lists of changes against a model of their edits, which always agreed. For the 596
+  that tired just one person, the later start was compared with a search of every delay (case 3).
+- Paging through 29,200 shifts, 2,100 periods and 400 proposals, and with someone else's cursor.
+- Repeated and reused idempotency keys, logging out, odd zone names and very long ids.
+- Thirty callers at once on ten years of roster. All got their answers, the slowest in 13 s.
+- Changes minutes before a shift starts, and a handover that's shortened and then put back.
+
+### For the owner to decide
+Worst first. The examples use the example's tables, sleep from 23:00 to 07:00 and, unless they say
+otherwise, a 15-minute handover.
+
+1. **A last-minute change counts a commute that's under way as sleep.** Ann worked 09:00 to 17:00
+   yesterday, and has 05:00 to 13:00 today, while Bo covers the desk too. She travels an hour, so
+   the estimate has her up at 03:15 and on the road from 04:00. At 04:38 she moved her start to
+   06:45, which was confirmed at once. Her sleep went from 255 minutes to 360, with 03:15 to 04:38
+   now in it, and her score from 4 to 3. The suggestions do the same: asking at 04:38 to stay until
+   18:30, she was told to start at 05:45. If she had really set out, that breaks rule 4. It isn't
+   counted as a bug, since the service can't know whether she had. Should a shift count as started
+   once its holder is due to get up?
+2. **A shift can go to someone who can't get there in time.** Cy travels two hours. At 04:38 he was
+   the first option for Ann's 05:00 shift, and his consent confirmed it. The desk showed as covered
+   from 05:15, with no alert, though from home he couldn't arrive before 06:38.
+3. **A later start is missed if whoever must stay on has a shift that the proposal adds.** Take the
+   ticket's office, with no handover. Ann proposes to leave A to Cy at 12:00, and then to Bo at
+   10:00. Cy is too tired, and the only suggestion is that Ann work his night. Yet the same list
+   with 13:00 for 12:00 is accepted, and without Bo that hour's delay is suggested. This happened
+   in 12 of the 596 lists. Five got no suggestion, and three a longer delay than was needed, such as
+   105 minutes for 45, though NOTES.md says the shortest. README.md allows that a fix may be missed.
+4. **A handover can't be lengthened while a desk has a gap before any coming shift.** Ann has the
+   desk's only shift, 09:00 to 17:00. The manager sets the handover to 0 by mistake, and putting it
+   back to 15 gets 422 `uncovered` from 09:00 to 09:15. Starting her at 08:45, or adding Bo from
+   08:00, only moves the gap earlier. It follows from rule 3, but a desk that closes at night keeps
+   the short handover until its roster runs out, and reliefs needn't overlap in the meantime.
+5. **A past shift needs no qualification.** The manager added yesterday's shift for Ann on a desk
+   that she was never qualified for, and got 200. That lets them record what was worked, but
+   NOTES.md says that rule 5 binds the manager, with no such exception.
+
 ## 2027-01-09, of a8be53e
 
 **No bug found.** The cases below are for the owner to decide.
