@@ -1717,6 +1717,62 @@ test "a pending offer keeps its times when the handover changes" with scenarios 
   })
 }
 
+// ## Replacing the manager
+
+// If the name is empty, MANAGER_NAME isn't set.
+fn restart_with_manager(name: Str) {
+  password: Text = "MANAGER_PASSWORD={name} password"
+  if name == "" { start([password]) } else { start(["MANAGER_NAME={name}", password]) }
+}
+
+// The statuses of four requests that would all work for the manager, and for nobody else but Ann.
+fn Office.try_managing(self, client: TestClient, day: Int) -> List<Int> {
+  replies = [
+    client.get("/forecasters/{@ann.id}/habits"),
+    client.get("/roster"),
+    client.get("/alerts"),
+    client.post("/roster", batch([add(@bo, "{day}T09:00", "{day}T17:00")])),
+  ]
+
+  replies.map(reply => Int(reply.status()))
+}
+
+test "a new manager replaces the old one for good, tokens included" with scenarios {
+  with_office(office => {
+    _ = roster_shift(office.meg, office.ann, "11T09:00", "11T17:00")
+    roster = office.meg.get("/roster").body
+    restart_with_manager("max")
+    new_manager = log_in("max")
+    expect new_manager.get("/forecasters/{office.ann.id}/habits").body == usual_habits
+    expect new_manager.get("/roster").body == roster
+
+    for at, name in ["max", "meg", "ann", ""] {
+      if at > 0 { restart_with_manager(name) }
+      for meg in [office.meg, log_in("meg")] {
+        expect office.try_managing(meg, 20 + at) == [403, 403, 403, 403]
+      }
+
+      expect office.try_managing(log_in("ann"), 20 + at) == [200, 200, 403, 403]
+      expect office.try_managing(new_manager, 20 + at) == [200, 200, 200, 200]
+    }
+  })
+}
+
+test "a former manager who is enrolled remains a forecaster" with scenarios {
+  with_office(office => {
+    id = office.meg.post("/forecasters", `{"name":"meg","desks":["taf"]}`).text_at("id")
+    meg = Person { id, client: office.meg }
+    expect meg.client.put("/me/habits", usual_habits).status() == 200
+    hers = roster_shift(office.meg, meg, "11T09:00", "11T17:00")
+    restart_with_manager("max")
+
+    expect meg.client.get("/roster?forecaster={id}").text_at("shifts.0.id") == hers
+    expect meg.client.get("/forecasters/{id}/habits").body == usual_habits
+    expect meg.propose([retime(hers, "end", "11T18:00")]).text_at("status") == "confirmed"
+    expect office.try_managing(meg.client, 20) == [403, 200, 403, 403]
+  })
+}
+
 // ## What a colleague can learn
 
 const night_owl_habits: Str =
