@@ -1773,6 +1773,51 @@ test "a former manager who is enrolled remains a forecaster" with scenarios {
   })
 }
 
+test "whatever the starts, only the last manager whom one made has any of a manager's rights"
+    with scenarios {
+  set_time_limit(2m)
+  for seed in 0..8 {
+    with_office(office => {
+      Office { meg, ann, bo, .. } = office
+      night = roster_night(meg, ann, 2)
+      offer = ann.propose([give(night, bo)]).text_at("id")
+      private: List<Text> = [
+        "/alerts",
+        "/forecasters/{ann.id}/habits",
+        "/forecasters/{ann.id}/outlook",
+        "/proposals/{offer}",
+        "/shifts/{night}/options",
+      ]
+
+      // Each keeps the token that they first got. Cy has never been a manager.
+      var rng = random.new(u64(seed)), manager = copy meg
+      var accounts: List<TestClient> = [office.cy.client, meg]
+      for _ in 0..6 {
+        name = ["", "cy", "meg", "max", "kim", "lee"][rng.below(6)]
+        if rng.below(2) == 0 { scenarios.power_loss() }
+        restart_with_manager(name)
+        if name != "" and not accounts.any(one => one.name == name) {
+          manager = log_in(name)
+          accounts.push(manager)
+          if rng.below(2) == 0 {
+            enrollment = json.object().put("name", name).put("desks", ["taf"]).finish()
+            expect manager.post("/forecasters", enrollment).status() == 201
+          }
+        }
+
+        for client in accounts {
+          is_manager = client.name == manager.name
+          for path in private { expect (client.get(path).status() == 200) == is_manager }
+
+          // A former manager can't even have this repeated.
+          repeater = client.with_header("idempotency-key", "once")
+          expect (record_away(repeater, ann, "20T00:00", "21T00:00").status() == 201) == is_manager
+        }
+      }
+    })
+  }
+}
+
 // ## What a colleague can learn
 
 const night_owl_habits: Str =
@@ -1948,7 +1993,9 @@ test "whatever fails, a swap is made whole or not at all, and a retry makes it o
 
 // ## Every route
 
-// The next two tests find each route by themselves, and copy the requests that are made here.
+const office_routes: Str = "/* except /join /login /logout /healthz"
+
+// The tests below find each route by themselves, and copy the requests that are made here.
 fn set_up_customer(name: Str) -> Customer {
   meg = log_in("meg")
   expect meg.put("/desks/taf", `{"handover_minutes":15}`).status() == 200
@@ -1982,7 +2029,7 @@ fn set_up_customer(name: Str) -> Customer {
       "GET /alerts",
       "POST PUT DELETE /forecasters/* except /forecasters/:id/away",
     ],
-    refused: [(sign_up("{name}-outsider"), "/* except /join /login /logout /healthz")],
+    refused: [(sign_up("{name}-outsider"), office_routes)],
     leavers: [(spare.client, meg.new_request("DELETE", "/forecasters/{spare.id}", ""))],
   }
 }
@@ -1991,6 +2038,28 @@ fn set_up_customer(name: Str) -> Customer {
 test "each route refuses those who may not use it" with scenarios {
   set_time_limit(5m)
   access_test.run(with_server, set_up_customer, [:shared("/*")])
+}
+
+// Kim was the manager, and then Lee, who is also a forecaster.
+fn with_former_managers(scene: fn()) {
+  scenarios.run(main, autostart: false, () => {
+    for name in ["kim", "lee"] { restart_with_manager(name) }
+    expect log_in("lee").post("/forecasters", `{"name":"lee","desks":[]}`).status() == 201
+    restart_with_manager("meg")
+    scene()
+  })
+}
+
+fn set_up_former_managers(name: Str) -> Customer {
+  var customer = set_up_customer(name)
+  customer.people.push(log_in("lee"))
+  customer.refused.push((log_in("kim"), office_routes))
+  customer
+}
+
+test "each route refuses a former manager as it would anyone else" with scenarios {
+  set_time_limit(5m)
+  access_test.run(with_former_managers, set_up_former_managers, [:shared("/*")])
 }
 
 test "no sequence of requests breaks a rule" (seed: request_search.Seed) with scenarios {
