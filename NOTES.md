@@ -31,6 +31,7 @@
 13. If my colleague can do the work and we both agree to a `leave_early`, I'm free from exactly the
     minute that I asked for. Rule 2 still binds me too, if I'd be over the limit even so.
 14. A `leave_early` changes nobody else's shifts, and my colleague stays no later than I would have.
+15. Once a manager is replaced, they can do no more than any other account.
 
 ## Other rules
 - Someone who's over the limit can't give a shift away unless that's enough, even if it would help.

@@ -35,6 +35,14 @@ manager should ask each person which one is theirs. In another shell, with jq an
 Ann's extra night is refused, because her shift three nights later would score 11 against a limit of
 10. The reply suggests starting the extra one at 01:45 instead.
 
+**To replace the manager,** restart with a `MANAGER_NAME` that nobody has, and a `MANAGER_PASSWORD`
+for it. Every earlier manager becomes an ordinary account for good, existing tokens included. If
+they're enrolled, they remain a forecaster. **A lost password** is replaced the same way, under a
+new name, since no password can be reset. A start with no name, or one that's already taken, changes
+nobody's rights or password. Nor does one whose password is missing or refused. The service runs
+anyway, so check that the new manager can log in and read `/alerts`. Earlier releases kept every
+manager, and those all stay until a start makes a new one.
+
 ## Routes
 
 | Route | Who | What |
@@ -278,5 +286,6 @@ in use. Those for sleep take it that the store lists no shift twice, which is te
 - That a colleague learns no more than is listed above. The tests compare replies for different
   habits that get the same yes or no. They don't compare how long a reply takes.
 - That a proposal is shown as outdated when it is, and still is after a restart.
+- That a replaced manager can do no more than any other account.
 - Who may use each route, what the lists and alerts show, simultaneous requests, crashes and disk
   faults, and ten years of roster.

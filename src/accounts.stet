@@ -1,8 +1,8 @@
-// Signing up, logging in and logging out.
+// Signing up, logging in and logging out, and who the manager is.
 import server/http { Anyone, NoLimit, Request, Response, SignedIn }
 import server/members
 import server/verbs { Verbs }
-import ./state { database }
+import ./state { database, manager_role }
 
 pub fn add_routes(edit router: http.Router<Text>) {
   router.write("POST /logout", log_out)
@@ -26,4 +26,22 @@ fn log_in(_: Anyone<NoLimit>, request: Request) -> Response {
 
 fn log_out(caller: SignedIn<Text>, request: Request) -> Response {
   members.log_out(request, caller, database)
+}
+
+// Makes a new manager if MANAGER_NAME is a new name. Every earlier one becomes an ordinary account
+// in the same change. A role is read at each request, so that covers the tokens that they have.
+pub fn appoint_manager() {
+  members.add_admin_from_env_with(
+    "MANAGER_NAME",
+    "MANAGER_PASSWORD",
+    database,
+    role: manager_role,
+    (draft, manager) => {
+      for member in draft.tx.members.list().items {
+        if member.role >= manager_role and member.id != manager.id {
+          members.set_role(edit draft.tx, member.id, 0, members.allowed_by_app(), database)
+        }
+      }
+    },
+  )
 }
