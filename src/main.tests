@@ -1717,6 +1717,70 @@ test "a pending offer keeps its times when the handover changes" with scenarios 
   })
 }
 
+// ## Short notice
+
+fn Person.set_commute(self, minutes: Int) {
+  expect @client.put("/me/habits", usual_habits.replace(":30,", ":{minutes},")).status() == 200
+}
+
+// Whether it's refused just because it's too late for this shift, which is given as JSON.
+fn is_refused_as_too_late(reply: Reply, shift: Str) -> Bool {
+  is_refused_for(reply, [too_late(shift)])
+}
+
+fn too_late(shift: Str) -> Text { `{"type":"too_late","shift":` + shift + "}" }
+
+// It's 09:00, and Ann travels an hour. The scene is given the id of her shift, which Bo covers too.
+fn with_shift_soon(start: Str, end: Str, scene: fn(Office, Text)) {
+  with_office(office => {
+    office.ann.set_commute(60)
+    _ = roster_shift(office.meg, office.bo, "01T08:30", end)
+    scene(office, roster_shift(office.meg, office.ann, start, end))
+  })
+}
+
+test "once I'm due to have left, I can move my shift's end, and only the manager its start"
+    with scenarios {
+  with_shift_soon("01T09:22", "01T17:22", (office, a) => {
+    Office { meg, ann, .. } = office
+    (was, later) = (meg.get("/roster").json_at("shifts.1"), retime(a, "start", "01T11:07"))
+    for change in [later, drop(a)] {
+      expect is_refused_as_too_late(ann.propose([change]), was)
+      expect ann.client.post("/assessments", batch([change])).json_at("problems")
+        == "[{too_late(was)}]"
+    }
+
+    expect ann.propose([retime(a, "end", "01T16:22")]).text_at("status") == "confirmed"
+    expect meg.post("/roster", batch([later])).status() == 200
+  })
+}
+
+test "it's too late from the very minute that I'm due to leave" with scenarios {
+  for (start, is_in_time) in [("00", false), ("01", true), ("05", true)] {
+    with_shift_soon("01T10:{start}", "01T18:{start}", (office, a) => {
+      was = office.meg.get("/roster").json_at("shifts.1")
+      reply = office.ann.propose([retime(a, "start", "01T11:50")])
+      if is_in_time {
+        expect reply.text_at("status") == "confirmed"
+      } else {
+        expect is_refused_as_too_late(reply, was)
+      }
+    })
+  }
+}
+
+// Staying until 01:00 is too tiring for Ann, unless she starts later.
+test "no later start is suggested once I'm due to have left" with scenarios {
+  for (commute, suggested) in [(21, 1), (22, 0)] {
+    with_shift_soon("01T09:22", "01T17:22", (office, a) => {
+      office.ann.set_commute(commute)
+      refused = office.ann.propose([retime(a, "end", "02T01:00")])
+      expect describe_problems(refused, "problems", []) == ["too_tiring on {a}"]
+      expect refused.int_at("suggestions.size") == suggested
+    })
+  }
+}
+
 // ## Replacing the manager
 
 // If the name is empty, MANAGER_NAME isn't set.
