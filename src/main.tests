@@ -1781,6 +1781,33 @@ test "no later start is suggested once I'm due to have left" with scenarios {
   }
 }
 
+test "a shift doesn't go to someone who can't get there in time" with scenarios {
+  with_office(office => {
+    Office { meg, ann, bo, cy } = office
+    cy.set_commute(120)
+    a = roster_shift(meg, ann, "01T10:30", "01T18:30")
+    hers = meg.get("/roster").json_at("shifts.0")
+    (as_bos, as_cys) = (hers.replace(ann.id, bo.id), hers.replace(ann.id, cy.id))
+    offered = ann.client.get("/shifts/{a}/options")
+    expect offered.int_at("options.size") == 1 and offered.text_at("options.0.name") == "bo"
+    expect offered.int_at("ruled_out.size") == 1 and offered.text_at("ruled_out.0.name") == "cy"
+    expect offered.json_at("ruled_out.0.problems") == "[{too_late(as_cys)}]"
+    expect is_refused_as_too_late(ann.propose([give(a, cy)]), as_cys)
+
+    offer = ann.propose([give(a, bo)])
+    expect offer.status() == 201
+    id = offer.text_at("id")
+    bo.set_commute(120)
+    expect is_refused_as_too_late(bo.agree(id), as_bos)
+    expect bo.client.get("/proposals/{id}").text_at("status") == "pending"
+
+    // Once Ann is due to have left too, the shift is shown as it was.
+    wait(1h)
+    expect is_refused_as_too_late(bo.agree(id), hers)
+    expect meg.post("/roster", batch([give(a, cy)])).status() == 200
+  })
+}
+
 // ## Replacing the manager
 
 // If the name is empty, MANAGER_NAME isn't set.
