@@ -278,6 +278,14 @@ fn are_made(before: State, after: State, edits: [Edit]) -> Bool {
 
 fn has_started(shift: Shift?, now: Int) -> Bool { shift is some(found) and found.start <= now }
 
+// Who is due to have left home for the shift by now, and when. It's none if nobody is yet.
+fn past_departure(state: State, shift: Shift?, now: Int) -> (Text, Int)? {
+  held = try shift
+  habits = try state.habits.get(held.forecaster)
+  left_at = held.start - habits.minutes_to_work
+  if left_at <= now { (held.forecaster, left_at) } else { none }
+}
+
 pub State is saved_state.Stored {
   keeps_members = true
 
@@ -370,6 +378,14 @@ pub State is saved_state.Stored {
     kept_is_still_to_come =
       tx.keeps_rule("only the manager changes or adds a shift that has started", is_still_to_come)
     proved require kept_is_still_to_come
+
+    departures_stand = shifts.all_changes(before.shifts, (_, was, new) => {
+      is_manager or past_departure(before, was, now) == past_departure(after, new, now)
+    })
+
+    kept_departures =
+      tx.keeps_rule("only the manager changes who is due to have left, or when", departures_stand)
+    proved require kept_departures
 
     is_judged = proposals.all_changes(before.proposals, (_, _, new) => {
       proposal = new else return true

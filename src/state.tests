@@ -215,6 +215,28 @@ test "only the manager changes or adds a shift that has started" {
   expect broken_rule(before, "manager", state => state.apply([one])) != rule
 }
 
+// It's minute 0, and each of them travels for 30.
+test "only the manager changes who is due to have left, or when" {
+  (due, not_due) = (shift("ann", 30, 500), shift("ann", 31, 500))
+  (was, new, is_broken) = each<(Shift?, Shift?, Bool)>(
+    (due, not_due, true),
+    (not_due, due, true),
+    (due, shift("ann", 29, 500), true),
+    (due, shift("bo", 30, 500), true),
+    (none, due, true),
+    (due, none, true),
+    (due, shift("ann", 30, 600), false),
+    (not_due, shift("bo", 31, 500), false),
+  )
+
+  var before = office_with([])
+  before.apply([Edit { id: "0", before: none, after: was }])
+  edits = [Edit { id: "0", before: was, after: new }]
+  rule = "only the manager changes who is due to have left, or when"
+  expect (broken_rule(before, "ann", state => state.apply(edits)) == rule) == is_broken
+  expect broken_rule(before, "manager", state => state.apply(edits)) != rule
+}
+
 test "a proposal's edits never change, and it's decided once" {
   rule = "a proposal's edits never change, and it's decided once"
   expect rule_against_saving(offered(), "bo", Proposal { ..offer(["ann"], :pending), edits: [] })
