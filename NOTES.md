@@ -18,10 +18,11 @@
 6. A suggested fix works: proposed as it's given, on the same roster, it's accepted, and gives the
    later start or the rest day that it promised.
 7. Only the manager and I can see my commute and my sleeping hours, or my sleep and scores. A
-   colleague is told only whether I've entered them, and which of my shifts would be too tiring on a
-   roster that they ask about or that the search for suggestions tries, and never my score. That
-   doesn't stop a colleague who sets out to learn more: they may ask about shifts that they made
-   up, about ten answers give away my round trip to the minute, and I see no trace of the asking.
+   colleague is told only whether I've entered them, and which of my shifts would be too tiring or
+   too late on a roster that they ask about or that the search for suggestions tries. They're never
+   told my score or when I leave. That doesn't stop a colleague who sets out to learn more: they may
+   ask about shifts that they made up, two answers give away my trip to work to the minute, about
+   ten my round trip, and I see no trace of the asking.
 8. Once a proposal is outdated, it stays so, and it's never confirmed.
 9. A refusal lists every minute of cover that would be lost, once, and no other minute.
 10. I'm never rostered while I'm away, whoever asks, and in whatever order. Only the manager and I
@@ -32,12 +33,15 @@
     minute that I asked for. Rule 2 still binds me too, if I'd be over the limit even so.
 14. A `leave_early` changes nobody else's shifts, and my colleague stays no later than I would have.
 15. Once a manager is replaced, they can do no more than any other account.
+16. No proposal changes when I set out for a shift once I'm due to have left, or needs me to have
+    left already.
 
 ## Other rules
 - Someone who's over the limit can't give a shift away unless that's enough, even if it would help.
   The suggestions look for a change that is enough, and the manager can still move the shift.
-- The manager's own changes, even a `swap`, need no consent and aren't bound by the limit. They
-  raise an alert for each coming shift that's over it. Rules 3, 5 and 10 still bind the manager.
+- The manager's own changes, even a `swap`, need no consent and aren't bound by the limit or by
+  `too_late`. They raise an alert for each coming shift that's over the limit. Rules 3, 5 and 10
+  still bind the manager.
 - Nobody takes cover away, not even the manager, so a shift that's needed for cover has to be
   replaced, even if it was entered by mistake. A forecaster who adds one where nobody is rostered,
   up to two years ahead, can't withdraw it, or be removed, until someone else takes it.
@@ -60,6 +64,9 @@
 - A forecaster is taken to be rested before their first shift on record.
 - Forecasters can't change or add a shift that has started, and can't be in a proposal until they've
   entered their habits.
+- Someone is due to leave by the habits that they have now, even if they're at the office already.
+  So rule 16 is only as good as those are. Someone with no habits gets `habits_missing` alone.
+- Once a shift's holder is due to leave, it has no options, and every colleague is ruled out.
 - Proposing counts as consenting. A consent that's refused isn't saved, and the proposal stays open.
 - A proposal's `edits` are malformed if they're null, or if one has neither a `before` nor an
   `after`. Each edit has to be sent exactly once, and an added shift still needs some `id`.

@@ -86,10 +86,18 @@ each end of the shift, and `to` can't be its holder. Only the manager can do it 
 started.
 
 A refusal is a 422 whose `problems` are `too_tiring`, `uncovered`, `not_qualified`, `double_booked`,
-`away`, `already_started` or `habits_missing`. Each of its `suggestions` has `changes` that can be
-proposed as they are. If a colleague has to stay on or take a shift, they become a party too.
+`away`, `already_started`, `too_late` or `habits_missing`. Each of its `suggestions` has `changes`
+that can be proposed as they are. A colleague who has to stay on or take a shift becomes a party.
 A refusal or an assessment has one `uncovered` problem for each unbroken stretch of cover that a
 desk would lose, in order of time for each desk. Gaps that overlap or touch are one.
+
+**Short notice.** You're *due to leave* at your shift's start less your `minutes_to_work`. An edit
+that gives you a shift, takes it from you or moves its start is refused if you were, or would be,
+due to leave at or before the present minute. It gets one `too_late` problem, whose `shift` is as it
+was if that's too late, or else as it would be. An edit that's `already_started` doesn't get this
+too. It applies to assessments, proposals, each consent, options and suggestions, but not to the
+manager's `POST /roster`, or to an edit that only moves a shift's end. **The service doesn't know
+where anyone really is.** It goes by the roster and the commute that they entered.
 
 **Send the `edits` that you saw with your proposal.** Changes name shifts by id, and to propose is
 to consent. So without `edits`, you agree to those shifts as they are when your request arrives. If
@@ -181,19 +189,23 @@ program's own, and is unvalidated:** nobody has compared it with measured sleep.
 ## What a colleague can learn
 
 Only you and the manager are shown your habits, your sleep and your scores. So a `too_tiring`
-problem about a colleague has no `score`. But any forecaster can ask about any roster for you, by
-adding a small shift of their own to it, and the reply tells them:
+problem about a colleague has no `score`, and a `too_late` has no commute or leaving time. But any
+forecaster can ask about any roster for you, by adding a small shift of their own to it, and the
+reply tells them:
 
 - whether you've entered your habits
 - which of your shifts would be over the limit, from the change until you've recovered
+- whether you'd be due to have left already for each shift that it gives you, takes away or moves
 - through its suggestions, the same yes or no for other rosters, even if you weren't in the proposal
 
 A shift's options give the same yes or no for each gift and swap of it, which its holder could have
 assessed one by one.
 
-**That's enough to work your habits out.** With the example's tables, varying the length of a
-made-up shift gives your round trip to the minute in about ten requests. Varying its time narrows
-down your sleeping hours. Assessments and refused proposals aren't saved, so you wouldn't know.
+**That's enough to work your habits out.** Made-up shifts that start soon give your
+`minutes_to_work` exactly in two requests, and so when you leave home for any shift. With the
+example's tables, varying the length of a made-up shift gives your round trip to the minute in about
+ten. Varying its time narrows down your sleeping hours. Assessments and refused proposals aren't
+saved, so you wouldn't know.
 
 ## What's proved, and what isn't
 
@@ -206,6 +218,8 @@ as they were and as they would be, which is what its parties consent to.
   proposal's edits never change, and all of them are made together.
 - A proposal is confirmed only if it isn't outdated, and the judge accepts it then.
 - Only the manager changes or adds a shift that has started.
+- Only the manager changes who has a shift or when it starts, adds it or drops it, if its holder was
+  or would be due to have left already, by the commute that they have then.
 - No desk loses qualified cover for a minute still to come, handover included.
 - Nobody is put in two places at once, or left with a shift to work that they aren't qualified for.
 - Nobody holds a shift that shares a minute with their time away, whichever was saved first.
@@ -234,9 +248,9 @@ scores that you're shown.
 
 *Judging*
 - The judge accepts a proposal exactly when none of its shifts has started, it keeps to the rules
-  above on cover, qualifications, one place at a time and time away, and each party has habits and
-  is within the limit from each of their changes until they've recovered. It names every shift in
-  that time that's over the limit, and no other.
+  above on short notice, cover, qualifications, one place at a time and time away, and each party
+  has habits and is within the limit from each of their changes until they've recovered. It names
+  every shift in that time that's over the limit, and no other.
 - When a change to shifts, a handover or a forecaster would lose cover, the gaps list every lost
   minute once, and no other. Each desk's are in order of time, and don't touch.
 - The sleep, the shortfall, each part of the score and recovery are exactly as "How a roster is
@@ -277,7 +291,8 @@ in use. Those for sleep take it that the store lists no shift twice, which is te
   problems. Those are compared with an assessment of every gift and swap, on generated rosters.
 - That the options come within two seconds, with 30 forecasters, four desks, a year's roster and
   `days=14`.
-- Which `away` problems a refusal lists, the limits on periods, and that a valid period is saved.
+- Which `away` and `too_late` problems a refusal lists, the limits on periods, and that a valid
+  period is saved.
 - That the same duty gets the same score, however it's cut into shifts.
 - Turning the machine's time into minutes, finding the zone that `time_zone` names, and turning an
   edit into what's shown of it. The proofs use the same code for those as the program does.

@@ -37,14 +37,37 @@ pub fn problems_with(
     }
   }
 
-  started = edits.filter_map(one => {
-    one.versions().first_where(shift => shift.start <= now).map(shift => {
-      Problem.already_started(AboutShift { shift: shift.view(one.id) })
-    })
+  late = edits.filter_map(one => lateness(before, one, now))
+  tiring = parties(edits).flat_map(person => tiredness_of(after, edits, person, tables))
+  late + staffing.problems_with(before, after, edits, now) + tiring
+}
+
+// Why the time for this edit has passed, if it has. The shift as it was is looked at first.
+fn lateness(state: State, one: Edit, now: Minute) -> Problem? {
+  claim (result is none) == (is_still_to_come(one, now) and gives_notice(state, one, now))
+  claim if result is some(problem) {
+    if is_still_to_come(one, now) {
+      problem is :too_late(_)
+    } else {
+      problem is :already_started(_)
+    }
+  }
+
+  versions = one.versions()
+  if versions.first_where(shift => shift.start <= now) is some(started) {
+    return :already_started(AboutShift { shift: started.view(one.id) })
+  }
+
+  if versions is [was, new] and was.forecaster == new.forecaster and was.start == new.start {
+    return none
+  }
+
+  due = try versions.first_where(shift => {
+    state.habits.get(shift.forecaster) is some(habits)
+      and shift.start - habits.minutes_to_work <= now
   })
 
-  tiring = parties(edits).flat_map(person => tiredness_of(after, edits, person, tables))
-  started + staffing.problems_with(before, after, edits, now) + tiring
+  :too_late(AboutShift { shift: due.view(one.id) })
 }
 
 pub spec fn is_acceptable(
@@ -55,7 +78,9 @@ pub spec fn is_acceptable(
   now: Int,
 ) -> Bool {
   staffing.allows(before, after, edits, now)
-    and (every one in edits { is_still_to_come(one, now) })
+    and (every one in edits {
+      is_still_to_come(one, now) and gives_notice(before, one, now)
+    })
     and (every person in parties(edits) { stays_within_limit(after, edits, person, tables) })
 }
 
@@ -63,6 +88,18 @@ pub spec fn is_acceptable(
 spec fn is_still_to_come(one: Edit, now: Int) -> Bool {
   (if one.before is some(shift) { shift.start > now })
     and (if one.after is some(shift) { shift.start > now })
+}
+
+// Nobody who gets the shift, loses it or has its start moved was, or would be, due to leave by now.
+spec fn gives_notice(state: State, one: Edit, now: Int) -> Bool {
+  (one.before?.forecaster == one.after?.forecaster and one.before?.start == one.after?.start)
+    or (has_time_to_travel(state, one.before, now) and has_time_to_travel(state, one.after, now))
+}
+
+spec fn has_time_to_travel(state: State, shift: Shift?, now: Int) -> Bool {
+  if shift is some(held) and state.habits.row(held.forecaster) is some(habits) {
+    now + habits.minutes_to_work < held.start
+  }
 }
 
 // Everyone who gains, loses or has a change to a shift.

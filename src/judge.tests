@@ -1,6 +1,8 @@
 import random
-import ./changes { Change, Drop }
+import ./changes { Change, Drop, Retime }
+import ./clock { Time }
 import ./shifts { ShiftView }
+import ./sleep { Habits }
 import ./state { Desk }
 import ./samples {
   example_tables, extra, give, leave_early, swap, march, night, office_with, random_office,
@@ -22,12 +24,15 @@ fn verdict(state: State, proposed: [Change]) -> List<Text> {
       "{found.shift.forecaster} scores {score_of(after, found.shift)} on {found.shift.id}"
     :habits_missing(found) => "{found.forecaster} has no habits"
     :already_started(found) => "{found.shift.id} has started"
+    :too_late(found) => "too late for {found.shift.forecaster} at {found.shift.start}"
     :not_qualified(found) => "{found.shift.forecaster} isn't qualified"
     :double_booked(found) => "{found.shift.id} overlaps {found.other.id}"
     :away(found) => "{found.shift.forecaster} is away for {found.shift.id}"
     :uncovered(gap) => "uncovered from {gap.from}"
   })
 }
+
+const next_door = Habits { ..samples.usual, minutes_to_work: 0 }
 
 fn for_bo(shift: Shift) -> Shift { Shift { ..shift, forecaster: "bo" } }
 
@@ -83,10 +88,32 @@ test "nobody is judged without their habits" {
 }
 
 test "a shift that has started can't be changed or added" {
-  state = office_with([shift("ann", "01T09:00", "01T17:00"), shift("ann", "02T09:00", "02T17:00")])
+  var state =
+    office_with([shift("ann", "01T09:00", "01T17:00"), shift("ann", "02T09:00", "02T17:00")])
   expect verdict(state, [give("0", "bo")]) == ["0 has started"]
   expect verdict(state, [extra(shift("bo", "01T08:00", "01T12:00"))]) == ["new-0 has started"]
+  state.habits.put("bo", next_door)
   expect verdict(state, [extra(shift("bo", "01T09:01", "01T12:00"))]).is_empty()
+}
+
+fn start_at(id: Str, at: Str) -> Change { :retime(Retime { shift: id, start: Time(march(at)) }) }
+
+test "an edit that's too late has one problem, about the shift as it was if that's too late" {
+  state = office_with([shift("ann", "01T09:30", "01T17:00"), shift("bo", "01T09:31", "01T17:00")])
+  (hers, his) =
+    ("too late for ann at 2027-03-01T09:30:00Z", "too late for bo at 2027-03-01T09:30:00Z")
+  expect verdict(state, [each(give("0", "cy"), start_at("0", "01T09:10"))]) == [hers]
+  expect verdict(state, [start_at("1", "01T09:30")]) == [his]
+  expect verdict(state, [swap("0", "1")]) == [hers]
+  expect verdict(state, [start_at("0", "01T09:00")]) == ["0 has started"]
+  expect verdict(state, [give("1", "cy")]).is_empty()
+}
+
+test "I may leave a shift early once I've set out, but only to someone who has time to come" {
+  state = office_with([shift("ann", "01T09:10", "01T17:00")])
+  expect verdict(state, [leave_early("0", march("01T09:46"), "bo")]).is_empty()
+  expect verdict(state, [leave_early("0", march("01T09:45"), "bo")])
+    == ["too late for bo at 2027-03-01T09:30:00Z"]
 }
 
 test "forecasters are held to cover, qualifications and one place at a time" {
@@ -100,6 +127,7 @@ test "forecasters are held to cover, qualifications and one place at a time" {
 test "the longest handover doesn't stop anyone from leaving a shift that's about to start" {
   var state = office_with([shift("ann", "01T09:01", "02T09:01")])
   state.desks.put("taf", Desk { handover_minutes: 240 })
+  state.habits.put("bo", next_door)
   found = verdict(state, [leave_early("0", march("01T09:16"), "bo")])
   expect found.size == 1 and found[0].starts_with("bo scores")
 }

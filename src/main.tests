@@ -1962,6 +1962,19 @@ test "nor does an assessment that a colleague asks for" with scenarios {
   })
 }
 
+test "nor does a refusal at short notice say how late it is" with scenarios {
+  with_office(office => {
+    Office { meg, ann, bo, .. } = office
+    a = roster_shift(meg, ann, "01T10:30", "01T14:30")
+    replies = [90, 200].map(commute => {
+      bo.set_commute(commute)
+      ann.propose([give(a, bo)]).body + ann.client.get("/shifts/{a}/options").body
+    })
+
+    expect replies[0] == replies[1] and replies[0].count("too_late") == 2
+  })
+}
+
 // README.md and NOTES.md warn of this. If it's ever stopped, they should say so.
 test "but a colleague who keeps asking can work out a round trip, and leaves no trace"
     with scenarios {
@@ -1982,6 +1995,28 @@ test "but a colleague who keeps asking can work out a round trip, and leaves no 
 
     expect 960 - too_long == 47 + 42
     expect bo.client.get("/proposals").int_at("proposals.size") == 0
+  })
+}
+
+// README.md warns of this too. Each made-up shift that's too late shows that he needs that long.
+test "two assessments give away the time that a colleague takes to get to work" with scenarios {
+  with_office(office => {
+    Office { ann, bo, .. } = office
+    for commute in [0, 47, 360] {
+      bo.set_commute(commute)
+      var at_least = 0
+      for step in [20, 1] {
+        made_up = List.filled_by(19, i => {
+          start = 9 * 60 + at_least + step * (i + 1)
+          add(bo, "01T{(start / 60).zero_pad(2)}:{(start % 60).zero_pad(2)}", "01T17:00")
+        })
+
+        reply = ann.client.post("/assessments", batch(made_up + [add(ann, "09T09:00", "09T09:15")]))
+        at_least += step * reply.body.count(`"too_late"`)
+      }
+
+      expect at_least == commute
+    }
   })
 }
 

@@ -73,12 +73,13 @@ fn plain_reply(state: State, viewer: Viewer, id: Str, days: Int, now: Minute) ->
 test "the options are what assessing every gift and swap would find, in the ticket's order" {
   set_time_limit(2m)
   var found = List<Text>()
-  for seed in 0..150 {
+  for seed in 0..180 {
     var rng = random.new(u64(seed))
     state = busy_office(edit rng)
     (id, held) = state.shifts.all().to_list()[rng.below(42)]
     viewer = if seed % 3 == 0 { access.as_manager() } else { access.as_forecaster(held.forecaster) }
-    (days, now) = (1 + rng.below(5), held.start - 1 - rng.below(4_000))
+    most_notice = if seed < 150 { 4_000 } else { 90 }
+    (days, now) = (1 + rng.below(5), held.start - 1 - rng.below(most_notice))
     reply = options_for(state, viewer, id, days, now)
     expect json.encode(reply) == plain_reply(state, viewer, id, days, now)
     for option in reply.options {
@@ -89,7 +90,9 @@ test "the options are what assessing every gift and swap would find, in the tick
     found.push(json.encode(reply))
   }
 
-  for word in ["give", "swap", "away", "too_tiring", "score", "not_qualified", "habits_missing"] {
+  for word in [
+    "give", "swap", "away", "too_late", "too_tiring", "score", "not_qualified", "habits_missing",
+  ] {
     expect found.count(reply => reply.contains(json.quote(word))) >= 10
   }
 }

@@ -11,6 +11,7 @@ pub type Problem =
   | uncovered(Gap)
   | habits_missing(AboutForecaster)
   | already_started(AboutShift)
+  | too_late(AboutShift)
   | too_tiring(Overrun)
 
 pub Problem is Json { tag = :member("type") }
