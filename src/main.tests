@@ -1625,6 +1625,33 @@ test "a colleague who would be too tired to take over gets suggestions that work
   })
 }
 
+test "whoever stays on for a later start may hold a shift that the same list adds" with scenarios {
+  with_day_to_leave(0, (office, a) => {
+    Office { ann, bo, cy, .. } = office
+    changes = each<List<Text>>(
+      [leave_early(a, "11T12:00", cy), leave_early(a, "11T10:00", bo)],
+      [
+        retime(a, "end", "11T10:00"),
+        add(cy, "11T12:00", "11T17:00"),
+        add(bo, "11T10:00", "11T12:00"),
+      ],
+    )
+
+    refused = ann.propose(changes)
+    expect refused.status() == 422 and refused.int_at("problems.size") == 1
+    expect refused.text_at("problems.0.type") == "too_tiring"
+    expect office.describe_shift(refused, "problems.0.shift") == "cy 12:00-17:00"
+    expect refused.text_at("suggestions.0.fixes.0.type") == "later_start"
+    expect refused.text_at("suggestions.0.fixes.0.start") == march("11T13:00")
+    expect refused.text_at("suggestions.0.fixes.0.covered_by") == bo.id
+
+    mended = `{"changes":` + refused.json_at("suggestions.0.changes") + "}"
+    id = ann.client.post("/proposals", mended).text_at("id")
+    expect bo.agree(id).status() == 200 and cy.agree(id).text_at("status") == "confirmed"
+    expect office.day_shifts() == ["ann 09:00-10:00", "bo 10:00-13:00", "cy 13:00-17:00"]
+  })
+}
+
 test "a colleague who is away for part of the rest can't be left it, whoever asks" with scenarios {
   with_day_to_leave(0, (office, a) => {
     Office { meg, ann, bo, .. } = office
