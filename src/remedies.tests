@@ -266,12 +266,19 @@ test "each fix is true of the roster that its suggestion leads to" {
 // ## A plain search, which rules nothing out early
 
 // Whether the judge accepts `mended`, and it still has each of the original's shifts and parties.
-fn is_a_fix(state: State, original: [Edit], mended: [Change]) -> Bool {
+fn is_a_fix(state: State, original: [Edit], mended: [Edit]) -> Bool {
   now = march("01T09:00")
-  edits = changes.resolve(state, mended, "new", now) catch _ { return false }
-  original.all(one => edits.any(kept => kept.id == one.id))
-    and judge.parties(original).all(person => judge.parties(edits).has(person))
-    and judge.problems_with(state, state.edited(edits), edits, example_tables(), now).is_empty()
+  original.all(one => mended.any(kept => kept.id == one.id))
+    and judge.parties(original).all(person => judge.parties(mended).has(person))
+    and judge.problems_with(state, state.edited(mended), mended, example_tables(), now).is_empty()
+}
+
+// The edits, with this shift ending up as `after`. The plain search never writes a list of changes,
+// so it makes no difference to it how a shift came about.
+fn with_shift(state: State, edits: [Edit], id: Str, after: Shift?) -> List<Edit> {
+  others = edits.filter(one => one.id != id)
+  before = state.shifts.get(id)
+  if after == before { others } else { others + [Edit { id, before, after }] }
 }
 
 // The seven shifts up to the first that's too tiring. There are none unless just one person is
@@ -289,40 +296,18 @@ fn shifts_to_mend(state: State, edits: [Edit]) -> List<(Text, Shift)> {
   copy so_far.last_items(7)
 }
 
-// The same proposal, with an `add` and a `retime` for each `leave_early`.
-fn without_leaving_early(proposed: [Change], edits: [Edit]) -> List<Change> {
-  var plain = copy proposed
-  for at, change in proposed {
-    :leave_early(leave) = change else continue
-    for one in edits {
-      made = one.after else continue
-      if one.id == "new-{at}" { plain[at] = extra(made) }
-      if one.id == leave.shift {
-        plain.push(:retime(Retime { shift: one.id, end: Time(made.end) }))
-      }
-    }
-  }
-
-  plain
-}
-
-fn shortest_delay(state: State, proposed: [Change], edits: [Edit]) -> Int? {
+fn shortest_delay(state: State, edits: [Edit]) -> Int? {
   (shifts, roster) = (shifts_to_mend(state, edits), state.edited(edits).shifts.all().to_map())
   for delay in 15..=240 by 15 {
     for (id, one) in shifts {
-      (start, briefed) = (Time(one.start + delay), Time(one.start + delay + 15))
-      var delayed = without_leaving_early(proposed, edits)
-      if id.strip_prefix("new-")?.to_int() is some(at) and delayed[at] is :add(add) {
-        delayed[at] = :add(Add { ..add, start })
-      } else {
-        delayed.push(:retime(Retime { shift: id, start }))
-      }
-
+      (start, briefed) = (one.start + delay, one.start + delay + 15)
+      if briefed > one.end { continue }
+      delayed = with_shift(state, edits, id, Shift { ..one, start })
       if is_a_fix(state, edits, delayed) { return delay }
       for other_id, other in roster {
-        if not (one.start + 15 <= other.end < briefed.minute) { continue }
-        stays_on = Change.retime(Retime { shift: other_id, end: briefed })
-        if is_a_fix(state, edits, delayed + [stays_on]) { return delay }
+        if not (one.start + 15 <= other.end < briefed) { continue }
+        covered = with_shift(state, delayed, other_id, Shift { ..other, end: briefed })
+        if is_a_fix(state, edits, covered) { return delay }
       }
     }
   }
@@ -331,15 +316,22 @@ fn shortest_delay(state: State, proposed: [Change], edits: [Edit]) -> Int? {
 }
 
 // The office's days are UTC's until the clocks change, which is after these rosters end.
-fn has_rest_day(state: State, proposed: [Change], edits: [Edit]) -> Bool {
+fn has_rest_day(state: State, edits: [Edit]) -> Bool {
   after = state.edited(edits)
   shifts_to_mend(state, edits).any(((_, one)) => {
     that_day = after.shifts_of(one.forecaster)
       .filter(((_, other)) => other.start / 1_440 == one.start / 1_440)
-      .map(row => row.0)
-    if that_day.any(id => edits.any(edited => edited.id == id)) { return false }
-    is_a_fix(state, edits, proposed + that_day.map(id => Change.drop(Drop { shift: id })))
-      or samples.team.any(to => is_a_fix(state, edits, proposed + that_day.map(id => give(id, to))))
+    if that_day.any(((id, _)) => edits.any(edited => edited.id == id)) { return false }
+    dropped = that_day.map(((id, held)) => Edit { id, before: held, after: none })
+    is_a_fix(state, edits, edits + dropped) or samples.team.any(to => {
+      given = that_day.map(((id, held)) => Edit {
+        id,
+        before: held,
+        after: Shift { ..held, forecaster: to },
+      })
+
+      is_a_fix(state, edits, edits + given)
+    })
   })
 }
 
@@ -379,8 +371,8 @@ test "the search finds the shortest delay, and a rest day, whenever the plain on
     if shifts_to_mend(state, edits).is_empty() { continue }
 
     (delay, is_rest_found) = fixes_found(state, proposed)
-    expect delay == shortest_delay(state, proposed, edits)
-    expect is_rest_found == has_rest_day(state, proposed, edits)
+    expect delay == shortest_delay(state, edits)
+    expect is_rest_found == has_rest_day(state, edits)
     if delay is not none { delays += 1 }
     if is_rest_found { rest_days += 1 }
   }
@@ -411,7 +403,7 @@ test "it still does when people are away, and rosters none of them" {
 
     if shifts_to_mend(state, edits).is_empty() { continue }
     expect fixes_found(state, proposed)
-      == (shortest_delay(state, proposed, edits), has_rest_day(state, proposed, edits))
+      == (shortest_delay(state, edits), has_rest_day(state, edits))
     if found != with_nobody_away { changed_by_time_away += 1 }
   }
 
@@ -462,4 +454,27 @@ test "leaving early gets the suggestions that a retime and an add would" {
   }
 
   expect for_the_colleague >= 25
+}
+
+test "the search finds what the plain one does when a shift is handed on in parts" {
+  set_time_limit(2m)
+  var with_added_cover = 0
+  for seed in 0..2_000 {
+    var rng = random.new(u64(seed))
+    state = random_office(edit rng)
+    (brief, in_full) = both_ways_to_leave(state, edit rng)
+    proposed = if seed % 2 == 0 { brief } else { in_full }
+    edits = changes.resolve(state, proposed, "new", march("01T09:00"))
+    if shifts_to_mend(state, edits).is_empty() { continue }
+    expect fixes_found(state, proposed)
+      == (shortest_delay(state, edits), has_rest_day(state, edits))
+
+    // This counts the suggestions in which someone stays on at the end of an added shift.
+    with_added_cover += outcomes(state, proposed).count(((_, mended)) => edits.any(one => {
+      one.before is none
+        and mended.any(made => made.id == one.id and made.after?.end != one.after?.end)
+    }))
+  }
+
+  expect with_added_cover >= 10
 }
