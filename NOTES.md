@@ -81,6 +81,8 @@
 - A suggestion has one fix for each tired person, among the seven shifts up to their first tiring
   one: the shortest delay, in quarter hours up to 4 hours, or the latest rest day that's enough.
   There are at most two suggestions, and none while a proposal has a problem other than tiredness.
+- For a later start, someone is asked to stay on only if their shift ends just as cover would be
+  lost. It may be one that the same list adds.
 - A rest day is a date on the office's calendar on which someone starts no shift, though one from
   the night before may run into it. No other fix in the suggestion gives them a shift on it.
 - A suggestion is left out if it would need more than 20 changes.

@@ -167,7 +167,7 @@ fn Search.later_start(self, plan: Plan, goal: Goal, shifts: [(Text, Shift)]) -> 
   // as when it would undo the whole proposal, says nothing about the shorter ones.
   promising = shifts.filter(((id, shift)) => {
     latest = Time(min(shift.start + longest_delay, shift.end - shortest_shift))
-    delayed = @draft(@with_start(plan, id, latest), []) else return true
+    delayed = @draft(@retimed(plan, Retime { shift: id, start: latest }), []) else return true
     @is_rested(delayed, goal.person)
   })
 
@@ -187,7 +187,8 @@ fn Search.start_at(self, plan: Plan, goal: Goal, shift: ShiftView, start: Time) 
   claim if result is some(found) { @is_mended(goal, found, plan) }
 
   fix = LaterStart { shift, start, covered_by: none }
-  delayed = try @draft(@with_start(plan, shift.id, start), plan.fixes + [:later_start(fix)])
+  starts_later = @retimed(plan, Retime { shift: shift.id, start })
+  delayed = try @draft(starts_later, plan.fixes + [:later_start(fix)])
   if not @is_rested(delayed, goal.person) { return none }
   gaps = @staffing_problems(delayed)
     .filter_map(problem => if problem is :uncovered(gap) { gap } else { none })
@@ -198,34 +199,38 @@ fn Search.start_at(self, plan: Plan, goal: Goal, shift: ShiftView, start: Time) 
   (from, to) = (gaps[0].from.minute, gaps[gaps.size - 1].to)
   for (id, outgoing) in delayed.after.shifts_at_near(shift.desk, from - 1, from) {
     if outgoing.end != from { continue }
-    stays_on = Change.retime(Retime { shift: id, end: to })
+    stays_on = @retimed(delayed, Retime { shift: id, end: to })
     covered_fix = Fix.later_start(LaterStart { ..fix, covered_by: outgoing.forecaster })
 
     // allow(repeated-copy): each plan needs its own lists, which are short.
-    covered = @draft(delayed.changes + [stays_on], plan.fixes + [covered_fix]) else continue
+    covered = @draft(stays_on, plan.fixes + [covered_fix]) else continue
     if @is_rested(covered, outgoing.forecaster) and @meets(goal, covered, plan) { return covered }
   }
 
   none
 }
 
-fn Search.with_start(self, plan: Plan, id: Str, start: Time) -> List<Change> {
+// The plan's changes, with a shift at other times. No change can name a shift that the plan adds,
+// so for one of those, the change that adds it is written afresh.
+fn Search.retimed(self, plan: Plan, take times: Retime) -> List<Change> {
   for position, change in plan.changes {
-    if changes.added_id(@batch, position) != id { continue }
+    if changes.added_id(@batch, position) != times.shift { continue }
     var proposed = if change is :leave_early(leave) {
       @spelled_out(plan, leave.shift)
     } else {
       copy plan.changes
     }
 
-    proposed[position] = :add(Add { ..@add_at(plan, position), start })
+    add = @add_at(plan, position)
+    (start, end) = (times.start else add.start, times.end else add.end)
+    proposed[position] = :add(Add { ..add, start, end })
     return proposed
   }
 
-  plan.changes + [:retime(Retime { shift: id, start })]
+  plan.changes + [:retime(times)]
 }
 
-// A `leave_early` can't give the colleague a start of their own, so this writes it as an `add` and
+// A `leave_early` can't give the colleague times of their own, so this writes it as an `add` and
 // a `retime`. It does that to each one for the shift, since the next depends on where it ends. The
 // `retime` goes last, so that every added shift keeps its id.
 fn Search.spelled_out(self, plan: Plan, id: Str) -> List<Change> {
