@@ -1744,6 +1744,79 @@ test "a pending offer keeps its times when the handover changes" with scenarios 
   })
 }
 
+// Bo relieves Ann at 17:00 on the 11th, after a 15-minute handover, and stays until `end`. The
+// scene is given the ids of her shift and his.
+fn with_relief(end: Str, scene: fn(Office, Text, Text)) {
+  with_day_to_leave(15, (office, a) => {
+    scene(office, a, roster_shift(office.meg, office.bo, "11T16:45", end))
+  })
+}
+
+test "my relief comes in early to finish my shift, whoever asks" with scenarios {
+  with_relief("11T22:00", (office, a, b) => {
+    Office { meg, ann, bo, .. } = office
+    changes = [leave_early(a, "11T15:00", bo)]
+    assessed = ann.client.post("/assessments", batch(changes))
+    expect assessed.json_at("acceptable") == "true" and assessed.int_at("edits.size") == 2
+    expect ann.assess(changes)
+      == ann.assess([retime(a, "end", "11T15:00"), retime(b, "start", "11T14:45")])
+
+    if each(true, false) {
+      expect bo.agree(ann.propose(changes).text_at("id")).text_at("status") == "confirmed"
+    } else {
+      expect meg.post("/roster", batch(changes)).status() == 200
+    }
+
+    expect office.day_shifts() == ["ann 09:00-15:00", "bo 14:45-22:00"]
+    expect meg.get("/roster?forecaster={bo.id}").text_at("shifts.0.id") == b
+    gaps = meg.get("/desks/taf/gaps")
+    expect gaps.text_at("gaps.1.to") == march("11T09:15")
+    expect gaps.text_at("gaps.2.from") == march("11T22:00")
+  })
+}
+
+test "my relief can't come in while he's away" with scenarios {
+  with_relief("11T22:00", (office, a, b) => {
+    expect office.bo.go_away("11T14:00", "11T14:50").status() == 201
+    expect is_refused_as_away(office.ann.propose([leave_early(a, "11T15:00", office.bo)]), [b])
+  })
+}
+
+test "a relief who would be too tired is offered a later start, while I stay on" with scenarios {
+  with_relief("12T02:00", (office, a, b) => {
+    Office { ann, bo, .. } = office
+    refused = ann.propose([leave_early(a, "11T10:00", bo)])
+    expect refused.status() == 422
+    expect describe_problems(refused, "problems", []) == ["too_tiring on {b}"]
+    expect refused.text_at("suggestions.0.fixes.0.type") == "later_start"
+
+    mended = `{"changes":` + refused.json_at("suggestions.0.changes") + "}"
+    expect bo.agree(ann.client.post("/proposals", mended).text_at("id")).status() == 200
+    expect office.day_shifts() == ["ann 09:00-12:30", "bo 12:15-02:00"]
+  })
+}
+
+test "a colleague who starts as I end is no relief, and gets a new shift" with scenarios {
+  with_day_to_leave(0, (office, a) => {
+    Office { meg, ann, bo, .. } = office
+    _ = roster_shift(meg, bo, "11T17:00", "11T22:00")
+    expect bo.agree(ann.propose([leave_early(a, "11T15:00", bo)]).text_at("id")).status() == 200
+    expect office.day_shifts() == ["ann 09:00-15:00", "bo 15:00-17:00", "bo 17:00-22:00"]
+  })
+}
+
+test "a colleague who is due on another desk is no relief either" with scenarios {
+  with_day_to_leave(15, (office, a) => {
+    Office { meg, ann, bo, .. } = office
+    expect meg.put("/desks/sigmet", `{"handover_minutes":15}`).status() == 200
+    expect meg.put("/forecasters/{bo.id}/desks", `{"desks":["sigmet","taf"]}`).status() == 200
+    elsewhere = add(bo, "11T16:45", "11T22:00").replace("taf", "sigmet")
+    expect meg.post("/roster", batch([elsewhere])).status() == 200
+    expect describe_problems(ann.propose([leave_early(a, "11T15:00", bo)]), "problems", [])
+      == ["double_booked on new-0"]
+  })
+}
+
 // ## Short notice
 
 fn Person.set_commute(self, minutes: Int) {
