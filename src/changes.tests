@@ -4,7 +4,7 @@ import random
 import ./samples { extra, give, march, night, office_with, random_office, random_proposal, swap }
 
 // Makes the changes one by one, on a plain copy of the roster. Returns none if one names a shift
-// that has been dropped, or leaves one early in a way that isn't allowed.
+// that has been dropped, leaves one too short, or leaves one early in a way that isn't allowed.
 fn plainly_changed(state: State, changes: [Change]) -> Map<Text, Shift>? {
   var roster = state.shifts.all().to_map()
   for position, change in changes {
@@ -23,10 +23,10 @@ fn plainly_changed(state: State, changes: [Change]) -> Map<Text, Shift>? {
         forecaster: gift.to,
       }
       :retime(times) => {
-        var shift = try roster.get(times.shift)
-        if times.start is some(start) { shift.start = start.minute }
-        if times.end is some(end) { shift.end = end.minute }
-        roster[times.shift] = shift
+        shift = copy try roster.get(times.shift)
+        (start, end) = (times.start?.minute else shift.start, times.end?.minute else shift.end)
+        if end - start < 15 { return none }
+        roster[times.shift] = Shift { ..shift, start, end }
       }
       :drop(dropped) => _ = try roster.swap_remove(dropped.shift)
       :leave_early(leave) => {
@@ -34,8 +34,16 @@ fn plainly_changed(state: State, changes: [Change]) -> Map<Text, Shift>? {
         if at - mine.start < 15 or mine.end - at < 15 or leave.to == mine.forecaster { return none }
         roster[leave.shift] = Shift { ..mine, end: at }
 
-        // The sample office's handover takes 15 minutes.
-        roster["p-{position}"] = Shift { ..mine, forecaster: leave.to, start: at - 15 }
+        start = max(at - (try state.desks.get(mine.desk)).handover_minutes, mine.start)
+        reliefs = roster.filter_map((id, theirs) => {
+          is_relief = not id.starts_with("p-")
+            and (theirs.forecaster == leave.to and theirs.desk == mine.desk)
+            and (theirs.start > start and theirs.start < mine.end and theirs.end >= mine.end)
+          if is_relief { (theirs.start, copy id, theirs.end) } else { none }
+        })
+
+        (_, id, end) = reliefs.min() else (start, "p-{position}", mine.end)
+        roster[id] = Shift { desk: mine.desk, forecaster: leave.to, start, end }
       }
     }
   }
@@ -59,6 +67,31 @@ test "the edits come to the same as making each change in turn" (seed: u64) {
   expect expected == state.edited(edits).shifts.all().to_map()
   expect edits.all(one => one.before == state.shifts.get(one.id) and one.before != one.after)
   expect Set.of(edits.map(one => one.id)).size == edits.size
+}
+
+// Each list grows by the changes that make sense. The count shows that reliefs were really tried.
+test "they do when shifts overlap too, and people leave early to their reliefs" {
+  set_time_limit(2m)
+  var reliefs = 0
+  for seed in 0..1_000 {
+    var rng = random.new(u64(seed)), proposed = List<Change>()
+    state = samples.tangled_morning(edit rng)
+    for _ in 0..12 {
+      change = samples.tangled_change(edit rng)
+      expected = plainly_changed(state, proposed + [change])
+      edits = resolve(state, proposed + [change], "p", march("01T09:00")) catch _ {
+        expect expected is none or expected == state.shifts.all().to_map()
+        continue
+      }
+
+      expect expected == state.edited(edits).shifts.all().to_map()
+      is_added = edits.any(one => one.id == "p-{proposed.size}")
+      if change is :leave_early(_) and not is_added { reliefs += 1 }
+      proposed.push(change)
+    }
+  }
+
+  expect reliefs >= 100
 }
 
 // A suggestion that named one would pass when it's tried out, and fail when it's proposed.

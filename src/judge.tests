@@ -132,6 +132,18 @@ test "the longest handover doesn't stop anyone from leaving a shift that's about
   expect found.size == 1 and found[0].starts_with("bo scores")
 }
 
+// Each shift in a random office overlaps the next for the handover, and nobody has two in a row.
+test "whoever comes on next can always finish my shift, unless one of us would be too tired" (
+  seed: u64,
+) {
+  var rng = random.new(seed)
+  (state, position) = (random_office(edit rng), rng.below(35))
+  mine = state.shifts.get("{position}") else panic("random_office has that shift")
+  next = state.shifts.get("{position + 1}") else panic("random_office has that shift")
+  leaving = leave_early("{position}", mine.start + 15 + rng.below(466), next.forecaster)
+  expect verdict(state, [leaving]).all(problem => problem.contains(" scores "))
+}
+
 // This doesn't use the idea of recovery at all, so it would notice if following stopped too soon.
 test "no acceptable change puts any shift over the limit, or makes one that's over it worse" (
   seed: u64,

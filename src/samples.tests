@@ -146,3 +146,34 @@ pub fn random_proposal(state: State, edit rng: Rng) -> List<Change> {
     }
   })
 }
+
+fn quarter_of_morning(edit rng: Rng) -> Minute { march("10T06:00") + 15 * rng.below(16) }
+
+// Three people have five shifts in one morning, and even someone's own may overlap, as they can
+// partway through a list of changes. A few are on a second desk, and the handover varies.
+pub fn tangled_morning(edit rng: Rng) -> State {
+  var state = office_with(List.filled_by(5, _ => {
+    (desk, start) = (if rng.below(8) == 0 { "sigmet" } else { "taf" }, quarter_of_morning(edit rng))
+    Shift { desk, forecaster: team[rng.below(3)], start, end: start + 30 + 15 * rng.below(12) }
+  }))
+
+  for desk in ["sigmet", "taf"] {
+    state.desks.put(desk, Desk { handover_minutes: 15 * rng.below(3) })
+  }
+
+  state
+}
+
+// A change to that morning, which may make no sense. Half of them are to leave early.
+pub fn tangled_change(edit rng: Rng) -> Change {
+  (id, to, at) = ("{rng.below(5)}", team[rng.below(3)], quarter_of_morning(edit rng))
+  match rng.below(12) {
+    0 => swap(id, "{rng.below(5)}")
+    1 => give(id, to)
+    2 => extra(Shift { desk: "taf", forecaster: to, start: at, end: at + 180 })
+    3 => :retime(Retime { shift: id, start: Time(at) })
+    4 => :retime(Retime { shift: id, end: Time(at) })
+    5 => :drop(Drop { shift: id })
+    else => leave_early(id, at, to)
+  }
+}
