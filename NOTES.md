@@ -1,10 +1,7 @@
 # Notes
 
 ## Open questions
-- When should the colleague in a `leave_early` come in, on a desk that has a handover? The ticket's
-  cases have none. Starting at `at` would break rule 3, and keeping me for the handover would break
-  rule 13, so they start the handover's minutes before `at`. But they start no earlier than my shift
-  does, since the desk loses nothing by that.
+None.
 
 ## What must always hold
 1. Nobody but the manager changes my roster unless I agreed to exactly those shifts, or proposed the
@@ -31,7 +28,8 @@
 12. The options tell me nothing about a colleague's sleep that assessments wouldn't.
 13. If my colleague can do the work and we both agree to a `leave_early`, I'm free from exactly the
     minute that I asked for. Rule 2 still binds me too, if I'd be over the limit even so.
-14. A `leave_early` changes nobody else's shifts, and my colleague stays no later than I would have.
+14. A `leave_early` changes nobody else's shifts, and keeps my colleague no later than either of us
+    was due to stay.
 15. Once a manager is replaced, they can do no more than any other account.
 16. No proposal changes when I set out for a shift once I'm due to have left, or needs me to have
     left already.
@@ -105,5 +103,8 @@
   desk. So they have to be free for it, and one who's on duty until `at` is `double_booked`.
 - A pending `leave_early` keeps the times that it was proposed with. If the desk's handover has got
   longer since, a consent is refused for any cover that would be lost.
-- A `leave_early` gets the suggestions that its `retime` and `add` would. A later start for the
-  colleague is written as those changes, and may ask whoever is leaving to stay on.
+- A `leave_early` gets the suggestions that its `retime` and `add` would, or its two `retime`s. A
+  later start for the colleague may ask whoever is leaving to stay on. If a suggestion moves a shift
+  that a `leave_early` adds, it writes that one, and at times the list's others, as those changes.
+- If earlier changes in a list leave the colleague two shifts that could each relieve mine, a
+  `leave_early` moves the one that starts first, and then the one with the lower id.

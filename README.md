@@ -85,6 +85,12 @@ can take over then, but no earlier than the shift itself. `at` has to be at leas
 each end of the shift, and `to` can't be its holder. Only the manager can do it to a shift that has
 started.
 
+If the colleague is your *relief*, they come in early instead. That's when they have a shift on that
+desk that starts after they'd have to come in, starts before yours ends, and ends no earlier than
+yours. It keeps its id and end, and starts when the new one would have, so long as that leaves it no
+longer than 24 hours. Their shift counts as earlier changes in the list left it, but one that the
+list adds doesn't count.
+
 A refusal is a 422 whose `problems` are `too_tiring`, `uncovered`, `not_qualified`, `double_booked`,
 `away`, `already_started`, `too_late` or `habits_missing`. Each of its `suggestions` has `changes`
 that can be proposed as they are. A colleague who has to stay on or take a shift becomes a party.
@@ -283,8 +289,8 @@ in use. Those for sleep take it that the store lists no shift twice, which is te
   its `changes`.
 - That where one person is too tired, the search finds the fixes that a plain search would, within
   the bounds in NOTES.md.
-- That a `leave_early` gets the suggestions that a `retime` and an `add` would, on generated
-  rosters.
+- That a `leave_early` gets the suggestions that a `retime` and an `add` would, or two `retime`s for
+  a relief, on generated rosters.
 - That a refused consent is explained in terms of the edits that the parties were shown, and a
   refused proposal in terms of any that its proposer sent.
 - The options' order and names, that none comes twice, and that `ruled_out` has an assessment's

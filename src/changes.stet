@@ -87,9 +87,14 @@ pub fn resolve(state: State, changes: [Change], batch: Str, now: Minute) -> List
       }
       :leave_early(leave) => {
         require_enrolled(state, leave.to)
-        (kept, taken_over) = split(state, draft.shift(state, leave.shift), leave, now)
+        (kept, rest) = split(state, draft.shift(state, leave.shift), leave, now)
+        relief = draft.relief_for(state, rest)
         draft.shifts.put(leave.shift, kept)
-        draft.shifts.put(added_id(batch, position), taken_over)
+        if relief is some((id, theirs)) {
+          draft.shifts.put(id, new_shift(theirs.desk, leave.to, rest.start, theirs.end, now))
+        } else {
+          draft.shifts.put(added_id(batch, position), rest)
+        }
       }
     }
   }
@@ -114,8 +119,31 @@ fn Draft.shift(self, state: State, id: Str) -> Shift {
   found else fail error.bad_request("there's no such shift", code: "unknown_shift")
 }
 
-// Returns what's left of the shift, and the colleague's new one. They come in early enough for the
-// handover to be over by `at`, but needn't come before the shift starts to cover all that it did.
+// The shift of the colleague's that can start early in place of `rest`, as the changes so far have
+// left it. One that the batch adds doesn't count. Partway through a batch there may be several.
+fn Draft.relief_for(self, state: State, rest: Shift) -> (Text, Shift)? {
+  untouched = state.shifts_of_near(rest.forecaster, rest.end - 1, rest.end)
+    .filter(((id, shift)) => relieves(shift, rest) and not @shifts.has(id))
+  drafted = @shifts.filter_map((id, after) => {
+    if after is some(shift) and relieves(shift, rest) and state.shifts.has(id) {
+      (copy id, copy shift)
+    } else {
+      none
+    }
+  })
+
+  (untouched + drafted).min_by(((id, shift)) => (shift.start, id[..]))
+}
+
+fn relieves(shift: Shift, rest: Shift) -> Bool {
+  rest.start < shift.start < rest.end <= shift.end
+    and shift.forecaster == rest.forecaster
+    and shift.desk == rest.desk
+}
+
+// Returns what's left of the shift, and the rest of it for the colleague. They come in early enough
+// for the handover to be over by `at`, but needn't come before the shift starts to cover all that
+// it did.
 fn split(state: State, shift: Shift, leave: LeaveEarly, now: Minute) -> (Shift, Shift) {
   claim if succeeds { is_split(state, shift, leave, result.0, result.1) }
 

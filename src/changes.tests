@@ -1,7 +1,9 @@
 // Whoever proposes some changes consents to the edits that they come to, without seeing those
 // first.
 import random
-import ./samples { extra, give, march, night, office_with, random_office, random_proposal, swap }
+import ./samples {
+  extra, give, leave_early, march, night, office_with, random_office, random_proposal, shift, swap,
+}
 
 // Makes the changes one by one, on a plain copy of the roster. Returns none if one names a shift
 // that has been dropped, leaves one too short, or leaves one early in a way that isn't allowed.
@@ -112,4 +114,14 @@ test "a shift can't be given to someone who isn't enrolled" {
     "p",
     march("01T09:00"),
   ) fails error.Error { status: 400, .. }
+}
+
+test "a relief's shift can't grow past 24 hours" {
+  state = office_with([shift("ann", "02T09:00", "02T17:00"), shift("bo", "02T16:45", "03T14:45")])
+  now = march("01T09:00")
+  expect resolve(state, [leave_early("0", march("02T15:00"), "bo")], "p", now).size == 2
+  expect resolve(state, [leave_early("0", march("02T14:59"), "bo")], "p", now) fails error.Error {
+    status: 400,
+    ..,
+  }
 }

@@ -411,17 +411,25 @@ test "it still does when people are away, and rosters none of them" {
 }
 
 // Someone leaves a shift early, once or twice, and may then give the rest away or drop it. Returns
-// that with `leave_early`, and with `retime` and `add`. A gift that does nothing comes before the
-// first, so that the added shifts get the same ids.
+// that with `leave_early`, and with `retime` and `add`, or two `retime`s for their relief. A gift
+// that does nothing comes before the first, so that the added shifts get the same ids.
 fn both_ways_to_leave(state: State, edit rng: Rng) -> (List<Change>, List<Change>) {
-  id = "{rng.below(36)}"
+  position = rng.below(36)
+  (id, next_id) = ("{position}", "{position + 1}")
   mine = state.shifts.get(id) else panic("random_office has that shift")
   colleagues = samples.team.filter(name => name != mine.forecaster)
-  var brief: List<Change> = [give(id, mine.forecaster)], adds = List<Change>(), end = mine.end
+  var brief: List<Change> = [give(id, mine.forecaster)], theirs = List<Change>(), end = mine.end
+  var relief = state.shifts.get(next_id)?.forecaster
   for _ in 0..1 + rng.below(2) {
     (at, to) = (end - 15 - rng.below(225), colleagues[rng.below(4)])
     brief.push(leave_early(id, at, to))
-    adds.push(extra(Shift { ..mine, forecaster: to, start: at - 15, end }))
+    if relief == to {
+      theirs.push(:retime(Retime { shift: next_id, start: Time(at - 15) }))
+    } else {
+      theirs.push(extra(Shift { ..mine, forecaster: to, start: at - 15, end }))
+      relief = none  // The next shift no longer overlaps mine.
+    }
+
     end = at
   }
 
@@ -431,7 +439,7 @@ fn both_ways_to_leave(state: State, edit rng: Rng) -> (List<Change>, List<Change
     else => []
   }
 
-  (brief + then, [Change.retime(Retime { shift: id, end: Time(end) })] + adds + then)
+  (brief + then, [Change.retime(Retime { shift: id, end: Time(end) })] + theirs + then)
 }
 
 // Each suggestion's fixes, and the edits that it comes to, however its changes are written.
@@ -477,4 +485,67 @@ test "the search finds what the plain one does when a shift is handed on in part
   }
 
   expect with_added_cover >= 10
+}
+
+fn shifts_left_early(proposed: [Change]) -> Int {
+  Set.of(proposed.filter_map(one => if one is :leave_early(leave) {
+    copy leave.shift
+  } else {
+    none
+  })).size
+}
+
+// A `leave_early` may depend on the times that any earlier change left, so the search has to take
+// care when it writes one another way.
+test "moving an added shift changes nothing else, however tangled the list" {
+  set_time_limit(2m)
+  var tied = 0
+  for seed in 0..600 {
+    var rng = random.new(u64(seed)), proposed = List<Change>()
+    (state, tables) = (samples.tangled_morning(edit rng), example_tables())
+    search = Search { state, batch: "new", tables, now: march("01T09:00") }
+    for _ in 0..25 {
+      if proposed.size == 8 { break }
+      longer = search.draft(proposed + [samples.tangled_change(edit rng)], []) else continue
+      proposed = longer.changes
+    }
+
+    plan = search.draft(proposed, []) else continue
+    for one in plan.edits {
+      if one.before is not none { continue }
+      added = one.after else panic("an edit has a before or an after")
+      (start, end) = (added.start + 5, added.end + 10)
+      rewritten = search.retimed(plan, Retime { shift: one.id, start: Time(start), end: Time(end) })
+      expected = with_shift(state, plan.edits, one.id, Shift { ..added, start, end })
+      expect changes.resolve(state, rewritten, "new", search.now).sorted_by(made => made.id[..])
+        == expected.sorted_by(made => made.id[..])
+      if shifts_left_early(proposed) > 1 and shifts_left_early(rewritten) == 0 { tied += 1 }
+    }
+  }
+
+  expect tied >= 25
+}
+
+test "leaving early to my relief gets the suggestions that two retimes would" {
+  set_time_limit(2m)
+  var for_the_relief = 0
+  for seed in 0..300 {
+    var rng = random.new(u64(seed))
+    (state, position) = (random_office(edit rng), rng.below(35))
+    (id, next_id) = ("{position}", "{position + 1}")
+    next = state.shifts.get(next_id) else panic("random_office has that shift")
+    at = next.start - rng.below(466)
+    brief = [leave_early(id, at, next.forecaster)]
+    in_full: List<Change> = [
+      :retime(Retime { shift: id, end: Time(at) }),
+      :retime(Retime { shift: next_id, start: Time(at - 15) }),
+    ]
+
+    expect outcomes(state, brief) == outcomes(state, in_full)
+    if advice(state, brief).any(words => words.starts_with("{next_id} starts")) {
+      for_the_relief += 1
+    }
+  }
+
+  expect for_the_relief >= 25
 }
