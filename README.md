@@ -248,9 +248,11 @@ scores that you're shown.
 - A consent to an open, up-to-date proposal that the judge accepts is saved, and the last one
   confirms it.
 - A valid `leave_early`, alone in its list, comes to just two edits. Your shift ends at exactly
-  `at`, and your colleague's starts as described above and ends when yours would have. If they're
-  qualified, the desk loses no cover, with the handover that it has when you ask. The judge may
-  still refuse it, as it does if their own next shift overlaps yours for a handover.
+  `at`, and your colleague's starts as described above. If they're your relief, it's that shift,
+  with its id and end. Otherwise it's a new one, which ends when yours would have. So nobody else's
+  shifts change, and they stay no later than either of you was due to. If they're qualified, the
+  desk loses no cover, with the handover that it has when you ask. The judge may still refuse it, as
+  it does if they're due on another desk before your shift ends.
 
 *Judging*
 - The judge accepts a proposal exactly when none of its shifts has started, it keeps to the rules

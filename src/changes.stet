@@ -52,11 +52,13 @@ pub fn resolve(state: State, changes: [Change], batch: Str, now: Minute) -> List
   for position, change in changes {
     invariant if position == 0 { draft.shifts.is_empty() }
     invariant if position == 1 and is_new and changes[0] is :leave_early(leave) {
-      draft.shifts.keys() == [leave.shift, new_id]
+      draft.shifts.keys() is [my_id, their_id]
+        and my_id == leave.shift
         and state.shifts.row(leave.shift) is some(shift)
         and draft.shifts.get(leave.shift) is some(some(mine))
-        and draft.shifts.get(new_id) is some(some(theirs))
+        and draft.shifts.get(their_id) is some(some(theirs))
         and is_split(state, shift, leave, mine, theirs)
+        and is_relief_or_new(state, shift, new_id, their_id, theirs)
     }
 
     match change {
@@ -122,6 +124,16 @@ fn Draft.shift(self, state: State, id: Str) -> Shift {
 // The shift of the colleague's that can start early in place of `rest`, as the changes so far have
 // left it. One that the batch adds doesn't count. Partway through a batch there may be several.
 fn Draft.relief_for(self, state: State, rest: Shift) -> (Text, Shift)? {
+  claim if @shifts.is_empty() {
+    if result is some((id, shift)) {
+      state.shifts.row(id) == shift and relieves(shift, rest)
+    } else {
+      every id: Text {
+        not (state.shifts.row(id) is some(shift) and relieves(shift, rest))
+      }
+    }
+  }
+
   untouched = state.shifts_of_near(rest.forecaster, rest.end - 1, rest.end)
     .filter(((id, shift)) => relieves(shift, rest) and not @shifts.has(id))
   drafted = @shifts.filter_map((id, after) => {
@@ -145,7 +157,9 @@ fn relieves(shift: Shift, rest: Shift) -> Bool {
 // for the handover to be over by `at`, but needn't come before the shift starts to cover all that
 // it did.
 fn split(state: State, shift: Shift, leave: LeaveEarly, now: Minute) -> (Shift, Shift) {
-  claim if succeeds { is_split(state, shift, leave, result.0, result.1) }
+  claim if succeeds {
+    is_split(state, shift, leave, result.0, result.1) and result.1.end == shift.end
+  }
 
   // It's refused only for these reasons.
   claim if state.desks.row(shift.desk) is some(desk) {
