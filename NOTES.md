@@ -58,6 +58,9 @@ None.
 - One person's shifts may touch but not overlap, even by a handover on the same desk.
 - A forecaster can't be removed, or lose a desk, while they hold a shift there that isn't over.
   The refusal lists those shifts as `not_qualified`, and then any cover that would go with them.
+- A shift that's over needs no qualification, so rule 5 is about those that aren't.
+- A handover can't be lengthened while a gap comes just before a coming shift.
+- A manager's batch that runs out of time saves nothing, and can be sent in parts.
 - Usual hours are on the office's clock, so a night that the clocks shorten leaves no shortfall.
 - A forecaster is taken to be rested before their first shift on record.
 - Forecasters can't change or add a shift that has started, and can't be in a proposal until they've
@@ -99,6 +102,7 @@ None.
 - Names are put in order without regard to case. Accented letters come after z.
 - Asking for the options of a shift that has started gets `already_started` both as the `error` and
   as the one problem. Without scoring tables the 409 comes first, as it does for an assessment.
+- The manager's `leave_early` may date a handover in the past.
 - In a `leave_early`, the handover is part of the colleague's shift, even if someone else covers the
   desk. So they have to be free for it, and one who's on duty until `at` is `double_booked`.
 - A pending `leave_early` keeps the times that it was proposed with. If the desk's handover has got
