@@ -34,17 +34,31 @@ fn Listed.leave_last_hour(self, to: Str) -> Text {
     .finish()
 }
 
+fn shifts_since(meg: web.Client, from: Moment) -> List<Listed> {
+  var roster = List<Listed>(), cursor = ""
+  loop {
+    page = json.decode<Page>(meg.get("/roster?from={from}&cursor={cursor}").body)
+    roster.extend(page.shifts)
+    cursor = page.next else return roster
+  }
+}
+
+// In the roster's first years, each shift is followed by its relief's, so no shift is added.
+fn leave_the_most_shifts_to_reliefs(meg: web.Client, today: Moment) {
+  roster = shifts_since(meg, today - 24h * 2_920)
+  leaving = List.filled_by(
+    largest_batch,
+    at => roster[2 * at].leave_last_hour(roster[2 * at + 1].forecaster),
+  )
+  edits = call(meg, "POST", "/roster", batch(leaving)).at("edits").json()
+  if edits.count(`"before":{`) != 2 * largest_batch { panic("a relief didn't come in early") }
+}
+
 // Leaving early counts as one change, so the largest lists come to twice as many edits. Hal has no
 // other shifts. Ann leaves him 20 of hers, and then the manager leaves him 2,000 of the others'.
 fn leave_the_most_shifts(meg: web.Client, ann: web.Client, ids: [Text], today: Moment) {
   hal_id = enroll(meg, "hal", ["taf"])
-  var roster = List<Listed>(), cursor = ""
-  loop {
-    page = json.decode<Page>(meg.get("/roster?from={today - 24h * 365}&cursor={cursor}").body)
-    roster.extend(page.shifts)
-    cursor = page.next else break
-  }
-
+  roster = shifts_since(meg, today - 24h * 365)
   anns = roster
     .filter(shift => shift.forecaster == ids[0])
     .last_items(20)
@@ -96,5 +110,6 @@ fn main() {
   _ = call(ann, "POST", "/proposals", mended)
   propose_the_most_edits(meg, ids[5], ids[6], today)
   leave_the_most_shifts(meg, ann, ids, today)
+  leave_the_most_shifts_to_reliefs(meg, today)
   if exec.stop(server, :term, 10s) is not :exited(0) { panic("the server didn't stop cleanly") }
 }
