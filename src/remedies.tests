@@ -64,6 +64,14 @@ test "nobody stays on into their time away, but someone else who's on duty may" 
   expect not advice(state, [give("1", "ann")]).any(words => words.contains("later"))
 }
 
+test "if the last to leave can't stay on, someone who was due to leave before them may" {
+  var state =
+    quick_return([shift("cy", "02T23:45", "03T06:30"), shift("di", "02T23:45", "03T06:15")])
+  expect advice(state, [give("1", "ann")]).has("1 starts 60 later, for cy")
+  state.away.put("p", Period { forecaster: "cy", from: march("03T06:30"), to: march("04T00:00") })
+  expect advice(state, [give("1", "ann")]).has("1 starts 60 later, for di")
+}
+
 test "an extra shift is itself proposed with a later start" {
   state = office_with([shift("ann", "02T16:00", "03T00:00")])
   found = suggestions(state, [extra(shift("ann", "03T06:00", "03T14:00"))])
