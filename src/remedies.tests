@@ -418,6 +418,37 @@ test "it still does when people are away, and rosters none of them" {
   expect changed_by_time_away >= 25
 }
 
+// The shift that's given away has two or three people on before it, who leave within an hour of
+// each other. The list adds some of their shifts, and some of them are away as soon as they leave.
+test "it still does when several people could stay on" {
+  set_time_limit(2m)
+  var delays = 0
+  for seed in 0..300 {
+    var rng = random.new(u64(seed))
+    var state = quick_return([]), proposed: List<Change> = [give("1", "ann")]
+    for forecaster in samples.team[2..4 + rng.below(2)] {
+      end = march("03T06:15") + 15 * rng.below(4)
+      theirs = Shift { desk: "taf", forecaster, start: end - 15 * (8 + rng.below(40)), end }
+      if rng.below(2) == 0 {
+        proposed.push(extra(theirs))
+      } else {
+        state.shifts.put(forecaster, theirs)
+      }
+
+      if rng.below(2) == 0 {
+        state.away.put(forecaster, Period { forecaster, from: end, to: end + 1 })
+      }
+    }
+
+    edits = changes.resolve(state, proposed, "new", march("01T09:00"))
+    if shifts_to_mend(state, edits).is_empty() { continue }
+    expect fixes_found(state, proposed).0 == shortest_delay(state, edits)
+    if shortest_delay(state, edits) is not none { delays += 1 }
+  }
+
+  expect delays >= 25
+}
+
 // Someone leaves a shift early, once or twice, and may then give the rest away or drop it. Returns
 // that with `leave_early`, and with `retime` and `add`, or two `retime`s for their relief. A gift
 // that does nothing comes before the first, so that the added shifts get the same ids.
