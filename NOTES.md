@@ -66,7 +66,7 @@ None.
 - Forecasters can't change or add a shift that has started, and can't be in a proposal until they've
   entered their habits.
 - Someone is due to leave by the habits that they have now, even if they're at the office already.
-  So rule 16 is only as good as those are. Someone with no habits gets `habits_missing` alone.
+  So rule 16 is only as good as those are. Someone with no habits is never due to leave.
 - Once a shift's holder is due to leave, it has no options, and every colleague is ruled out.
 - Proposing counts as consenting. A consent that's refused isn't saved, and the proposal stays open.
 - A proposal's `edits` are malformed if they're null, or if one has neither a `before` nor an
@@ -82,8 +82,8 @@ None.
 - A suggestion has one fix for each tired person, among the seven shifts up to their first tiring
   one: the shortest delay, in quarter hours up to 4 hours, or the latest rest day that's enough.
   There are at most two suggestions, and none while a proposal has a problem other than tiredness.
-- For a later start, someone is asked to stay on only if their shift ends just as cover would be
-  lost. It may be one that the same list adds.
+- For a later start, anyone may be asked to stay on whose shift lasts until the handover would have
+  been over, even one that the same list adds. Whoever was to leave last is asked first.
 - A rest day is a date on the office's calendar on which someone starts no shift, though one from
   the night before may run into it. No other fix in the suggestion gives them a shift on it.
 - A suggestion is left out if it would need more than 20 changes.

@@ -87,9 +87,9 @@ started.
 
 If the colleague is your *relief*, they come in early instead. That's when they have a shift on that
 desk that starts after they'd have to come in, starts before yours ends, and ends no earlier than
-yours. It keeps its id and end, and starts when the new one would have, so long as that leaves it no
-longer than 24 hours. Their shift counts as earlier changes in the list left it, but one that the
-list adds doesn't count.
+yours. It keeps its id and end, and starts when the new one would have. If it would then last over
+24 hours, the reply is 400. Their shift counts as earlier changes in the list left it, but one that
+the list adds doesn't count.
 
 A refusal is a 422 whose `problems` are `too_tiring`, `uncovered`, `not_qualified`, `double_booked`,
 `away`, `already_started`, `too_late` or `habits_missing`. Each of its `suggestions` has `changes`

@@ -197,8 +197,7 @@ fn Search.start_at(self, plan: Plan, goal: Goal, shift: ShiftView, start: Time) 
   }
 
   (from, to) = (gaps[0].from.minute, gaps[gaps.size - 1].to)
-  for (id, outgoing) in delayed.after.shifts_at_near(shift.desk, from - 1, from) {
-    if outgoing.end != from { continue }
+  for (id, outgoing) in @could_stay_on(delayed, shift, from) {
     stays_on = @retimed(delayed, Retime { shift: id, end: to })
     covered_fix = Fix.later_start(LaterStart { ..fix, covered_by: outgoing.forecaster })
 
@@ -208,6 +207,16 @@ fn Search.start_at(self, plan: Plan, goal: Goal, shift: ShiftView, start: Time) 
   }
 
   none
+}
+
+// The desk's shifts that last until this one's handover would have been over, but end by the time
+// that cover is `lost`. The last to end comes first.
+fn Search.could_stay_on(self, plan: Plan, shift: ShiftView, lost: Minute) -> List<(Text, Shift)> {
+  desk = @state.desks.get(shift.desk) else panic("desks are never removed")
+  briefed = shift.start.minute + desk.handover_minutes
+  plan.after.shifts_at_near(shift.desk, briefed - 1, lost)
+    .filter(((_, other)) => briefed <= other.end <= lost)
+    .sorted_by(((_, other)) => lost - other.end)
 }
 
 // The plan's changes, with a shift at other times. No change can name a shift that the plan adds,
