@@ -1,47 +1,140 @@
 # Forecaster Swaps and Sleep
 
-An HTTP service for a weather office that's staffed around the clock. Forecasters propose swaps and
-extra shifts. The service estimates the sleep that each roster would allow, carries the shortfall
-forward, and either accepts the change or names the shift that becomes too tiring and suggests a
-later start or a rest day. It also knows who's away, and lists who can take a shift. NOTES.md has
-the rules that must always hold, and the smaller ones.
+This is an HTTP service for a weather office that's staffed around the clock, where a swap that
+looks harmless can leave someone exhausted three nights later. Forecasters enter their commute and
+their usual sleeping hours, and propose swaps or extra shifts. The service estimates the sleep that
+each roster would allow, and carries the shortfall forward. It either accepts the change, or names
+the shift that becomes too tiring and suggests a later start or a rest day. It also keeps every desk
+covered, knows who's away, and lists who can take a shift.
 
-## Running it
+Know three things before you rely on it:
+
+- **The sleep estimate is unvalidated.** It's this program's own, and nobody has compared it with
+  measured sleep.
+- **A colleague can work out your habits** by asking about made-up shifts, as "What a colleague can
+  learn" explains.
+- **The service doesn't know where anyone really is.** It goes by the roster and by the commutes
+  that people have entered.
+
+NOTES.md lists the rules that must always hold, and the smaller ones that this page leaves out.
+
+## A first swap
+
+Build the service, and start it with a name and a password for the office's manager:
 
     stet build
     MANAGER_NAME=meg MANAGER_PASSWORD='a long password' tmp/main
 
-It listens on 127.0.0.1:8080 (`HOST`, `PORT`) and keeps its data in data/ (`DATA`). Anyone may join,
-but sees nothing until the manager enrolls them. A name goes to whoever takes it first, so the
-manager should ask each person which one is theirs. In another shell, with jq and GNU date:
+It listens on 127.0.0.1:8080 and keeps its data in data/, unless you set `HOST`, `PORT` or `DATA`.
+The rest of the example runs in another shell in this folder, and needs curl, jq and GNU date. It
+uses these helpers, of which `night` describes a shift from 22:00 to 06:15, some days from today:
 
     api() { curl -s -X "$2" "127.0.0.1:8080$3" -H "Authorization: Bearer $1" --json "${4:-}"; }
     sign_in() { curl -s "127.0.0.1:8080/$1" -d "name=$2&password=a+long+password" | jq -r .token; }
+    at() { date -u -d "+$1 days" "+%FT$2:00Z"; }
     night() {
-      jq -n --arg who "$1" --arg from "$(date -u -d "+$2 days" +%FT22:00:00Z)" \
-        --arg to "$(date -u -d "+$(($2 + 1)) days" +%FT06:15:00Z)" \
+      jq -n --arg who "$1" --arg from "$(at $2 22:00)" --arg to "$(at $(($2 + 1)) 06:15)" \
         '{changes: [{type: "add", desk: "taf", forecaster: $who, start: $from, "end": $to}]}'
     }
+    roster() { api $meg POST /roster "$(night $1 $2)" | jq -r '.edits[0].after.id'; }
+    swap() { jq -n --arg a "$1" --arg b "$2" '{changes: [{type: "swap", shift: $a, other: $b}]}'; }
 
-    meg=$(sign_in login meg) ann=$(sign_in join ann)
+Meg sets up the scoring tables and a desk. Ann and Bo join, she enrolls them, and they enter their
+habits:
+
+    meg=$(sign_in login meg) ann=$(sign_in join ann) bo=$(sign_in join bo)
     api $meg PUT /scoring "$(jq '.time_zone = "UTC"' examples/scoring.json)"
     api $meg PUT /desks/taf '{"handover_minutes": 15}'
-    id=$(api $meg POST /forecasters '{"name": "ann", "desks": ["taf"]}' | jq -r .id)
-    api $ann PUT /me/habits \
-      '{"minutes_to_work": 30, "minutes_home": 30, "bedtime": "23:00", "wake_time": "07:00"}'
-    for day in 3 4 5; do api $meg POST /roster "$(night $id $day)"; done
-    api $ann POST /proposals "$(night $id 2)" | jq '.problems, .suggestions[].fixes'
+    ann_id=$(api $meg POST /forecasters '{"name": "ann", "desks": ["taf"]}' | jq -r .id)
+    bo_id=$(api $meg POST /forecasters '{"name": "bo", "desks": ["taf"]}' | jq -r .id)
+    habits='{"minutes_to_work": 30, "minutes_home": 30, "bedtime": "23:00", "wake_time": "07:00"}'
+    api $ann PUT /me/habits "$habits"
+    api $bo PUT /me/habits "$habits"
 
-Ann's extra night is refused, because her shift three nights later would score 11 against a limit of
-10. The reply suggests starting the extra one at 01:45 instead.
+Meg gives Ann the nights of days 3, 4, 5 and 20, and Bo those of days 2 and 12:
 
-**To replace the manager,** restart with a `MANAGER_NAME` that nobody has, and a `MANAGER_PASSWORD`
-for it. Every earlier manager becomes an ordinary account for good, existing tokens included. If
-they're enrolled, they remain a forecaster. **A lost password** is replaced the same way, under a
-new name, since no password can be reset. A start with no name, or one that's already taken, changes
-nobody's rights or password. Nor does one whose password is missing or refused. The service runs
-anyway, so check that the new manager can log in and read `/alerts`. Earlier releases kept every
-manager, and those all stay until a start makes a new one.
+    for day in 3 4 5; do roster $ann_id $day; done
+    ann_20=$(roster $ann_id 20) bo_2=$(roster $bo_id 2) bo_12=$(roster $bo_id 12)
+
+Ann proposes to swap her night on day 20 for Bo's on day 2. That's refused, because her shift three
+nights later would score 11 against a limit of 10. The reply suggests a rest day for her on day 5,
+with Bo working that night:
+
+    refusal=$(api $ann POST /proposals "$(swap $ann_20 $bo_2)")
+    jq '.problems[0] | .type, .score' <<< "$refusal"     # "too_tiring" and 11
+    jq '.suggestions[0].fixes[0].type' <<< "$refusal"    # "rest_day"
+
+She could propose that suggestion's `changes`, but tries his night on day 12 instead. This time she
+has the swap assessed first, and proposes it along with the `edits` that she was shown. Proposing
+counts as her consent, and the shifts change hands once Bo has given his:
+
+    changes=$(swap $ann_20 $bo_12)
+    seen=$(api $ann POST /assessments "$changes" | jq .edits)
+    offer=$(api $ann POST /proposals "$(jq ".edits = $seen" <<< "$changes")" | jq -r .id)
+    api $bo GET /proposals/$offer | jq .status             # "pending"
+    api $bo POST /proposals/$offer/consent | jq .status    # "confirmed"
+
+## How a roster is judged
+
+A proposal is a list of *changes*, such as a swap. Those come to some *edits*, which are its shifts
+as they were and as they would be. A *party* is anyone whose shifts would change. A proposal is
+confirmed once every party has consented to its edits, and it's judged again at each consent. A
+consent that's refused isn't saved, and the proposal stays open.
+
+Every party has to have entered their habits, and to stay within the limit until they've recovered.
+That's worked out from the manager's scoring tables, so nothing is judged until those are set. The
+numbers in examples/scoring.json only illustrate them. Hours of the day are in their `time_zone`,
+and a table by the hour has 24 entries, starting at midnight.
+
+- **Sleep.** Nobody sleeps from `minutes_to_get_ready` before leaving home until
+  `minutes_to_wind_down` after getting back. Any other minute of their usual hours is slept, and
+  each one that isn't adds to their *shortfall*. They're taken to be rested before their first shift
+  on record.
+- **Catching up.** A free minute outside their usual hours pays back the share of a minute that's in
+  `catch_up_percent_by_hour`. From one bedtime to the next, they can make up that night's loss and
+  at most `recovery_minutes_per_day` more.
+- **A shift's score** adds `shortfall_points` for the shortfall after it, `stretch_points` for the
+  time from leaving home until getting back, and the highest of `points_by_hour` while on duty in
+  that stretch. Time at home that's under `shortest_break_minutes` doesn't end a stretch. So unless
+  that's 0, cutting a shift in two gains nothing. A score may equal `limit`, but not pass it.
+- **Bands.** `shortfall_points` and `stretch_points` are lists of bands, in any order. A band is
+  reached at its `from_minutes`. The `points` that count are the highest of any band that's reached,
+  or 0 if none is, so bands don't add up. In the example, a shortfall of 239 minutes scores 1, and
+  one of 240 scores 2.
+- **Recovery.** Each party's shifts are checked from each change until they get up for one with no
+  shortfall, after a full break.
+
+A change also has to keep to these rules:
+
+- **Cover.** No desk may lose a minute of cover that's still to come. A shift covers its desk from
+  the end of the handover until the shift ends, so whoever comes on has to overlap the shift before
+  by the desk's handover minutes.
+- **Staffing.** Whoever holds a shift has to be qualified for its desk, and can't be on another
+  shift or away for any minute of it.
+- **Notice.** A shift can't be changed or added once it has started. Except to move its end, it's
+  already too late once whoever has it, or would get it, is due to have left home.
+
+The manager's own changes to the roster, even a swap, need no consent, and are bound only by cover
+and staffing. `GET /alerts` shows the manager each coming shift that's over the limit.
+
+A refusal is a 422 whose `problems` are `too_tiring`, `habits_missing`, `uncovered`,
+`not_qualified`, `double_booked`, `away`, `already_started` or `too_late`. Each of its `suggestions`
+has `fixes`, which say what would help, and `changes`, which can be proposed as they are. A
+colleague who has to stay on or take a shift becomes a party.
+
+## A day off
+
+In the same shell, Ann wants day 12 off after all. Her request is refused, and names the shift
+that's in the way. She asks who can take it, and proposes the first option, which gives it to Bo.
+Once he has agreed, the day is hers:
+
+    day_off=$(jq -n --arg from $(at 12 00:00) --arg to $(at 13 00:00) '{from: $from, to: $to}')
+    shift=$(api $ann POST /forecasters/$ann_id/away "$day_off" | jq -r '.problems[0].shift.id')
+    option=$(api $ann GET /shifts/$shift/options | jq '.options[0] | {changes, edits}')
+    offer=$(api $ann POST /proposals "$option" | jq -r .id)
+    api $bo POST /proposals/$offer/consent | jq .status    # "confirmed"
+    api $ann POST /forecasters/$ann_id/away "$day_off"
+    api $bo GET /away | jq '.away | length'                # 1
 
 ## Routes
 
@@ -55,7 +148,7 @@ manager, and those all stay until a start makes a new one.
 | `DELETE /forecasters/:id` | manager | Removes them from the office, with their time away |
 | `POST /roster` | manager | Makes up to 2,000 `{changes}`, all or none |
 | `GET /alerts` | manager | Coming shifts that are over the limit, and who has no habits |
-| `GET /scoring`, `/desks`, `/forecasters` | the office | |
+| `GET /scoring`, `/desks`, `/forecasters` | the office | What the manager has set up |
 | `GET /roster?from&desk&forecaster&cursor` | the office | Shifts that end after `from`, or now |
 | `GET /desks/:code/gaps?days` | the office | Times ahead that have no cover |
 | `PUT /me/habits` | forecaster | Their commute and usual sleeping hours |
@@ -69,8 +162,8 @@ manager, and those all stay until a start makes a new one.
 | `POST /proposals/:id/consent`, `/decline` | party | The last consent confirms it |
 | `GET /proposals?status&cursor`, `/proposals/:id` | party, manager | Pending, confirmed or declined |
 
-A *party* is anyone whose shifts would change. Times are RFC 3339. A list's `next` is the `cursor`
-for its next page. A change is one of these:
+Times are in RFC 3339. A list's `next` is the `cursor` for its next page. If the manager's batch
+runs out of time, nothing is saved, and it can be sent in parts. A change is one of these:
 
     {"type": "swap", "shift": ID, "other": ID}
     {"type": "add", "desk": CODE, "forecaster": ID, "start": TIME, "end": TIME}
@@ -79,6 +172,38 @@ for its next page. A change is one of these:
     {"type": "drop", "shift": ID}
     {"type": "leave_early", "shift": ID, "at": TIME, "to": FORECASTER_ID}
 
+## The details
+
+### Sending the edits that you saw
+Changes name shifts by id, and to propose is to consent. So without `edits`, you agree to those
+shifts as they are when your request arrives. If a colleague has just lengthened theirs, they can
+consent at once, and you'll have to work it. **So send the `edits` that you saw,** as Ann does above.
+
+If the changes now come to any other edits, the reply is 409 `outdated` and nothing is saved, so
+assess them again. The order of the edits doesn't matter, nor does the id of a shift that's being
+added. An empty list matches nothing, and malformed `edits` get 400. They're compared after the
+other 400s and the 403s, and before the proposal is judged. A suggestion has edits of its own, which
+you get by assessing its `changes`.
+
+### Outdated proposals
+A pending proposal becomes `outdated` for good as soon as anyone, the manager included, changes one
+of its shifts, or one of its parties is removed. Nothing else outdates it. A consent to it gets 409
+`outdated`, but it stays `pending` until a party declines it, and the same changes may be proposed
+afresh.
+
+### Lost cover
+A refusal or an assessment has one `uncovered` problem for each unbroken stretch of cover that a
+desk would lose, in order of time for each desk. Gaps that overlap or touch are one.
+
+### Short notice
+You're *due to leave* at your shift's start less your `minutes_to_work`. An edit that gives you a
+shift, takes it from you or moves its start is refused if you were, or would be, due to leave at or
+before the present minute. It gets one `too_late` problem, whose `shift` is as it was if that's too
+late, or else as it would be. An edit that's `already_started` doesn't get this too. The rule applies
+to assessments, proposals, each consent, options and suggestions, but not to the manager's
+`POST /roster`, or to an edit that only moves a shift's end.
+
+### Leaving early
 With `leave_early`, the shift ends at `at`, and the colleague in `to` gets a new one on the same
 desk until it would have ended. Theirs starts the desk's handover minutes before `at`, so that they
 can take over then, but no earlier than the shift itself. `at` has to be at least 15 minutes from
@@ -91,65 +216,11 @@ yours. It keeps its id and end, and starts when the new one would have. If it wo
 24 hours, the reply is 400. Their shift counts as earlier changes in the list left it, but one that
 the list adds doesn't count.
 
-A refusal is a 422 whose `problems` are `too_tiring`, `uncovered`, `not_qualified`, `double_booked`,
-`away`, `already_started`, `too_late` or `habits_missing`. Each of its `suggestions` has `changes`
-that can be proposed as they are. A colleague who has to stay on or take a shift becomes a party.
-A refusal or an assessment has one `uncovered` problem for each unbroken stretch of cover that a
-desk would lose, in order of time for each desk. Gaps that overlap or touch are one.
-
-**Short notice.** You're *due to leave* at your shift's start less your `minutes_to_work`. An edit
-that gives you a shift, takes it from you or moves its start is refused if you were, or would be,
-due to leave at or before the present minute. It gets one `too_late` problem, whose `shift` is as it
-was if that's too late, or else as it would be. An edit that's `already_started` doesn't get this
-too. It applies to assessments, proposals, each consent, options and suggestions, but not to the
-manager's `POST /roster`, or to an edit that only moves a shift's end. **The service doesn't know
-where anyone really is.** It goes by the roster and the commute that they entered.
-
-**Send the `edits` that you saw with your proposal.** Changes name shifts by id, and to propose is
-to consent. So without `edits`, you agree to those shifts as they are when your request arrives. If
-a colleague has just lengthened theirs, they can consent at once, and you'll have to work it.
-
-    changes=$(night $id 12)
-    seen=$(api $ann POST /assessments "$changes" | jq .edits)    # read these first
-    api $ann POST /proposals "$(jq --argjson seen "$seen" '.edits = $seen' <<< "$changes")"
-
-If the changes now come to any other edits, the reply is 409 `outdated` and nothing is saved, so
-assess them again. The order of the edits doesn't matter, nor does the id of a shift that's being
-added. An empty list matches nothing, and malformed `edits` get 400. They're compared after the
-other 400s and the 403s, and before the proposal is judged. A suggestion has edits of its own, which
-you get by assessing its `changes`.
-
-A pending proposal becomes `outdated` for good as soon as anyone, the manager included, changes one
-of its shifts, or one of its parties is removed. Nothing else outdates it. A consent to it gets 409
-`outdated`, but it stays `pending` until a party declines it, and the same changes may be proposed
-afresh.
-
-## A day off
-
-In the same shell, Bo joins the office, and Ann is given a night on a day that she wants off:
-
-    bo=$(sign_in join bo)
-    api $meg POST /forecasters '{"name": "bo", "desks": ["taf"]}'
-    api $bo PUT /me/habits \
-      '{"minutes_to_work": 20, "minutes_home": 20, "bedtime": "23:00", "wake_time": "07:00"}'
-    api $meg POST /roster "$(night $id 20)"
-    day_off=$(jq -n --arg from "$(date -u -d '+20 days' +%FT00:00:00Z)" \
-      --arg to "$(date -u -d '+21 days' +%FT00:00:00Z)" '{from: $from, to: $to}')
-
-Her request is refused, and names the shift that's in the way. She asks who can take it, and
-proposes the first option, which gives it to Bo. Once he has agreed, the day is hers:
-
-    shift=$(api $ann POST /forecasters/$id/away "$day_off" | jq -r '.problems[0].shift.id')
-    option=$(api $ann GET /shifts/$shift/options | jq '.options[0] | {changes, edits}')
-    offer=$(api $ann POST /proposals "$option" | jq -r .id)
-    api $bo POST /proposals/$offer/consent | jq .status    # "confirmed"
-    api $ann POST /forecasters/$id/away "$day_off"         # 201
-    api $bo GET /away
-
-**Options.** The reply is `{options, ruled_out}`. The *window* is every shift that starts within
-`days` times 24 hours of this one's start, either way, ends included. `days` is 1 to 14, and 7 by
-default. An option is `{type, forecaster, name, changes, edits}`, and there's one for each of these
-that an assessment would accept now:
+### A shift's options
+The reply is `{options, ruled_out}`. The *window* is every shift that starts within `days` times 24
+hours of this one's start, either way, ends included. `days` is 1 to 14, and 7 by default. An option
+is `{type, forecaster, name, changes, edits}`, and there's one for each of these that an assessment
+would accept now:
 
 1. `give`: a colleague takes the shift. Whoever has the fewest minutes of shifts in the window comes
    first, then by name.
@@ -160,37 +231,29 @@ that an assessment would accept now:
 shift, in order of name, with the problems that an assessment would show you. They may still have a
 swap. A shift that has started gets 422 `already_started`.
 
-**Time away.** A period lasts from one minute to 366 days, and starts within two years or in the
-past. Periods may overlap, and no reason is recorded. A forecaster has at most 100 that aren't over,
-and 2,000 in all. Another gets 409 `too_many_periods`, whoever asks. Those that are over are kept
-until someone deletes them. For sleep, time away is ordinary free time.
+### Time away
+A period lasts from one minute to 366 days, and starts within two years or in the past. Periods may
+overlap, and no reason is recorded. A forecaster has at most 100 that aren't over, and 2,000 in all.
+Another gets 409 `too_many_periods`, whoever asks. Those that are over are kept until someone
+deletes them. For sleep, time away is ordinary free time.
 
 Nobody holds a shift that shares a minute with their time away. The two may touch, and the commute
 doesn't count. So a period gets one `away` problem for each shift that it overlaps, and those have
 to be handed on first, by the manager if it's for sickness. A change gets one for each shift that it
 would leave with someone who's away. That binds the manager too, who can delete the period first.
-Time away outdates no proposal. A consent that it blocks is refused, and the proposal stays open.
+Time away outdates no proposal, though it may block a consent.
 
-## How a roster is judged
+### Accounts and the manager
+Anyone may join, but sees nothing until the manager enrolls them. A name goes to whoever takes it
+first, so the manager should ask each person which one is theirs. No password can be changed or
+reset.
 
-The numbers in examples/scoring.json only illustrate the tables. Nothing is judged until the manager
-has set the office's own. Hours of the day are in their `time_zone`. **The sleep estimate is this
-program's own, and is unvalidated:** nobody has compared it with measured sleep.
-
-- **Sleep.** Nobody sleeps from `minutes_to_get_ready` before leaving home until
-  `minutes_to_wind_down` after getting back. Any other minute of their usual hours is slept, and
-  each one that isn't adds to their *shortfall*.
-- **Catching up.** A free minute outside their usual hours pays back the share of a minute that's in
-  `catch_up_percent_by_hour`. From one bedtime to the next, they can make up that night's loss and
-  at most `recovery_minutes_per_day` more.
-- **A shift's score** adds `shortfall_points` for the shortfall after it, `stretch_points` for the
-  time since they left home, and the highest of `points_by_hour` while on duty in that stretch. Time
-  at home that's under `shortest_break_minutes` doesn't end a stretch. So unless that's 0, cutting a
-  shift in two gains nothing. A score may equal `limit`, but not pass it.
-- **Recovery.** Each party's shifts are checked from each change until they get up for one with no
-  shortfall, after a full break. A proposal is judged again at every consent.
-- **Cover.** A shift covers its desk from the end of the handover until the shift ends, so a relief
-  has to overlap the shift before by the desk's handover minutes.
+To replace the manager, or a manager's lost password, restart with a `MANAGER_NAME` that nobody has,
+and a `MANAGER_PASSWORD` for it. Every earlier manager becomes an ordinary account for good,
+existing tokens included. If they're enrolled, they remain a forecaster. A start with no name, or
+one that's already taken, changes nobody's rights or password. Nor does one whose password is
+missing or refused. The service runs anyway, so check that the new manager can log in and read
+`/alerts`. Earlier releases kept every manager, and those all stay until a start makes a new one.
 
 ## What a colleague can learn
 
@@ -215,10 +278,10 @@ saved, so you wouldn't know.
 
 ## What's proved, and what isn't
 
-Here *the judge* is the code that accepts or refuses a proposal. A proposal's *edits* are its shifts
-as they were and as they would be, which is what its parties consent to.
+`stet prove --thorough` checks the proofs, and `stet test --thorough --scripts` runs the tests. Here
+*the judge* is the code that accepts or refuses a proposal.
 
-**Proved for every route,** and checked again on each write, which isn't saved if it fails:
+**These are proved for every route,** and checked again on each write, which isn't saved if it fails:
 - Unless the manager makes it, no shift changes except as a confirmed proposal said, with the
   consent of whoever had that shift and whoever gets it. Nobody consents for someone else, a
   proposal's edits never change, and all of them are made together.
@@ -232,10 +295,10 @@ as they were and as they would be, which is what its parties consent to.
 - Only the manager changes desks, tables and qualifications, and only a forecaster sets their
   habits. Only they and the manager record or delete their time away.
 
-**Also proved for every route:**
+**These are also proved for every route:**
 - A pending proposal is outdated exactly when one of its shifts has changed, or one of its parties
-  has been removed, since it was made. An early release kept no record of a change that was then
-  undone, so those are left out.
+  has been removed, since it was made. An early release kept no record of a change or a removal that
+  was then undone, so those outdate nothing.
 - Only those who are enrolled have periods away.
 
 **The rest is proved of the code that works out each answer, and not of the routes.** It's only
@@ -284,7 +347,7 @@ The proofs say nothing of a request that panics or runs out of time. They trust 
 sign-in, time zones and the store. The one for `leave_early` takes it that the new shift's id isn't
 in use. Those for sleep take it that the store lists no shift twice, which is tested.
 
-**Only tested:**
+**These are only tested:**
 - That an `add`, `swap`, `give`, `retime` or `drop`, or any list of several changes, comes to the
   edits that you meant, and that the other parties are shown the edits that were saved.
 - That a suggestion is confirmed once it's sent as JSON and agreed to, and that its `fixes` describe
