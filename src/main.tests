@@ -8,101 +8,15 @@ import server/request_search
 import server/scenarios { Reply, TestClient, anonymous, as_user, kill, set_disk_fault, start, wait }
 import server/two_worlds
 import ./samples { by_stretch_alone, example_scoring, example_tables }
+import ./scenes/helpers {
+  Office, Person, add, batch, batch_with, describe_problems, drop, enroll, give, is_refused_as_away,
+  is_refused_as_outdated, is_refused_for, leave_early, log_in, march, night_owl_habits, open_office,
+  period, periods_in, record_away, restart_with_manager, retime, roster_night, roster_shift,
+  sign_up, swap, two_day_shifts, uncovered, usual_habits, with_office,
+}
 
-fn with_server(scene: fn()) {
+pub fn with_server(scene: fn()) {
   scenarios.run(main, settings: ["MANAGER_NAME=meg", "MANAGER_PASSWORD=meg password"], scene)
-}
-
-fn sign_up(name: Str) -> TestClient {
-  as_user(name).with_login(anonymous().post("/join", "name={name}&password={name}+password", :form))
-}
-
-fn log_in(name: Str) -> TestClient {
-  as_user(name)
-    .with_login(anonymous().post("/login", "name={name}&password={name}+password", :form))
-}
-
-const usual_habits: Str =
-  `{"minutes_to_work":30,"minutes_home":30,"bedtime":"23:00","wake_time":"07:00"}`
-
-data Person { id: Text, client: TestClient }
-
-// Adds a forecaster who is qualified for the desk "taf", and has entered their habits.
-fn enroll(meg: TestClient, name: Str) -> Person {
-  client = sign_up(name)
-  id = meg.post("/forecasters", json.object().put("name", name).put("desks", ["taf"]).finish())
-    .text_at("id")
-  expect client.put("/me/habits", usual_habits).status() == 200
-  Person { id, client }
-}
-
-data Office { meg: TestClient, ann: Person, bo: Person, cy: Person }
-
-fn open_office() -> Office {
-  meg = log_in("meg")
-  expect meg.put("/desks/taf", `{"handover_minutes":15}`).status() == 200
-  expect meg.put("/scoring", example_scoring).status() == 200
-  Office { meg, ann: enroll(meg, "ann"), bo: enroll(meg, "bo"), cy: enroll(meg, "cy") }
-}
-
-fn with_office(scene: fn(Office)) { with_server(() => scene(open_office())) }
-
-// A time in March 2027, where `at` is the day and the time in UTC, such as "02T06:00".
-fn march(at: Str) -> Text { "2027-03-{at}:00Z" }
-
-fn add(person: Person, start: Str, end: Str) -> Text {
-  json.object()
-    .put("type", "add")
-    .put("desk", "taf")
-    .put("forecaster", person.id)
-    .put("start", march(start))
-    .put("end", march(end))
-    .finish()
-}
-
-fn swap(shift: Str, other: Str) -> Text {
-  json.object().put("type", "swap").put("shift", shift).put("other", other).finish()
-}
-
-fn give(shift: Str, to: Person) -> Text {
-  json.object().put("type", "give").put("shift", shift).put("to", to.id).finish()
-}
-
-// `side` is "start" or "end".
-fn retime(shift: Str, side: Str, at: Str) -> Text {
-  json.object().put("type", "retime").put("shift", shift).put(side, march(at)).finish()
-}
-
-fn drop(shift: Str) -> Text {
-  json.object().put("type", "drop").put("shift", shift).finish()
-}
-
-fn leave_early(shift: Str, at: Str, to: Person) -> Text {
-  json.object()
-    .put("type", "leave_early")
-    .put("shift", shift)
-    .put("at", march(at))
-    .put("to", to.id)
-    .finish()
-}
-
-fn batch(changes: [Text]) -> Text { `{"changes":[` + changes.join(",") + "]}" }
-
-// Has the manager add a shift, and returns its id.
-fn roster_shift(meg: TestClient, person: Person, start: Str, end: Str) -> Text {
-  meg.post("/roster", batch([add(person, start, end)])).text_at("edits.0.after.id")
-}
-
-// The same for a shift from 22:00 on that day of March to 06:15 on the next.
-fn roster_night(meg: TestClient, person: Person, day: Int) -> Text {
-  roster_shift(meg, person, "{day.zero_pad(2)}T22:00", "{(day + 1).zero_pad(2)}T06:15")
-}
-
-// Ann works from 09:00 to 17:00 on the 11th, and Bo on the 13th. Returns the ids of those shifts.
-fn two_day_shifts(office: Office) -> (Text, Text) {
-  Office { meg, ann, bo, .. } = office
-  expect meg.put("/scoring", example_scoring.replace("Europe/London", "UTC")).status() == 200
-  (roster_shift(meg, ann, "11T09:00", "11T17:00"), roster_shift(meg, bo, "13T09:00", "13T17:00"))
 }
 
 // ## Desks
@@ -282,19 +196,6 @@ test "cover that's past can be corrected, and another desk's is no substitute" w
     expect meg.post("/roster", batch([retime(id, "start", "01T08:00")])).status() == 200
     expect meg.post("/roster", batch([drop(id)])).text_at("problems.0.from") == march("01T09:00")
   })
-}
-
-fn uncovered(from: Str, to: Str) -> Text {
-  json.object()
-    .put("type", "uncovered")
-    .put("desk", "taf")
-    .put("from", march(from))
-    .put("to", march(to))
-    .finish()
-}
-
-fn is_refused_for(reply: Reply, problems: [Text]) -> Bool {
-  reply.status() == 422 and reply.json_at("problems") == "[" + problems.join(",") + "]"
 }
 
 test "minutes that two shifts both cover are one gap" with scenarios {
@@ -527,16 +428,6 @@ test "nothing is judged until the manager has set the tables" with scenarios {
 }
 
 // ## Proposals
-
-fn Person.propose(self, changes: [Text]) -> Reply { @client.post("/proposals", batch(changes)) }
-fn Person.agree(self, id: Str) -> Reply { @client.post("/proposals/{id}/consent", "") }
-fn Person.decline(self, id: Str) -> Reply { @client.post("/proposals/{id}/decline", "") }
-
-// Who has each shift, in order of time.
-fn Office.holders(self) -> List<Text> {
-  listed = @meg.get("/roster")
-  List.filled_by(listed.int_at("shifts.size"), i => listed.text_at("shifts.{i}.forecaster"))
-}
 
 test "a swap waits for the other forecaster, and nobody can answer for them" with scenarios {
   with_office(office => {
@@ -777,10 +668,6 @@ test "a forecaster makes at most 200 proposals in a day" with scenarios {
 
 // ## Outdated proposals
 
-fn is_refused_as_outdated(reply: Reply) -> Bool {
-  reply.status() == 409 and reply.text_at("error") == "outdated"
-}
-
 test "an offer stays outdated when its shift comes back, but can be made afresh" with scenarios {
   with_office(office => {
     Office { ann, bo, cy, .. } = office
@@ -906,20 +793,6 @@ test "whatever happens, an offer is outdated from the first change to its shift 
 }
 
 // ## Proposing the edits that were seen
-
-// The edits that the changes come to, each as JSON.
-fn Person.assess(self, changes: [Text]) -> List<Text> {
-  assessed = @client.post("/assessments", batch(changes))
-  List.filled_by(assessed.int_at("edits.size"), i => assessed.json_at("edits.{i}"))
-}
-
-fn batch_with(changes: [Text], edits: Str) -> Text {
-  `{"changes":[` + changes.join(",") + `],"edits":` + edits + "}"
-}
-
-fn Person.propose_seen(self, changes: [Text], edits: [Text]) -> Reply {
-  @client.post("/proposals", batch_with(changes, "[" + edits.join(",") + "]"))
-}
 
 test "a proposer who sends what they saw isn't bound to a shift that has grown since"
     with scenarios {
@@ -1082,19 +955,6 @@ test "a proposal that races a change to its shift is answered about the edits th
 
 // ## Time away
 
-fn period(from: Str, to: Str) -> Text { json.object().put("from", from).put("to", to).finish() }
-
-// Has the client record that the person is away between two times in March.
-fn record_away(client: TestClient, person: Person, from: Str, to: Str) -> Reply {
-  client.post("/forecasters/{person.id}/away", period(march(from), march(to)))
-}
-
-fn Person.go_away(self, from: Str, to: Str) -> Reply { record_away(@client, self, from, to) }
-
-fn periods_in(page: Reply) -> List<Text> {
-  List.filled_by(page.int_at("away.size"), i => page.json_at("away.{i}"))
-}
-
 test "the office sees the periods that aren't over, in order of start, even after a restart"
     with scenarios {
   with_office(office => {
@@ -1227,22 +1087,6 @@ test "removing a forecaster deletes their periods, and nobody else's" with scena
     expect meg.post("/forecasters", `{"name":"ann","desks":["taf"]}`).status() == 201
     expect periods_in(meg.get("/away?from={march("01T00:00")}")) == [his]
   })
-}
-
-// Each problem in a few words, where `names` has a word for each shift's id.
-fn describe_problems(reply: Reply, path: Str, names: [(Text, Text)]) -> List<Text> {
-  List.filled_by(reply.int_at("{path}.size"), i => {
-    kind = reply.text_at("{path}.{i}.type")
-    if kind == "uncovered" { return reply.json_at("{path}.{i}") }
-    id = reply.text_at("{path}.{i}.shift.id")
-    "{kind} on {names.first_where(name => name.0 == id)?.1 else id}"
-  })
-}
-
-// Whether it's refused just because someone is away for these shifts.
-fn is_refused_as_away(reply: Reply, shifts: [Text]) -> Bool {
-  reply.status() == 422
-    and describe_problems(reply, "problems", []) == shifts.map(id => "away on {id}")
 }
 
 test "a period is refused for each shift that it overlaps, even one that's over" with scenarios {
@@ -1508,11 +1352,6 @@ test "a day off is had by handing its shift on first" with scenarios {
 }
 
 // ## Leaving early
-
-fn Office.set_handover(self, minutes: Int) {
-  desk = json.object().put("handover_minutes", minutes).finish()
-  expect @meg.put("/desks/taf", desk).status() == 200
-}
 
 // Ann works from 09:00 to 17:00 on the 11th, and the scene is given that shift's id. Cy works the
 // night before.
@@ -1819,10 +1658,6 @@ test "a colleague who is due on another desk is no relief either" with scenarios
 
 // ## Short notice
 
-fn Person.set_commute(self, minutes: Int) {
-  expect @client.put("/me/habits", usual_habits.replace(":30,", ":{minutes},")).status() == 200
-}
-
 // Whether it's refused just because it's too late for this shift, which is given as JSON.
 fn is_refused_as_too_late(reply: Reply, shift: Str) -> Bool {
   is_refused_for(reply, [too_late(shift)])
@@ -1909,12 +1744,6 @@ test "a shift doesn't go to someone who can't get there in time" with scenarios 
 }
 
 // ## Replacing the manager
-
-// If the name is empty, MANAGER_NAME isn't set.
-fn restart_with_manager(name: Str) {
-  password: Text = "MANAGER_PASSWORD={name} password"
-  if name == "" { start([password]) } else { start(["MANAGER_NAME={name}", password]) }
-}
 
 // The statuses of four requests that would all work for the manager, and for nobody else but Ann.
 fn Office.try_managing(self, client: TestClient, day: Int) -> List<Int> {
@@ -2010,9 +1839,6 @@ test "whatever the starts, only the last manager whom one made has any of a mana
 }
 
 // ## What a colleague can learn
-
-const night_owl_habits: Str =
-  `{"minutes_to_work":50,"minutes_home":10,"bedtime":"03:00","wake_time":"12:00"}`
 
 // Bo's two sets of habits have the same round trip, so these tables give the same yes or no for
 // both, with different scores. Ann and Cy then try every route.

@@ -1,0 +1,200 @@
+// The helpers that the tests of the running server share. The server's network, disk and clock are
+// simulated, and the clock starts on Monday 2027-03-01 just after 09:00 UTC.
+import json
+import server/scenarios { Reply, TestClient, anonymous, as_user, start }
+import ../main { with_server }
+import ../samples { example_scoring }
+
+// ## Accounts
+
+pub fn sign_up(name: Str) -> TestClient {
+  as_user(name).with_login(anonymous().post("/join", "name={name}&password={name}+password", :form))
+}
+
+pub fn log_in(name: Str) -> TestClient {
+  as_user(name)
+    .with_login(anonymous().post("/login", "name={name}&password={name}+password", :form))
+}
+
+// If the name is empty, MANAGER_NAME isn't set.
+pub fn restart_with_manager(name: Str) {
+  password: Text = "MANAGER_PASSWORD={name} password"
+  if name == "" { start([password]) } else { start(["MANAGER_NAME={name}", password]) }
+}
+
+// ## The office and its people
+
+pub data Person { id: Text, client: TestClient }
+
+pub data Office { meg: TestClient, ann: Person, bo: Person, cy: Person }
+
+pub fn open_office() -> Office {
+  meg = log_in("meg")
+  expect meg.put("/desks/taf", `{"handover_minutes":15}`).status() == 200
+  expect meg.put("/scoring", example_scoring).status() == 200
+  Office { meg, ann: enroll(meg, "ann"), bo: enroll(meg, "bo"), cy: enroll(meg, "cy") }
+}
+
+pub fn with_office(scene: fn(Office)) { with_server(() => scene(open_office())) }
+
+pub fn Office.set_handover(self, minutes: Int) {
+  desk = json.object().put("handover_minutes", minutes).finish()
+  expect @meg.put("/desks/taf", desk).status() == 200
+}
+
+// Adds a forecaster who is qualified for the desk "taf", and has entered their habits.
+pub fn enroll(meg: TestClient, name: Str) -> Person {
+  client = sign_up(name)
+  id = meg.post("/forecasters", json.object().put("name", name).put("desks", ["taf"]).finish())
+    .text_at("id")
+  expect client.put("/me/habits", usual_habits).status() == 200
+  Person { id, client }
+}
+
+pub const usual_habits: Str =
+  `{"minutes_to_work":30,"minutes_home":30,"bedtime":"23:00","wake_time":"07:00"}`
+
+pub const night_owl_habits: Str =
+  `{"minutes_to_work":50,"minutes_home":10,"bedtime":"03:00","wake_time":"12:00"}`
+
+pub fn Person.set_commute(self, minutes: Int) {
+  expect @client.put("/me/habits", usual_habits.replace(":30,", ":{minutes},")).status() == 200
+}
+
+// ## Changes, as JSON
+
+// A time in March 2027, where `at` is the day and the time in UTC, such as "02T06:00".
+pub fn march(at: Str) -> Text { "2027-03-{at}:00Z" }
+
+pub fn add(person: Person, start: Str, end: Str) -> Text {
+  json.object()
+    .put("type", "add")
+    .put("desk", "taf")
+    .put("forecaster", person.id)
+    .put("start", march(start))
+    .put("end", march(end))
+    .finish()
+}
+
+pub fn swap(shift: Str, other: Str) -> Text {
+  json.object().put("type", "swap").put("shift", shift).put("other", other).finish()
+}
+
+pub fn give(shift: Str, to: Person) -> Text {
+  json.object().put("type", "give").put("shift", shift).put("to", to.id).finish()
+}
+
+// `side` is "start" or "end".
+pub fn retime(shift: Str, side: Str, at: Str) -> Text {
+  json.object().put("type", "retime").put("shift", shift).put(side, march(at)).finish()
+}
+
+pub fn drop(shift: Str) -> Text {
+  json.object().put("type", "drop").put("shift", shift).finish()
+}
+
+pub fn leave_early(shift: Str, at: Str, to: Person) -> Text {
+  json.object()
+    .put("type", "leave_early")
+    .put("shift", shift)
+    .put("at", march(at))
+    .put("to", to.id)
+    .finish()
+}
+
+pub fn batch(changes: [Text]) -> Text { `{"changes":[` + changes.join(",") + "]}" }
+
+pub fn batch_with(changes: [Text], edits: Str) -> Text {
+  `{"changes":[` + changes.join(",") + `],"edits":` + edits + "}"
+}
+
+// ## The roster
+
+// Has the manager add a shift, and returns its id.
+pub fn roster_shift(meg: TestClient, person: Person, start: Str, end: Str) -> Text {
+  meg.post("/roster", batch([add(person, start, end)])).text_at("edits.0.after.id")
+}
+
+// The same for a shift from 22:00 on that day of March to 06:15 on the next.
+pub fn roster_night(meg: TestClient, person: Person, day: Int) -> Text {
+  roster_shift(meg, person, "{day.zero_pad(2)}T22:00", "{(day + 1).zero_pad(2)}T06:15")
+}
+
+// Ann works from 09:00 to 17:00 on the 11th, and Bo on the 13th. Returns the ids of those shifts.
+pub fn two_day_shifts(office: Office) -> (Text, Text) {
+  Office { meg, ann, bo, .. } = office
+  expect meg.put("/scoring", example_scoring.replace("Europe/London", "UTC")).status() == 200
+  (roster_shift(meg, ann, "11T09:00", "11T17:00"), roster_shift(meg, bo, "13T09:00", "13T17:00"))
+}
+
+// Who has each shift, in order of time.
+pub fn Office.holders(self) -> List<Text> {
+  listed = @meg.get("/roster")
+  List.filled_by(listed.int_at("shifts.size"), i => listed.text_at("shifts.{i}.forecaster"))
+}
+
+// ## Requests
+
+// The edits that the changes come to, each as JSON.
+pub fn Person.assess(self, changes: [Text]) -> List<Text> {
+  assessed = @client.post("/assessments", batch(changes))
+  List.filled_by(assessed.int_at("edits.size"), i => assessed.json_at("edits.{i}"))
+}
+
+pub fn Person.propose(self, changes: [Text]) -> Reply { @client.post("/proposals", batch(changes)) }
+
+pub fn Person.propose_seen(self, changes: [Text], edits: [Text]) -> Reply {
+  @client.post("/proposals", batch_with(changes, "[" + edits.join(",") + "]"))
+}
+
+pub fn Person.agree(self, id: Str) -> Reply { @client.post("/proposals/{id}/consent", "") }
+
+pub fn Person.decline(self, id: Str) -> Reply { @client.post("/proposals/{id}/decline", "") }
+
+pub fn period(from: Str, to: Str) -> Text { json.object().put("from", from).put("to", to).finish() }
+
+// Has the client record that the person is away between two times in March.
+pub fn record_away(client: TestClient, person: Person, from: Str, to: Str) -> Reply {
+  client.post("/forecasters/{person.id}/away", period(march(from), march(to)))
+}
+
+pub fn Person.go_away(self, from: Str, to: Str) -> Reply { record_away(@client, self, from, to) }
+
+// ## Replies
+
+pub fn periods_in(page: Reply) -> List<Text> {
+  List.filled_by(page.int_at("away.size"), i => page.json_at("away.{i}"))
+}
+
+// Each problem in a few words, where `names` has a word for each shift's id.
+pub fn describe_problems(reply: Reply, path: Str, names: [(Text, Text)]) -> List<Text> {
+  List.filled_by(reply.int_at("{path}.size"), i => {
+    kind = reply.text_at("{path}.{i}.type")
+    if kind == "uncovered" { return reply.json_at("{path}.{i}") }
+    id = reply.text_at("{path}.{i}.shift.id")
+    "{kind} on {names.first_where(name => name.0 == id)?.1 else id}"
+  })
+}
+
+pub fn uncovered(from: Str, to: Str) -> Text {
+  json.object()
+    .put("type", "uncovered")
+    .put("desk", "taf")
+    .put("from", march(from))
+    .put("to", march(to))
+    .finish()
+}
+
+pub fn is_refused_for(reply: Reply, problems: [Text]) -> Bool {
+  reply.status() == 422 and reply.json_at("problems") == "[" + problems.join(",") + "]"
+}
+
+// Whether it's refused just because someone is away for these shifts.
+pub fn is_refused_as_away(reply: Reply, shifts: [Text]) -> Bool {
+  reply.status() == 422
+    and describe_problems(reply, "problems", []) == shifts.map(id => "away on {id}")
+}
+
+pub fn is_refused_as_outdated(reply: Reply) -> Bool {
+  reply.status() == 409 and reply.text_at("error") == "outdated"
+}
