@@ -8,11 +8,13 @@ import server/request_search
 import server/scenarios { Reply, TestClient, anonymous, as_user, kill, set_disk_fault, start, wait }
 import server/two_worlds
 import ./samples { by_stretch_alone, example_scoring, example_tables }
+import ./scoring { Tables }
 import ./scenes/helpers {
-  Office, Person, add, batch, batch_with, describe_problems, drop, enroll, give, is_refused_as_away,
-  is_refused_as_outdated, is_refused_for, leave_early, log_in, march, night_owl_habits, open_office,
-  period, periods_in, record_away, restart_with_manager, retime, roster_night, roster_shift,
-  sign_up, swap, two_day_shifts, uncovered, usual_habits, with_office,
+  enroll_account, qualify, set_desk, set_tables, utc_tables, Office, Person, add, batch, batch_with,
+  describe_problems, drop, enroll, give, is_refused_as_away, is_refused_as_outdated, is_refused_for,
+  leave_early, log_in, march, night_owl_habits, open_office, period, periods_in, record_away,
+  restart_with_manager, retime, roster_night, roster_shift, sign_up, swap, two_day_shifts,
+  uncovered, usual_habits, with_office,
 }
 
 pub fn with_server(scene: fn()) {
@@ -112,7 +114,7 @@ test "a batch with a senseless change saves nothing" with scenarios {
       (add(ann, "03T14:00", "03T06:00"), "bad_length"),
       (add(ann, "03T06:00", "04T06:01"), "bad_length"),
       (good.replace("2027-", "2072-"), "too_far_ahead"),
-      (good.replace("taf", "sigmet"), "unknown_desk"),
+      (add(ann, "02T06:00", "02T14:00", "sigmet"), "unknown_desk"),
       (good.replace(ann.id, "nobody"), "unknown_forecaster"),
       (drop("nothing"), "unknown_shift"),
     ]
@@ -135,7 +137,7 @@ test "nobody is rostered without their qualification, or twice at once" with sce
     expect twice.status() == 422 and twice.text_at("problems.0.type") == "double_booked"
     expect twice.text_at("problems.0.other.id") == id
 
-    expect meg.put("/forecasters/{bo.id}/desks", `{"desks":[]}`).status() == 200
+    qualify(meg, bo, [])
     expect meg.post("/roster", batch([give(id, bo)])).text_at("problems.0.type") == "not_qualified"
   })
 }
@@ -187,10 +189,9 @@ test "not even the manager can take away a minute of cover" with scenarios {
 test "cover that's past can be corrected, and another desk's is no substitute" with scenarios {
   with_office(office => {
     Office { meg, ann, bo, .. } = office
-    expect meg.put("/desks/sigmet", `{"handover_minutes":0}`).status() == 200
-    expect meg.put("/forecasters/{bo.id}/desks", `{"desks":["sigmet"]}`).status() == 200
-    elsewhere = add(bo, "01T06:00", "01T14:00").replace("taf", "sigmet")
-    expect meg.post("/roster", batch([elsewhere])).status() == 200
+    set_desk(meg, "sigmet", handover_minutes: 0)
+    qualify(meg, bo, ["sigmet"])
+    _ = roster_shift(meg, bo, "01T06:00", "01T14:00", "sigmet")
 
     id = roster_shift(meg, ann, "01T06:00", "01T14:00")
     expect meg.post("/roster", batch([retime(id, "start", "01T08:00")])).status() == 200
@@ -258,7 +259,7 @@ fn plainly_lost(before: [Duty], after: [Duty], desk: Str, longer: Str) -> List<T
       and not after.any(one => one.desk == desk and one.start + handover <= at < one.end)
     if is_lost and since is none { since = at }
     if not is_lost and since.take() is some(from) {
-      gaps.push(uncovered(quarter(from), quarter(at)).replace("taf", desk))
+      gaps.push(uncovered(quarter(from), quarter(at), desk))
     }
   }
 
@@ -268,16 +269,15 @@ fn plainly_lost(before: [Duty], after: [Duty], desk: Str, longer: Str) -> List<T
 // Ann, Bo and Cy each get three short shifts in one morning, on either of two desks.
 fn crowded_morning(office: Office, edit rng: Rng) -> List<Duty> {
   Office { meg, ann, bo, cy } = office
-  expect meg.put("/desks/sigmet", `{"handover_minutes":15}`).status() == 200
+  set_desk(meg, "sigmet")
   var duties = List<Duty>()
   for person in [ann, bo, cy] {
-    expect meg.put("/forecasters/{person.id}/desks", `{"desks":["sigmet","taf"]}`).status() == 200
+    qualify(meg, person, ["sigmet", "taf"])
     var end = 24
     for _ in 0..3 {
       (desk, start) = (if rng.below(3) == 0 { "sigmet" } else { "taf" }, end + rng.below(3))
       end = start + 1 + rng.below(6)
-      change = add(person, quarter(start), quarter(end)).replace("taf", desk)
-      id = meg.post("/roster", batch([change])).text_at("edits.0.after.id")
+      id = roster_shift(meg, person, quarter(start), quarter(end), desk)
       duties.push(Duty { id, desk, holder: person.id, start, end })
     }
   }
@@ -332,11 +332,24 @@ test "whatever is refused, its gaps are the stretches of cover that each desk wo
 
 test "the manager's tables are checked, and every forecaster can read them" with scenarios {
   with_office(office => {
+    expect office.meg.put("/scoring", example_scoring).status() == 200
     for (good, bad) in [("Europe/London", "Europe/Lundy"), ("90, 80,", "90,"), ("80", "101")] {
       expect office.meg.put("/scoring", example_scoring.replace(good, bad)).status() == 400
     }
 
     expect office.ann.client.get("/scoring").body == json.encode(example_tables())
+  })
+}
+
+// London's clocks go forward on the 28th, so this shift starts at 07:00 there.
+test "a shift is scored by the hours of the tables' time zone" with scenarios {
+  with_office(office => {
+    Office { meg, ann, .. } = office
+    _ = roster_shift(meg, ann, "29T06:00", "29T14:00")
+    for (tables, points) in [(utc_tables(), 2), (example_tables(), 0)] {
+      set_tables(meg, tables)
+      expect meg.get("/forecasters/{ann.id}/outlook").int_at("shifts.0.points.hour") == points
+    }
   })
 }
 
@@ -365,13 +378,12 @@ test "the manager is alerted when a longer commute makes a roster too tiring" wi
     nights = [2, 3, 4].map(day => roster_night(meg, ann, day))
     expect meg.get("/alerts").int_at("alerts.size") == 0
 
-    expect ann.client.put("/me/habits", usual_habits.replace(":30,", ":90,")).status() == 200
-    _ = sign_up("di")
-    di = meg.post("/forecasters", `{"name":"di","desks":[]}`).text_at("id")
+    ann.set_commute(90)
+    di = enroll_account(meg, sign_up("di"), desks: [])
     alerts = meg.get("/alerts")
     expect alerts.int_at("alerts.size") == 2
     expect alerts.contains(`"type":"too_tiring","shift":{"id":"` + nights[2])
-    expect alerts.contains(`"type":"habits_missing","forecaster":"` + di)
+    expect alerts.contains(`"type":"habits_missing","forecaster":"` + di.id)
   })
 }
 
@@ -418,10 +430,8 @@ test "an assessment names the shift that becomes too tiring, and shows only the 
 }
 
 test "nothing is judged until the manager has set the tables" with scenarios {
-  with_server(() => {
-    meg = log_in("meg")
-    expect meg.put("/desks/taf", `{"handover_minutes":15}`).status() == 200
-    ann = enroll(meg, "ann")
+  with_office(has_tables: false, office => {
+    ann = office.ann
     extra = batch([add(ann, "02T09:00", "02T17:00")])
     expect ann.client.post("/assessments", extra).text_at("error") == "no_scoring"
   })
@@ -581,8 +591,7 @@ test "whatever has happened since, a refused consent is about the edits that wer
       if offer.status() != 201 { return }
 
       is_changed = meg.post("/roster", batch([office.any_change(shifts, edit rng)])).status() == 200
-      expect meg.put("/scoring", example_scoring.replace(`"limit": 10`, `"limit": 6`)).status()
-        == 200
+      set_tables(meg, Tables { ..utc_tables(), limit: 6 })
       id = offer.text_at("id")
       refused = bo.agree(id)
       is_outdated = bo.client.get("/proposals/{id}").json_at("outdated") == "true"
@@ -612,9 +621,9 @@ test "consent is refused if things have changed since the proposal" with scenari
     night = roster_night(meg, ann, 2)
     id = ann.propose([give(night, bo)]).text_at("id")
 
-    expect meg.put("/scoring", example_scoring.replace(`"limit": 10`, `"limit": 6`)).status() == 200
+    set_tables(meg, Tables { ..utc_tables(), limit: 6 })
     expect bo.agree(id).text_at("problems.0.type") == "too_tiring"
-    expect meg.put("/scoring", example_scoring).status() == 200
+    set_tables(meg, utc_tables())
     wait(37h)
     expect bo.agree(id).text_at("problems.0.type") == "already_started"
     expect meg.post("/roster", batch([retime(night, "end", "03T07:00")])).status() == 200
@@ -712,8 +721,8 @@ test "removing a party outdates an offer, even if they're enrolled again" with s
     expect meg.delete("/forecasters/{cy.id}").status() == 204
     expect ann.client.get("/proposals/{id}").json_at("outdated") == "true"
 
-    expect meg.post("/forecasters", `{"name":"cy","desks":["taf"]}`).status() == 201
-    expect cy.client.put("/me/habits", usual_habits).status() == 200
+    _ = enroll_account(meg, cy.client)
+    cy.set_habits(usual_habits)
     expect is_refused_as_outdated(ann.agree(id))
     expect office.holders() == [ann.id, bo.id]
     expect ann.agree(cy.propose([give(a, cy)]).text_at("id")).text_at("status") == "confirmed"
@@ -728,7 +737,7 @@ test "an offer outlasts other shifts' changes, new habits and a batch that undoe
     id = ann.propose([give(a, bo)]).text_at("id")
     changes = [give(a, cy), give(a, ann), retime(b, "end", "13T18:00")]
     expect meg.post("/roster", batch(changes)).status() == 200
-    expect bo.client.put("/me/habits", usual_habits.replace(":30,", ":40,")).status() == 200
+    bo.set_commute(40)
     expect bo.client.get("/proposals/{id}").json_at("outdated") == "false"
     expect bo.agree(id).text_at("status") == "confirmed"
   })
@@ -758,8 +767,8 @@ fn Office.do_anything(self, shifts: [Text], edit rng: Rng) {
     3 => _ = @meg.delete("/forecasters/{@cy.id}")
     4 => _ = @meg.post("/forecasters", `{"name":"cy","desks":["taf"]}`)
     5 => _ = @meg.put("/forecasters/{@cy.id}/desks", `{"desks":[]}`)
-    6 => _ = person.client.put("/me/habits", usual_habits.replace(":30,", ":{rng.below(60)},"))
-    7 => _ = @meg.put("/scoring", example_scoring)
+    6 => person.set_commute(rng.below(60))
+    7 => set_tables(@meg, example_tables())
     else => {
       kill()
       start([])
@@ -814,6 +823,7 @@ test "the edits may be in any order, with any id for an added shift, but each ha
   with_office(office => {
     Office { ann, bo, .. } = office
     (a, b) = two_day_shifts(office)
+    set_desk(office.meg, "sigmet")
     changes = [give(a, bo), add(ann, "15T09:00", "15T17:00")]
     [given, added] = ann.assess(changes) else panic("there are two changes")
     expect added.contains(`"id":"new-1"`)
@@ -829,7 +839,7 @@ test "the edits may be in any order, with any id for an added shift, but each ha
       [given, added, added],
       [given.replace(a, b), added],
       [given.replace(`"after":{"id":"` + a, `"after":{"id":"` + b), added],
-      [given, added.replace("taf", "sigmet")],
+      ann.assess([changes[0], add(ann, "15T09:00", "15T17:00", "sigmet")]),
       [given, added.replace(ann.id, bo.id)],
       [given, added.replace("17:00", "17:01")],
     ]
@@ -1084,7 +1094,7 @@ test "removing a forecaster deletes their periods, and nobody else's" with scena
     his = bo.go_away("30T00:00", "31T00:00").body
     expect meg.delete("/forecasters/{ann.id}").status() == 204
     expect ann.go_away("30T00:00", "31T00:00").status() == 403
-    expect meg.post("/forecasters", `{"name":"ann","desks":["taf"]}`).status() == 201
+    _ = enroll_account(meg, ann.client)
     expect periods_in(meg.get("/away?from={march("01T00:00")}")) == [his]
   })
 }
@@ -1165,11 +1175,9 @@ fn with_two_desks(scene: fn(TwoDesks)) {
   with_office(office => {
     Office { meg, ann, bo, cy } = office
     (a, b) = two_day_shifts(office)
-    (di, ed) = (enroll(meg, "di"), enroll(meg, "ed"))
-    expect meg.put("/desks/sigmet", `{"handover_minutes":15}`).status() == 200
-    expect meg.put("/forecasters/{ed.id}/desks", `{"desks":["sigmet"]}`).status() == 200
-    on_sigmet = add(ed, "12T09:00", "12T17:00").replace("taf", "sigmet")
-    e = meg.post("/roster", batch([on_sigmet])).text_at("edits.0.after.id")
+    set_desk(meg, "sigmet")
+    (di, ed) = (enroll(meg, "di"), enroll(meg, "ed", ["sigmet"]))
+    e = roster_shift(meg, ed, "12T09:00", "12T17:00", "sigmet")
     scene(TwoDesks { meg, ann, bo, cy, di, ed, a, b, c: roster_night(meg, cy, 10), e })
   })
 }
@@ -1311,10 +1319,8 @@ test "only the holder and the manager get options, and only before the shift sta
 }
 
 test "there are no options until the manager has set the tables" with scenarios {
-  with_server(() => {
-    meg = log_in("meg")
-    expect meg.put("/desks/taf", `{"handover_minutes":15}`).status() == 200
-    ann = enroll(meg, "ann")
+  with_office(has_tables: false, office => {
+    Office { meg, ann, .. } = office
     refused = ann.client.get("/shifts/{roster_night(meg, ann, 2)}/options")
     expect refused.status() == 409 and refused.text_at("error") == "no_scoring"
   })
@@ -1356,10 +1362,8 @@ test "a day off is had by handing its shift on first" with scenarios {
 // Ann works from 09:00 to 17:00 on the 11th, and the scene is given that shift's id. Cy works the
 // night before.
 fn with_day_to_leave(handover_minutes: Int, scene: fn(Office, Text)) {
-  with_office(office => {
+  with_office(handover_minutes, office => {
     Office { meg, ann, cy, .. } = office
-    office.set_handover(handover_minutes)
-    expect meg.put("/scoring", example_scoring.replace("Europe/London", "UTC")).status() == 200
     _ = roster_shift(meg, cy, "10T22:00", "11T06:00")
     scene(office, roster_shift(meg, ann, "11T09:00", "11T17:00"))
   })
@@ -1573,11 +1577,11 @@ test "a pending offer keeps its times when the handover changes" with scenarios 
     _ = roster_shift(meg, cy, "01T08:00", "01T10:30")
     changes = [leave_early(roster_shift(meg, ann, "01T10:00", "01T17:00"), "01T14:00", bo)]
     (seen, id) = (ann.assess(changes), ann.propose(changes).text_at("id"))
-    office.set_handover(30)
+    set_desk(meg, "taf", handover_minutes: 30)
     expect is_refused_as_outdated(ann.propose_seen(changes, seen))
     expect is_refused_for(bo.agree(id), [uncovered("01T14:00", "01T14:15")])
 
-    office.set_handover(0)
+    set_desk(meg, "taf", handover_minutes: 0)
     expect bo.agree(id).text_at("status") == "confirmed"
     expect office.describe_shift(meg.get("/roster"), "shifts.2") == "bo 13:45-17:00"
   })
@@ -1647,10 +1651,9 @@ test "a colleague who starts as I end is no relief, and gets a new shift" with s
 test "a colleague who is due on another desk is no relief either" with scenarios {
   with_day_to_leave(15, (office, a) => {
     Office { meg, ann, bo, .. } = office
-    expect meg.put("/desks/sigmet", `{"handover_minutes":15}`).status() == 200
-    expect meg.put("/forecasters/{bo.id}/desks", `{"desks":["sigmet","taf"]}`).status() == 200
-    elsewhere = add(bo, "11T16:45", "11T22:00").replace("taf", "sigmet")
-    expect meg.post("/roster", batch([elsewhere])).status() == 200
+    set_desk(meg, "sigmet")
+    qualify(meg, bo, ["sigmet", "taf"])
+    _ = roster_shift(meg, bo, "11T16:45", "11T22:00", "sigmet")
     expect describe_problems(ann.propose([leave_early(a, "11T15:00", bo)]), "problems", [])
       == ["double_booked on new-0"]
   })
@@ -1780,14 +1783,13 @@ test "a new manager replaces the old one for good, tokens included" with scenari
 
 test "a former manager who is enrolled remains a forecaster" with scenarios {
   with_office(office => {
-    id = office.meg.post("/forecasters", `{"name":"meg","desks":["taf"]}`).text_at("id")
-    meg = Person { id, client: office.meg }
-    expect meg.client.put("/me/habits", usual_habits).status() == 200
+    meg = enroll_account(office.meg, office.meg)
+    meg.set_habits(usual_habits)
     hers = roster_shift(office.meg, meg, "11T09:00", "11T17:00")
     restart_with_manager("max")
 
-    expect meg.client.get("/roster?forecaster={id}").text_at("shifts.0.id") == hers
-    expect meg.client.get("/forecasters/{id}/habits").body == usual_habits
+    expect meg.client.get("/roster?forecaster={meg.id}").text_at("shifts.0.id") == hers
+    expect meg.client.get("/forecasters/{meg.id}/habits").body == usual_habits
     expect meg.propose([retime(hers, "end", "11T18:00")]).text_at("status") == "confirmed"
     expect office.try_managing(meg.client, 20) == [403, 200, 403, 403]
   })
@@ -1819,10 +1821,7 @@ test "whatever the starts, only the last manager whom one made has any of a mana
         if name != "" and not accounts.any(one => one.name == name) {
           manager = log_in(name)
           accounts.push(manager)
-          if rng.below(2) == 0 {
-            enrollment = json.object().put("name", name).put("desks", ["taf"]).finish()
-            expect manager.post("/forecasters", enrollment).status() == 201
-          }
+          if rng.below(2) == 0 { _ = enroll_account(manager, manager) }
         }
 
         for client in accounts {
@@ -1846,7 +1845,7 @@ test "no reply tells a colleague more than which shifts are too tiring" with sce
   set_time_limit(5m)
   two_worlds.run(with_server, worlds => {
     Office { meg, ann, bo, cy } = open_office()
-    expect meg.put("/scoring", json.encode(by_stretch_alone())).status() == 200
+    set_tables(meg, by_stretch_alone())
     _ = worlds.secretly_either(
       owner: bo.client,
       outsiders: [ann.client, cy.client],
@@ -1874,13 +1873,13 @@ test "no reply tells a colleague more than which shifts are too tiring" with sce
 test "nor does an assessment that a colleague asks for" with scenarios {
   with_office(office => {
     Office { meg, ann, bo, cy } = office
-    expect meg.put("/scoring", json.encode(by_stretch_alone())).status() == 200
+    set_tables(meg, by_stretch_alone())
     _ = roster_shift(meg, bo, "09T19:00", "09T22:00")
     _ = roster_shift(meg, cy, "09T12:00", "09T19:15")
     offer = batch([give(roster_night(meg, ann, 9), bo)])
     askers = [ann.client, bo.client]
     before = askers.map(client => client.post("/assessments", offer))
-    expect bo.client.put("/me/habits", night_owl_habits).status() == 200
+    bo.set_habits(night_owl_habits)
     after = askers.map(client => client.post("/assessments", offer))
 
     expect before[0].body == after[0].body and before[0].int_at("suggestions.size") > 0
@@ -1907,7 +1906,7 @@ test "but a colleague who keeps asking can work out a round trip, and leaves no 
   with_office(office => {
     Office { ann, bo, .. } = office
     habits = `{"minutes_to_work":47,"minutes_home":42,"bedtime":"23:00","wake_time":"07:00"}`
-    expect bo.client.put("/me/habits", habits).status() == 200
+    bo.set_habits(habits)
 
     // In the example's tables, a stretch of 960 minutes is over the limit by itself.
     var fits = 700, too_long = 960
@@ -2049,16 +2048,12 @@ const office_routes: Str = "/* except /join /login /logout /healthz"
 
 // The tests below find each route by themselves, and copy the requests that are made here.
 fn set_up_customer(name: Str) -> Customer {
-  meg = log_in("meg")
-  expect meg.put("/desks/taf", `{"handover_minutes":15}`).status() == 200
-  expect meg.put("/scoring", example_scoring).status() == 200
-  (one, spare) = (enroll(meg, name), enroll(meg, "{name}-spare"))
+  Office { meg, ann: one, bo: other, cy: spare } = open_office(prefix: "{name}-")
 
   // The spare is qualified for nothing, since someone who holds a shift can't be removed.
-  expect meg.put("/forecasters/{spare.id}/desks", `{"desks":[]}`).status() == 200
+  qualify(meg, spare, [])
 
   // One proposal is confirmed, one is declined, and one is left open.
-  other = enroll(meg, "{name}-other")
   (mine, theirs) = (roster_night(meg, one, 2), roster_night(meg, other, 9))
   expect one.client.get("/shifts/{mine}/options").status() == 200
   expect one.client.post("/assessments", batch([swap(mine, theirs)])).status() == 200
@@ -2096,7 +2091,8 @@ test "each route refuses those who may not use it" with scenarios {
 fn with_former_managers(scene: fn()) {
   scenarios.run(main, autostart: false, () => {
     for name in ["kim", "lee"] { restart_with_manager(name) }
-    expect log_in("lee").post("/forecasters", `{"name":"lee","desks":[]}`).status() == 201
+    lee = log_in("lee")
+    _ = enroll_account(lee, lee, desks: [])
     restart_with_manager("meg")
     scene()
   })

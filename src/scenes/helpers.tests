@@ -3,7 +3,8 @@
 import json
 import server/scenarios { Reply, TestClient, anonymous, as_user, start }
 import ../main { with_server }
-import ../samples { example_scoring }
+import ../samples { example_tables }
+import ../scoring { Tables }
 
 // ## Accounts
 
@@ -28,27 +29,58 @@ pub data Person { id: Text, client: TestClient }
 
 pub data Office { meg: TestClient, ann: Person, bo: Person, cy: Person }
 
-pub fn open_office() -> Office {
+// The example's tables, but in UTC, so that the times in a test are the office's own.
+pub fn utc_tables() -> Tables { Tables { ..example_tables(), time_zone: "UTC" } }
+
+// Meg manages the desk "taf", for which Ann, Bo and Cy are qualified. A `prefix` goes before their
+// names, so that this can be called again on the same server.
+pub fn open_office(
+  handover_minutes: Int = 15,
+  has_tables: Bool = true,
+  prefix: Str = "",
+) -> Office {
   meg = log_in("meg")
-  expect meg.put("/desks/taf", `{"handover_minutes":15}`).status() == 200
-  expect meg.put("/scoring", example_scoring).status() == 200
-  Office { meg, ann: enroll(meg, "ann"), bo: enroll(meg, "bo"), cy: enroll(meg, "cy") }
+  set_desk(meg, "taf", handover_minutes)
+  if has_tables { set_tables(meg, utc_tables()) }
+  Office {
+    meg,
+    ann: enroll(meg, "{prefix}ann"),
+    bo: enroll(meg, "{prefix}bo"),
+    cy: enroll(meg, "{prefix}cy"),
+  }
 }
 
-pub fn with_office(scene: fn(Office)) { with_server(() => scene(open_office())) }
-
-pub fn Office.set_handover(self, minutes: Int) {
-  desk = json.object().put("handover_minutes", minutes).finish()
-  expect @meg.put("/desks/taf", desk).status() == 200
+pub fn with_office(handover_minutes: Int = 15, has_tables: Bool = true, scene: fn(Office)) {
+  with_server(() => scene(open_office(handover_minutes, has_tables)))
 }
 
-// Adds a forecaster who is qualified for the desk "taf", and has entered their habits.
-pub fn enroll(meg: TestClient, name: Str) -> Person {
-  client = sign_up(name)
-  id = meg.post("/forecasters", json.object().put("name", name).put("desks", ["taf"]).finish())
-    .text_at("id")
-  expect client.put("/me/habits", usual_habits).status() == 200
-  Person { id, client }
+pub fn set_desk(meg: TestClient, code: Str, handover_minutes: Int = 15) {
+  desk = json.object().put("handover_minutes", handover_minutes).finish()
+  expect meg.put("/desks/{code}", desk).status() == 200
+}
+
+pub fn set_tables(meg: TestClient, tables: Tables) {
+  expect meg.put("/scoring", json.encode(tables)).status() == 200
+}
+
+// Adds a forecaster who has entered the usual habits.
+pub fn enroll(meg: TestClient, name: Str, desks: [Str] = ["taf"]) -> Person {
+  person = enroll_account(meg, sign_up(name), desks)
+  person.set_habits(usual_habits)
+  person
+}
+
+// Makes a forecaster, with no habits yet, of someone who already has an account.
+pub fn enroll_account(meg: TestClient, account: TestClient, desks: [Str] = ["taf"]) -> Person {
+  enrollment = json.object().put("name", account.name).put("desks", desks).finish()
+  enrolled = meg.post("/forecasters", enrollment)
+  expect enrolled.status() == 201
+  Person { id: enrolled.text_at("id"), client: account }
+}
+
+pub fn qualify(meg: TestClient, person: Person, desks: [Str]) {
+  qualifications = json.object().put("desks", desks).finish()
+  expect meg.put("/forecasters/{person.id}/desks", qualifications).status() == 200
 }
 
 pub const usual_habits: Str =
@@ -57,8 +89,13 @@ pub const usual_habits: Str =
 pub const night_owl_habits: Str =
   `{"minutes_to_work":50,"minutes_home":10,"bedtime":"03:00","wake_time":"12:00"}`
 
+pub fn Person.set_habits(self, habits: Str) {
+  expect @client.put("/me/habits", habits).status() == 200
+}
+
+// Gives them the usual habits, with a commute of this many minutes each way.
 pub fn Person.set_commute(self, minutes: Int) {
-  expect @client.put("/me/habits", usual_habits.replace(":30,", ":{minutes},")).status() == 200
+  @set_habits(usual_habits.replace(":30,", ":{minutes},"))
 }
 
 // ## Changes, as JSON
@@ -66,10 +103,10 @@ pub fn Person.set_commute(self, minutes: Int) {
 // A time in March 2027, where `at` is the day and the time in UTC, such as "02T06:00".
 pub fn march(at: Str) -> Text { "2027-03-{at}:00Z" }
 
-pub fn add(person: Person, start: Str, end: Str) -> Text {
+pub fn add(person: Person, start: Str, end: Str, desk: Str = "taf") -> Text {
   json.object()
     .put("type", "add")
-    .put("desk", "taf")
+    .put("desk", desk)
     .put("forecaster", person.id)
     .put("start", march(start))
     .put("end", march(end))
@@ -111,8 +148,14 @@ pub fn batch_with(changes: [Text], edits: Str) -> Text {
 // ## The roster
 
 // Has the manager add a shift, and returns its id.
-pub fn roster_shift(meg: TestClient, person: Person, start: Str, end: Str) -> Text {
-  meg.post("/roster", batch([add(person, start, end)])).text_at("edits.0.after.id")
+pub fn roster_shift(
+  meg: TestClient,
+  person: Person,
+  start: Str,
+  end: Str,
+  desk: Str = "taf",
+) -> Text {
+  meg.post("/roster", batch([add(person, start, end, desk)])).text_at("edits.0.after.id")
 }
 
 // The same for a shift from 22:00 on that day of March to 06:15 on the next.
@@ -123,7 +166,6 @@ pub fn roster_night(meg: TestClient, person: Person, day: Int) -> Text {
 // Ann works from 09:00 to 17:00 on the 11th, and Bo on the 13th. Returns the ids of those shifts.
 pub fn two_day_shifts(office: Office) -> (Text, Text) {
   Office { meg, ann, bo, .. } = office
-  expect meg.put("/scoring", example_scoring.replace("Europe/London", "UTC")).status() == 200
   (roster_shift(meg, ann, "11T09:00", "11T17:00"), roster_shift(meg, bo, "13T09:00", "13T17:00"))
 }
 
@@ -176,10 +218,10 @@ pub fn describe_problems(reply: Reply, path: Str, names: [(Text, Text)]) -> List
   })
 }
 
-pub fn uncovered(from: Str, to: Str) -> Text {
+pub fn uncovered(from: Str, to: Str, desk: Str = "taf") -> Text {
   json.object()
     .put("type", "uncovered")
-    .put("desk", "taf")
+    .put("desk", desk)
     .put("from", march(from))
     .put("to", march(to))
     .finish()
