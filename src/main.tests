@@ -5,16 +5,16 @@ import random { Rng }
 import tasks
 import server/access_test { Customer }
 import server/request_search
-import server/scenarios { Reply, TestClient, anonymous, as_user, kill, set_disk_fault, start, wait }
+import server/scenarios { Reply, TestClient, anonymous, set_disk_fault, wait }
 import server/two_worlds
 import ./samples { by_stretch_alone, example_scoring, example_tables }
 import ./scoring { Tables }
 import ./scenes/helpers {
-  enroll_account, qualify, set_desk, set_tables, utc_tables, Office, Person, add, batch, batch_with,
-  describe_problems, drop, enroll, give, is_refused_as_away, is_refused_as_outdated, is_refused_for,
-  leave_early, log_in, march, night_owl_habits, open_office, period, periods_in, record_away,
-  restart_with_manager, retime, roster_night, roster_shift, sign_up, swap, two_day_shifts,
-  uncovered, usual_habits, with_office,
+  items_at, kill_and_restart, suggested_changes, time_on, enroll_account, qualify, set_desk,
+  set_tables, utc_tables, Office, Person, add, batch, batch_with, describe_problems, drop, enroll,
+  give, is_refused_as_away, is_refused_as_outdated, is_refused_for, leave_early, log_in, march,
+  night_owl_habits, open_office, period, periods_in, record_away, restart_with_manager, retime,
+  roster_night, roster_shift, sign_up, swap, two_day_shifts, uncovered, usual_habits, with_office,
 }
 
 pub fn with_server(scene: fn()) {
@@ -207,10 +207,10 @@ test "minutes that two shifts both cover are one gap" with scenarios {
     handovers = [uncovered("11T09:15", "11T09:30"), uncovered("13T09:15", "13T09:30")]
     expect is_refused_for(meg.put("/desks/taf", `{"handover_minutes":30}`), handovers)
 
-    (both, gap) = (batch([drop(a), drop(cys)]), uncovered("11T09:15", "11T17:00"))
-    expect is_refused_for(meg.post("/roster", both), [gap])
-    expect is_refused_for(ann.client.post("/proposals", both), [gap])
-    expect ann.client.post("/assessments", both).json_at("problems") == "[{gap}]"
+    (both, gap) = ([drop(a), drop(cys)], uncovered("11T09:15", "11T17:00"))
+    expect is_refused_for(meg.post("/roster", batch(both)), [gap])
+    expect is_refused_for(ann.propose(both), [gap])
+    expect ann.assess(both).json_at("problems") == "[{gap}]"
   })
 }
 
@@ -245,9 +245,7 @@ test "taking away a forecaster or their desk is refused with the cover that it w
 // A shift on the 11th, in quarter hours since midnight.
 data Duty { id: Text, desk: Text, holder: Text, start: Int, end: Int }
 
-fn quarter(count: Int) -> Text {
-  "11T{(count / 4).zero_pad(2)}:{(count % 4 * 15).zero_pad(2)}"
-}
+fn quarter(count: Int) -> Text { time_on(11, 15 * count) }
 
 // Goes through the day a quarter hour at a time. Each handover takes one, or two once it's
 // `longer`.
@@ -308,7 +306,7 @@ test "whatever is refused, its gaps are the stretches of cover that each desk wo
       (reply, after, longer) = match seed % 6 {
         0 => (meg.post("/roster", batch(changes)), edited, "")
         1 => (ann.propose(changes), edited, "")
-        2 => (ann.client.post("/assessments", batch(changes)), edited, "")
+        2 => (ann.assess(changes), edited, "")
         3 => (meg.put("/desks/taf", `{"handover_minutes":30}`), copy before, "taf")
         4 => (meg.delete("/forecasters/{ann.id}"), before.filter(one => one.holder != ann.id), "")
         else => (
@@ -318,8 +316,12 @@ test "whatever is refused, its gaps are the stretches of cover that each desk wo
         )
       }
 
-      count = if reply.contains(`"problems"`) { reply.int_at("problems.size") } else { 0 }
-      problems = List.filled_by(count, i => reply.json_at("problems.{i}"))
+      problems: List<Text> = if reply.contains(`"problems"`) {
+        items_at(reply, "problems")
+      } else {
+        []
+      }
+
       for desk in ["sigmet", "taf"] {
         expect problems.filter(one => one.starts_with(`{"type":"uncovered","desk":"` + desk))
           == plainly_lost(before, after, desk, longer)
@@ -424,16 +426,15 @@ test "an assessment names the shift that becomes too tiring, and shows only the 
       expect assessed.json_at("problems").contains(`"score":11`) == has_score
     }
 
-    expect cy.client.post("/assessments", batch([change])).text_at("error") == "not_a_party"
+    expect cy.assess([change]).text_at("error") == "not_a_party"
     expect meg.get("/roster").body == roster
   })
 }
 
 test "nothing is judged until the manager has set the tables" with scenarios {
   with_office(has_tables: false, office => {
-    ann = office.ann
-    extra = batch([add(ann, "02T09:00", "02T17:00")])
-    expect ann.client.post("/assessments", extra).text_at("error") == "no_scoring"
+    extra = add(office.ann, "02T09:00", "02T17:00")
+    expect office.ann.assess([extra]).text_at("error") == "no_scoring"
   })
 }
 
@@ -516,8 +517,7 @@ test "a refusal comes with a suggestion that can be proposed as it is" with scen
     expect refused.text_at("suggestions.0.fixes.0.covered_by") == bo.id
     expect ann.client.get("/proposals").int_at("proposals.size") == 0
 
-    mended =
-      ann.client.post("/proposals", `{"changes":` + refused.json_at("suggestions.0.changes") + "}")
+    mended = ann.propose(suggested_changes(refused))
     expect bo.agree(mended.text_at("id")).text_at("status") == "confirmed"
     expect office.holders() == [ann.id, ann.id, ann.id, bo.id, bo.id]
     expect meg.get("/alerts").int_at("alerts.size") == 0
@@ -533,8 +533,7 @@ test "a later start needs the consent of whoever stays on" with scenarios {
     refused = ann.agree(id)
     expect refused.text_at("suggestions.0.fixes.0.start") == march("03T07:00")
 
-    body = `{"changes":` + refused.json_at("suggestions.0.changes") + "}"
-    mended = ann.client.post("/proposals", body).text_at("id")
+    mended = ann.propose(suggested_changes(refused)).text_at("id")
     expect bo.agree(mended).text_at("status") == "pending"
     expect cy.agree(mended).text_at("status") == "confirmed"
     expect meg.get("/roster").text_at("shifts.1.end") == march("03T07:15")
@@ -684,8 +683,7 @@ test "an offer stays outdated when its shift comes back, but can be made afresh"
     id = ann.propose([give(a, bo)]).text_at("id")
     expect cy.agree(ann.propose([give(a, cy)]).text_at("id")).text_at("status") == "confirmed"
     expect ann.agree(cy.propose([give(a, ann)]).text_at("id")).text_at("status") == "confirmed"
-    kill()
-    start([])
+    kill_and_restart()
 
     shown = bo.client.get("/proposals/{id}")
     expect shown.text_at("status") == "pending" and shown.json_at("outdated") == "true"
@@ -769,10 +767,7 @@ fn Office.do_anything(self, shifts: [Text], edit rng: Rng) {
     5 => _ = @meg.put("/forecasters/{@cy.id}/desks", `{"desks":[]}`)
     6 => person.set_commute(rng.below(60))
     7 => set_tables(@meg, example_tables())
-    else => {
-      kill()
-      start([])
-    }
+    else => kill_and_restart()
   }
 }
 
@@ -808,12 +803,12 @@ test "a proposer who sends what they saw isn't bound to a shift that has grown s
   with_office(office => {
     Office { ann, bo, .. } = office
     (a, b) = two_day_shifts(office)
-    seen = ann.assess([swap(a, b)])
+    seen = ann.edits_for([swap(a, b)])
     expect bo.propose([retime(b, "end", "13T21:00")]).text_at("status") == "confirmed"
     expect is_refused_as_outdated(ann.propose_seen([swap(a, b)], seen))
     expect ann.client.get("/proposals").int_at("proposals.size") == 0
 
-    offer = ann.propose_seen([swap(a, b)], ann.assess([swap(a, b)]))
+    offer = ann.propose_seen([swap(a, b)], ann.edits_for([swap(a, b)]))
     expect offer.status() == 201 and offer.text_at("status") == "pending"
   })
 }
@@ -825,7 +820,7 @@ test "the edits may be in any order, with any id for an added shift, but each ha
     (a, b) = two_day_shifts(office)
     set_desk(office.meg, "sigmet")
     changes = [give(a, bo), add(ann, "15T09:00", "15T17:00")]
-    [given, added] = ann.assess(changes) else panic("there are two changes")
+    [given, added] = ann.edits_for(changes) else panic("there are two changes")
     expect added.contains(`"id":"new-1"`)
     for same in [added, added.replace("new-1", a), added.replace("09:00:00Z", "10:00:00+01:00")] {
       offer = ann.propose_seen(changes, [same, given])
@@ -839,7 +834,7 @@ test "the edits may be in any order, with any id for an added shift, but each ha
       [given, added, added],
       [given.replace(a, b), added],
       [given.replace(`"after":{"id":"` + a, `"after":{"id":"` + b), added],
-      ann.assess([changes[0], add(ann, "15T09:00", "15T17:00", "sigmet")]),
+      ann.edits_for([changes[0], add(ann, "15T09:00", "15T17:00", "sigmet")]),
       [given, added.replace(ann.id, bo.id)],
       [given, added.replace("17:00", "17:01")],
     ]
@@ -855,7 +850,7 @@ test "malformed edits get 400, and an assessment takes none" with scenarios {
     Office { ann, bo, .. } = office
     (a, _) = two_day_shifts(office)
     changes = [give(a, bo)]
-    seen = "[" + ann.assess(changes)[0] + "]"
+    seen = "[" + ann.edits_for(changes)[0] + "]"
     malformed: List<Text> = [
       "null",
       "7",
@@ -889,7 +884,7 @@ test "the edits are compared after the 400s and 403s, and before the judge" with
     expect cy.propose_seen([give(a, bo)], []).text_at("error") == "not_a_party"
     expect sign_up("di").post("/proposals", batch_with([give(a, bo)], "[]")).status() == 403
     expect is_refused_as_outdated(ann.propose_seen([drop(a)], []))
-    refused = ann.propose_seen([drop(a)], ann.assess([drop(a)]))
+    refused = ann.propose_seen([drop(a)], ann.edits_for([drop(a)]))
     expect refused.status() == 422 and refused.body == ann.propose([drop(a)]).body
   })
 }
@@ -906,7 +901,7 @@ test "whatever has happened since, a proposal is saved with the edits that were 
     for _ in 0..150 {
       var changes = List.filled_by(1 + rng.below(3), _ => office.any_change(shifts, edit rng))
       changes.push(if rng.below(4) == 0 { drop(night) } else { give(night, bo) })
-      seen = ann.assess(changes)
+      seen = ann.edits_for(changes)
       meanwhile = [
         give(shifts[rng.below(2)], [ann, bo, cy][rng.below(3)]),
         retime(shifts[0], "end", "10T06:{15 + rng.below(2)}"),
@@ -917,13 +912,13 @@ test "whatever has happened since, a proposal is saved with the edits that were 
       rng.shuffle(edit shuffled)
       newest = ann.client.get("/proposals").json_at("proposals")
       reply = ann.propose_seen(changes, shuffled)
-      if ann.assess(changes).sorted() != seen.sorted() {
+      if ann.edits_for(changes).sorted() != seen.sorted() {
         expect is_refused_as_outdated(reply)
         expect ann.client.get("/proposals").json_at("proposals") == newest
         outdated += 1
       } else if reply.status() == 201 {
         expect reply.json_at("edits").replace(reply.text_at("id"), "new")
-          == "[" + ann.assess(changes).join(",") + "]"
+          == "[" + ann.edits_for(changes).join(",") + "]"
         saved += 1
       } else {
         expect reply.status() == 422 and reply.body == ann.propose(changes).body
@@ -942,7 +937,7 @@ test "a proposal that races a change to its shift is answered about the edits th
     (a, b) = two_day_shifts(office)
     (change, status) = each((swap(a, b), 201), (drop(b), 422))
     changes = [add(ann, "15T09:00", "15T17:00"), change]
-    seen = ann.assess(changes)
+    seen = ann.edits_for(changes)
 
     // With a pause, Ann's refusal waits for Cy's write to be saved, and Bo's is saved along with
     // it.
@@ -983,8 +978,7 @@ test "the office sees the periods that aren't over, in order of start, even afte
     begun = record_away(meg, bo, "01T00:00", "01T09:01").body
     over = bo.go_away("01T01:00", "01T09:00").body
     expect periods_in(cy.client.get("/away")) == [begun, overlapping, later.body]
-    kill()
-    start([])
+    kill_and_restart()
 
     expect periods_in(meg.get("/away?from={march("01T08:59")}&forecaster={bo.id}")) == [begun, over]
     expect periods_in(meg.get("/away?from={march("13T00:00")}")) == [overlapping]
@@ -1128,11 +1122,10 @@ test "no kind of change leaves someone a shift while they're away, whoever asks"
       add(bo, "12T09:00", "12T17:00"),
     ]
     for change in changes {
-      body = batch([change])
       for reply in [
-        meg.post("/roster", body),
+        meg.post("/roster", batch([change])),
         bo.propose([change]),
-        bo.client.post("/assessments", body),
+        bo.assess([change]),
       ] {
         expect reply.int_at("problems.size") == 1 and reply.text_at("problems.0.type") == "away"
         expect reply.text_at("problems.0.shift.forecaster") == bo.id
@@ -1156,39 +1149,14 @@ test "for sleep, time away is ordinary free time" with scenarios {
   })
 }
 
-// An office with two desks. Ed is qualified for "sigmet" alone, and the others for "taf". Each of
-// `a`, `b`, `c` and `e` is the id of the shift that's held by the person with that initial.
-data TwoDesks {
-  meg: TestClient,
-  ann: Person,
-  bo: Person,
-  cy: Person,
-  di: Person,
-  ed: Person,
-  a: Text,
-  b: Text,
-  c: Text,
-  e: Text,
-}
-
-fn with_two_desks(scene: fn(TwoDesks)) {
-  with_office(office => {
-    Office { meg, ann, bo, cy } = office
-    (a, b) = two_day_shifts(office)
-    set_desk(meg, "sigmet")
-    (di, ed) = (enroll(meg, "di"), enroll(meg, "ed", ["sigmet"]))
-    e = roster_shift(meg, ed, "12T09:00", "12T17:00", "sigmet")
-    scene(TwoDesks { meg, ann, bo, cy, di, ed, a, b, c: roster_night(meg, cy, 10), e })
-  })
-}
-
 test "time away blocks a consent, but leaves the proposal open" with scenarios {
-  with_two_desks(office => {
-    TwoDesks { meg, ann, di, a, .. } = office
+  with_office(office => {
+    Office { meg, ann, .. } = office
+    (a, _) = two_day_shifts(office)
+    di = enroll(meg, "di")
     id = ann.propose([give(a, di)]).text_at("id")
     away = record_away(meg, di, "11T00:00", "12T00:00").text_at("id")
-    kill()
-    start([])
+    kill_and_restart()
 
     shown = di.client.get("/proposals/{id}")
     expect shown.text_at("status") == "pending" and shown.json_at("outdated") == "false"
@@ -1200,8 +1168,8 @@ test "time away blocks a consent, but leaves the proposal open" with scenarios {
 
 test "a shift may touch time away, and has one problem however many periods it overlaps"
     with scenarios {
-  with_two_desks(office => {
-    TwoDesks { meg, di, .. } = office
+  with_office(office => {
+    (meg, di) = (office.meg, enroll(office.meg, "di"))
     expect di.go_away("15T17:00", "16T00:00").status() == 201
     expect di.go_away("15T17:30", "17T00:00").status() == 201
     id = roster_shift(meg, di, "15T09:00", "15T17:00")
@@ -1210,15 +1178,17 @@ test "a shift may touch time away, and has one problem however many periods it o
 }
 
 test "a rest day passes over colleagues who are away, until there's nobody left" with scenarios {
-  with_two_desks(office => {
-    TwoDesks { meg, ann, bo, cy, di, .. } = office
+  with_office(office => {
+    Office { meg, ann, bo, cy } = office
+    di = enroll(meg, "di")
+    _ = enroll(meg, "ed", desks: [])
     nights = [22, 23, 24].map(day => roster_night(meg, ann, day))
     for person in [bo, cy] {
       expect person.go_away("21T00:00", "26T00:00").status() == 201
     }
 
-    extra = batch([add(ann, "21T22:00", "22T06:15")])
-    assessed = ann.client.post("/assessments", extra)
+    extra = [add(ann, "21T22:00", "22T06:15")]
+    assessed = ann.assess(extra)
     expect describe_problems(assessed, "problems", []) == ["too_tiring on {nights[2]}"]
     expect assessed.int_at("problems.0.score") == 11 and assessed.int_at("suggestions.size") == 2
     expect assessed.text_at("suggestions.0.fixes.0.shift.id") == "new-0"
@@ -1227,19 +1197,36 @@ test "a rest day passes over colleagues who are away, until there's nobody left"
     expect assessed.text_at("suggestions.1.fixes.0.covered_by") == di.id
 
     expect di.go_away("21T00:00", "26T00:00").status() == 201
-    expect ann.client.post("/assessments", extra).json_at("suggestions")
-      == "[{assessed.json_at("suggestions.0")}]"
+    expect ann.assess(extra).json_at("suggestions") == "[{assessed.json_at("suggestions.0")}]"
   })
 }
 
 // ## Who can take a shift
 
-fn TwoDesks.letters(self) -> List<(Text, Text)> { [(@a, "A"), (@b, "B"), (@c, "C"), (@e, "E")] }
+// The office with a second desk, and two more people. Di is qualified for "taf", and Ed for
+// "sigmet" alone. Each of `a`, `b`, `c` and `e` is the id of the shift that's held by the person
+// with that initial.
+data Week { office: Office, di: Person, a: Text, b: Text, c: Text, e: Text }
 
-fn TwoDesks.ask(self, query: Str = "") -> Reply { @ann.client.get("/shifts/{@a}/options{query}") }
+fn with_week(scene: fn(Week)) {
+  with_office(office => {
+    meg = office.meg
+    (a, b) = two_day_shifts(office)
+    set_desk(meg, "sigmet")
+    (di, ed) = (enroll(meg, "di"), enroll(meg, "ed", ["sigmet"]))
+    e = roster_shift(meg, ed, "12T09:00", "12T17:00", "sigmet")
+    scene(Week { office, di, a, b, c: roster_night(meg, office.cy, 10), e })
+  })
+}
+
+fn Week.letters(self) -> List<(Text, Text)> { [(@a, "A"), (@b, "B"), (@c, "C"), (@e, "E")] }
+
+fn Week.ask(self, query: Str = "") -> Reply {
+  @office.ann.client.get("/shifts/{@a}/options{query}")
+}
 
 // Each of the options that Ann is given for A, in a few words.
-fn TwoDesks.options(self, query: Str = "") -> List<Text> {
+fn Week.options(self, query: Str = "") -> List<Text> {
   reply = @ask(query)
   List.filled_by(reply.int_at("options.size"), i => {
     if reply.text_at("options.{i}.type") == "give" {
@@ -1251,7 +1238,7 @@ fn TwoDesks.options(self, query: Str = "") -> List<Text> {
   })
 }
 
-fn TwoDesks.ruled_out(self) -> List<Text> {
+fn Week.ruled_out(self) -> List<Text> {
   reply = @ask()
   List.filled_by(reply.int_at("ruled_out.size"), i => {
     problems = describe_problems(reply, "ruled_out.{i}.problems", @letters())
@@ -1262,49 +1249,47 @@ fn TwoDesks.ruled_out(self) -> List<Text> {
 const every_option: List<Text> = ["give to di", "give to bo", "swap with C", "swap with B"]
 
 test "a shift's options come in order, and can be proposed as they are" with scenarios {
-  with_two_desks(office => {
-    TwoDesks { meg, ann, cy, a, .. } = office
-    expect office.options() == every_option
-    expect office.ruled_out()
+  with_week(week => {
+    Office { meg, ann, cy, .. } = week.office
+    Week { a, .. } = week
+    expect week.options() == every_option
+    expect week.ruled_out()
       == ["cy: too_tiring on A", "ed: not_qualified on A, {uncovered("11T09:15", "11T17:00")}"]
 
-    (hers, megs) = (office.ask(), meg.get("/shifts/{a}/options"))
+    (hers, megs) = (week.ask(), meg.get("/shifts/{a}/options"))
     expect not hers.contains("score") and megs.int_at("ruled_out.0.problems.0.score") == 17
     expect megs.body.replace(`"score":17,`, "") == hers.body
     expect hers.text_at("ruled_out.0.forecaster") == cy.id
     expect hers.text_at("options.2.forecaster") == cy.id and hers.text_at("options.2.name") == "cy"
     expect meg.get("/proposals").int_at("proposals.size") == 0
 
-    offer = ann.client.post(
-      "/proposals",
-      batch_with([hers.json_at("options.2.changes.0")], hers.json_at("options.2.edits")),
-    )
+    offer = ann.propose_seen(items_at(hers, "options.2.changes"), items_at(hers, "options.2.edits"))
     expect offer.status() == 201
     expect cy.agree(offer.text_at("id")).text_at("status") == "confirmed"
   })
 }
 
 test "the window is 1 to 14 days either way, with its ends, and 7 by default" with scenarios {
-  with_two_desks(office => {
-    TwoDesks { meg, bo, .. } = office
-    expect office.options("?days=2") == every_option
-    expect office.options("?days=1") == ["give to bo", "give to di", "swap with C"]
+  with_week(week => {
+    Office { meg, bo, .. } = week.office
+    expect week.options("?days=2") == every_option
+    expect week.options("?days=1") == ["give to bo", "give to di", "swap with C"]
     for days in ["0", "15", "-1", "1.5", "week", ""] {
-      expect office.ask("?days={days}").status() == 400
+      expect week.ask("?days={days}").status() == 400
     }
 
     inside = roster_shift(meg, bo, "04T09:00", "04T17:00")
     outside = roster_shift(meg, bo, "18T09:01", "18T17:00")
-    expect office.options() == every_option + ["swap with {inside}"]
-    expect office.options("?days=14")
-      == every_option + ["swap with {inside}", "swap with {outside}"]
+    expect week.options() == every_option + ["swap with {inside}"]
+    expect week.options("?days=14") == every_option + ["swap with {inside}", "swap with {outside}"]
   })
 }
 
 test "only the holder and the manager get options, and only before the shift starts"
     with scenarios {
-  with_two_desks(office => {
-    TwoDesks { meg, bo, di, a, .. } = office
+  with_week(week => {
+    Office { meg, bo, .. } = week.office
+    Week { di, a, .. } = week
     expect bo.client.get("/shifts/{a}/options").status() == 403
     expect bo.client.get("/shifts/nothing/options").status() == 404
 
@@ -1327,28 +1312,30 @@ test "there are no options until the manager has set the tables" with scenarios 
 }
 
 test "a colleague who is away for a minute of the shift is ruled out" with scenarios {
-  with_two_desks(office => {
-    TwoDesks { meg, di, a, .. } = office
-    others = office.ruled_out()
+  with_week(week => {
+    Office { meg, .. } = week.office
+    Week { di, a, .. } = week
+    others = week.ruled_out()
     away = di.go_away("11T16:59", "12T00:00")
     expect away.status() == 201
-    expect office.options() == ["give to bo", "swap with C", "swap with B"]
-    expect office.ruled_out() == [others[0], "di: away on A", others[1]]
+    expect week.options() == ["give to bo", "swap with C", "swap with B"]
+    expect week.ruled_out() == [others[0], "di: away on A", others[1]]
     expect is_refused_as_away(meg.post("/roster", batch([give(a, di)])), [a])
 
     expect meg.delete("/away/{away.text_at("id")}").status() == 204
     expect record_away(meg, di, "11T17:00", "12T00:00").status() == 201
-    expect office.options() == every_option
+    expect week.options() == every_option
   })
 }
 
 test "a day off is had by handing its shift on first" with scenarios {
-  with_two_desks(office => {
-    TwoDesks { ann, bo, di, a, .. } = office
+  with_week(week => {
+    Office { ann, bo, .. } = week.office
+    Week { di, a, .. } = week
     expect is_refused_as_away(ann.go_away("11T00:00", "12T00:00"), [a])
     expect ann.client.get("/away").int_at("away.size") == 0
     other_day = ann.go_away("13T00:00", "14T00:00")
-    expect office.options() == ["give to di", "give to bo", "swap with C"]
+    expect week.options() == ["give to di", "give to bo", "swap with C"]
 
     expect di.agree(ann.propose([give(a, di)]).text_at("id")).text_at("status") == "confirmed"
     day_off = ann.go_away("11T00:00", "12T00:00")
@@ -1387,7 +1374,7 @@ test "leaving early comes to two edits, and frees the rest of the shift" with sc
   with_day_to_leave(0, (office, a) => {
     Office { ann, bo, .. } = office
     changes = [leave_early(a, "11T14:00", bo)]
-    assessed = ann.client.post("/assessments", batch(changes))
+    assessed = ann.assess(changes)
     expect assessed.json_at("acceptable") == "true" and assessed.int_at("edits.size") == 2
     expect assessed.json_at("parties") == json.encode([ann.id, bo.id])
     expect assessed.text_at("edits.0.after.id") == a
@@ -1395,11 +1382,10 @@ test "leaving early comes to two edits, and frees the rest of the shift" with sc
     expect assessed.json_at("edits.1.before") == "null"
     expect office.describe_shift(assessed, "edits.1.after") == "bo 14:00-17:00"
 
-    offer = ann.propose_seen(changes, ann.assess(changes))
+    offer = ann.propose_seen(changes, ann.edits_for(changes))
     expect offer.status() == 201
     expect bo.agree(offer.text_at("id")).text_at("status") == "confirmed"
-    kill()
-    start([])
+    kill_and_restart()
 
     expect office.day_shifts() == ["ann 09:00-14:00", "bo 14:00-17:00"]
     expect ann.go_away("11T14:00", "11T17:00").status() == 201
@@ -1422,7 +1408,7 @@ test "a shift is left to someone else, at least 15 minutes from either end" with
   with_day_to_leave(0, (office, a) => {
     Office { ann, bo, .. } = office
     for at in ["11T09:15", "11T16:45"] {
-      assessed = ann.client.post("/assessments", batch([leave_early(a, at, bo)]))
+      assessed = ann.assess([leave_early(a, at, bo)])
       expect assessed.json_at("acceptable") == "true"
     }
 
@@ -1435,7 +1421,7 @@ test "a shift is left to someone else, at least 15 minutes from either end" with
       (good.replace(a, "nothing"), "unknown_shift"),
       (good.replace(bo.id, "nobody"), "unknown_forecaster"),
     ] {
-      refused = ann.client.post("/assessments", batch([change]))
+      refused = ann.assess([change])
       expect refused.status() == 400 and refused.text_at("error") == code
     }
 
@@ -1453,17 +1439,13 @@ test "a colleague who would be too tired to take over gets suggestions that work
     expect office.describe_shift(refused, "problems.0.shift") == "cy 12:00-17:00"
     expect meg.post("/assessments", batch([change])).int_at("problems.0.score") == 16
 
-    mended = List.filled_by(refused.int_at("suggestions.size"), i => {
-      `{"changes":` + refused.json_at("suggestions.{i}.changes") + "}"
-    })
-
-    for body in mended + [batch([leave_early(a, "11T13:00", cy)])] {
-      expect ann.client.post("/assessments", body).json_at("acceptable") == "true"
-    }
+    mended = List.filled_by(refused.int_at("suggestions.size"), i => suggested_changes(refused, i))
+    for changes in mended { expect ann.assess(changes).json_at("acceptable") == "true" }
+    expect ann.assess([leave_early(a, "11T13:00", cy)]).json_at("acceptable") == "true"
 
     expect refused.text_at("suggestions.0.fixes.0.start") == march("11T13:00")
     expect refused.text_at("suggestions.0.fixes.0.covered_by") == ann.id
-    expect cy.agree(ann.client.post("/proposals", mended[0]).text_at("id")).status() == 200
+    expect cy.agree(ann.propose(mended[0]).text_at("id")).status() == 200
     expect office.day_shifts() == ["ann 09:00-13:00", "cy 13:00-17:00"]
   })
 }
@@ -1488,8 +1470,7 @@ test "whoever stays on for a later start may hold a shift that the same list add
     expect refused.text_at("suggestions.0.fixes.0.start") == march("11T13:00")
     expect refused.text_at("suggestions.0.fixes.0.covered_by") == bo.id
 
-    mended = `{"changes":` + refused.json_at("suggestions.0.changes") + "}"
-    id = ann.client.post("/proposals", mended).text_at("id")
+    id = ann.propose(suggested_changes(refused)).text_at("id")
     expect bo.agree(id).status() == 200 and cy.agree(id).text_at("status") == "confirmed"
     expect office.day_shifts() == ["ann 09:00-10:00", "bo 10:00-13:00", "cy 13:00-17:00"]
   })
@@ -1576,7 +1557,7 @@ test "a pending offer keeps its times when the handover changes" with scenarios 
     // Cy is on duty already, and stays long enough for the handover to be lengthened.
     _ = roster_shift(meg, cy, "01T08:00", "01T10:30")
     changes = [leave_early(roster_shift(meg, ann, "01T10:00", "01T17:00"), "01T14:00", bo)]
-    (seen, id) = (ann.assess(changes), ann.propose(changes).text_at("id"))
+    (seen, id) = (ann.edits_for(changes), ann.propose(changes).text_at("id"))
     set_desk(meg, "taf", handover_minutes: 30)
     expect is_refused_as_outdated(ann.propose_seen(changes, seen))
     expect is_refused_for(bo.agree(id), [uncovered("01T14:00", "01T14:15")])
@@ -1599,10 +1580,10 @@ test "my relief comes in early to finish my shift, whoever asks" with scenarios 
   with_relief("11T22:00", (office, a, b) => {
     Office { meg, ann, bo, .. } = office
     changes = [leave_early(a, "11T15:00", bo)]
-    assessed = ann.client.post("/assessments", batch(changes))
+    assessed = ann.assess(changes)
     expect assessed.json_at("acceptable") == "true" and assessed.int_at("edits.size") == 2
-    expect ann.assess(changes)
-      == ann.assess([retime(a, "end", "11T15:00"), retime(b, "start", "11T14:45")])
+    expect ann.edits_for(changes)
+      == ann.edits_for([retime(a, "end", "11T15:00"), retime(b, "start", "11T14:45")])
 
     if each(true, false) {
       expect bo.agree(ann.propose(changes).text_at("id")).text_at("status") == "confirmed"
@@ -1633,8 +1614,7 @@ test "a relief who would be too tired is offered a later start, while I stay on"
     expect describe_problems(refused, "problems", []) == ["too_tiring on {b}"]
     expect refused.text_at("suggestions.0.fixes.0.type") == "later_start"
 
-    mended = `{"changes":` + refused.json_at("suggestions.0.changes") + "}"
-    expect bo.agree(ann.client.post("/proposals", mended).text_at("id")).status() == 200
+    expect bo.agree(ann.propose(suggested_changes(refused)).text_at("id")).status() == 200
     expect office.day_shifts() == ["ann 09:00-12:30", "bo 12:15-02:00"]
   })
 }
@@ -1684,8 +1664,7 @@ test "once I'm due to have left, I can move my shift's end, and only the manager
     (was, later) = (meg.get("/roster").json_at("shifts.1"), retime(a, "start", "01T11:07"))
     for change in [later, drop(a)] {
       expect is_refused_as_too_late(ann.propose([change]), was)
-      expect ann.client.post("/assessments", batch([change])).json_at("problems")
-        == "[{too_late(was)}]"
+      expect ann.assess([change]).json_at("problems") == "[{too_late(was)}]"
     }
 
     expect ann.propose([retime(a, "end", "01T16:22")]).text_at("status") == "confirmed"
@@ -1876,11 +1855,10 @@ test "nor does an assessment that a colleague asks for" with scenarios {
     set_tables(meg, by_stretch_alone())
     _ = roster_shift(meg, bo, "09T19:00", "09T22:00")
     _ = roster_shift(meg, cy, "09T12:00", "09T19:15")
-    offer = batch([give(roster_night(meg, ann, 9), bo)])
-    askers = [ann.client, bo.client]
-    before = askers.map(client => client.post("/assessments", offer))
+    offer = [give(roster_night(meg, ann, 9), bo)]
+    before = [ann, bo].map(asker => asker.assess(offer))
     bo.set_habits(night_owl_habits)
-    after = askers.map(client => client.post("/assessments", offer))
+    after = [ann, bo].map(asker => asker.assess(offer))
 
     expect before[0].body == after[0].body and before[0].int_at("suggestions.size") > 0
     expect before[1].int_at("problems.0.score") != after[1].int_at("problems.0.score")
@@ -1912,9 +1890,8 @@ test "but a colleague who keeps asking can work out a round trip, and leaves no 
     var fits = 700, too_long = 960
     while too_long - fits > 1 {
       length = (fits + too_long) / 2
-      end = 7 * 60 + length
-      made_up = add(bo, "02T07:00", "02T{(end / 60).zero_pad(2)}:{(end % 60).zero_pad(2)}")
-      reply = ann.client.post("/assessments", batch([add(ann, "09T09:00", "09T09:15"), made_up]))
+      made_up = add(bo, "02T07:00", time_on(2, 7 * 60 + length))
+      reply = ann.assess([add(ann, "09T09:00", "09T09:15"), made_up])
       if reply.json_at("acceptable") == "true" { fits = length } else { too_long = length }
     }
 
@@ -1932,11 +1909,10 @@ test "two assessments give away the time that a colleague takes to get to work" 
       var at_least = 0
       for step in [20, 1] {
         made_up = List.filled_by(19, i => {
-          start = 9 * 60 + at_least + step * (i + 1)
-          add(bo, "01T{(start / 60).zero_pad(2)}:{(start % 60).zero_pad(2)}", "01T17:00")
+          add(bo, time_on(1, 9 * 60 + at_least + step * (i + 1)), "01T17:00")
         })
 
-        reply = ann.client.post("/assessments", batch(made_up + [add(ann, "09T09:00", "09T09:15")]))
+        reply = ann.assess(made_up + [add(ann, "09T09:00", "09T09:15")])
         at_least += step * reply.body.count(`"too_late"`)
       }
 
@@ -2056,9 +2032,9 @@ fn set_up_customer(name: Str) -> Customer {
   // One proposal is confirmed, one is declined, and one is left open.
   (mine, theirs) = (roster_night(meg, one, 2), roster_night(meg, other, 9))
   expect one.client.get("/shifts/{mine}/options").status() == 200
-  expect one.client.post("/assessments", batch([swap(mine, theirs)])).status() == 200
+  expect one.assess([swap(mine, theirs)]).status() == 200
   expect one.agree(other.propose([swap(mine, theirs)]).text_at("id")).status() == 200
-  offer = one.propose_seen([give(theirs, other)], one.assess([give(theirs, other)]))
+  offer = one.propose_seen([give(theirs, other)], one.edits_for([give(theirs, other)]))
   expect one.decline(offer.text_at("id")).status() == 200
   expect other.propose([give(mine, one), retime(mine, "end", "03T07:00")]).status() == 201
   expect spare.client.get("/forecasters/{spare.id}/habits").status() == 200

@@ -1,12 +1,12 @@
 // The helpers that the tests of the running server share. The server's network, disk and clock are
 // simulated, and the clock starts on Monday 2027-03-01 just after 09:00 UTC.
 import json
-import server/scenarios { Reply, TestClient, anonymous, as_user, start }
+import server/scenarios { Reply, TestClient, anonymous, as_user, kill, start }
 import ../main { with_server }
 import ../samples { example_tables }
 import ../scoring { Tables }
 
-// ## Accounts
+// ## The server and its accounts
 
 pub fn sign_up(name: Str) -> TestClient {
   as_user(name).with_login(anonymous().post("/join", "name={name}&password={name}+password", :form))
@@ -15,6 +15,11 @@ pub fn sign_up(name: Str) -> TestClient {
 pub fn log_in(name: Str) -> TestClient {
   as_user(name)
     .with_login(anonymous().post("/login", "name={name}&password={name}+password", :form))
+}
+
+pub fn kill_and_restart() {
+  kill()
+  start([])
 }
 
 // If the name is empty, MANAGER_NAME isn't set.
@@ -103,6 +108,11 @@ pub fn Person.set_commute(self, minutes: Int) {
 // A time in March 2027, where `at` is the day and the time in UTC, such as "02T06:00".
 pub fn march(at: Str) -> Text { "2027-03-{at}:00Z" }
 
+// The day and the time that `march` takes, for this many minutes after midnight.
+pub fn time_on(day: Int, minutes: Int) -> Text {
+  "{day.zero_pad(2)}T{(minutes / 60).zero_pad(2)}:{(minutes % 60).zero_pad(2)}"
+}
+
 pub fn add(person: Person, start: Str, end: Str, desk: Str = "taf") -> Text {
   json.object()
     .put("type", "add")
@@ -177,11 +187,12 @@ pub fn Office.holders(self) -> List<Text> {
 
 // ## Requests
 
-// The edits that the changes come to, each as JSON.
-pub fn Person.assess(self, changes: [Text]) -> List<Text> {
-  assessed = @client.post("/assessments", batch(changes))
-  List.filled_by(assessed.int_at("edits.size"), i => assessed.json_at("edits.{i}"))
+pub fn Person.assess(self, changes: [Text]) -> Reply {
+  @client.post("/assessments", batch(changes))
 }
+
+// The edits that the changes come to, each as JSON.
+pub fn Person.edits_for(self, changes: [Text]) -> List<Text> { items_at(@assess(changes), "edits") }
 
 pub fn Person.propose(self, changes: [Text]) -> Reply { @client.post("/proposals", batch(changes)) }
 
@@ -204,8 +215,16 @@ pub fn Person.go_away(self, from: Str, to: Str) -> Reply { record_away(@client, 
 
 // ## Replies
 
-pub fn periods_in(page: Reply) -> List<Text> {
-  List.filled_by(page.int_at("away.size"), i => page.json_at("away.{i}"))
+// Each item of the list at this path of the reply, as JSON.
+pub fn items_at(reply: Reply, path: Str) -> List<Text> {
+  List.filled_by(reply.int_at("{path}.size"), i => reply.json_at("{path}.{i}"))
+}
+
+pub fn periods_in(page: Reply) -> List<Text> { items_at(page, "away") }
+
+// The changes of one of the reply's suggestions, ready to assess or propose.
+pub fn suggested_changes(reply: Reply, position: Int = 0) -> List<Text> {
+  items_at(reply, "suggestions.{position}.changes")
 }
 
 // Each problem in a few words, where `names` has a word for each shift's id.
