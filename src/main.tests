@@ -1,961 +1,23 @@
 // These tests run the real server on a simulated network, disk and clock, which starts on Monday
 // 2027-03-01 just after 09:00 UTC.
 import json
-import random { Rng }
+import random
 import tasks
 import server/access_test { Customer }
 import server/request_search
-import server/scenarios { Reply, TestClient, anonymous, set_disk_fault, wait }
+import server/scenarios { Reply, TestClient, wait }
 import server/two_worlds
-import ./samples { by_stretch_alone, example_scoring, example_tables }
-import ./scoring { Tables }
+import ./samples { by_stretch_alone }
 import ./scenes/helpers {
-  items_at, kill_and_restart, suggested_changes, time_on, enroll_account, qualify, set_desk,
-  set_tables, utc_tables, Office, Person, add, batch, batch_with, describe_problems, drop, enroll,
-  give, is_refused_as_away, is_refused_as_outdated, is_refused_for, leave_early, log_in, march,
-  night_owl_habits, open_office, period, periods_in, record_away, restart_with_manager, retime,
-  roster_night, roster_shift, sign_up, swap, two_day_shifts, uncovered, usual_habits, with_office,
+  add, batch, describe_problems, drop, enroll, enroll_account, give, is_refused_as_away,
+  is_refused_as_outdated, is_refused_for, items_at, kill_and_restart, leave_early, log_in, march,
+  night_owl_habits, Office, open_office, period, periods_in, Person, qualify, record_away,
+  restart_with_manager, retime, roster_night, roster_shift, set_desk, set_tables, sign_up,
+  suggested_changes, swap, time_on, two_day_shifts, uncovered, usual_habits, with_office,
 }
 
 pub fn with_server(scene: fn()) {
   scenarios.run(main, settings: ["MANAGER_NAME=meg", "MANAGER_PASSWORD=meg password"], scene)
-}
-
-// ## Desks
-
-test "only the manager sets up a desk" with scenarios {
-  with_server(() => {
-    (meg, desk) = (log_in("meg"), `{"handover_minutes":15}`)
-    expect meg.put("/desks/taf", desk).int_at("handover_minutes") == 15
-    expect meg.put("/desks/taf", `{"handover_minutes":-1}`).status() == 400
-    expect sign_up("ann").put("/desks/taf", desk).status() == 403
-    expect anonymous().put("/desks/taf", desk).status() == 401
-  })
-}
-
-// ## Forecasters
-
-test "an account sees nothing until it's enrolled, or after it's removed" with scenarios {
-  with_server(() => {
-    (meg, ann) = (log_in("meg"), sign_up("ann"))
-    expect ann.get("/forecasters").text_at("error") == "not_enrolled"
-    expect ann.put("/me/habits", usual_habits).status() == 403
-    expect meg.post("/forecasters", `{"name":"bo","desks":[]}`).text_at("error")
-      == "unknown_account"
-    expect meg.post("/forecasters", `{"name":"ann","desks":["x"]}`).text_at("error")
-      == "unknown_desk"
-
-    id = meg.post("/forecasters", `{"name":"ann","desks":[]}`).text_at("id")
-    expect meg.post("/forecasters", `{"name":"ann","desks":[]}`).status() == 409
-    expect ann.get("/forecasters").text_at("forecasters.0.id") == id
-    expect ann.put("/me/habits", usual_habits).status() == 200
-
-    expect meg.delete("/forecasters/{id}").status() == 204
-    expect ann.get("/forecasters").status() == 403
-    expect meg.get("/forecasters/{id}/habits").status() == 404
-  })
-}
-
-test "a removed forecaster's habits can't be had back by repeating a request" with scenarios {
-  with_office(office => {
-    ann = office.ann.client.with_header("idempotency-key", "once")
-    expect ann.put("/me/habits", usual_habits).contains("bedtime")
-    expect office.meg.delete("/forecasters/{office.ann.id}").status() == 204
-    expect not ann.put("/me/habits", usual_habits).contains("bedtime")
-  })
-}
-
-test "only a forecaster and the manager see their habits" with scenarios {
-  with_office(office => {
-    path = "/forecasters/{office.ann.id}/habits"
-    expect office.ann.client.get(path).body == usual_habits
-    expect office.meg.get(path).body == usual_habits
-    expect office.bo.client.get(path).status() == 403
-  })
-}
-
-test "sleeping hours that can't be meant are refused" with scenarios {
-  with_office(office => {
-    for bedtime in ["11:00", "07:00", "06:00", "25:00"] {
-      habits = usual_habits.replace("23:00", bedtime)
-      expect office.ann.client.put("/me/habits", habits).status() == 400
-    }
-  })
-}
-
-// ## The roster
-
-test "the manager's changes apply in order, and everyone in the office sees them" with scenarios {
-  with_office(office => {
-    Office { meg, ann, bo, cy } = office
-    late = roster_shift(meg, bo, "02T14:00", "02T22:15")
-    early = roster_shift(meg, ann, "02T06:00", "02T14:15")
-    spare = roster_shift(meg, cy, "02T09:00", "02T12:00")
-    changes = [swap(early, late), give(late, cy), retime(late, "end", "02T23:00"), drop(spare)]
-    expect ann.client.post("/roster", batch(changes)).status() == 403
-    expect meg.post("/roster", batch(changes)).int_at("edits.size") == 3
-
-    listed = ann.client.get("/roster")
-    expect listed.int_at("shifts.size") == 2
-    expect listed.text_at("shifts.0.forecaster") == bo.id
-    expect listed.text_at("shifts.1.forecaster") == cy.id
-    expect listed.text_at("shifts.1.end") == march("02T23:00")
-    expect ann.client.get("/roster?forecaster={cy.id}").text_at("shifts.0.id") == late
-    expect ann.client.get("/roster?from={march("02T14:15")}").text_at("shifts.0.id") == late
-    expect ann.client.get("/roster?desk=sigmet").int_at("shifts.size") == 0
-  })
-}
-
-test "a batch with a senseless change saves nothing" with scenarios {
-  with_office(office => {
-    Office { meg, ann, .. } = office
-    good = add(ann, "02T06:00", "02T14:00")
-    senseless = [
-      (add(ann, "03T14:00", "03T06:00"), "bad_length"),
-      (add(ann, "03T06:00", "04T06:01"), "bad_length"),
-      (good.replace("2027-", "2072-"), "too_far_ahead"),
-      (add(ann, "02T06:00", "02T14:00", "sigmet"), "unknown_desk"),
-      (good.replace(ann.id, "nobody"), "unknown_forecaster"),
-      (drop("nothing"), "unknown_shift"),
-    ]
-
-    for (change, code) in senseless {
-      expect meg.post("/roster", batch([good, change])).text_at("error") == code
-    }
-
-    expect meg.get("/roster").int_at("shifts.size") == 0
-    id = roster_shift(meg, ann, "02T06:00", "02T14:00")
-    expect meg.post("/roster", batch([give(id, ann)])).text_at("error") == "no_change"
-  })
-}
-
-test "nobody is rostered without their qualification, or twice at once" with scenarios {
-  with_office(office => {
-    Office { meg, ann, bo, .. } = office
-    id = roster_shift(meg, ann, "02T06:00", "03T06:00")
-    twice = meg.post("/roster", batch([add(ann, "03T05:59", "03T14:00")]))
-    expect twice.status() == 422 and twice.text_at("problems.0.type") == "double_booked"
-    expect twice.text_at("problems.0.other.id") == id
-
-    qualify(meg, bo, [])
-    expect meg.post("/roster", batch([give(id, bo)])).text_at("problems.0.type") == "not_qualified"
-  })
-}
-
-test "a qualification lasts until the forecaster's last shift is over" with scenarios {
-  with_office(office => {
-    Office { meg, ann, .. } = office
-    id = roster_shift(meg, ann, "01T08:00", "01T10:00")
-    expect meg.put("/forecasters/{ann.id}/desks", `{"desks":[]}`).text_at("problems.0.shift.id")
-      == id
-    expect meg.delete("/forecasters/{ann.id}").text_at("problems.0.shift.id") == id
-    wait(1h)
-    expect meg.delete("/forecasters/{ann.id}").status() == 204
-  })
-}
-
-// ## Cover
-
-test "a desk is covered only once the handover is over" with scenarios {
-  with_office(office => {
-    Office { meg, ann, bo, cy } = office
-    _ = roster_shift(meg, ann, "01T06:00", "01T14:15")
-    _ = roster_shift(meg, bo, "01T14:00", "01T22:00")
-    _ = roster_shift(meg, cy, "01T22:00", "02T12:00")
-    gaps = ann.client.get("/desks/taf/gaps?days=1")
-    expect gaps.int_at("gaps.size") == 1
-    expect gaps.text_at("gaps.0.from") == march("01T22:00")
-    expect gaps.text_at("gaps.0.to") == march("01T22:15")
-  })
-}
-
-test "not even the manager can take away a minute of cover" with scenarios {
-  with_office(office => {
-    Office { meg, ann, bo, .. } = office
-    early = roster_shift(meg, ann, "02T06:00", "02T14:15")
-    late = roster_shift(meg, bo, "02T14:00", "02T22:15")
-    refused = meg.post("/roster", batch([retime(late, "start", "02T14:01")]))
-    expect refused.json_at("problems")
-      == `[{"type":"uncovered","desk":"taf","from":"2027-03-02T14:15:00Z","to":"2027-03-02T14:16:00Z"}]`
-    expect meg.post("/roster", batch([drop(early)])).status() == 422
-    expect meg.put("/desks/taf", `{"handover_minutes":16}`).status() == 422
-    expect meg.get("/desks").int_at("desks.0.handover_minutes") == 15
-
-    stays_on = [retime(late, "start", "02T15:00"), retime(early, "end", "02T15:15")]
-    expect meg.post("/roster", batch(stays_on)).status() == 200
-  })
-}
-
-test "cover that's past can be corrected, and another desk's is no substitute" with scenarios {
-  with_office(office => {
-    Office { meg, ann, bo, .. } = office
-    set_desk(meg, "sigmet", handover_minutes: 0)
-    qualify(meg, bo, ["sigmet"])
-    _ = roster_shift(meg, bo, "01T06:00", "01T14:00", "sigmet")
-
-    id = roster_shift(meg, ann, "01T06:00", "01T14:00")
-    expect meg.post("/roster", batch([retime(id, "start", "01T08:00")])).status() == 200
-    expect meg.post("/roster", batch([drop(id)])).text_at("problems.0.from") == march("01T09:00")
-  })
-}
-
-test "minutes that two shifts both cover are one gap" with scenarios {
-  with_office(office => {
-    Office { meg, ann, cy, .. } = office
-    (a, _) = two_day_shifts(office)
-    cys = roster_shift(meg, cy, "11T09:10", "11T17:00")
-    handovers = [uncovered("11T09:15", "11T09:30"), uncovered("13T09:15", "13T09:30")]
-    expect is_refused_for(meg.put("/desks/taf", `{"handover_minutes":30}`), handovers)
-
-    (both, gap) = ([drop(a), drop(cys)], uncovered("11T09:15", "11T17:00"))
-    expect is_refused_for(meg.post("/roster", batch(both)), [gap])
-    expect is_refused_for(ann.propose(both), [gap])
-    expect ann.assess(both).json_at("problems") == "[{gap}]"
-  })
-}
-
-test "gaps that touch are one, and the rest come in order of time" with scenarios {
-  with_office(office => {
-    Office { meg, cy, .. } = office
-    (a, b) = two_day_shifts(office)
-    cys = roster_shift(meg, cy, "11T16:45", "11T21:00")
-    gaps = [uncovered("11T09:15", "11T21:00"), uncovered("13T09:15", "13T17:00")]
-    expect is_refused_for(meg.post("/roster", batch([drop(cys), drop(a)])), gaps[..1])
-    expect is_refused_for(meg.post("/roster", batch([drop(b), drop(cys), drop(a)])), gaps)
-  })
-}
-
-test "taking away a forecaster or their desk is refused with the cover that it would cost"
-    with scenarios {
-  with_office(office => {
-    Office { meg, ann, cy, .. } = office
-    _ = two_day_shifts(office)
-    _ = roster_shift(meg, cy, "11T12:00", "11T21:00")
-    path = "/forecasters/{ann.id}"
-    for refused in [meg.delete(path), meg.put("{path}/desks", `{"desks":[]}`)] {
-      expect refused.text_at("problems.0.type") == "not_qualified"
-      expect is_refused_for(refused, [
-        refused.json_at("problems.0"),
-        uncovered("11T09:15", "11T12:15"),
-      ])
-    }
-  })
-}
-
-// A shift on the 11th, in quarter hours since midnight.
-data Duty { id: Text, desk: Text, holder: Text, start: Int, end: Int }
-
-fn quarter(count: Int) -> Text { time_on(11, 15 * count) }
-
-// Goes through the day a quarter hour at a time. Each handover takes one, or two once it's
-// `longer`.
-fn plainly_lost(before: [Duty], after: [Duty], desk: Str, longer: Str) -> List<Text> {
-  handover = if desk == longer { 2 } else { 1 }
-  var gaps = List<Text>(), since: Int? = none
-  for at in 0..96 {
-    is_lost = before.any(one => one.desk == desk and one.start + 1 <= at < one.end)
-      and not after.any(one => one.desk == desk and one.start + handover <= at < one.end)
-    if is_lost and since is none { since = at }
-    if not is_lost and since.take() is some(from) {
-      gaps.push(uncovered(quarter(from), quarter(at), desk))
-    }
-  }
-
-  gaps
-}
-
-// Ann, Bo and Cy each get three short shifts in one morning, on either of two desks.
-fn crowded_morning(office: Office, edit rng: Rng) -> List<Duty> {
-  Office { meg, ann, bo, cy } = office
-  set_desk(meg, "sigmet")
-  var duties = List<Duty>()
-  for person in [ann, bo, cy] {
-    qualify(meg, person, ["sigmet", "taf"])
-    var end = 24
-    for _ in 0..3 {
-      (desk, start) = (if rng.below(3) == 0 { "sigmet" } else { "taf" }, end + rng.below(3))
-      end = start + 1 + rng.below(6)
-      id = roster_shift(meg, person, quarter(start), quarter(end), desk)
-      duties.push(Duty { id, desk, holder: person.id, start, end })
-    }
-  }
-
-  duties
-}
-
-test "whatever is refused, its gaps are the stretches of cover that each desk would lose"
-    with scenarios {
-  set_time_limit(2m)
-  for seed in 0..90 {
-    with_office(office => {
-      Office { meg, ann, .. } = office
-      var rng = random.new(u64(seed))
-      before = crowded_morning(office, edit rng)
-
-      // Ann's first shift is dropped, and each of the others is dropped, cut short or left alone.
-      var changes: List<Text> = [drop(before[0].id)], edited = List<Duty>()
-      for one in before[1..] {
-        end = one.start + rng.below(one.end - one.start + 1)
-        changes.push(
-          if end == one.start { drop(one.id) } else { retime(one.id, "end", quarter(end)) }
-        )
-        edited.push(Duty { ..one, end })
-      }
-
-      rng.shuffle(edit changes)
-      (reply, after, longer) = match seed % 6 {
-        0 => (meg.post("/roster", batch(changes)), edited, "")
-        1 => (ann.propose(changes), edited, "")
-        2 => (ann.assess(changes), edited, "")
-        3 => (meg.put("/desks/taf", `{"handover_minutes":30}`), copy before, "taf")
-        4 => (meg.delete("/forecasters/{ann.id}"), before.filter(one => one.holder != ann.id), "")
-        else => (
-          meg.put("/forecasters/{ann.id}/desks", `{"desks":["sigmet"]}`),
-          before.filter(one => one.holder != ann.id or one.desk == "sigmet"),
-          "",
-        )
-      }
-
-      problems: List<Text> = if reply.contains(`"problems"`) {
-        items_at(reply, "problems")
-      } else {
-        []
-      }
-
-      for desk in ["sigmet", "taf"] {
-        expect problems.filter(one => one.starts_with(`{"type":"uncovered","desk":"` + desk))
-          == plainly_lost(before, after, desk, longer)
-      }
-    })
-  }
-}
-
-// ## Scoring
-
-test "the manager's tables are checked, and every forecaster can read them" with scenarios {
-  with_office(office => {
-    expect office.meg.put("/scoring", example_scoring).status() == 200
-    for (good, bad) in [("Europe/London", "Europe/Lundy"), ("90, 80,", "90,"), ("80", "101")] {
-      expect office.meg.put("/scoring", example_scoring.replace(good, bad)).status() == 400
-    }
-
-    expect office.ann.client.get("/scoring").body == json.encode(example_tables())
-  })
-}
-
-// London's clocks go forward on the 28th, so this shift starts at 07:00 there.
-test "a shift is scored by the hours of the tables' time zone" with scenarios {
-  with_office(office => {
-    Office { meg, ann, .. } = office
-    _ = roster_shift(meg, ann, "29T06:00", "29T14:00")
-    for (tables, points) in [(utc_tables(), 2), (example_tables(), 0)] {
-      set_tables(meg, tables)
-      expect meg.get("/forecasters/{ann.id}/outlook").int_at("shifts.0.points.hour") == points
-    }
-  })
-}
-
-test "an outlook counts past shifts, and is private" with scenarios {
-  with_office(office => {
-    Office { meg, ann, bo, .. } = office
-    for day in 1..=3 { _ = roster_night(meg, ann, day) }
-    wait(48h)
-    path = "/forecasters/{ann.id}/outlook"
-    shown = ann.client.get(path)
-    expect shown.int_at("shifts.size") == 1 and shown.int_at("shifts.0.score") == 9
-    expect shown.int_at("shifts.0.sleep_minutes") == 333
-    expect shown.int_at("shifts.0.shortfall_before_minutes") == 294
-    expect shown.int_at("shifts.0.shortfall_after_minutes") == 774
-    expect shown.int_at("shifts.0.stretch_minutes") == 555
-    expect shown.json_at("shifts.0.starts_recovered") == "false"
-    expect shown.json_at("shifts.0.points") == `{"shortfall":6,"stretch":0,"hour":3}`
-    expect meg.get("{path}?from={march("01T00:00")}").int_at("shifts.size") == 3
-    expect bo.client.get(path).status() == 403
-  })
-}
-
-test "the manager is alerted when a longer commute makes a roster too tiring" with scenarios {
-  with_office(office => {
-    Office { meg, ann, .. } = office
-    nights = [2, 3, 4].map(day => roster_night(meg, ann, day))
-    expect meg.get("/alerts").int_at("alerts.size") == 0
-
-    ann.set_commute(90)
-    di = enroll_account(meg, sign_up("di"), desks: [])
-    alerts = meg.get("/alerts")
-    expect alerts.int_at("alerts.size") == 2
-    expect alerts.contains(`"type":"too_tiring","shift":{"id":"` + nights[2])
-    expect alerts.contains(`"type":"habits_missing","forecaster":"` + di.id)
-  })
-}
-
-test "an alert has the score, and lasts until the shift is over" with scenarios {
-  with_office(office => {
-    _ = roster_shift(office.meg, office.ann, "01T07:00", "01T22:00")
-    expect office.meg.get("/alerts").int_at("alerts.0.score") == 11
-    wait(13h)
-    expect office.meg.get("/alerts").int_at("alerts.size") == 0
-  })
-}
-
-// ## Assessments
-
-// Ann works three nights from the 3rd, and one on the 20th. Bo works the night of the 2nd. Returns
-// their swap of those two single nights, and the id of the last of Ann's three.
-fn tiring_swap(office: Office) -> (Text, Text) {
-  Office { meg, ann, bo, .. } = office
-  nights = [3, 4, 5, 20].map(day => roster_night(meg, ann, day))
-  (swap(nights[3], roster_night(meg, bo, 2)), nights[2])
-}
-
-test "an assessment names the shift that becomes too tiring, and shows only the asker's scores"
-    with scenarios {
-  with_office(office => {
-    Office { meg, ann, bo, cy } = office
-    (change, last_night) = tiring_swap(office)
-    roster = meg.get("/roster").body
-    for (client, shown, has_score) in [
-      (ann.client, 4, true),
-      (bo.client, 1, false),
-      (meg, 5, true),
-    ] {
-      assessed = client.post("/assessments", batch([change]))
-      expect assessed.json_at("acceptable") == "false" and assessed.int_at("problems.size") == 1
-      expect assessed.text_at("problems.0.shift.id") == last_night
-      expect assessed.int_at("outlook.size") == shown
-      expect assessed.json_at("problems").contains(`"score":11`) == has_score
-    }
-
-    expect cy.assess([change]).text_at("error") == "not_a_party"
-    expect meg.get("/roster").body == roster
-  })
-}
-
-test "nothing is judged until the manager has set the tables" with scenarios {
-  with_office(has_tables: false, office => {
-    extra = add(office.ann, "02T09:00", "02T17:00")
-    expect office.ann.assess([extra]).text_at("error") == "no_scoring"
-  })
-}
-
-// ## Proposals
-
-test "a swap waits for the other forecaster, and nobody can answer for them" with scenarios {
-  with_office(office => {
-    Office { meg, ann, bo, cy } = office
-    change = swap(roster_night(meg, ann, 2), roster_night(meg, bo, 9))
-    expect cy.propose([change]).status() == 403
-    id = ann.propose([change]).text_at("id")
-    expect ann.agree(id).text_at("status") == "pending"
-    expect cy.agree(id).status() == 404 and cy.decline(id).status() == 404
-    expect meg.post("/proposals/{id}/consent", "").status() == 403
-    expect office.holders() == [ann.id, bo.id]
-
-    expect bo.agree(id).text_at("status") == "confirmed"
-    expect office.holders() == [bo.id, ann.id]
-    expect ann.decline(id).text_at("error") == "closed"
-  })
-}
-
-// The proofs are about the edits that are saved. This is about the ones that are shown.
-test "a party is shown exactly what they're asked to agree to, and gets exactly that"
-    with scenarios {
-  with_office(office => {
-    Office { meg, ann, bo, .. } = office
-    night = roster_night(meg, ann, 2)
-    was = meg.get("/roster").json_at("shifts.0")
-    id = ann.propose([give(night, bo), retime(night, "end", "03T07:00")]).text_at("id")
-    shown = bo.client.get("/proposals/{id}")
-    expect shown.int_at("edits.size") == 1 and shown.json_at("edits.0.before") == was
-    expect shown.json_at("edits.0.after") == was.replace(ann.id, bo.id).replace("06:15", "07:00")
-    expect shown.int_at("consents.size") == 1 and shown.text_at("consents.0") == ann.id
-
-    expect bo.agree(id).status() == 200
-    expect meg.get("/roster").json_at("shifts.0") == shown.json_at("edits.0.after")
-  })
-}
-
-test "no kind of change can be assessed or proposed by someone who isn't in it" with scenarios {
-  with_office(office => {
-    Office { meg, ann, bo, cy } = office
-    (one, other) = (roster_night(meg, ann, 2), roster_night(meg, bo, 9))
-    changes = [
-      swap(one, other),
-      give(one, bo),
-      retime(one, "end", "03T07:00"),
-      drop(one),
-      leave_early(one, "03T02:00", bo),
-      add(ann, "20T09:00", "20T17:00"),
-    ]
-    for change in changes {
-      for path in ["/assessments", "/proposals"] {
-        expect cy.client.post(path, batch([change])).text_at("error") == "not_a_party"
-      }
-    }
-  })
-}
-
-test "an extra shift is confirmed at once, until it's too tiring" with scenarios {
-  with_office(office => {
-    nights = [2, 3, 4, 5].map(day => office.ann.propose([
-      add(office.ann, "0{day}T22:00", "0{day + 1}T06:15"),
-    ]))
-    expect nights[..3].all(reply => reply.text_at("status") == "confirmed")
-    expect nights[3].status() == 422 and nights[3].int_at("problems.0.score") == 11
-    expect office.holders().size == 3
-  })
-}
-
-test "a refusal comes with a suggestion that can be proposed as it is" with scenarios {
-  with_office(office => {
-    Office { meg, ann, bo, .. } = office
-    (change, last_night) = tiring_swap(office)
-    refused = ann.propose([change])
-    expect refused.status() == 422 and refused.text_at("error") == "refused"
-    expect refused.text_at("problems.0.shift.id") == last_night
-    expect refused.text_at("suggestions.0.fixes.0.type") == "rest_day"
-    expect refused.text_at("suggestions.0.fixes.0.covered_by") == bo.id
-    expect ann.client.get("/proposals").int_at("proposals.size") == 0
-
-    mended = ann.propose(suggested_changes(refused))
-    expect bo.agree(mended.text_at("id")).text_at("status") == "confirmed"
-    expect office.holders() == [ann.id, ann.id, ann.id, bo.id, bo.id]
-    expect meg.get("/alerts").int_at("alerts.size") == 0
-  })
-}
-
-test "a later start needs the consent of whoever stays on" with scenarios {
-  with_office(office => {
-    Office { meg, ann, bo, cy } = office
-    _ = roster_shift(meg, cy, "02T23:45", "03T06:15")
-    id = bo.propose([give(roster_shift(meg, bo, "03T06:00", "03T14:15"), ann)]).text_at("id")
-    _ = roster_shift(meg, ann, "02T16:00", "03T00:00")
-    refused = ann.agree(id)
-    expect refused.text_at("suggestions.0.fixes.0.start") == march("03T07:00")
-
-    mended = ann.propose(suggested_changes(refused)).text_at("id")
-    expect bo.agree(mended).text_at("status") == "pending"
-    expect cy.agree(mended).text_at("status") == "confirmed"
-    expect meg.get("/roster").text_at("shifts.1.end") == march("03T07:15")
-  })
-}
-
-test "a refused consent names an added shift as the proposal does" with scenarios {
-  with_office(office => {
-    Office { meg, ann, bo, .. } = office
-    offer = ann.propose([add(ann, "20T09:00", "20T17:00"), add(bo, "05T22:00", "06T06:15")])
-    for day in [2, 3, 4] { _ = roster_night(meg, bo, day) }
-    refused = bo.agree(offer.text_at("id"))
-    expect refused.json_at("problems.0.shift") == offer.json_at("edits.1.after")
-    expect refused.json_at("suggestions.0.fixes.0.shift") == offer.json_at("edits.1.after")
-  })
-}
-
-// Giving Cy her own shift changes nothing, so Bo is never shown it.
-test "a refused consent suggests nothing that was hidden in the proposal" with scenarios {
-  with_office(office => {
-    Office { meg, ann, bo, cy } = office
-    cys = roster_shift(meg, cy, "20T09:00", "20T17:00")
-    id = ann.propose([give(roster_night(meg, ann, 5), bo), give(cys, cy)]).text_at("id")
-    expect meg.post("/roster", batch([give(cys, bo)])).status() == 200
-    for day in [2, 3, 4] { _ = roster_night(meg, bo, day) }
-    refused = bo.agree(id)
-    expect refused.text_at("problems.0.type") == "too_tiring"
-    expect not refused.contains(cys)
-  })
-}
-
-// With so few people and shifts, a change often does nothing, or does something only later.
-fn Office.any_change(self, shifts: [Text], edit rng: Rng) -> Text {
-  person = [@ann, @bo, @cy][rng.below(3)]
-  (one, other, day) =
-    (shifts[rng.below(shifts.size)], shifts[rng.below(shifts.size)], 20 + rng.below(5))
-  match rng.below(5) {
-    0 => add(person, "{day}T09:00", "{day}T17:00")
-    1 => swap(one, other)
-    else => give(one, person)
-  }
-}
-
-test "whatever has happened since, a refused consent is about the edits that were shown"
-    with scenarios {
-  set_time_limit(2m)
-  for seed in 0..30 {
-    with_office(office => {
-      Office { meg, ann, bo, cy } = office
-      var rng = random.new(u64(seed))
-      shifts = [roster_night(meg, bo, 9), roster_night(meg, cy, 16)]
-      more = List.filled_by(1 + rng.below(2), _ => office.any_change(shifts, edit rng))
-      offer = ann.propose([give(roster_night(meg, ann, 2), bo)] + more)
-      if offer.status() != 201 { return }
-
-      is_changed = meg.post("/roster", batch([office.any_change(shifts, edit rng)])).status() == 200
-      set_tables(meg, Tables { ..utc_tables(), limit: 6 })
-      id = offer.text_at("id")
-      refused = bo.agree(id)
-      is_outdated = bo.client.get("/proposals/{id}").json_at("outdated") == "true"
-      expect refused.status() == if is_outdated { 409 } else { 422 }
-      if not is_changed or refused.contains(`"suggestions"`) {
-        expect refused.json_at("edits") == offer.json_at("edits")
-      }
-    })
-  }
-}
-
-test "either party can call a swap off" with scenarios {
-  with_office(office => {
-    Office { meg, ann, bo, .. } = office
-    night = roster_night(meg, ann, 2)
-    for party in [ann, bo] {
-      id = ann.propose([give(night, bo)]).text_at("id")
-      expect party.decline(id).text_at("status") == "declined"
-      expect bo.agree(id).text_at("error") == "closed"
-    }
-  })
-}
-
-test "consent is refused if things have changed since the proposal" with scenarios {
-  with_office(office => {
-    Office { meg, ann, bo, .. } = office
-    night = roster_night(meg, ann, 2)
-    id = ann.propose([give(night, bo)]).text_at("id")
-
-    set_tables(meg, Tables { ..utc_tables(), limit: 6 })
-    expect bo.agree(id).text_at("problems.0.type") == "too_tiring"
-    set_tables(meg, utc_tables())
-    wait(37h)
-    expect bo.agree(id).text_at("problems.0.type") == "already_started"
-    expect meg.post("/roster", batch([retime(night, "end", "03T07:00")])).status() == 200
-    expect bo.agree(id).text_at("error") == "outdated"
-    expect bo.client.get("/proposals/{id}").json_at("outdated") == "true"
-    expect office.holders() == [ann.id]
-  })
-}
-
-test "a forecaster who has been removed can't see, answer or gain from their proposal"
-    with scenarios {
-  with_office(office => {
-    Office { meg, ann, bo, .. } = office
-    id = bo.propose([give(roster_night(meg, ann, 2), bo)]).text_at("id")
-    expect meg.delete("/forecasters/{bo.id}").status() == 204
-    expect bo.client.get("/proposals/{id}").status() == 403 and bo.agree(id).status() == 403
-    expect is_refused_as_outdated(ann.agree(id))
-    expect office.holders() == [ann.id]
-  })
-}
-
-test "a proposal is shown to its parties and the manager, newest first" with scenarios {
-  with_office(office => {
-    Office { meg, ann, bo, cy } = office
-    offer = ann.propose([give(roster_night(meg, ann, 2), bo)]).text_at("id")
-    extra = ann.propose([add(ann, "09T09:00", "09T17:00")]).text_at("id")
-    for client in [ann.client, meg] {
-      expect client.get("/proposals").text_at("proposals.0.id") == extra
-      expect client.get("/proposals?status=pending").text_at("proposals.0.id") == offer
-    }
-
-    expect bo.client.get("/proposals").int_at("proposals.size") == 1
-    expect bo.client.get("/proposals/{offer}").text_at("edits.0.after.forecaster") == bo.id
-    expect cy.client.get("/proposals").int_at("proposals.size") == 0
-    expect cy.client.get("/proposals/{offer}").status() == 404
-  })
-}
-
-test "a forecaster makes at most 200 proposals in a day" with scenarios {
-  with_office(office => {
-    change = give(roster_night(office.meg, office.ann, 9), office.bo)
-    for _ in 0..200 { expect office.ann.propose([change]).status() == 201 }
-    expect office.ann.propose([change]).status() == 429
-    expect office.bo.propose([change]).status() == 201
-    second_page = office.meg.get("/proposals").text_at("next")
-    expect office.meg.get("/proposals?cursor={second_page}").int_at("proposals.size") == 100
-    wait(25h)
-    expect office.ann.propose([change]).status() == 201
-  })
-}
-
-// ## Outdated proposals
-
-test "an offer stays outdated when its shift comes back, but can be made afresh" with scenarios {
-  with_office(office => {
-    Office { ann, bo, cy, .. } = office
-    (a, _) = two_day_shifts(office)
-    id = ann.propose([give(a, bo)]).text_at("id")
-    expect cy.agree(ann.propose([give(a, cy)]).text_at("id")).text_at("status") == "confirmed"
-    expect ann.agree(cy.propose([give(a, ann)]).text_at("id")).text_at("status") == "confirmed"
-    kill_and_restart()
-
-    shown = bo.client.get("/proposals/{id}")
-    expect shown.text_at("status") == "pending" and shown.json_at("outdated") == "true"
-    expect is_refused_as_outdated(bo.agree(id))
-    expect office.holders() == [ann.id, bo.id]
-    expect bo.agree(ann.propose([give(a, bo)]).text_at("id")).text_at("status") == "confirmed"
-  })
-}
-
-test "the manager's changes outdate an offer for good, and it can still be declined"
-    with scenarios {
-  with_office(office => {
-    Office { meg, ann, bo, cy } = office
-    (a, _) = two_day_shifts(office)
-    id = ann.propose([give(a, bo)]).text_at("id")
-    for holder in [cy, ann] {
-      expect meg.post("/roster", batch([give(a, holder)])).status() == 200
-    }
-
-    expect is_refused_as_outdated(bo.agree(id))
-
-    declined = ann.decline(id)
-    expect declined.status() == 200 and declined.text_at("status") == "declined"
-    expect declined.json_at("outdated") == "false" and bo.agree(id).text_at("error") == "closed"
-  })
-}
-
-test "removing a party outdates an offer, even if they're enrolled again" with scenarios {
-  with_office(office => {
-    Office { meg, ann, bo, cy } = office
-    (a, _) = two_day_shifts(office)
-    id = cy.propose([give(a, cy)]).text_at("id")
-    expect meg.delete("/forecasters/{cy.id}").status() == 204
-    expect ann.client.get("/proposals/{id}").json_at("outdated") == "true"
-
-    _ = enroll_account(meg, cy.client)
-    cy.set_habits(usual_habits)
-    expect is_refused_as_outdated(ann.agree(id))
-    expect office.holders() == [ann.id, bo.id]
-    expect ann.agree(cy.propose([give(a, cy)]).text_at("id")).text_at("status") == "confirmed"
-  })
-}
-
-test "an offer outlasts other shifts' changes, new habits and a batch that undoes itself"
-    with scenarios {
-  with_office(office => {
-    Office { meg, ann, bo, cy } = office
-    (a, b) = two_day_shifts(office)
-    id = ann.propose([give(a, bo)]).text_at("id")
-    changes = [give(a, cy), give(a, ann), retime(b, "end", "13T18:00")]
-    expect meg.post("/roster", batch(changes)).status() == 200
-    bo.set_commute(40)
-    expect bo.client.get("/proposals/{id}").json_at("outdated") == "false"
-    expect bo.agree(id).text_at("status") == "confirmed"
-  })
-}
-
-test "a new proposal isn't outdated, even if it names someone who has left" with scenarios {
-  with_office(office => {
-    Office { meg, ann, cy, .. } = office
-    worked = roster_shift(meg, cy, "01T00:00", "01T08:00")
-    expect meg.delete("/forecasters/{cy.id}").status() == 204
-    expect ann.propose([give(worked, ann)]).text_at("problems.0.type") == "already_started"
-  })
-}
-
-// Makes a request that may change one of the shifts, or who is enrolled, or something else. Only Cy
-// is ever removed, and she's left without habits if she's enrolled again.
-fn Office.do_anything(self, shifts: [Text], edit rng: Rng) {
-  (one, other) = (shifts[rng.below(shifts.size)], shifts[rng.below(shifts.size)])
-  (person, taker) = ([@ann, @bo][rng.below(2)], [@ann, @bo][rng.below(2)])
-  match rng.below(9) {
-    0 => _ = @meg.post("/roster", batch([give(one, person), give(other, taker)]))
-    1 => _ = @meg.post("/roster", batch([swap(one, other)]))
-    2 => {
-      offer = person.propose([give(one, taker)])
-      if offer.status() == 201 { _ = taker.agree(offer.text_at("id")) }
-    }
-    3 => _ = @meg.delete("/forecasters/{@cy.id}")
-    4 => _ = @meg.post("/forecasters", `{"name":"cy","desks":["taf"]}`)
-    5 => _ = @meg.put("/forecasters/{@cy.id}/desks", `{"desks":[]}`)
-    6 => person.set_commute(rng.below(60))
-    7 => set_tables(@meg, example_tables())
-    else => kill_and_restart()
-  }
-}
-
-// The proofs are about what's saved. This only goes by what the office is shown after each step.
-test "whatever happens, an offer is outdated from the first change to its shift or its parties"
-    with scenarios {
-  set_time_limit(2m)
-  for seed in 0..20 {
-    with_office(office => {
-      Office { meg, ann, bo, cy } = office
-      var rng = random.new(u64(seed)), is_shift_changed = false, is_cy_removed = false
-      (a, b) = two_day_shifts(office)
-      (to_bo, to_cy) =
-        (ann.propose([give(a, bo)]).text_at("id"), ann.propose([give(a, cy)]).text_at("id"))
-      for _ in 0..10 {
-        office.do_anything([a, b], edit rng)
-        if office.holders()[0] != ann.id { is_shift_changed = true }
-        if not meg.get("/forecasters").contains(cy.id) { is_cy_removed = true }
-        expect meg.get("/proposals/{to_bo}").json_at("outdated") == "{is_shift_changed}"
-        expect meg.get("/proposals/{to_cy}").json_at("outdated")
-          == "{is_shift_changed or is_cy_removed}"
-      }
-
-      expect bo.agree(to_bo).status() == if is_shift_changed { 409 } else { 200 }
-    })
-  }
-}
-
-// ## Proposing the edits that were seen
-
-test "a proposer who sends what they saw isn't bound to a shift that has grown since"
-    with scenarios {
-  with_office(office => {
-    Office { ann, bo, .. } = office
-    (a, b) = two_day_shifts(office)
-    seen = ann.edits_for([swap(a, b)])
-    expect bo.propose([retime(b, "end", "13T21:00")]).text_at("status") == "confirmed"
-    expect is_refused_as_outdated(ann.propose_seen([swap(a, b)], seen))
-    expect ann.client.get("/proposals").int_at("proposals.size") == 0
-
-    offer = ann.propose_seen([swap(a, b)], ann.edits_for([swap(a, b)]))
-    expect offer.status() == 201 and offer.text_at("status") == "pending"
-  })
-}
-
-test "the edits may be in any order, with any id for an added shift, but each has to be there once"
-    with scenarios {
-  with_office(office => {
-    Office { ann, bo, .. } = office
-    (a, b) = two_day_shifts(office)
-    set_desk(office.meg, "sigmet")
-    changes = [give(a, bo), add(ann, "15T09:00", "15T17:00")]
-    [given, added] = ann.edits_for(changes) else panic("there are two changes")
-    expect added.contains(`"id":"new-1"`)
-    for same in [added, added.replace("new-1", a), added.replace("09:00:00Z", "10:00:00+01:00")] {
-      offer = ann.propose_seen(changes, [same, given])
-      expect offer.status() == 201 and offer.text_at("status") == "pending"
-    }
-
-    others: List<List<Text>> = [
-      [given],
-      [],
-      [given, given],
-      [given, added, added],
-      [given.replace(a, b), added],
-      [given.replace(`"after":{"id":"` + a, `"after":{"id":"` + b), added],
-      ann.edits_for([changes[0], add(ann, "15T09:00", "15T17:00", "sigmet")]),
-      [given, added.replace(ann.id, bo.id)],
-      [given, added.replace("17:00", "17:01")],
-    ]
-
-    for other in others {
-      expect is_refused_as_outdated(ann.propose_seen(changes, other))
-    }
-  })
-}
-
-test "malformed edits get 400, and an assessment takes none" with scenarios {
-  with_office(office => {
-    Office { ann, bo, .. } = office
-    (a, _) = two_day_shifts(office)
-    changes = [give(a, bo)]
-    seen = "[" + ann.edits_for(changes)[0] + "]"
-    malformed: List<Text> = [
-      "null",
-      "7",
-      "[null]",
-      `[{}]`,
-      `[{"before":null,"after":null}]`,
-      seen.replace(`"desk":"taf",`, ""),
-      seen.replace("17:00:00Z", "teatime"),
-      seen.replace(`"before"`, `"earlier"`),
-    ]
-
-    for edits in malformed {
-      expect ann.client.post("/proposals", batch_with(changes, edits)).status() == 400
-    }
-
-    expect ann.client.post("/assessments", batch_with(changes, seen)).status() == 400
-    expect ann.client.post("/proposals", batch_with(changes, seen)).status() == 201
-
-    // In a change, a null is the same as leaving the field out.
-    later = retime(a, "end", "11T18:00").replace(`"end"`, `"start":null,"end"`)
-    expect ann.propose([later]).status() == 201
-  })
-}
-
-test "the edits are compared after the 400s and 403s, and before the judge" with scenarios {
-  with_office(office => {
-    Office { ann, bo, cy, .. } = office
-    (a, _) = two_day_shifts(office)
-    expect ann.propose_seen([drop("nothing")], []).text_at("error") == "unknown_shift"
-    expect ann.propose_seen([give(a, ann)], []).text_at("error") == "no_change"
-    expect cy.propose_seen([give(a, bo)], []).text_at("error") == "not_a_party"
-    expect sign_up("di").post("/proposals", batch_with([give(a, bo)], "[]")).status() == 403
-    expect is_refused_as_outdated(ann.propose_seen([drop(a)], []))
-    refused = ann.propose_seen([drop(a)], ann.edits_for([drop(a)]))
-    expect refused.status() == 422 and refused.body == ann.propose([drop(a)]).body
-  })
-}
-
-// The seed is fixed, so that the counts can show that both answers were reached.
-test "whatever has happened since, a proposal is saved with the edits that were seen or not at all"
-    with scenarios {
-  set_time_limit(2m)
-  with_office(office => {
-    Office { meg, ann, bo, cy } = office
-    var rng = random.new(1), saved = 0, outdated = 0
-    shifts = [roster_night(meg, bo, 9), roster_night(meg, cy, 16)]
-    night = roster_night(meg, ann, 2)
-    for _ in 0..150 {
-      var changes = List.filled_by(1 + rng.below(3), _ => office.any_change(shifts, edit rng))
-      changes.push(if rng.below(4) == 0 { drop(night) } else { give(night, bo) })
-      seen = ann.edits_for(changes)
-      meanwhile = [
-        give(shifts[rng.below(2)], [ann, bo, cy][rng.below(3)]),
-        retime(shifts[0], "end", "10T06:{15 + rng.below(2)}"),
-      ]
-
-      _ = meg.post("/roster", batch([meanwhile[rng.below(2)]]))
-      var shuffled = copy seen
-      rng.shuffle(edit shuffled)
-      newest = ann.client.get("/proposals").json_at("proposals")
-      reply = ann.propose_seen(changes, shuffled)
-      if ann.edits_for(changes).sorted() != seen.sorted() {
-        expect is_refused_as_outdated(reply)
-        expect ann.client.get("/proposals").json_at("proposals") == newest
-        outdated += 1
-      } else if reply.status() == 201 {
-        expect reply.json_at("edits").replace(reply.text_at("id"), "new")
-          == "[" + ann.edits_for(changes).join(",") + "]"
-        saved += 1
-      } else {
-        expect reply.status() == 422 and reply.body == ann.propose(changes).body
-      }
-    }
-
-    expect saved >= 25 and outdated >= 25
-  })
-}
-
-// The second is refused, and a refusal is explained after its write is over.
-test "a proposal that races a change to its shift is answered about the edits that were seen"
-    with scenarios {
-  with_office(office => {
-    Office { ann, bo, cy, .. } = office
-    (a, b) = two_day_shifts(office)
-    (change, status) = each((swap(a, b), 201), (drop(b), 422))
-    changes = [add(ann, "15T09:00", "15T17:00"), change]
-    seen = ann.edits_for(changes)
-
-    // With a pause, Ann's refusal waits for Cy's write to be saved, and Bo's is saved along with
-    // it.
-    pause = each(0ms, 5ms)
-    set_disk_fault(:slow(50ms))
-    replies = simulate(only: [], () => tasks.map_index(3, i => {
-      wait(pause * i)
-      match i {
-        0 => cy.client.put("/me/habits", night_owl_habits)
-        1 => ann.propose_seen(changes, seen)
-        else => bo.propose([retime(b, "end", "13T21:00")])
-      }
-    }))
-
-    expect replies[2].text_at("status") == "confirmed"
-    expect replies[1].status() == status or is_refused_as_outdated(replies[1])
-    expect not replies[1].contains("13T21:00")
-  })
 }
 
 // ## Time away

@@ -1,6 +1,7 @@
 // The helpers that the tests of the running server share. The server's network, disk and clock are
 // simulated, and the clock starts on Monday 2027-03-01 just after 09:00 UTC.
 import json
+import random { Rng }
 import server/scenarios { Reply, TestClient, anonymous, as_user, kill, start }
 import ../main { with_server }
 import ../samples { example_tables }
@@ -147,6 +148,19 @@ pub fn leave_early(shift: Str, at: Str, to: Person) -> Text {
     .put("at", march(at))
     .put("to", to.id)
     .finish()
+}
+
+// Draws a change to one of these shifts, or adds one. With so few people and shifts, it often does
+// nothing, or does something only later.
+pub fn Office.any_change(self, shifts: [Text], edit rng: Rng) -> Text {
+  person = [@ann, @bo, @cy][rng.below(3)]
+  (one, other, day) =
+    (shifts[rng.below(shifts.size)], shifts[rng.below(shifts.size)], 20 + rng.below(5))
+  match rng.below(5) {
+    0 => add(person, "{day}T09:00", "{day}T17:00")
+    1 => swap(one, other)
+    else => give(one, person)
+  }
 }
 
 pub fn batch(changes: [Text]) -> Text { `{"changes":[` + changes.join(",") + "]}" }
