@@ -115,6 +115,18 @@ test "a forecaster has at most 2,000 periods in all, even if they're over" {
   })
 }
 
+test "too many periods is the answer before any shift that the new one overlaps" {
+  with_office(office => {
+    Office { meg, ann, .. } = office
+    a = roster_shift(meg, ann, "11T09:00", "11T17:00")
+    ids = List.filled_by(100, _ => ann.go_away("21T00:00", "22T00:00").text_at("id"))
+    refused = ann.go_away("11T00:00", "12T00:00")
+    expect refused.status() == 409 and refused.text_at("error") == "too_many_periods"
+    expect ann.client.delete("/away/{ids[0]}").status() == 204
+    expect is_refused_as_away(ann.go_away("11T00:00", "12T00:00"), [a])
+  })
+}
+
 test "a long list of periods comes in pages" {
   set_time_limit(2m)
   with_office(office => {

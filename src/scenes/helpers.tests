@@ -3,6 +3,7 @@
 import json
 import random { Rng }
 import server/scenarios { Reply, TestClient, anonymous, as_user, kill, start }
+import ../clock { minutes_per_day, Time }
 import ../main { with_server }
 import ../samples { example_tables }
 import ../scoring { Tables }
@@ -106,8 +107,12 @@ pub fn Person.set_commute(self, minutes: Int) {
 
 // ## Changes, as JSON
 
-// A time in March 2027, where `at` is the day and the time in UTC, such as "02T06:00".
-pub fn march(at: Str) -> Text { "2027-03-{at}:00Z" }
+// A time in March 2027, where `at` is the day and the time in UTC, such as "02T06:00". Day 00 is
+// the last of February, and those after 31 run on into April.
+pub fn march(at: Str) -> Text {
+  day = at[..2].to_int() else panic("it starts with a day")
+  "{Time(samples.march("01{at[2..]}") + (day - 1) * minutes_per_day)}"
+}
 
 // The day and the time that `march` takes, for this many minutes after midnight.
 pub fn time_on(day: Int, minutes: Int) -> Text {

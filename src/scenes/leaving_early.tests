@@ -147,6 +147,21 @@ test "whoever stays on for a later start may hold a shift that the same list add
   })
 }
 
+test "a suggestion writes leaving early as other changes only to move the colleague's new shift" {
+  with_day_to_leave(0, (office, a) => {
+    Office { meg, ann, bo, cy } = office
+    night = meg.get("/roster?forecaster={cy.id}").text_at("shifts.0.id")
+    leaving: List<Text> = [leave_early(a, "11T12:00", cy), leave_early(a, "11T10:00", bo)]
+    assessed = ann.assess(leaving)
+    expect suggested_changes(assessed, 0) == [
+      add(cy, "11T13:00", "11T17:00"),
+      add(bo, "11T10:00", "11T13:00"),
+      retime(a, "end", "11T10:00"),
+    ]
+    expect suggested_changes(assessed, 1) == leaving + [give(night, ann)]
+  })
+}
+
 test "a colleague who is away for part of the rest can't be left it, whoever asks" {
   with_day_to_leave(0, (office, a) => {
     Office { meg, ann, bo, .. } = office
@@ -189,6 +204,16 @@ test "only the manager lets someone leave a shift that has started" {
     listed = meg.get("/roster")
     expect office.describe_shift(listed, "shifts.0") == "ann 07:00-11:00"
     expect office.describe_shift(listed, "shifts.1") == "bo 11:00-15:00"
+  })
+}
+
+test "when the manager sends someone home at once, the handover is dated in the past" {
+  with_office(office => {
+    Office { meg, ann, bo, .. } = office
+    begun = roster_shift(meg, ann, "01T07:00", "01T15:00")
+    made = meg.post("/roster", batch([leave_early(begun, "01T09:00", bo)]))
+    expect made.status() == 200
+    expect office.describe_shift(made, "edits.1.after") == "bo 08:45-15:00"
   })
 }
 

@@ -1,6 +1,6 @@
 // Replacing the manager.
 import random
-import server/scenarios { TestClient }
+import server/scenarios { TestClient, anonymous, start }
 import ./helpers {
   add, batch, enroll_account, give, log_in, Office, record_away, restart_with_manager, retime,
   roster_night, roster_shift, usual_habits, with_office,
@@ -37,6 +37,16 @@ test "a new manager replaces the old one for good, tokens included" {
 
       expect office.try_managing(log_in("ann"), 20 + at) == [200, 200, 403, 403]
       expect office.try_managing(new_manager, 20 + at) == [200, 200, 200, 200]
+    }
+  })
+}
+
+test "a start whose password is refused or empty makes no new manager" {
+  with_office(office => {
+    for password in ["short", ""] {
+      start(["MANAGER_NAME=max", "MANAGER_PASSWORD={password}"])
+      expect office.meg.get("/alerts").status() == 200
+      expect anonymous().post("/login", "name=max&password={password}", :form).status() == 401
     }
   })
 }

@@ -1,8 +1,8 @@
 // Asking who can take a shift.
 import server/scenarios { Reply }
 import ./helpers {
-  add, batch, describe_problems, enroll, give, is_refused_as_away, items_at, Office, periods_in,
-  Person, record_away, roster_night, roster_shift, set_desk, two_day_shifts, uncovered, with_office,
+  batch, describe_problems, enroll, give, is_refused_as_away, items_at, Office, periods_in, Person,
+  record_away, roster_night, roster_shift, set_desk, two_day_shifts, uncovered, with_office,
 }
 
 with scenarios
@@ -55,7 +55,7 @@ const every_option: List<Text> = ["give to di", "give to bo", "swap with C", "sw
 test "a shift's options come in order, and can be proposed as they are" {
   with_week(week => {
     Office { meg, ann, cy, .. } = week.office
-    Week { a, .. } = week
+    a = week.a
     expect week.options() == every_option
     expect week.ruled_out()
       == ["cy: too_tiring on A", "ed: not_qualified on A, {uncovered("11T09:15", "11T17:00")}"]
@@ -70,6 +70,19 @@ test "a shift's options come in order, and can be proposed as they are" {
     offer = ann.propose_seen(items_at(hers, "options.2.changes"), items_at(hers, "options.2.edits"))
     expect offer.status() == 201
     expect cy.agree(offer.text_at("id")).text_at("status") == "confirmed"
+  })
+}
+
+test "names are in order without regard to case, and accented letters come after z" {
+  with_office(office => {
+    Office { meg, ann, .. } = office
+    for name in ["Zed", "Émile", "al"] { _ = enroll(meg, name) }
+    reply = ann.client.get("/shifts/{roster_shift(meg, ann, "11T09:00", "11T17:00")}/options")
+    offered = List.filled_by(reply.int_at("options.size"), i => {
+      "{reply.text_at("options.{i}.type")} {reply.text_at("options.{i}.name")}"
+    })
+
+    expect offered == ["give al", "give bo", "give cy", "give Zed", "give Émile"]
   })
 }
 
@@ -96,8 +109,7 @@ test "only the holder and the manager get options, and only before the shift sta
     expect bo.client.get("/shifts/{a}/options").status() == 403
     expect bo.client.get("/shifts/nothing/options").status() == 404
 
-    yesterday = add(di, "01T09:00", "01T17:00").replace("03-01", "02-28")
-    worked = meg.post("/roster", batch([yesterday])).text_at("edits.0.after.id")
+    worked = roster_shift(meg, di, "00T09:00", "00T17:00")
     for id in [worked, roster_shift(meg, di, "01T09:00", "01T17:00")] {
       refused = di.client.get("/shifts/{id}/options")
       expect refused.status() == 422 and refused.text_at("error") == "already_started"
@@ -116,7 +128,7 @@ test "there are no options until the manager has set the tables" {
 
 test "a colleague who is away for a minute of the shift is ruled out" {
   with_week(week => {
-    Office { meg, .. } = week.office
+    meg = week.office.meg
     Week { di, a, .. } = week
     others = week.ruled_out()
     away = di.go_away("11T16:59", "12T00:00")

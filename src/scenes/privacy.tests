@@ -40,8 +40,9 @@ test "no reply tells a colleague more than which shifts are too tiring" {
   })
 }
 
-// This isn't in that scene, since two_worlds would then try too many variations of it to finish.
-test "nor does an assessment that a colleague asks for" {
+// This isn't in the test above, since two_worlds would then try too many variations of it to
+// finish.
+test "an assessment tells a colleague no more than which shifts are too tiring" {
   with_office(office => {
     Office { meg, ann, bo, cy } = office
     set_tables(meg, by_stretch_alone())
@@ -57,7 +58,7 @@ test "nor does an assessment that a colleague asks for" {
   })
 }
 
-test "nor does a refusal at short notice say how late it is" {
+test "a refusal at short notice doesn't say how late it is" {
   with_office(office => {
     Office { meg, ann, bo, .. } = office
     a = roster_shift(meg, ann, "01T10:30", "01T14:30")
@@ -71,7 +72,7 @@ test "nor does a refusal at short notice say how late it is" {
 }
 
 // README.md and NOTES.md warn of this. If it's ever stopped, they should say so.
-test "but a colleague who keeps asking can work out a round trip, and leaves no trace" {
+test "a colleague who keeps asking can work out a round trip, and leaves no trace" {
   with_office(office => {
     Office { ann, bo, .. } = office
     habits = `{"minutes_to_work":47,"minutes_home":42,"bedtime":"23:00","wake_time":"07:00"}`

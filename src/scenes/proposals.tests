@@ -133,6 +133,25 @@ test "a refusal comes with a suggestion that can be proposed as it is" {
   })
 }
 
+test "a suggestion is left out if it would need more than 20 changes" {
+  with_office(office => {
+    Office { meg, ann, bo, .. } = office
+    for day in [12, 13, 14] { _ = roster_night(meg, ann, day) }
+    var changes: List<Text> = [add(ann, "11T22:00", "12T06:15")]
+    for day in 21..=38 { changes.push(add(bo, "{day}T09:00", "{day}T17:00")) }
+    both = ann.assess(changes)
+    expect both.int_at("suggestions.size") == 2
+    expect both.text_at("suggestions.0.fixes.0.type") == "later_start"
+    expect both.text_at("suggestions.0.fixes.0.start") == march("12T01:45")
+    expect both.text_at("suggestions.1.fixes.0.type") == "rest_day"
+    expect suggested_changes(both, 0).size == 19 and suggested_changes(both, 1).size == 20
+
+    one = ann.assess(changes + [add(bo, "39T09:00", "39T17:00")])
+    expect one.int_at("suggestions.size") == 1 and suggested_changes(one).size == 20
+    expect one.json_at("suggestions.0.fixes") == both.json_at("suggestions.0.fixes")
+  })
+}
+
 test "a later start needs the consent of whoever stays on" {
   with_office(office => {
     Office { meg, ann, bo, cy } = office

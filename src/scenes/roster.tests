@@ -67,6 +67,17 @@ test "nobody is rostered without their qualification, or twice at once" {
   })
 }
 
+test "a shift that's over needs no qualification" {
+  with_office(office => {
+    Office { meg, cy, .. } = office
+    set_desk(meg, "sigmet")
+    expect meg.post("/roster", batch([add(cy, "00T09:00", "00T17:00", "sigmet")])).status() == 200
+    refused = meg.post("/roster", batch([add(cy, "11T09:00", "11T17:00", "sigmet")]))
+    expect refused.status() == 422 and refused.int_at("problems.size") == 1
+    expect refused.text_at("problems.0.type") == "not_qualified"
+  })
+}
+
 test "a qualification lasts until the forecaster's last shift is over" {
   with_office(office => {
     Office { meg, ann, .. } = office

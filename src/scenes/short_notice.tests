@@ -1,7 +1,8 @@
 // Changing a shift that's about to start.
 import server/scenarios { Reply, wait }
 import ./helpers {
-  batch, describe_problems, drop, give, is_refused_for, Office, retime, roster_shift, with_office,
+  batch, describe_problems, drop, enroll_account, give, is_refused_for, items_at, Office, retime,
+  roster_shift, sign_up, with_office,
 }
 
 with scenarios
@@ -86,5 +87,34 @@ test "a shift doesn't go to someone who can't get there in time" {
     wait(1h)
     expect is_refused_as_too_late(bo.agree(id), hers)
     expect meg.post("/roster", batch([give(a, cy)])).status() == 200
+  })
+}
+
+test "once I'm due to have left, my shift has no options, and every colleague is ruled out" {
+  with_office(office => {
+    Office { meg, ann, .. } = office
+    a = roster_shift(meg, ann, "01T09:20", "01T17:20")
+    hers = meg.get("/roster").json_at("shifts.0")
+    offered = ann.client.get("/shifts/{a}/options")
+    expect offered.int_at("options.size") == 0 and offered.int_at("ruled_out.size") == 2
+    for at, name in ["bo", "cy"] {
+      expect offered.text_at("ruled_out.{at}.name") == name
+      expect items_at(offered, "ruled_out.{at}.problems") == [too_late(hers)]
+    }
+  })
+}
+
+test "it isn't too late for someone until they've entered their habits" {
+  with_office(office => {
+    Office { meg, ann, .. } = office
+    di = enroll_account(meg, sign_up("di"))
+    gift = [give(roster_shift(meg, ann, "01T09:40", "01T17:40"), di)]
+    assessed = ann.assess(gift)
+    expect assessed.int_at("problems.size") == 1
+    expect assessed.text_at("problems.0.type") == "habits_missing"
+
+    di.set_commute(60)
+    as_dis = meg.get("/roster").json_at("shifts.0").replace(ann.id, di.id)
+    expect items_at(ann.assess(gift), "problems") == [too_late(as_dis)]
   })
 }
