@@ -34,6 +34,12 @@ pub const unsaved_batch: Str = "new"
 // The id of the shift that's added by the change at this position in a batch.
 pub fn added_id(batch: Str, position: Int) -> Text { "{batch}-{position}" }
 
+// The position that an `added_id` was made from. It's none for a shift from any other batch.
+pub fn added_position(batch: Str, id: Str) -> Int? {
+  (name, position) = id.cut_last('-')
+  if name == batch { position?.to_int() } else { none }
+}
+
 // Returns one edit for each shift that the changes leave different. Each change sees the result of
 // those before it. This fails if a change makes no sense, and doesn't ask whether it's a good one.
 pub fn resolve(state: State, changes: [Change], batch: Str, now: Minute) -> List<Edit> {

@@ -96,6 +96,14 @@ test "they do when shifts overlap too, and people leave early to their reliefs" 
   expect reliefs >= 100
 }
 
+test "an added shift's id gives its position back, but only in its own batch" (
+  batch: Text,
+  position: Size,
+) {
+  expect added_position(batch, added_id(batch, position)) == position
+  expect added_position("{batch}-1", added_id(batch, position)) is none
+}
+
 // A suggestion that named one would pass when it's tried out, and fail when it's proposed.
 test "a change can't name a shift that the same batch adds" {
   later = each(give("new-0", "bo"), swap("0", "new-0"))

@@ -4,11 +4,12 @@ part proofs/remedies
 
 import json { Json }
 import time
-import ./changes { Add, Change, Drop, Give, most_proposed, Retime }
+import ./changes { Change, Drop, Give, most_proposed, Retime }
 import ./clock { Minute, Time }
 import ./judge
 import ./outlook
 import ./problems { Problem }
+import ./retiming { Resolved }
 import ./scoring { Tables }
 import ./shifts { Edit, Shift, ShiftView, shortest_shift }
 import ./staffing
@@ -219,81 +220,15 @@ fn Search.could_stay_on(self, plan: Plan, shift: ShiftView, lost: Minute) -> Lis
     .sorted_by(((_, other)) => lost - other.end)
 }
 
-// The plan's changes, with a shift at other times. No change can name a shift that the plan adds,
-// so for one of those, the change that adds it is written afresh.
+// The plan's changes, with one shift at other times.
 fn Search.retimed(self, plan: Plan, take times: Retime) -> List<Change> {
-  for position, change in plan.changes {
-    if changes.added_id(@batch, position) != times.shift { continue }
-    var proposed = if change is :leave_early(leave) {
-      @without_leaving(plan, leave.shift)
-    } else {
-      copy plan.changes
-    }
-
-    add = @add_at(plan, position) else panic("no later change can name an added shift")
-    (start, end) = (times.start else add.start, times.end else add.end)
-    proposed[position] = :add(Add { ..add, start, end })
-    return proposed
-  }
-
-  plan.changes + [:retime(times)]
-}
-
-// A `leave_early` can't give the colleague times of their own, so this comes to the same edits with
-// none for that shift. The others stay, unless a relief ties what they do to this shift's times.
-fn Search.without_leaving(self, plan: Plan, id: Str) -> List<Change> {
-  brief = @spelled_out(plan, other => other == id)
-  is_same = @draft(brief, []) is some(found)
-    and found.edits.size == plan.edits.size
-    and found.edits.all(one => plan.edits.has(one))
-  if is_same { brief } else { @spelled_out(plan, _ => true) }
-}
-
-// Sets the chosen shifts' times with `retime`s and `add`s alone. Any more changes that this needs
-// go last, so that every added shift keeps its id.
-fn Search.spelled_out(self, plan: Plan, is_chosen: fn(Str) -> Bool) -> List<Change> {
-  var proposed = copy plan.changes
-  for position, change in plan.changes {
-    id = match change {
-      :retime(retime) => retime.shift
-      :leave_early(leave) => leave.shift
-      else => continue
-    }
-
-    if not is_chosen(id) { continue }
-    proposed[position] = if @add_at(plan, position) is some(add) {
-      :add(add)
-    } else {
-      :retime(@moved(plan, id))
-    }
-  }
-
-  for one in plan.edits {
-    times = @moved(plan, one.id)
-    if is_chosen(one.id) and times != Retime { shift: one.id } {
-      proposed.push_unique(:retime(times))
-    }
-  }
-
-  proposed
-}
-
-// Whichever of the shift's times the plan moves, which is neither if it adds or drops the shift.
-fn Search.moved(self, plan: Plan, id: Str) -> Retime {
-  var times = Retime { shift: id }
-  if @state.shifts.get(id) is some(was) and plan.after.shifts.get(id) is some(new) {
-    if new.start != was.start { times.start = Time(new.start) }
-    if new.end != was.end { times.end = Time(new.end) }
-  }
-
-  times
-}
-
-// The shift that's added by the plan's change at this position, if it adds one.
-fn Search.add_at(self, plan: Plan, position: Int) -> Add? {
-  Shift { desk, forecaster, start, end } =
-    try plan.after.shifts.get(changes.added_id(@batch, position))
-  Add { desk, forecaster, start: Time(start), end: Time(end) }
+  Resolved {
+    state: @state,
+    batch: @batch,
+    now: @now,
+    changes: plan.changes,
+    edits: plan.edits,
+  }.retimed(times)
 }
 
 // ## A rest day

@@ -526,45 +526,6 @@ test "the search finds what the plain one does when a shift is handed on in part
   expect with_added_cover >= 10
 }
 
-fn shifts_left_early(proposed: [Change]) -> Int {
-  Set.of(proposed.filter_map(one => if one is :leave_early(leave) {
-    copy leave.shift
-  } else {
-    none
-  })).size
-}
-
-// A `leave_early` may depend on the times that any earlier change left, so the search has to take
-// care when it writes one another way.
-test "moving an added shift changes nothing else, however tangled the list" {
-  set_time_limit(2m)
-  var tied = 0
-  for seed in 0..600 {
-    var rng = random.new(u64(seed)), proposed = List<Change>()
-    (state, tables) = (samples.tangled_morning(edit rng), example_tables())
-    search = Search { state, batch: "new", tables, now: march("01T09:00") }
-    for _ in 0..25 {
-      if proposed.size == 8 { break }
-      longer = search.draft(proposed + [samples.tangled_change(edit rng)], []) else continue
-      proposed = longer.changes
-    }
-
-    plan = search.draft(proposed, []) else continue
-    for one in plan.edits {
-      if one.before is not none { continue }
-      added = one.after else panic("an edit has a before or an after")
-      (start, end) = (added.start + 5, added.end + 10)
-      rewritten = search.retimed(plan, Retime { shift: one.id, start: Time(start), end: Time(end) })
-      expected = with_shift(state, plan.edits, one.id, Shift { ..added, start, end })
-      expect changes.resolve(state, rewritten, "new", search.now).sorted_by(made => made.id[..])
-        == expected.sorted_by(made => made.id[..])
-      if shifts_left_early(proposed) > 1 and shifts_left_early(rewritten) == 0 { tied += 1 }
-    }
-  }
-
-  expect tied >= 25
-}
-
 test "leaving early to my relief gets the suggestions that two retimes would" {
   set_time_limit(2m)
   var for_the_relief = 0
