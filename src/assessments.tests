@@ -4,20 +4,9 @@
 import random { Rng }
 import ./access
 import ./clock { WallTime }
-import ./samples { by_stretch_alone, march, random_office, random_proposal, team }
+import ./samples { by_stretch_alone, march, random_habits, random_office, random_proposal, team }
 import ./shifts { Edit }
 import ./sleep { Habits }
-
-// Any hours of sleep, and any commutes that add up to `round_trip`.
-fn random_habits(edit rng: Rng, round_trip: Int) -> Habits {
-  (bedtime, minutes_to_work) = (rng.below(1_440), rng.below(round_trip + 1))
-  Habits {
-    minutes_to_work,
-    minutes_home: round_trip - minutes_to_work,
-    bedtime: WallTime { minute: bedtime },
-    wake_time: WallTime { minute: (bedtime + 240 + rng.below(481)) % 1_440 },
-  }
-}
 
 // The office, with what `change` makes of everyone's habits but the asker's.
 fn with_other_habits(state: State, asker: Str, change: fn(Habits) -> Habits) -> State {

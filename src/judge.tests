@@ -1,4 +1,4 @@
-import random
+import random { Rng }
 import ./changes { Change, Drop, Retime }
 import ./clock { Time }
 import ./shifts { ShiftView }
@@ -161,4 +161,52 @@ test "no acceptable change puts any shift over the limit, or makes one that's ov
       expect was.any(old_one => old_one.shift == scored.shift and old_one.score() >= scored.score())
     }
   }
+}
+
+// A random office, with any limit, any rates of catching up, and any hours of sleep.
+fn unusual_office(edit rng: Rng) -> State {
+  var state = random_office(edit rng), tables = example_tables()
+  tables.limit = 3 + rng.below(9)
+  tables.shortest_break_minutes = rng.below(1_000)
+  tables.recovery_minutes_per_day = rng.below(600)
+  for edit percent in tables.catch_up_percent_by_hour { percent = rng.below(101) }
+  state.scoring = tables
+  for name in samples.team {
+    state.habits.put(name, samples.random_habits(edit rng, round_trip: 90))
+  }
+
+  state
+}
+
+// The search for suggestions relies on this, as it mends one tired person after another. The seeds
+// are fixed, so that the count can show that it was really tried.
+test "someone who is too tired stays so if they take another shift, or stay on at the end of one" {
+  set_time_limit(2m)
+  var tried = 0
+  for seed in 0..300 {
+    var rng = random.new(u64(seed))
+    (state, now) = (unusual_office(edit rng), march("01T09:00"))
+    (tables, proposed) = (outlook.tables_of(state), random_proposal(state, edit rng))
+    edits = changes.resolve(state, proposed, "new", now) catch _ { continue }
+    (person, after) = (parties(edits)[0], state.edited(edits))
+    if tiredness_of(after, edits, person, tables).is_empty() { continue }
+
+    for (id, one) in after.shifts.all().to_list() {
+      more = if one.forecaster == person {
+        Shift { ..one, end: one.end + 1 + rng.below(240) }
+      } else {
+        Shift { ..one, forecaster: person }
+      }
+
+      // A fix takes none of the proposal's shifts from anyone else, and double-books nobody.
+      if one.forecaster != person and edits.any(made => made.id == id) { continue }
+      if staffing.clash(after, id, more) is not none { continue }
+      with_more = edits.filter(made => made.id != id)
+        + [Edit { id, before: state.shifts.get(id), after: more }]
+      expect not tiredness_of(state.edited(with_more), with_more, person, tables).is_empty()
+      tried += 1
+    }
+  }
+
+  expect tried >= 1_000
 }

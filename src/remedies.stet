@@ -129,11 +129,9 @@ fn Search.mend(self, plan: Plan, goal: Goal, wants_both: Bool) -> List<Plan> {
   proved require @is_drafted(plan)
   claim every found in result { @is_mended(goal, found, plan) }
 
+  // The plan may have others' fixes in it, but those could only have given this person more work.
   tiredness = judge.tiredness_of(plan.after, plan.edits, goal.person, @tables)
-  if tiredness.first() is not some(:too_tiring(overrun)) {
-    return if @meets(goal, plan, plan) { [copy plan] } else { [] }
-  }
-
+  some(:too_tiring(overrun)) = tiredness.first() else panic("more work never rests anyone")
   leading_up = @shifts_leading_to(plan, goal.person, overrun.shift.start.minute)
   var mended = List<Plan>()
   if @later_start(plan, goal, leading_up) is some(found) { mended.push(found) }

@@ -83,6 +83,17 @@ pub fn office_with(roster: [Shift]) -> State {
   state
 }
 
+// Any hours of sleep, and any commutes that add up to `round_trip`.
+pub fn random_habits(edit rng: Rng, round_trip: Int) -> Habits {
+  (bedtime, minutes_to_work) = (rng.below(1_440), rng.below(round_trip + 1))
+  Habits {
+    minutes_to_work,
+    minutes_home: round_trip - minutes_to_work,
+    bedtime: WallTime { minute: bedtime },
+    wake_time: WallTime { minute: (bedtime + 240 + rng.below(481)) % 1_440 },
+  }
+}
+
 fn anyone(edit rng: Rng) -> Text { team[rng.below(team.size)] }
 
 // Twelve days of three shifts, which people tend to work in runs, so that some are near the limit.
