@@ -72,7 +72,7 @@ test "the edits come to the same as making each change in turn" (seed: u64) {
 }
 
 // Each list grows by the changes that make sense. The count shows that reliefs were really tried.
-test "they do when shifts overlap too, and people leave early to their reliefs" {
+test "the edits come to the same as each change in turn when shifts overlap, and with reliefs" {
   set_time_limit(2m)
   var reliefs = 0
   for seed in 0..1_000 {

@@ -1,16 +1,22 @@
+// Where a test loops over fixed seeds, that's so that its counts can show what was really reached.
 import json
 import random { Rng }
-import ./proposals { ProposalForm }
+import ./changes { unsaved_batch }
 import ./consent { Proposal }
 import ./periods { Period }
-import ./state { Forecaster }
+import ./proposals { ProposalForm }
 import ./samples {
-  example_tables, swap, extra, give, leave_early, march, night, office_with, random_office,
-  random_proposal, shift,
+  example_tables, extra, give, leave_early, march, night, office_with, present, random_office,
+  random_proposal, shift, swap,
+}
+import ./state { Forecaster }
+
+fn suggestions(state: State, proposed: [Change], now: Minute = present) -> List<Suggestion> {
+  suggest(state, proposed, unsaved_batch, state.scoring else panic("it has tables"), now)
 }
 
-fn suggestions(state: State, proposed: [Change]) -> List<Suggestion> {
-  suggest(state, proposed, "new", state.scoring else panic("it has tables"), march("01T09:00"))
+fn edits_for(state: State, proposed: [Change]) -> List<Edit> {
+  changes.resolve(state, proposed, unsaved_batch, present)
 }
 
 // Each suggestion in a few words. The shifts' ids are their positions in the list.
@@ -26,6 +32,8 @@ fn describe(fix: Fix) -> Text {
       "{day.shifts[0].forecaster} rests on {day.date}, for {day.covered_by else "nobody"}"
   }
 }
+
+// ## A later start
 
 // Ann's first shift ends at midnight, and she's asked to be back at 06:00.
 fn quick_return(take others: List<Shift>) -> State {
@@ -103,6 +111,8 @@ test "a colleague who takes over may start later, with whoever is leaving stayin
   expect advice(office_with(roster), leaving).has("new-0 starts 60 later, for nobody")
 }
 
+// ## A rest day
+
 fn nights(person: Str, days: [Int]) -> List<Shift> {
   days.map(day => Shift { ..night(day), forecaster: person })
 }
@@ -142,6 +152,8 @@ test "the shift that was asked for is never the one to do without" {
   expect advice(state, [extra(night(5))]).has("ann rests on 2027-03-04, for bo")
 }
 
+// ## Whole suggestions
+
 test "a swap that tires both people gets a fix for each" {
   state = office_with(nights("ann", [3, 4, 5, 12]) + nights("bo", [13, 14, 15, 2]))
   expect advice(state, [swap("3", "7")])
@@ -156,7 +168,7 @@ test "one person's rest day isn't used to cover another's" {
 
 test "a suggestion allows for sleep that was lost in shifts that are over" {
   state = office_with(nights("ann", [2, 10, 11, 13]))
-  found = suggest(state, [extra(night(12))], "new", example_tables(), march("12T12:00"))
+  found = suggestions(state, [extra(night(12))], now: march("12T12:00"))
   expect found.map(one => describe(one.fixes[0])).has("ann rests on 2027-03-13, for bo")
 }
 
@@ -168,45 +180,38 @@ test "there's nothing to suggest for an acceptable proposal, or one with another
 
 test "every suggestion is acceptable as it's given, and keeps the original's parties" (seed: u64) {
   var rng = random.new(seed)
-  (state, now) = (random_office(edit rng), march("01T09:00") + rng.below(7 * 1_440))
+  (state, now) = (random_office(edit rng), present + rng.below(7 * 1_440))
   proposed = random_proposal(state, edit rng)
-  for suggestion in suggest(state, proposed, "new", example_tables(), now) {
+  for suggestion in suggestions(state, proposed, now) {
     edits = changes.resolve(state, suggestion.changes, "another-id", now)
     expect judge.problems_with(state, state.edited(edits), edits, example_tables(), now).is_empty()
-    original = changes.resolve(state, proposed, "new", now)
+    original = edits_for(state, proposed)
     expect judge.parties(original).all(person => suggestion.parties.has(person))
   }
 }
 
 // The proof is about the changes as they're tried out. This covers the rest of the way: they're
 // sent as JSON, the shifts that they add get real ids, and each party consents.
-fn is_confirmed(take state: State, suggestion: Suggestion, now: Minute) -> Bool {
+fn is_confirmed(take state: State, suggestion: Suggestion) -> Bool {
   form = json.decode<ProposalForm>(json.encode(suggestion))
-  edits = changes.resolve(state, form.changes, "p", now)
-  made_at = clock.moment_of(now)
+  edits = changes.resolve(state, form.changes, "p", present)
+  made_at = clock.moment_of(present)
   var proposal = Proposal { proposer: suggestion.parties[0], made_at, changes: form.changes, edits }
   for person in suggestion.parties {
-    if not consent.agree(edit state, "p", proposal, person, now).is_empty() { return false }
+    if not consent.agree(edit state, "p", proposal, person, present).is_empty() { return false }
     proposal = state.proposals.get("p") else return false
   }
 
   proposal.status is :confirmed
 }
 
-// The seeds are fixed, so that the counts can show that both kinds of fix were really tried.
 test "a suggestion is confirmed once its parties agree" {
   var fixes = List<Fix>()
   for seed in 0..1_000 {
     var rng = random.new(u64(seed))
-    (state, now) = (random_office(edit rng), march("01T09:00"))
-    for suggestion in suggest(
-      state,
-      random_proposal(state, edit rng),
-      "new",
-      example_tables(),
-      now,
-    ) {
-      expect is_confirmed(copy state, suggestion, now)
+    state = random_office(edit rng)
+    for suggestion in suggestions(state, random_proposal(state, edit rng)) {
+      expect is_confirmed(copy state, suggestion)
       fixes.extend(suggestion.fixes)
     }
   }
@@ -239,7 +244,7 @@ test "each fix is true of the roster that its suggestion leads to" {
     var rng = random.new(u64(seed))
     (state, proposed) = crowded_week(edit rng)
     for suggestion in suggestions(state, proposed) {
-      after = state.edited(changes.resolve(state, suggestion.changes, "new", march("01T09:00")))
+      after = state.edited(edits_for(state, suggestion.changes))
       for fix in suggestion.fixes {
         match fix {
           :later_start(later) => {
@@ -271,14 +276,94 @@ test "each fix is true of the roster that its suggestion leads to" {
   expect with_two_rest_days >= 25 and with_both_kinds >= 25
 }
 
+// ## Leaving early
+
+// Someone leaves a shift early, once or twice, and may then give the rest away or drop it. Returns
+// that with `leave_early`, and with `retime` and `add`, or two `retime`s for their relief. A gift
+// that does nothing comes before the first, so that the added shifts get the same ids.
+fn both_ways_to_leave(state: State, edit rng: Rng) -> (List<Change>, List<Change>) {
+  position = rng.below(36)
+  (id, next_id) = ("{position}", "{position + 1}")
+  mine = state.shifts.get(id) else panic("random_office has that shift")
+  colleagues = samples.team.filter(name => name != mine.forecaster)
+  var brief: List<Change> = [give(id, mine.forecaster)], theirs = List<Change>(), end = mine.end
+  var relief = state.shifts.get(next_id)?.forecaster
+  for _ in 0..1 + rng.below(2) {
+    (at, to) = (end - 15 - rng.below(225), colleagues[rng.below(4)])
+    brief.push(leave_early(id, at, to))
+    if relief == to {
+      theirs.push(:retime(Retime { shift: next_id, start: Time(at - 15) }))
+    } else {
+      theirs.push(extra(Shift { ..mine, forecaster: to, start: at - 15, end }))
+      relief = none  // The next shift no longer overlaps mine.
+    }
+
+    end = at
+  }
+
+  then: List<Change> = match rng.below(4) {
+    0 => [give(id, colleagues[rng.below(4)])]
+    1 => [:drop(Drop { shift: id }), extra(Shift { ..mine, end })]
+    else => []
+  }
+
+  (brief + then, [Change.retime(Retime { shift: id, end: Time(end) })] + theirs + then)
+}
+
+// Each suggestion's fixes, and the edits that it comes to, however its changes are written.
+fn outcomes(state: State, proposed: [Change]) -> List<(List<Fix>, List<Edit>)> {
+  suggestions(state, proposed).map(one => {
+    edits = edits_for(state, one.changes)
+    (one.fixes, edits.sorted_by(made => made.id[..]))
+  })
+}
+
+test "leaving early gets the suggestions that a retime and an add would" {
+  set_time_limit(2m)
+  var for_the_colleague = 0
+  for seed in 0..2_000 {
+    var rng = random.new(u64(seed))
+    state = random_office(edit rng)
+    (brief, in_full) = both_ways_to_leave(state, edit rng)
+    expect outcomes(state, brief) == outcomes(state, in_full)
+    if advice(state, brief).any(words => words.starts_with("new-")) { for_the_colleague += 1 }
+  }
+
+  expect for_the_colleague >= 25
+}
+
+test "leaving early to my relief gets the suggestions that two retimes would" {
+  set_time_limit(2m)
+  var for_the_relief = 0
+  for seed in 0..300 {
+    var rng = random.new(u64(seed))
+    (state, position) = (random_office(edit rng), rng.below(35))
+    (id, next_id) = ("{position}", "{position + 1}")
+    next = state.shifts.get(next_id) else panic("random_office has that shift")
+    at = next.start - rng.below(466)
+    brief = [leave_early(id, at, next.forecaster)]
+    in_full: List<Change> = [
+      :retime(Retime { shift: id, end: Time(at) }),
+      :retime(Retime { shift: next_id, start: Time(at - 15) }),
+    ]
+
+    expect outcomes(state, brief) == outcomes(state, in_full)
+    if advice(state, brief).any(words => words.starts_with("{next_id} starts")) {
+      for_the_relief += 1
+    }
+  }
+
+  expect for_the_relief >= 25
+}
+
 // ## A plain search, which rules nothing out early
 
 // Whether the judge accepts `mended`, and it still has each of the original's shifts and parties.
 fn is_a_fix(state: State, original: [Edit], mended: [Edit]) -> Bool {
-  now = march("01T09:00")
   original.all(one => mended.any(kept => kept.id == one.id))
     and judge.parties(original).all(person => judge.parties(mended).has(person))
-    and judge.problems_with(state, state.edited(mended), mended, example_tables(), now).is_empty()
+    and judge.problems_with(state, state.edited(mended), mended, example_tables(), present)
+      .is_empty()
 }
 
 // The edits, with this shift ending up as `after`. The plain search never writes a list of changes,
@@ -293,7 +378,7 @@ fn with_shift(state: State, edits: [Edit], id: Str, after: Shift?) -> List<Edit>
 // tired, and nothing else is wrong.
 fn shifts_to_mend(state: State, edits: [Edit]) -> List<(Text, Shift)> {
   after = state.edited(edits)
-  found = judge.problems_with(state, after, edits, example_tables(), march("01T09:00"))
+  found = judge.problems_with(state, after, edits, example_tables(), present)
   some(:too_tiring(first)) = found.first() else return []
   person = first.shift.forecaster
   if not found.all(one => one is :too_tiring(overrun) and overrun.shift.forecaster == person) {
@@ -343,12 +428,10 @@ fn has_rest_day(state: State, edits: [Edit]) -> Bool {
   })
 }
 
-// People ask for whole hours, which random minutes would hardly ever come to.
-fn earlier_by_hours(state: State, edit rng: Rng) -> List<Change> {
-  id = "{rng.below(36)}"
-  chosen = state.shifts.get(id) else panic("random_office has that shift")
-  [:retime(Retime { shift: id, start: Time(chosen.start - 60 * (1 + rng.below(6))) })]
-}
+// ## The search against the plain one
+
+data Case { state: State, proposed: List<Change> }
+data Compared { state: State, proposed: List<Change>, has_delay: Bool, is_rest_found: Bool }
 
 // The delay that's suggested, if any, and whether a rest day is.
 fn fixes_found(state: State, proposed: [Change]) -> (Int?, Bool) {
@@ -363,189 +446,124 @@ fn fixes_found(state: State, proposed: [Change]) -> (Int?, Bool) {
   (delay, is_rest_found)
 }
 
-test "the search finds the shortest delay, and a rest day, whenever the plain one does" {
-  set_time_limit(2m)
-  var delays = 0, rest_days = 0
-  for seed in 0..1_200 {
+// Draws a case from each seed. Wherever just one person is too tired, the search has to find the
+// plain one's shortest delay, and a rest day if it does. Returns those cases.
+fn compare_with_plain_search(seeds: Int, draw: fn(Int, edit Rng) -> Case?) -> List<Compared> {
+  var compared = List<Compared>()
+  for seed in 0..seeds {
     var rng = random.new(u64(seed))
-    state = random_office(edit rng)
-    proposed = if seed % 2 == 0 {
-      random_proposal(state, edit rng)
-    } else {
-      earlier_by_hours(state, edit rng)
-    }
-
-    edits = changes.resolve(state, proposed, "new", march("01T09:00")) catch _ { continue }
+    Case { state, proposed } = draw(seed, edit rng) else continue
+    edits = edits_for(state, proposed)
     if shifts_to_mend(state, edits).is_empty() { continue }
 
     (delay, is_rest_found) = fixes_found(state, proposed)
     expect delay == shortest_delay(state, edits)
     expect is_rest_found == has_rest_day(state, edits)
-    if delay is not none { delays += 1 }
-    if is_rest_found { rest_days += 1 }
+    compared.push(Compared { state, proposed, has_delay: delay is not none, is_rest_found })
   }
 
-  expect delays >= 25 and rest_days >= 25
+  compared
 }
 
-test "it still does when people are away, and rosters none of them" {
-  set_time_limit(2m)
-  var changed_by_time_away = 0
-  for seed in 0..2_000 {
-    var rng = random.new(u64(seed))
-    var state = random_office(edit rng)
-    proposed = if seed % 2 == 0 {
-      random_proposal(state, edit rng)
-    } else {
-      earlier_by_hours(state, edit rng)
-    }
+// People ask for whole hours, which random minutes would hardly ever come to.
+fn earlier_by_hours(state: State, edit rng: Rng) -> List<Change> {
+  id = "{rng.below(36)}"
+  chosen = state.shifts.get(id) else panic("random_office has that shift")
+  [:retime(Retime { shift: id, start: Time(chosen.start - 60 * (1 + rng.below(6))) })]
+}
 
-    with_nobody_away = suggestions(state, proposed)
-    samples.add_time_away(edit state, edit rng)
-    edits = changes.resolve(state, proposed, "new", march("01T09:00")) catch _ { continue }
-    found = suggestions(state, proposed)
-    for suggestion in found {
-      after = state.edited(changes.resolve(state, suggestion.changes, "new", march("01T09:00")))
-      expect not samples.is_anyone_rostered_while_away(after)
-    }
-
-    if shifts_to_mend(state, edits).is_empty() { continue }
-    expect fixes_found(state, proposed)
-      == (shortest_delay(state, edits), has_rest_day(state, edits))
-    if found != with_nobody_away { changed_by_time_away += 1 }
+// It's none if the changes that were drawn make no sense.
+fn random_case(seed: Int, edit rng: Rng) -> Case? {
+  state = random_office(edit rng)
+  proposed = if seed % 2 == 0 {
+    random_proposal(state, edit rng)
+  } else {
+    earlier_by_hours(state, edit rng)
   }
+
+  _ = edits_for(state, proposed) catch _ { return none }
+  Case { state, proposed }
+}
+
+test "the search finds what the plain one does on random rosters" {
+  set_time_limit(2m)
+  compared = compare_with_plain_search(1_200, random_case)
+  expect compared.count(one => one.has_delay) >= 25
+  expect compared.count(one => one.is_rest_found) >= 25
+}
+
+fn case_with_time_away(seed: Int, edit rng: Rng) -> Case? {
+  var drawn = try random_case(seed, edit rng)
+  samples.add_time_away(edit drawn.state, edit rng)
+  drawn
+}
+
+test "the search finds what the plain one does when people are away" {
+  set_time_limit(2m)
+  changed_by_time_away = compare_with_plain_search(2_000, case_with_time_away).count(one => {
+    var with_nobody_away = copy one.state
+    with_nobody_away.away.clear()
+    suggestions(one.state, one.proposed) != suggestions(with_nobody_away, one.proposed)
+  })
 
   expect changed_by_time_away >= 25
 }
 
-// The shift that's given away has two or three people on before it, who leave within an hour of
-// each other. The list adds some of their shifts, and some of them are away as soon as they leave.
-test "it still does when several people could stay on" {
+// Unlike the comparison, this covers the cases in which several people are too tired.
+test "no suggestion rosters someone who is away" {
   set_time_limit(2m)
-  var delays = 0
-  for seed in 0..300 {
-    var rng = random.new(u64(seed))
-    var state = quick_return([]), proposed: List<Change> = [give("1", "ann")]
-    for forecaster in samples.team[2..4 + rng.below(2)] {
-      end = march("03T06:15") + 15 * rng.below(4)
-      theirs = Shift { desk: "taf", forecaster, start: end - 15 * (8 + rng.below(40)), end }
-      if rng.below(2) == 0 {
-        proposed.push(extra(theirs))
-      } else {
-        state.shifts.put(forecaster, theirs)
-      }
-
-      if rng.below(2) == 0 {
-        state.away.put(forecaster, Period { forecaster, from: end, to: end + 1 })
-      }
-    }
-
-    edits = changes.resolve(state, proposed, "new", march("01T09:00"))
-    if shifts_to_mend(state, edits).is_empty() { continue }
-    expect fixes_found(state, proposed).0 == shortest_delay(state, edits)
-    if shortest_delay(state, edits) is not none { delays += 1 }
-  }
-
-  expect delays >= 25
-}
-
-// Someone leaves a shift early, once or twice, and may then give the rest away or drop it. Returns
-// that with `leave_early`, and with `retime` and `add`, or two `retime`s for their relief. A gift
-// that does nothing comes before the first, so that the added shifts get the same ids.
-fn both_ways_to_leave(state: State, edit rng: Rng) -> (List<Change>, List<Change>) {
-  position = rng.below(36)
-  (id, next_id) = ("{position}", "{position + 1}")
-  mine = state.shifts.get(id) else panic("random_office has that shift")
-  colleagues = samples.team.filter(name => name != mine.forecaster)
-  var brief: List<Change> = [give(id, mine.forecaster)], theirs = List<Change>(), end = mine.end
-  var relief = state.shifts.get(next_id)?.forecaster
-  for _ in 0..1 + rng.below(2) {
-    (at, to) = (end - 15 - rng.below(225), colleagues[rng.below(4)])
-    brief.push(leave_early(id, at, to))
-    if relief == to {
-      theirs.push(:retime(Retime { shift: next_id, start: Time(at - 15) }))
-    } else {
-      theirs.push(extra(Shift { ..mine, forecaster: to, start: at - 15, end }))
-      relief = none  // The next shift no longer overlaps mine.
-    }
-
-    end = at
-  }
-
-  then: List<Change> = match rng.below(4) {
-    0 => [give(id, colleagues[rng.below(4)])]
-    1 => [:drop(Drop { shift: id }), extra(Shift { ..mine, end })]
-    else => []
-  }
-
-  (brief + then, [Change.retime(Retime { shift: id, end: Time(end) })] + theirs + then)
-}
-
-// Each suggestion's fixes, and the edits that it comes to, however its changes are written.
-fn outcomes(state: State, proposed: [Change]) -> List<(List<Fix>, List<Edit>)> {
-  suggestions(state, proposed).map(one => {
-    edits = changes.resolve(state, one.changes, "new", march("01T09:00"))
-    (one.fixes, edits.sorted_by(made => made.id[..]))
-  })
-}
-
-test "leaving early gets the suggestions that a retime and an add would" {
-  set_time_limit(2m)
-  var for_the_colleague = 0
   for seed in 0..2_000 {
     var rng = random.new(u64(seed))
-    state = random_office(edit rng)
-    (brief, in_full) = both_ways_to_leave(state, edit rng)
-    expect outcomes(state, brief) == outcomes(state, in_full)
-    if advice(state, brief).any(words => words.starts_with("new-")) { for_the_colleague += 1 }
+    Case { state, proposed } = case_with_time_away(seed, edit rng) else continue
+    for suggestion in suggestions(state, proposed) {
+      after = state.edited(edits_for(state, suggestion.changes))
+      expect not samples.is_anyone_rostered_while_away(after)
+    }
+  }
+}
+
+// The shift that's given away has two or three people on before it, who leave within an hour of
+// each other. The list adds some of their shifts, and some of them are away as soon as they leave.
+fn crowded_handover(edit rng: Rng) -> Case {
+  var state = quick_return([]), proposed: List<Change> = [give("1", "ann")]
+  for forecaster in samples.team[2..4 + rng.below(2)] {
+    end = march("03T06:15") + 15 * rng.below(4)
+    theirs = Shift { desk: "taf", forecaster, start: end - 15 * (8 + rng.below(40)), end }
+    if rng.below(2) == 0 {
+      proposed.push(extra(theirs))
+    } else {
+      state.shifts.put(forecaster, theirs)
+    }
+
+    if rng.below(2) == 0 {
+      state.away.put(forecaster, Period { forecaster, from: end, to: end + 1 })
+    }
   }
 
-  expect for_the_colleague >= 25
+  Case { state, proposed }
+}
+
+test "the search finds what the plain one does when several people could stay on" {
+  set_time_limit(2m)
+  compared = compare_with_plain_search(300, (_, rng) => crowded_handover(edit rng))
+  expect compared.count(one => one.has_delay) >= 25
+}
+
+// How many of the suggestions have someone stay on at the end of a shift that the list adds.
+fn count_added_cover(state: State, proposed: [Change]) -> Int {
+  added = edits_for(state, proposed).filter(one => one.before is none)
+  outcomes(state, proposed).count(((_, mended)) => added.any(one => {
+    mended.any(made => made.id == one.id and made.after?.end != one.after?.end)
+  }))
 }
 
 test "the search finds what the plain one does when a shift is handed on in parts" {
   set_time_limit(2m)
-  var with_added_cover = 0
-  for seed in 0..2_000 {
-    var rng = random.new(u64(seed))
+  compared = compare_with_plain_search(2_000, (seed, rng) => {
     state = random_office(edit rng)
     (brief, in_full) = both_ways_to_leave(state, edit rng)
-    proposed = if seed % 2 == 0 { brief } else { in_full }
-    edits = changes.resolve(state, proposed, "new", march("01T09:00"))
-    if shifts_to_mend(state, edits).is_empty() { continue }
-    expect fixes_found(state, proposed)
-      == (shortest_delay(state, edits), has_rest_day(state, edits))
+    Case { state, proposed: if seed % 2 == 0 { brief } else { in_full } }
+  })
 
-    // This counts the suggestions in which someone stays on at the end of an added shift.
-    with_added_cover += outcomes(state, proposed).count(((_, mended)) => edits.any(one => {
-      one.before is none
-        and mended.any(made => made.id == one.id and made.after?.end != one.after?.end)
-    }))
-  }
-
-  expect with_added_cover >= 10
-}
-
-test "leaving early to my relief gets the suggestions that two retimes would" {
-  set_time_limit(2m)
-  var for_the_relief = 0
-  for seed in 0..300 {
-    var rng = random.new(u64(seed))
-    (state, position) = (random_office(edit rng), rng.below(35))
-    (id, next_id) = ("{position}", "{position + 1}")
-    next = state.shifts.get(next_id) else panic("random_office has that shift")
-    at = next.start - rng.below(466)
-    brief = [leave_early(id, at, next.forecaster)]
-    in_full: List<Change> = [
-      :retime(Retime { shift: id, end: Time(at) }),
-      :retime(Retime { shift: next_id, start: Time(at - 15) }),
-    ]
-
-    expect outcomes(state, brief) == outcomes(state, in_full)
-    if advice(state, brief).any(words => words.starts_with("{next_id} starts")) {
-      for_the_relief += 1
-    }
-  }
-
-  expect for_the_relief >= 25
+  expect compared.sum(one => count_added_cover(one.state, one.proposed)) >= 10
 }

@@ -1,11 +1,11 @@
 import random
-import ./samples { extra, leave_early, march, office_with, shift }
-
-const now = march("01T09:00")
+import ./samples { extra, leave_early, march, office_with, present, shift }
 
 fn retimed(state: State, proposed: [Change], take times: Retime) -> List<Change> {
-  edits = changes.resolve(state, proposed, changes.unsaved_batch, now)
-  Resolved { state, batch: changes.unsaved_batch, now, changes: proposed, edits }.retimed(times)
+  edits = changes.resolve(state, proposed, changes.unsaved_batch, present)
+  Resolved { state, batch: changes.unsaved_batch, now: present, changes: proposed, edits }.retimed(
+    times
+  )
 }
 
 fn start_at(id: Str, at: Str) -> Retime { Retime { shift: id, start: Time(march(at)) } }
@@ -51,7 +51,7 @@ fn shifts_left_early(proposed: [Change]) -> Int {
 }
 
 fn edits_by_id(state: State, proposed: [Change]) -> List<Edit> {
-  changes.resolve(state, proposed, changes.unsaved_batch, now).sorted_by(one => one.id[..])
+  changes.resolve(state, proposed, changes.unsaved_batch, present).sorted_by(one => one.id[..])
 }
 
 // The seeds are fixed, so that the count can show that a relief often tied two shifts together.

@@ -40,6 +40,9 @@ pub fn march(at: Str) -> Minute {
   Time.read("2027-03-{at}:00Z")?.minute else panic("no such time")
 }
 
+// The minute at which tests ask, unless they choose another.
+pub const present = march("01T09:00")
+
 pub fn shift(forecaster: Str, start: Str, end: Str) -> Shift {
   Shift { desk: "taf", forecaster, start: march(start), end: march(end) }
 }
