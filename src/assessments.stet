@@ -34,53 +34,49 @@ fn assess(caller: SignedIn<Text>, request: Request, form: AssessmentForm) -> Ass
   assess_now(caller, request, form.changes, changes.unsaved_batch)
 }
 
+// What a write asked of the judge: to accept a new proposal, or a consent to a saved one.
+pub type Attempt =
+  | proposal(proposed: [Change], seen: [EditView]?)
+  | consent(id: Str, proposal: read Proposal)
+
 // Adds suggestions to the response of a write that the judge refused. The search for them comes
-// after the write, so that other writers don't wait for it.
+// after the write, so that other writers don't wait for it. The roster may have changed by then,
+// and if the attempt would now go another way, the plain refusal is all that there is to say.
 pub fn explain(
   take response: Response,
   caller: SignedIn<Text>,
   request: Request,
-  proposed: [Change],
-  seen: [EditView]?,
+  attempt: Attempt,
 ) -> Response {
-  found =
-    assess_refused(response, caller, request, proposed, changes.unsaved_batch) else return response
-
-  // The roster may have changed since the write, and the proposer only asked about what they saw.
-  if seen is some(edits) and not shifts.are_same_edits(edits, found.edits) { return response }
-  found.refusal()
-}
-
-// The same for a refused consent, which is about the edits that the parties were shown.
-pub fn explain_consent(
-  take response: Response,
-  caller: SignedIn<Text>,
-  request: Request,
-  id: Str,
-  proposal: Proposal,
-) -> Response {
-  found = assess_refused(response, caller, request, proposal.changes, id) else return response
-
-  // A change that did nothing when it was proposed may do something by now, and nobody has seen it.
-  if found.edits != proposal.edits.map(one => one.view()) { return response }
-  found.refusal()
-}
-
-// It's none if the write wasn't refused, or if the roster has changed since, so that the plain
-// refusal is all that there is to say.
-fn assess_refused(
-  response: Response,
-  caller: SignedIn<Text>,
-  request: Request,
-  proposed: [Change],
-  batch: Str,
-) -> Assessment? {
-  if response.status != problems.refused_status { return none }
-  found = assess_now(caller, request, proposed, batch) catch error.Error { status: 400..=409, .. } {
-    return none
+  if response.status != problems.refused_status { return response }
+  found = attempt.assess(caller, request) catch error.Error { status: 400..=409, .. } {
+    return response
   }
 
-  if found.acceptable { none } else { found }
+  if found.acceptable or not attempt.is_about(found.edits) { return response }
+  found.refusal()
+}
+
+fn Attempt.assess(self, caller: SignedIn<Text>, request: Request) -> Assessment {
+  match self {
+    :proposal(proposed, _) => assess_now(caller, request, proposed, changes.unsaved_batch)
+    :consent(id, proposal) => assess_now(caller, request, proposal.changes, id)
+  }
+}
+
+// Whether these are still the edits that the caller was agreeing to. The same changes can come to
+// others by now, as when one that did nothing at first does something, which nobody has seen.
+fn Attempt.is_about(self, edits: [EditView]) -> Bool {
+  match self {
+    :proposal(_, none) => true
+
+    // A client may send these in any order, and can't know the ids of the shifts that they add.
+    :proposal(_, some(seen)) => shifts.are_same_edits(seen, edits)
+
+    // These were saved with their ids and their order, and the reply has to show them as the
+    // proposal does.
+    :consent(_, proposal) => edits == proposal.edits.map(one => one.view())
+  }
 }
 
 fn Assessment.refusal(self) -> Response {

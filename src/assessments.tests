@@ -1,6 +1,6 @@
-// These tests hold an assessment to what README.md says that a colleague can learn. Each asks the
-// same thing in two offices, which differ only in the habits of those who aren't asking. The seeds
-// are fixed, so that the counts can show that the telling cases were reached.
+// The first tests hold an assessment to what README.md says that a colleague can learn. Each asks
+// the same thing in two offices, which differ only in the habits of those who aren't asking. The
+// seeds are fixed, so that the counts can show that the telling cases were reached.
 import random { Rng }
 import ./access
 import ./clock { WallTime }
@@ -94,4 +94,23 @@ test "its suggestions tell nothing but which other rosters would be too tiring" 
   }
 
   expect with_suggestions >= 25
+}
+
+test "a proposer's edits may be in any order and with any added ids, but a consent's are as saved" {
+  (state, now) = (samples.office_with([samples.night(2)]), samples.present)
+  proposed = [samples.give("0", "bo"), samples.extra(samples.night(9))]
+  edits = changes.resolve(state, proposed, "p", now)
+  saved = Proposal { proposer: "ann", made_at: Moment.epoch(), changes: proposed, edits }
+  shown = edits.map(one => one.view())
+  renamed = changes.resolve(state, proposed, "q", now).map(one => one.view())
+  (found, is_seen, is_saved) = each<(List<EditView>, Bool, Bool)>(
+    (shown, true, true),
+    (shown.reversed(), true, false),
+    (renamed, true, false),
+    ([shown[0]], false, false),
+  )
+
+  expect Attempt.proposal(proposed, none).is_about(found)
+  expect Attempt.proposal(proposed, shown).is_about(found) == is_seen
+  expect Attempt.consent("p", saved).is_about(found) == is_saved
 }

@@ -110,7 +110,7 @@ fn propose(caller: SignedIn<Text>, request: Request, form: ProposalForm) -> Resp
     if found.is_empty() { show_saved(201, state, id) } else { problems.refuse(found) }
   })
 
-  assessments.explain(response, caller, request, form.changes, form.edits)
+  assessments.explain(response, caller, request, :proposal(form.changes, form.edits))
 }
 
 // The proposal that the form comes to, which has yet to be judged.
@@ -158,7 +158,7 @@ fn agree(caller: SignedIn<Text>, request: Request, id: Str) -> Response {
   })
 
   proposal = database.state().proposals.get(id) else panic("proposals are never removed")
-  assessments.explain_consent(response, caller, request, id, proposal)
+  assessments.explain(response, caller, request, :consent(id, proposal))
 }
 
 fn decline(caller: SignedIn<Text>, request: Request, id: Str) -> Response {
