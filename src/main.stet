@@ -1,5 +1,5 @@
 // A service that judges forecasters' shift swaps by the sleep that each roster would allow.
-// NOTES.md lists what must always hold, and `State.rules` in state.stet checks every change.
+// NOTES.md lists what must always hold, and `State.rules` in rules.stet checks every change.
 
 import cores
 import settings

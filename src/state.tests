@@ -197,9 +197,9 @@ test "an offer that was outdated before there were revisions stays so" {
   expect gift.is_outdated(state)
 }
 
-test "a confirmed proposal leaves its parties within the limit" {
+test "a proposal is confirmed only if the judge accepts it" {
   expect rule_against_saving(offered([3, 4, 5]), "bo", offer(["ann", "bo"], :confirmed))
-    == "a confirmed proposal leaves its parties within the limit"
+    == "a proposal is confirmed only if the judge accepts it"
 }
 
 test "only the manager changes or adds a shift that has started" {
