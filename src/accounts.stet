@@ -2,7 +2,7 @@
 import server/http { Anyone, NoLimit, Request, Response, SignedIn }
 import server/members
 import server/verbs { Verbs }
-import ./state { database, manager_role }
+import ./state { database, manager_role, ordinary_role }
 
 pub fn add_routes(edit router: http.Router<Text>) {
   router.write("POST /logout", log_out)
@@ -37,9 +37,12 @@ pub fn appoint_manager() {
     database,
     role: manager_role,
     (draft, manager) => {
+      // Nobody is signed in at startup, so there's no caller whose permission this could use. What
+      // allows it is that whoever starts the service chooses its manager.
+      permission = members.allowed_by_app()
       for member in draft.tx.members.list().items {
         if member.role >= manager_role and member.id != manager.id {
-          members.set_role(edit draft.tx, member.id, 0, members.allowed_by_app(), database)
+          members.set_role(edit draft.tx, member.id, ordinary_role, permission, database)
         }
       }
     },

@@ -49,8 +49,8 @@ fn record(caller: SignedIn<Text>, request: Request, id: Str, form: PeriodForm) -
     now = clock.minute_of(tx.now)
     period = new_period(id, form.from.minute, form.to.minute, now)
     require_room_for(state, period, now)
-    held = staffing.shifts_during(state, period)
-    if not held.is_empty() { return problems.refuse(held) }
+    found = staffing.problems_with_period(state, period)
+    if not found.is_empty() { return problems.refuse(found) }
 
     period_id = tx.new_id()
     state.away.insert(period_id, period)

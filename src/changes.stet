@@ -140,6 +140,7 @@ fn Draft.relief_for(self, state: State, rest: Shift) -> (Text, Shift)? {
     }
   }
 
+  // A relief starts before `rest` ends and ends no earlier, so it has the last minute of `rest`.
   untouched = state.shifts_of_near(rest.forecaster, rest.end - 1, rest.end)
     .filter(((id, shift)) => relieves(shift, rest) and not @shifts.has(id))
   drafted = @shifts.filter_map((id, after) => {

@@ -32,7 +32,7 @@ fn busy_office(edit rng: Rng) -> State {
   state
 }
 
-// The reply in the ticket's words, from an assessment of every gift and of every swap on the
+// The reply as README.md describes it, from an assessment of every gift and of every swap on the
 // roster. Each option is keyed by its place in the order.
 fn plain_reply(state: State, viewer: Viewer, id: Str, days: Int, now: Minute) -> Text {
   mine = state.shifts.get(id) else panic("there's such a shift")
@@ -70,7 +70,7 @@ fn plain_reply(state: State, viewer: Viewer, id: Str, days: Int, now: Minute) ->
     + "]}"
 }
 
-test "the options are what assessing every gift and swap would find, in the ticket's order" {
+test "the options are what assessing every gift and swap would find, and are in order" {
   set_time_limit(2m)
   var found = List<Text>()
   for seed in 0..180 {

@@ -195,7 +195,7 @@ fn check_staffing(before: State, after: State, now: Minute, edit tx: Tx) {
   })
 
   stays_qualified = after.forecasters.all_changes(before.forecasters, (id, _, _) => {
-    staffing.unqualified_shifts(after, id, now).is_empty()
+    staffing.problems_with_qualifications(after, id, now).is_empty()
   })
 
   kept_qualified =
@@ -229,7 +229,7 @@ fn check_time_away(before: State, after: State, edit tx: Tx) {
   })
 
   periods_avoid_shifts = after.away.all_changes(before.away, (_, _, new) => {
-    new is not some(period) or staffing.shifts_during(after, period).is_empty()
+    new is not some(period) or staffing.problems_with_period(after, period).is_empty()
   })
 
   kept_time_away = tx.keeps_rule(

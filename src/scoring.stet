@@ -1,4 +1,4 @@
-// The manager's scoring tables. README.md explains each field.
+// The manager's scoring tables. README.md explains each field, under "How a roster is judged".
 import json { Json }
 import tzdata
 import zone { Zone }

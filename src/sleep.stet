@@ -2,7 +2,7 @@
 //
 // A minute of someone's usual sleeping hours is slept if they're free, and otherwise adds to their
 // shortfall. A free minute outside those hours pays back part of a minute, by the manager's table.
-part sleep_terms, proofs/sleep
+part proofs/sleep_terms, proofs/sleep
 
 import json { Json }
 import zone { Zone }
@@ -58,7 +58,7 @@ pub fn estimate(shifts: [Shift], habits: Habits, tables: Tables, zone: Zone) -> 
           >= life.usual_minutes(life.leaves(shift), life.gets_home(shift))
     }
   } by {
-    time_away_is_owed(life, shifts, i)
+    commute_and_duty_are_owed(life, shifts, i)
   }
 
   // From one shift to the next, the shortfall grows by the sleep that they need, and only the sleep

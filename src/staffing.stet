@@ -111,8 +111,8 @@ pub fn lacks_qualification(state: State, shift: Shift, now: Minute) -> Bool {
   shift.end > now and not state.is_qualified(shift.forecaster, shift.desk)
 }
 
-// The forecaster's shifts that they aren't qualified for.
-pub fn unqualified_shifts(state: State, forecaster: Str, now: Minute) -> List<Problem> {
+// One `not_qualified` problem for each shift that the forecaster holds and isn't qualified for.
+pub fn problems_with_qualifications(state: State, forecaster: Str, now: Minute) -> List<Problem> {
   claim result.is_empty() == every id: Text {
     if state.shifts.row(id) is some(shift) and shift.forecaster == forecaster {
       is_in_good_hands(state, shift, now)
@@ -139,7 +139,7 @@ pub fn problems_with_desks(
   now: Minute,
 ) -> List<Problem> {
   claim if identical(after.shifts, before.shifts) {
-    result.is_empty() == unqualified_shifts(after, forecaster, now).is_empty()
+    result.is_empty() == problems_with_qualifications(after, forecaster, now).is_empty()
   }
 
   claim cover.are_apart(result)
@@ -154,7 +154,8 @@ pub fn problems_with_desks(
     cover.hold_all_loss(stranded, before, after, now)
   }
 
-  unqualified_shifts(after, forecaster, now) + cover.lost_from_all(before, after, stranded, now)
+  problems_with_qualifications(after, forecaster, now)
+    + cover.lost_from_all(before, after, stranded, now)
 }
 
 // Returns another of the same forecaster's shifts that overlaps this one.
@@ -175,8 +176,9 @@ pub fn is_holder_away(state: State, shift: Shift) -> Bool {
   nearby.any(((_, period)) => period.overlaps(shift))
 }
 
-// The shifts that the forecaster has to hand on before they can be away, in order of their starts.
-pub fn shifts_during(state: State, period: Period) -> List<Problem> {
+// One `away` problem for each shift that the forecaster has to hand on before they can be away, in
+// order of their starts.
+pub fn problems_with_period(state: State, period: Period) -> List<Problem> {
   claim result.is_empty() == every id: Text {
     if state.shifts.row(id) is some(shift) { not share_a_minute(period, shift) }
   }

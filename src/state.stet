@@ -13,8 +13,9 @@ import ./shifts { Edit, longest_shift, Shift }
 import ./sleep { Habits }
 import ./staffing
 
-// The role of an account that runs the office. Everyone else's is 0.
+// The role of an account that runs the office, and the one that server/members gives everyone else.
 pub const manager_role = 1
+pub const ordinary_role = 0
 
 const code_bytes = ascii_set("abcdefghijklmnopqrstuvwxyz0123456789-")
 

@@ -6,7 +6,7 @@ import ./consent { Status }
 
 // Returns the name of the rule that stops `user` from making this edit, or "" if none does.
 fn broken_rule(before: State, user: Str, make_edit: fn(edit State)) -> Text {
-  role = if user == "manager" { manager_role } else { 0 }
+  role = if user == "manager" { manager_role } else { ordinary_role }
   var after = copy before, tx = saved_state.fake_tx(user, Moment.epoch(), role)
   make_edit(edit after)
   saved_state.run_rules(before, after, edit tx)

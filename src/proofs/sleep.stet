@@ -104,7 +104,8 @@ proof fn ledgers_balance(life: Life, shifts: [Shift], i: Int) {
   )
 }
 
-proof fn time_away_is_owed(life: Life, shifts: [Shift], i: Int) {
+// Each minute of the usual hours from leaving home until getting back adds to the shortfall.
+proof fn commute_and_duty_are_owed(life: Life, shifts: [Shift], i: Int) {
   require 0 <= i < shifts.size and are_apart(shifts)
 
   spec shift = shifts[i]
