@@ -354,6 +354,7 @@ in use. Those for sleep take it that the store lists no shift twice, which is te
   its `changes`.
 - That where one person is too tired, the search finds the fixes that a plain search would, within
   the bounds in NOTES.md.
+- That more work never rests someone who's too tired, which that search relies on.
 - That a `leave_early` gets the suggestions that a `retime` and an `add` would, or two `retime`s for
   a relief, on generated rosters.
 - That a refused consent is explained in terms of the edits that the parties were shown, and a
