@@ -50,8 +50,8 @@ None.
 - Removing a forecaster deletes their habits. Their account stays, and can see nothing.
 
 ### Shifts and cover
-- Times are whole minutes, from 2000 on. A shift lasts from 15 minutes to 24 hours, and starts within
-  two years. A handover is at most 4 hours.
+- Times are whole minutes, from 2000 on. A shift lasts from 15 minutes to 24 hours, and starts
+  within two years. A handover is at most 4 hours.
 - One person's shifts may touch but not overlap, even by a handover on the same desk.
 - The manager may add or correct past shifts, since they count toward a shortfall. That's how to
   record a sickness that overlaps a shift which has started or is over.

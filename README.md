@@ -177,7 +177,7 @@ runs out of time, nothing is saved, and it can be sent in parts. A change is one
 ### Sending the edits that you saw
 Changes name shifts by id, and to propose is to consent. So without `edits`, you agree to those
 shifts as they are when your request arrives. If a colleague has just lengthened theirs, they can
-consent at once, and you'll have to work it. **So send the `edits` that you saw,** as Ann does above.
+consent at once, and you'll have to work it. **So send the `edits` that you saw,** as Ann does.
 
 If the changes now come to any other edits, the reply is 409 `outdated` and nothing is saved, so
 assess them again. The order of the edits doesn't matter, nor does the id of a shift that's being
@@ -199,8 +199,8 @@ desk would lose, in order of time for each desk. Gaps that overlap or touch are 
 You're *due to leave* at your shift's start less your `minutes_to_work`. An edit that gives you a
 shift, takes it from you or moves its start is refused if you were, or would be, due to leave at or
 before the present minute. It gets one `too_late` problem, whose `shift` is as it was if that's too
-late, or else as it would be. An edit that's `already_started` doesn't get this too. The rule applies
-to assessments, proposals, each consent, options and suggestions, but not to the manager's
+late, or else as it would be. An edit that's `already_started` doesn't get this too. The rule
+applies to assessments, proposals, each consent, options and suggestions, but not to the manager's
 `POST /roster`, or to an edit that only moves a shift's end.
 
 ### Leaving early
